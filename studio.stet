@@ -1,0 +1,3 @@
+// Rehearses wheeled camera moves with trailing cables.
+
+pub module
