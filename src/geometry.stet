@@ -1,0 +1,78 @@
+// Points and segments on the floor. They're whole millimeters, so every question of which side a
+// point is on has an exact answer.
+
+// Within a kilometer, a squared distance in micrometers still fits in an Int.
+const max_millimeters = 1_000_000
+pub const micrometers_per_millimeter = 1000
+
+// Millimeters from the floor's corner.
+pub type Coordinate = Int where -max_millimeters <= it <= max_millimeters
+
+// A length in millimeters.
+pub type Length = Int where 1 <= it <= max_millimeters
+
+// A place on the floor. With x to the right, y is up.
+pub data Point { x: Coordinate, y: Coordinate }
+
+pub data Segment { from: Point, to: Point }
+
+// Is positive if `point` is to the left of the line from `from` to `to`, and zero if it's on it.
+pub fn turn(from: Point, to: Point, point: Point) -> Int {
+  (to.x - from.x) * (point.y - from.y) - (to.y - from.y) * (point.x - from.x)
+}
+
+// Returns the distance in micrometers. It's rounded up, so a cable is never measured short.
+pub fn micrometers(from: Point, to: Point) -> Size {
+  across = (to.x - from.x) * micrometers_per_millimeter
+  up = (to.y - from.y) * micrometers_per_millimeter
+  squared = across * across + up * up
+  root = squared.isqrt()
+  if root * root == squared { root } else { root + 1 }
+}
+
+// Returns the length in micrometers of the path that visits the points in order.
+pub fn path_micrometers(path: [Point]) -> Int {
+  var total = 0
+  for i in 1..path.size { total += micrometers(path[i - 1], path[i]) }
+  total
+}
+
+// Returns the length in millimeters, rounded up.
+pub fn Segment.millimeters(self) -> Size {
+  micrometers(@from, @to).ceil_div(micrometers_per_millimeter)
+}
+
+// Returns the point nearest to `part / whole` of the way along.
+pub fn Segment.point_at(self, part: Int, whole: Int) -> Point {
+  require 0 <= part <= whole and whole > 0
+
+  Point {
+    x: @from.x + ((@to.x - @from.x).mul_div(part, whole, :half_even) else never),
+    y: @from.y + ((@to.y - @from.y).mul_div(part, whole, :half_even) else never),
+  }
+}
+
+// Returns a number that orders points by how far along the segment they are.
+pub fn Segment.progress(self, point: Point) -> Int {
+  (@to.x - @from.x) * (point.x - @from.x) + (@to.y - @from.y) * (point.y - @from.y)
+}
+
+// Returns where this segment crosses `nudged`, which counts as lying a hair to the right of where
+// it's given, and a far smaller hair above. So two paths never merely touch. Where they share a
+// point or a stretch, each pair of their segments gives an answer that fits all the others.
+pub fn Segment.crossing_with(self, nudged: Segment) -> Point? {
+  if @side_of(nudged.from, 1) == @side_of(nudged.to, 1) { return none }
+  if nudged.side_of(@from, -1) == nudged.side_of(@to, -1) { return none }
+
+  before = turn(nudged.from, nudged.to, @from).abs()
+  after = turn(nudged.from, nudged.to, @to).abs()
+  @point_at(before, before + after)
+}
+
+// Returns 1 if the point is to the left and -1 if it's to the right, once it has been nudged
+// forward (1) or back (-1). A segment of no length has no sides, and returns 0.
+fn Segment.side_of(self, point: Point, nudge: Int) -> Int {
+  exact = turn(@from, @to, point)
+  if exact != 0 { return exact.sign() }
+  nudge * if @from.y != @to.y { (@from.y - @to.y).sign() } else { (@to.x - @from.x).sign() }
+}
