@@ -1,0 +1,92 @@
+// Convex footprints: scenery, pedestals, and the floor that something sweeps as it moves.
+
+import ./geometry { Length, Point, turn }
+
+// The corners go counterclockwise. A shape with fewer than three is a segment or a point.
+pub type Shape { pub readonly corners: List<Point>, bounds: Bounds }
+
+data Bounds { low: Point, high: Point }
+
+// Returns the smallest convex shape that holds all the points.
+pub fn Shape.around(points: [Point]) -> Shape {
+  require not points.is_empty()
+
+  var sorted = points.sorted_by(point => (point.x, point.y))
+  sorted.dedup()
+  corners = if sorted.size < 3 { sorted } else { half_hull(sorted) + half_hull(sorted.reversed()) }
+  Shape { corners, bounds: Bounds.of(points) }
+}
+
+// Returns the corners on the way from the first point to the last, without the last.
+fn half_hull(sorted: [Point]) -> List<Point> {
+  var chain = List<Point>()
+  for point in sorted {
+    while chain.size >= 2 and turn(chain[chain.size - 2], chain[chain.size - 1], point) <= 0 {
+      chain.pop()
+    }
+
+    chain.push(point)
+  }
+
+  chain.pop()
+  chain
+}
+
+// Returns the corners of an octagon that holds a round pedestal. A cable can bend around these
+// exactly, which it couldn't around a circle.
+pub fn octagon(center: Point, radius: Length) -> [Point; 8] {
+  half_side = (radius * 41_422).ceil_div(100_000)  // This is tan 22.5°, rounded up.
+  [
+    Point { x: center.x + radius, y: center.y - half_side },
+    Point { x: center.x + radius, y: center.y + half_side },
+    Point { x: center.x + half_side, y: center.y + radius },
+    Point { x: center.x - half_side, y: center.y + radius },
+    Point { x: center.x - radius, y: center.y + half_side },
+    Point { x: center.x - radius, y: center.y - half_side },
+    Point { x: center.x - half_side, y: center.y - radius },
+    Point { x: center.x + half_side, y: center.y - radius },
+  ]
+}
+
+// Returns true if the point is strictly inside.
+pub fn Shape.surrounds(self, point: Point) -> Bool { @overlaps([point]) }
+
+// Returns true if some of this shape's inside is in `other`, which is a point, a segment, or the
+// counterclockwise corners of a convex shape. Touching doesn't count.
+pub fn Shape.overlaps(self, other: [Point]) -> Bool {
+  require not other.is_empty()
+
+  @corners.size >= 3
+    and @bounds.overlaps(Bounds.of(other))
+    and not has_edge_facing(@corners, other)
+    and not has_edge_facing(other, @corners)
+}
+
+// Two convex shapes are apart just when one has an edge with all of the other outside it.
+fn has_edge_facing(corners: [Point], other: [Point]) -> Bool {
+  for i, from in corners {
+    to = corners[(i + 1) % corners.size]
+    if from != to and other.all(point => turn(from, to, point) <= 0) { return true }
+  }
+
+  false
+}
+
+fn Bounds.of(points: [Point]) -> Bounds {
+  require not points.is_empty()
+
+  var low = points[0], high = points[0]
+  for point in points {
+    low = Point { x: min(low.x, point.x), y: min(low.y, point.y) }
+    high = Point { x: max(high.x, point.x), y: max(high.y, point.y) }
+  }
+
+  Bounds { low, high }
+}
+
+fn Bounds.overlaps(self, other: Bounds) -> Bool {
+  @low.x < other.high.x
+    and other.low.x < @high.x
+    and @low.y < other.high.y
+    and other.low.y < @high.y
+}
