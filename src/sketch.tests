@@ -9,3 +9,12 @@ pub type Near = Int where 0 <= it <= 4
 pub data Spot { x: Near, y: Near }
 
 pub fn Spot.point(self) -> Point { at(@x, @y) }
+
+pub fn box(
+  left: Coordinate,
+  bottom: Coordinate,
+  right: Coordinate,
+  top: Coordinate,
+) -> List<Point> {
+  [at(left, bottom), at(right, bottom), at(right, top), at(left, top)]
+}

@@ -1,0 +1,77 @@
+// The solid things on the studio floor, which cameras stop for and cables bend around.
+
+import ./geometry { Length, Point, turn }
+import ./shape { Shape }
+
+// Something on the floor. Cameras and scenery are numbered by their places in the plan, from 0, and
+// a cable has its camera's number.
+pub type Thing = camera(Size) | cable(Size) | scenery(Size) | wall
+
+pub data Solid { thing: Thing, shape: Shape }
+
+pub type Floor { width: Length, depth: Length, pub readonly solids: List<Solid> = [] }
+
+pub fn Floor.new(width: Length, depth: Length) -> Floor { Floor { width, depth } }
+
+// Puts a thing on the floor, or moves it if it's there already.
+pub fn Floor.place(edit self, thing: Thing, take shape: Shape) {
+  match @solids.find_where(solid => solid.thing == thing) {
+    some(index) => @solids[index].shape = shape
+    none => @solids.push(Solid { thing, shape })
+  }
+}
+
+// Returns true if the point is at least `margin` from every wall.
+pub fn Floor.holds(self, point: Point, margin: Size) -> Bool {
+  margin <= point.x <= @width - margin and margin <= point.y <= @depth - margin
+}
+
+// Returns a solid thing that overlaps `area`, other than this camera itself.
+pub fn Floor.obstacle(self, camera: Size, area: [Point]) -> Thing? {
+  @solids.first_where(solid => solid.obstructs(camera, area))?.thing
+}
+
+fn Solid.obstructs(self, camera: Size, area: [Point]) -> Bool {
+  @thing != :camera(camera) and @shape.overlaps(area)
+}
+
+// Three points in a row on a cable. It turns at `corner`.
+pub data Bend { from: Point, corner: Point, to: Point }
+
+// Returns the floor that the cable would sweep if this bend were straightened, counterclockwise.
+pub fn Bend.area(self) -> [Point; 3] {
+  if turn(@from, @corner, @to) >= 0 { [@from, @corner, @to] } else { [@to, @corner, @from] }
+}
+
+// Returns what a camera's cable is bent around, if something stops this bend from straightening at
+// all.
+pub fn Floor.snag(self, camera: Size, bend: Bend) -> Thing? {
+  @solids.first_where(solid => {
+    solid.shape.corners.has(bend.corner) and solid.obstructs(camera, bend.area())
+  })?.thing
+}
+
+// Returns the corners that a camera's cable catches on if the bend is pulled tight, in order.
+pub fn Floor.corners_in_the_way(self, camera: Size, bend: Bend) -> List<Point> {
+  area = bend.area()
+  var inside = List<Point>()
+  for solid in @solids {
+    if solid.obstructs(camera, area) {
+      inside.append(solid.shape.corners.filter(corner => is_in_triangle(area, corner)))
+    }
+  }
+
+  if inside.is_empty() { return [] }
+
+  // The tight cable and the straight line between its ends enclose all of those corners.
+  var outline = Shape.around(inside + [bend.from, bend.to]).corners
+  if turn(bend.from, bend.corner, bend.to) < 0 { outline.reverse() }
+  outline.rotate_left(outline.find(bend.from) else panic("a bend's end is on the outline"))
+  outline[1..outline.size - 1]
+}
+
+// A point on the edge counts.
+fn is_in_triangle(triangle: [Point; 3], point: Point) -> Bool {
+  [a, b, c] = triangle
+  turn(a, b, point) >= 0 and turn(b, c, point) >= 0 and turn(c, a, point) >= 0
+}
