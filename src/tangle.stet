@@ -102,3 +102,116 @@ fn Tangle.form(edit self, camera: Size, meeting: Meeting, frame: Size) {
     cleared: none,
   })
 }
+
+// Lays more cable, from its end to `to`. The camera rolls there first, so the way has to be clear
+// of other cables.
+pub fn Tangle.extend(edit self, camera: Size, to: Point) { @paths[camera].push(to) }
+
+// What a drag does to a crossing, which is given by its number.
+type Change = slides(Size, Meeting) | clears(Size) | forms(Meeting)
+
+// Drags point `corner` of a camera's cable away, so that the cable goes by `via` instead. It comes
+// to lie on top of any cable that it sweeps over. Returns false, and changes nothing, if that would
+// pull it out from under another cable.
+pub fn Tangle.reroute(edit self, camera: Size, corner: Size, via: [Point], frame: Size) -> Bool {
+  require camera < @paths.size and 1 <= corner < @paths[camera].size - 1
+
+  changes = @changes(camera, corner, via) else return false
+  @paths[camera].replace_range(corner, corner + 1, via)
+  for edit crossing in @crossings { crossing.renumber(camera, corner, via.size - 1) }
+  for change in changes {
+    match change {
+      :slides(number, meeting) => @crossings[number].slide(camera, meeting)
+      :clears(number) => @crossings[number].cleared = frame
+      :forms(meeting) => @form(camera, meeting, frame)
+    }
+  }
+
+  true
+}
+
+// A place where another cable crosses the edge of the floor that a drag sweeps. On the old path
+// that's a crossing which has a number, and on the new path it has none yet.
+data Passage { meeting: Meeting, number: Size? }
+
+// Returns what a drag would do to the crossings, or none if it would move a pinned stretch.
+fn Tangle.changes(self, camera: Size, corner: Size, via: [Point]) -> List<Change>? {
+  path = @paths[camera]
+  first = corner - 1
+  var found = @meetings(camera, first, [path[first]] + via + [path[corner + 1]])
+  var changes = List<Change>(), passages = List<Passage>()
+  for number, crossing in @crossings {
+    meeting = crossing.seen_from(camera) else continue
+    if crossing.cleared is not none or not first <= meeting.segment <= corner { continue }
+
+    // The first segment keeps its start, and with it any cable that it still crosses.
+    kept = found.find_where(new => new.segment == first and new.other == meeting.other)
+    if meeting.segment == first and kept is some(index) {
+      changes.push(:slides(number, found.remove(index)))
+    } else if crossing.lower.camera == camera {
+      return none
+    } else {
+      passages.push(Passage { meeting, number })
+    }
+  }
+
+  passages.append(found.map(meeting => Passage { meeting, number: none }))
+  changes + @follow(passages)
+}
+
+// Follows each other cable from its camera, which is never in the swept floor, so that it goes in
+// and out by turns. One that's left over goes in and ends at its outlet.
+fn Tangle.follow(self, take passages: List<Passage>) -> List<Change> {
+  passages.sort_by(passage => {
+    other = passage.meeting.other
+    (other.camera, -other.segment, -@segment(other).progress(passage.meeting.at))
+  })
+
+  var changes = List<Change>()
+  for along_cable in passages.chunks_by(passage => passage.meeting.other.camera) {
+    for visit in along_cable.chunks(2) { changes.append(changes_for_visit(visit)) }
+  }
+
+  changes
+}
+
+// A cable that runs from the old path to the new one carries its crossing along. Otherwise the drag
+// has come off it, or has gone onto it.
+fn changes_for_visit(visit: [Passage]) -> List<Change> {
+  if visit is [a, b] {
+    if a.number is some(number) and b.number is none { return [:slides(number, b.meeting)] }
+    if b.number is some(number) and a.number is none { return [:slides(number, a.meeting)] }
+  }
+
+  visit.map(passage => if passage.number is some(number) {
+    Change.clears(number)
+  } else {
+    :forms(passage.meeting)
+  })
+}
+
+fn Crossing.seen_from(self, camera: Size) -> Meeting? {
+  if @upper.camera == camera {
+    return Meeting { segment: @upper.segment, other: @lower, at: @at }
+  }
+
+  if @lower.camera == camera {
+    return Meeting { segment: @lower.segment, other: @upper, at: @at }
+  }
+
+  none
+}
+
+// Keeps up with a cable that has gained or lost segments at `corner`.
+fn Crossing.renumber(edit self, camera: Size, corner: Size, gained: Int) {
+  if @cleared is not none { return }
+  if @upper.camera == camera and @upper.segment > corner { @upper.segment += gained }
+  if @lower.camera == camera and @lower.segment > corner { @lower.segment += gained }
+}
+
+fn Crossing.slide(edit self, camera: Size, meeting: Meeting) {
+  is_upper = @upper.camera == camera
+  @upper.segment = if is_upper { meeting.segment } else { meeting.other.segment }
+  @lower.segment = if is_upper { meeting.other.segment } else { meeting.segment }
+  @at = meeting.at
+}

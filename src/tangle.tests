@@ -27,3 +27,52 @@ test "a cable's pin is the crossing nearest its camera in which it's underneath"
   expect tangle.crossings[tangle.pin(0) else panic("it's pinned")].at == at(60, 50)
   expect tangle.pin(1) is none
 }
+
+// Camera 0's cable is a roof over (50, 100), which is then pulled flat along y = 0 in frame 7.
+fn flattened_across(other: Path) -> Tangle {
+  var tangle = Tangle.new([[at(0, 0), at(50, 100), at(100, 0)], other], [1, 0])
+  expect tangle.reroute(0, 1, [], 7)
+  tangle
+}
+
+test "a crossing slides along the lower cable, around its bends, and keeps its number" {
+  tangle = flattened_across([at(0, 50), at(60, 50), at(60, -20)])
+  expect tangle.standing() == [(0, 1, at(60, 0))]
+  expect tangle.crossings is [Crossing { formed: 0, lower: Strand { segment: 1, .. }, .. }]
+}
+
+test "a cable that's dragged onto a loop of another lies on top of it twice" {
+  tangle = flattened_across([at(30, -20), at(50, 20), at(70, -20)])
+  expect tangle.standing() == [(0, 1, at(60, 0)), (0, 1, at(40, 0))]
+  expect tangle.crossings.all(crossing => crossing.formed == 7)
+}
+
+test "both crossings clear when it's dragged off a loop" {
+  tangle = flattened_across([at(0, 50), at(100, 50)])
+  expect tangle.crossings.map(crossing => crossing.cleared) == [7, 7]
+}
+
+test "one crossing forms or clears as it's dragged over an outlet in the floor" {
+  expect flattened_across([at(50, 20), at(50, -20)]).standing() == [(0, 1, at(50, 0))]
+  expect flattened_across([at(50, 20), at(0, 20)]).crossings is [Crossing { cleared: some(7), .. }]
+}
+
+test "a cable isn't dragged from under another" {
+  var tangle = Tangle.new([[at(0, 0), at(50, 100), at(100, 0)], eastward], [0, 1])
+  before = tangle
+  expect not tangle.reroute(0, 1, [], 7)
+  expect tangle == before
+}
+
+test "a cable stays underneath while the part beyond its pin is dragged" {
+  var tangle = Tangle.new([[at(0, 0), at(80, 80), at(100, 0)], northward], [0, 1])
+  expect tangle.reroute(0, 1, [at(40, 40)], 7)
+  expect tangle.standing() == [(1, 0, at(30, 30))] and tangle.crossings.size == 1
+}
+
+test "a crossing further along keeps to its segment" {
+  var tangle =
+    Tangle.new([[at(0, 0), at(5, 9), at(10, 0), at(20, 0), at(40, 20)], northward], [1, 0])
+  expect tangle.reroute(0, 1, [], 7)
+  expect tangle.crossings[0].upper == Strand { camera: 0, segment: 2 }
+}
