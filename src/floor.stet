@@ -38,6 +38,12 @@ fn Solid.obstructs(self, camera: Size, area: [Point]) -> Bool {
 // Three points in a row on a cable. It turns at `corner`.
 pub data Bend { from: Point, corner: Point, to: Point }
 
+pub fn Bend.of(path: [Point], corner: Size) -> Bend {
+  require 1 <= corner < path.size - 1
+
+  Bend { from: path[corner - 1], corner: path[corner], to: path[corner + 1] }
+}
+
 // Returns the floor that the cable would sweep if this bend were straightened, counterclockwise.
 pub fn Bend.area(self) -> [Point; 3] {
   if turn(@from, @corner, @to) >= 0 { [@from, @corner, @to] } else { [@to, @corner, @from] }

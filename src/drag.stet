@@ -1,0 +1,110 @@
+// How a cable follows its camera. It's paid out from a coil at the camera while that lasts. After
+// that the cable on the floor is pulled straighter, from the camera backward, to win more.
+
+import ./floor { Bend, Floor }
+import ./geometry {
+  Length, Point, Segment, micrometers, micrometers_per_millimeter, path_micrometers, turn,
+}
+import ./tangle { Tangle }
+
+// A pulled cable peels off the line that it lay on about this many millimeters at a time, so it
+// doesn't jump across the floor to win slack that isn't needed yet.
+const first_peel = 250
+
+// A pinned cable stays put for this many millimeters beyond the crossing.
+const pinned_stretch = 50
+
+// A peel has to win this many micrometers, so that pulling soon comes to an end.
+const least_gain = 1000
+
+// Who is pulling on a cable, where, and in which frame.
+pub data Pull { camera: Size, floor: read Floor, frame: Size }
+
+pub fn fits(path: [Point], length: Length) -> Bool {
+  path_micrometers(path) <= length * micrometers_per_millimeter
+}
+
+// Lays cable behind a camera that has rolled along `leg` as far as `to`.
+pub fn Pull.pay_out(self, edit tangle: Tangle, leg: Segment, to: Point) {
+  tangle.extend(@camera, to)
+  corner = tangle.paths[@camera].size - 2
+  if corner == 0 { return }
+
+  // A straight run is kept as one segment. As many short ones, each rounded to the millimeter, it
+  // would zigzag and use up too much cable.
+  bend = Bend.of(tangle.paths[@camera], corner)
+  if continues(leg, bend) and @floor.obstacle(@camera, bend.area()) is none {
+    _ = tangle.reroute(@camera, corner, [], @frame)
+  }
+}
+
+// Returns true if the bend runs forward along the leg, to within a millimeter.
+fn continues(leg: Segment, bend: Bend) -> Bool {
+  turn(leg.from, leg.to, bend.from).abs() <= leg.millimeters()
+    and leg.progress(bend.from) <= leg.progress(bend.corner)
+}
+
+// Pulls until no more than `length` is on the floor. Returns false if the cable goes tight first.
+pub fn Pull.drag(self, edit tangle: Tangle, length: Length) -> Bool {
+  while not fits(tangle.paths[@camera], length) {
+    if not @ease_nearest_bend(edit tangle) { return false }
+  }
+
+  true
+}
+
+// Each call that returns true has made the cable shorter, or left it as long with fewer points.
+fn Pull.ease_nearest_bend(self, edit tangle: Tangle) -> Bool {
+  pin = tangle.pin(@camera).map(number => tangle.crossings[number])
+  first_corner = if pin is some(crossing) { crossing.lower.segment + 1 } else { 1 }
+  for corner in reverse first_corner..tangle.paths[@camera].size - 1 {
+    pinned_at = if corner == first_corner { pin?.at } else { none }
+    if @ease(edit tangle, corner, pinned_at) { return true }
+  }
+
+  false
+}
+
+// Cuts across one bend, by as little as wins some slack. The segment that leads to it may be
+// pinned.
+fn Pull.ease(self, edit tangle: Tangle, corner: Size, pinned_at: Point?) -> Bool {
+  bend = Bend.of(tangle.paths[@camera], corner)
+  if @floor.snag(@camera, bend) is not none { return false }
+
+  behind = Segment { from: bend.corner, to: pinned_at else bend.from }.millimeters()
+  var distance = first_peel
+  while distance * 2 <= behind {
+    if @peel(edit tangle, corner, distance) { return true }
+    distance *= 2
+  }
+
+  if pinned_at is none { return @straighten(edit tangle, corner) }
+  behind > pinned_stretch and @peel(edit tangle, corner, behind - pinned_stretch)
+}
+
+// Pulls the cable tight from `distance` millimeters before a bend to the point after it.
+fn Pull.peel(self, edit tangle: Tangle, corner: Size, distance: Size) -> Bool {
+  bend = Bend.of(tangle.paths[@camera], corner)
+  back = Segment { from: bend.corner, to: bend.from }
+  start = back.point_at(distance, back.millimeters())
+
+  // Rounding can put `start` just off the cable, and so move the stretch before it.
+  sliver = Bend { from: bend.from, corner: start, to: bend.corner }
+  if @floor.obstacle(@camera, sliver.area()) is not none { return false }
+
+  via = [start] + @floor.corners_in_the_way(@camera, Bend { ..bend, from: start })
+  gain(bend, via) >= least_gain and tangle.reroute(@camera, corner, via, @frame)
+}
+
+// Pulls the cable tight between the points on either side of a bend.
+fn Pull.straighten(self, edit tangle: Tangle, corner: Size) -> Bool {
+  bend = Bend.of(tangle.paths[@camera], corner)
+  via = @floor.corners_in_the_way(@camera, bend)
+  (via.is_empty() or gain(bend, via) > 0) and tangle.reroute(@camera, corner, via, @frame)
+}
+
+// Returns the micrometers that are won by going by `via` in place of the bend's corner.
+fn gain(bend: Bend, via: [Point]) -> Int {
+  before = micrometers(bend.from, bend.corner) + micrometers(bend.corner, bend.to)
+  before - path_micrometers([bend.from] + via + [bend.to])
+}

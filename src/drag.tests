@@ -1,0 +1,64 @@
+import ./shape { Shape }
+import ./sketch { at, box }
+import ./tangle { Crossing, Path }
+
+const empty = Floor.new(10_000, 10_000)
+
+// This is 7,000 mm long, and its ends are 5,000 mm apart.
+const elbow: Path = [at(0, 0), at(0, 3000), at(4000, 3000)]
+
+fn pull_on(floor: Floor) -> Pull { Pull { camera: 0, floor, frame: 1 } }
+
+test "a straight run is paid out as one segment, a millimeter at a time" {
+  var tangle = Tangle.new([elbow], [0])
+  leg = Segment { from: at(4000, 3000), to: at(4300, 3400) }
+  for done in 1..=500 {
+    pull_on(empty).pay_out(edit tangle, leg, leg.point_at(done, 500))
+  }
+
+  expect tangle.paths[0] == elbow + [leg.to]
+}
+
+test "a camera that backs along its cable doubles it" {
+  var tangle = Tangle.new([elbow], [0])
+  leg = Segment { from: at(4000, 3000), to: at(1000, 3000) }
+  for done in 1..=3 {
+    pull_on(empty).pay_out(edit tangle, leg, leg.point_at(done, 3))
+  }
+
+  expect tangle.paths[0] == elbow + [leg.to]
+}
+
+test "a cable is dragged no more than it needs to be" {
+  var tangle = Tangle.new([elbow], [0])
+  expect pull_on(empty).drag(edit tangle, 7000) and tangle.paths[0] == elbow
+  expect pull_on(empty).drag(edit tangle, 6900)
+  expect tangle.paths[0] == [at(0, 0), at(0, 2750), at(4000, 3000)]
+}
+
+test "a cable can be pulled straight, and no shorter" {
+  var tangle = Tangle.new([elbow], [0])
+  expect pull_on(empty).drag(edit tangle, 5000) and tangle.paths[0] == [at(0, 0), at(4000, 3000)]
+  expect not pull_on(empty).drag(edit tangle, 4999)
+}
+
+test "a cable goes tight around scenery, and slack behind that is pulled past it" {
+  var floor = empty, tangle = Tangle.new([elbow], [0])
+  floor.place(:scenery(0), Shape.around(box(1500, 0, 2500, 2000)))
+  expect pull_on(floor).drag(edit tangle, 5193) and not pull_on(floor).drag(edit tangle, 5192)
+  expect tangle.paths[0] == [at(0, 0), at(1500, 2000), at(4000, 3000)]
+}
+
+test "only the slack on the camera's side of a pin can be won" {
+  var tangle = Tangle.new([elbow, [at(-500, 1000), at(100, 1000)]], [0, 1])
+  expect not pull_on(empty).drag(edit tangle, 5000)
+  expect tangle.paths[0] == [at(0, 0), at(0, 1050), at(4000, 3000)]
+  expect tangle.crossings.size == 1 and tangle.pin(0) == 0
+}
+
+test "a doubled cable is recovered on the camera's side of a pin" {
+  doubled: Path = [at(0, 0), at(3000, 0), at(2000, 0)]
+  var tangle = Tangle.new([doubled, [at(1000, -500), at(1000, 500)]], [0, 1])
+  expect pull_on(empty).drag(edit tangle, 2000)
+  expect tangle.crossings is [Crossing { cleared: none, .. }]
+}
