@@ -17,6 +17,14 @@ pub fn Shape.around(points: [Point]) -> Shape {
   Shape { corners, bounds: Bounds.of(points) }
 }
 
+// Returns the shape with this outline, or none if that has a dent or no area.
+pub fn Shape.of_outline(outline: [Point]) -> Shape? {
+  if outline.is_empty() { return none }
+  shape = Shape.around(outline)
+  if shape.corners.size < 3 or outline.any(point => shape.surrounds(point)) { return none }
+  shape
+}
+
 // Returns the corners on the way from the first point to the last, without the last.
 fn half_hull(sorted: [Point]) -> List<Point> {
   var chain = List<Point>()

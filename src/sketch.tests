@@ -1,6 +1,7 @@
-// Short ways to write geometry in tests.
+// Short ways to write geometry and plans in tests.
 
-import ./geometry { Coordinate, Point }
+import ./geometry { Coordinate, Length, Point }
+import ./plan { Cable, Camera, Plan }
 
 pub fn at(x: Coordinate, y: Coordinate) -> Point { Point { x, y } }
 
@@ -17,4 +18,15 @@ pub fn box(
   top: Coordinate,
 ) -> List<Point> {
   [at(left, bottom), at(right, bottom), at(right, top), at(left, top)]
+}
+
+// A camera with a radius of 400 mm, at the end of `path`, which is how its cable lies.
+pub fn camera_on(path: [Point], length: Length) -> Camera {
+  cable = Cable { outlet: path[0], length, route: path[1..path.size - 1], layer: 0 }
+  Camera { position: path[path.size - 1], radius: 400, cable }
+}
+
+// A bare floor that's 10 m square, at 25 frames a second.
+pub fn plan_for(cameras: [Camera]) -> Plan {
+  Plan { width: 10_000, depth: 10_000, frames_per_second: 25, scenery: [], cameras }
 }
