@@ -70,6 +70,15 @@ pub fn Shape.overlaps(self, other: [Point]) -> Bool {
     and not has_edge_facing(other, @corners)
 }
 
+// Returns true if the path that visits these points in order goes inside the shape.
+pub fn Shape.overlaps_path(self, path: [Point]) -> Bool {
+  for i in 1..path.size {
+    if @overlaps(path[i - 1..=i]) { return true }
+  }
+
+  false
+}
+
 // Two convex shapes are apart just when one has an edge with all of the other outside it.
 fn has_edge_facing(corners: [Point], other: [Point]) -> Bool {
   for i, from in corners {

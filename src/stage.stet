@@ -1,9 +1,9 @@
 // The cameras and their cables on the floor. Every roll of a camera goes through here.
 
-import ./drag { fits }
+import ./drag { Pull, fits }
 import ./floor { Floor, Thing }
-import ./geometry { Length, Point }
-import ./plan { BadPlan, Camera, Clash, Plan }
+import ./geometry { Length, Point, Segment }
+import ./plan { BadPlan, Camera, Clash, Frame, Plan }
 import ./shape { Shape, octagon }
 import ./tangle { Path, Tangle }
 
@@ -68,14 +68,57 @@ fn starting_path(camera: Camera) -> Path {
 
 fn cable_obstacle(floor: Floor, camera: Size, path: [Point]) -> Thing? {
   if not path.all(point => floor.holds(point, 0)) { return :wall }
-  for i in 1..path.size {
-    if floor.obstacle(camera, path[i - 1..=i]) is some(thing) { return thing }
-  }
-
-  none
+  floor.solids.first_where(solid => {
+    solid.thing != :camera(camera) and solid.shape.overlaps_path(path)
+  })?.thing
 }
 
 pub fn Stage.position(self, camera: Size) -> Point {
   path = @tangle.paths[camera]
   path[path.size - 1]
+}
+
+// Why a camera can't roll any further.
+pub type Stop =
+  | blocked(Thing)
+  | out_of_cable
+  | pinned(Size)  // The cable would reach, but for the crossing with this number.
+
+// Rolls a camera straight to `to`, which is further along `leg`, and brings its cable with it. If
+// it can't get all the way, nothing changes, and the result says why.
+pub fn Stage.roll(edit self, camera: Size, leg: Segment, to: Point, frame: Frame) -> Stop? {
+  require camera < @rigs.size
+
+  if @obstacle_on_way(camera, to) is some(thing) { return :blocked(thing) }
+
+  rig = @rigs[camera]
+  pull = Pull { camera, floor: @floor, frame }
+  var draft = copy @tangle
+  pull.pay_out(edit draft, leg, to)
+  if not pull.drag(edit draft, rig.cable_length) { return why_tight(pull, draft, rig.cable_length) }
+
+  @tangle = draft
+  @floor.place(:camera(camera), Shape.around(octagon(to, rig.radius)))
+  none
+}
+
+// Looks at all the floor that the pedestal would sweep, so no speed can carry it over anything.
+fn Stage.obstacle_on_way(self, camera: Size, to: Point) -> Thing? {
+  radius = @rigs[camera].radius
+  if not @floor.holds(to, radius) { return :wall }
+
+  swept = Shape.around(octagon(@position(camera), radius)[..] + octagon(to, radius))
+  if @floor.obstacle(camera, swept.corners) is some(thing) { return thing }
+  for other, path in @tangle.paths {
+    if other != camera and swept.overlaps_path(path) { return :cable(other) }
+  }
+
+  none
+}
+
+// A pin is to blame only if the cable would reach with the other cables lifted away.
+fn why_tight(pull: Pull, tangle: Tangle, length: Length) -> Stop {
+  pin = tangle.pin(pull.camera) else return :out_of_cable
+  var alone = tangle.with_only(pull.camera)
+  if pull.drag(edit alone, length) { :pinned(pin) } else { :out_of_cable }
 }

@@ -39,6 +39,13 @@ pub fn Tangle.new(take paths: List<Path>, layers: [Int]) -> Tangle {
   tangle
 }
 
+// Returns how things would be if every other cable were wound back to its outlet.
+pub fn Tangle.with_only(self, camera: Size) -> Tangle {
+  var paths: List<Path> = @paths.map(path => [path[0]])
+  paths[camera] = @paths[camera]
+  Tangle { paths }
+}
+
 // Returns the number of the crossing nearest the camera in which its cable is underneath.
 pub fn Tangle.pin(self, camera: Size) -> Size? {
   var nearest: Size? = none, furthest_along = (0, 0)
