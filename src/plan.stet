@@ -6,7 +6,7 @@ import ./geometry { Length, Point }
 // A frame of video. A rehearsal starts at frame 0.
 pub type Frame = Size
 
-pub type FrameRate = Int where it >= 1
+pub type FrameRate = Size where it >= 1
 
 // Everything that's needed for one rehearsal.
 pub data Plan {
@@ -26,6 +26,16 @@ pub data Camera {
   position: Point,  // Where it starts.
   radius: Length,
   cable: Cable,
+  moves: List<Move>,  // It makes these in order.
+}
+
+// A roll through each point of `route` in turn, in straight lines. The camera sets off from frame
+// `start`, or once its previous move is over, and should be at the last point by frame `due`.
+pub data Move {
+  start: Frame,
+  due: Frame,
+  speed: Length,  // Millimeters a second.
+  route: List<Point>,
 }
 
 // A camera's cable. Whatever isn't on the floor at the start is coiled at the camera.

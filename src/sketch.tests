@@ -1,7 +1,7 @@
 // Short ways to write geometry and plans in tests.
 
 import ./geometry { Coordinate, Length, Point }
-import ./plan { Cable, Camera, Plan }
+import ./plan { Cable, Camera, Frame, Move, Plan }
 
 pub fn at(x: Coordinate, y: Coordinate) -> Point { Point { x, y } }
 
@@ -21,9 +21,14 @@ pub fn box(
 }
 
 // A camera with a radius of 400 mm, at the end of `path`, which is how its cable lies.
-pub fn camera_on(path: [Point], length: Length) -> Camera {
+pub fn camera_on(path: [Point], length: Length, moves: [Move] = []) -> Camera {
   cable = Cable { outlet: path[0], length, route: path[1..path.size - 1], layer: 0 }
-  Camera { position: path[path.size - 1], radius: 400, cable }
+  Camera { position: path[path.size - 1], radius: 400, cable, moves }
+}
+
+// A move at a meter a second, which is 40 mm a frame.
+pub fn roll(start: Frame, due: Frame, route: [Point]) -> Move {
+  Move { start, due, speed: 1000, route }
 }
 
 // A bare floor that's 10 m square, at 25 frames a second.

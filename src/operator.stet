@@ -1,0 +1,73 @@
+// Takes one camera through its moves, a frame at a time.
+
+import ./geometry { Point, Segment }
+import ./plan { Frame, FrameRate, Move }
+import ./stage { Stage, Stop }
+
+pub type Operator {
+  camera: Size,
+  pub readonly moves: List<Move>,
+  pub readonly arrivals: List<Frame> = [],  // The frame in which each finished move ended.
+  pub readonly stop: Stop? = none,  // What held the camera back in the latest frame.
+  waypoint: Size = 0,  // The point of the current move's route that it's heading for.
+  leg_start: Point,
+  leg_done: Size = 0,  // Millimeters.
+  carry: Size = 0,     // What's left over from dividing the speed among frames.
+}
+
+pub fn Operator.new(camera: Size, position: Point, moves: [Move]) -> Operator {
+  Operator { camera, moves, leg_start: position }
+}
+
+pub fn Operator.is_finished(self) -> Bool { @arrivals.size == @moves.size }
+
+// Rolls the camera from where it was in the frame before to where it is in `frame`. One that's
+// stopped waits where it is, and tries again in the next frame.
+pub fn Operator.work(edit self, edit stage: Stage, frame: Frame, rate: FrameRate) {
+  move = @moves.get(@arrivals.size) else return
+  if frame <= move.start { return }
+
+  allowance = @carry + move.speed
+  @carry = allowance % rate
+  var left = allowance / rate
+  while move.route.get(@waypoint) is some(to) {
+    leg = Segment { from: @leg_start, to }
+    distance = min(left, leg.millimeters() - @leg_done)
+    @stop = @roll(edit stage, leg, distance, frame)
+    if @stop is not none {
+      // However slow it is, it then tries a millimeter in every frame, so `stop` is never stale.
+      @carry = rate - 1
+      return
+    }
+
+    if @leg_done < leg.millimeters() { return }
+    left -= distance
+    (@waypoint, @leg_start, @leg_done) = (@waypoint + 1, to, 0)
+  }
+
+  @arrivals.push(frame)
+  (@waypoint, @carry) = (0, 0)
+}
+
+// Rolls `distance` further along the leg, or else to the last millimeter that it can reach.
+fn Operator.roll(
+  edit self,
+  edit stage: Stage,
+  leg: Segment,
+  distance: Size,
+  frame: Frame,
+) -> Stop? {
+  goal = @leg_done + distance
+  var stride = distance
+  while @leg_done < goal {
+    stride = min(stride, goal - @leg_done)
+    to = leg.point_at(@leg_done + stride, leg.millimeters())
+    match stage.roll(@camera, leg, to, frame) {
+      none => @leg_done += stride
+      some(stop) if stride == 1 => return stop
+      some(_) => stride /= 2
+    }
+  }
+
+  none
+}
