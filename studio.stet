@@ -1,3 +1,89 @@
-// Rehearses wheeled camera moves with trailing cables.
+// Rehearses wheeled camera moves with trailing cables. Lengths are in millimeters, and times are in
+// frames of video.
 
 pub module
+
+import ./src/floor
+import ./src/geometry
+import ./src/operator { Operator }
+import ./src/plan
+import ./src/stage { Stage }
+import ./src/tangle
+
+pub type Coordinate = geometry.Coordinate
+pub type Length = geometry.Length
+pub type Point = geometry.Point
+pub type Frame = plan.Frame
+pub type FrameRate = plan.FrameRate
+pub type Plan = plan.Plan
+pub type Scenery = plan.Scenery
+pub type Camera = plan.Camera
+pub type Cable = plan.Cable
+pub type Move = plan.Move
+pub type BadPlan = plan.BadPlan
+pub type Clash = plan.Clash
+pub type Thing = floor.Thing
+pub type Strand = tangle.Strand
+pub type Crossing = tangle.Crossing
+
+// A plan that's being played through. It only goes forward, so to go back, start another.
+pub type Rehearsal { plan: Plan, frame: Frame = 0, stage: Stage, operators: List<Operator> }
+
+// Where a camera and its cable are.
+pub data CameraState {
+  position: Point,
+  cable: List<Point>,     // From the outlet to the camera. Segment n runs from point n to the next.
+  coiled: Int,            // Millimeters of cable that haven't been paid out.
+  arrivals: List<Frame>,  // The frame in which each finished move ended.
+}
+
+// Starts a rehearsal at frame 0.
+export fn Rehearsal.new(take plan: Plan) -> Rehearsal fails BadPlan {
+  stage = Stage.new(plan)
+  operators = List.filled_by(plan.cameras.size, index => {
+    Operator.new(index, plan.cameras[index].position, plan.cameras[index].moves)
+  })
+
+  Rehearsal { plan, stage, operators }
+}
+
+// Says what's wrong with a plan, in English.
+export fn explain(problem: BadPlan) -> Text { "{problem}" }
+
+// Plays up to `frame`. It does nothing if the rehearsal is already that far on.
+export fn Rehearsal.play_to(edit self, frame: Frame) {
+  while @frame < frame { @step() }
+}
+
+// Plays until every camera has finished its moves or is stuck for good.
+export fn Rehearsal.play_to_end(edit self) {
+  while not @is_over() { @step() }
+}
+
+// Returns true if no camera will move again.
+export fn Rehearsal.is_over(self) -> Bool {
+  @operators.all(operator => operator.is_at_rest(@frame))
+}
+
+// Cameras take turns within a frame, so the earlier of two gets a place that both want.
+fn Rehearsal.step(edit self) {
+  @frame += 1
+  for edit operator in @operators { operator.work(edit @stage, @frame, @plan.frames_per_second) }
+}
+
+// Returns the frame that the rehearsal has reached.
+export fn Rehearsal.current_frame(self) -> Frame { @frame }
+
+// Returns the cameras as they are now, in the plan's order.
+export fn Rehearsal.cameras(self) -> List<CameraState> {
+  List.filled_by(@operators.size, camera => CameraState {
+    position: @stage.position(camera),
+    cable: @stage.tangle.paths[camera],
+    coiled: @stage.coiled(camera),
+    arrivals: @operators[camera].arrivals,
+  })
+}
+
+// Returns every crossing so far, oldest first, including those that have cleared. A crossing keeps
+// its place in this list.
+export fn Rehearsal.crossings(self) -> List<Crossing> { @stage.tangle.crossings }

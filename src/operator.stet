@@ -9,6 +9,7 @@ pub type Operator {
   pub readonly moves: List<Move>,
   pub readonly arrivals: List<Frame> = [],  // The frame in which each finished move ended.
   pub readonly stop: Stop? = none,  // What held the camera back in the latest frame.
+  last_rolled: Frame? = none,  // The latest frame in which it made any headway.
   waypoint: Size = 0,  // The point of the current move's route that it's heading for.
   leg_start: Point,
   leg_done: Size = 0,  // Millimeters.
@@ -20,6 +21,11 @@ pub fn Operator.new(camera: Size, position: Point, moves: [Move]) -> Operator {
 }
 
 pub fn Operator.is_finished(self) -> Bool { @arrivals.size == @moves.size }
+
+// Returns true if, as of `frame`, it will never move again unless another camera does.
+pub fn Operator.is_at_rest(self, frame: Frame) -> Bool {
+  (@is_finished() or @stop is not none) and @last_rolled != frame
+}
 
 // Rolls the camera from where it was in the frame before to where it is in `frame`. One that's
 // stopped waits where it is, and tries again in the next frame.
@@ -63,7 +69,7 @@ fn Operator.roll(
     stride = min(stride, goal - @leg_done)
     to = leg.point_at(@leg_done + stride, leg.millimeters())
     match stage.roll(@camera, leg, to, frame) {
-      none => @leg_done += stride
+      none => (@leg_done, @last_rolled) = (@leg_done + stride, frame)
       some(stop) if stride == 1 => return stop
       some(_) => stride /= 2
     }

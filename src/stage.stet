@@ -2,7 +2,7 @@
 
 import ./drag { Pull, fits }
 import ./floor { Floor, Thing }
-import ./geometry { Length, Point, Segment }
+import ./geometry { Length, Point, Segment, micrometers_per_millimeter, path_micrometers }
 import ./plan { BadPlan, Camera, Clash, Frame, Plan }
 import ./shape { Shape, octagon }
 import ./tangle { Path, Tangle }
@@ -76,6 +76,12 @@ fn cable_obstacle(floor: Floor, camera: Size, path: [Point]) -> Thing? {
 pub fn Stage.position(self, camera: Size) -> Point {
   path = @tangle.paths[camera]
   path[path.size - 1]
+}
+
+// Returns the whole millimeters of a camera's cable that aren't on the floor.
+pub fn Stage.coiled(self, camera: Size) -> Int {
+  laid = path_micrometers(@tangle.paths[camera]).ceil_div(micrometers_per_millimeter)
+  @rigs[camera].cable_length - laid
 }
 
 // Why a camera can't roll any further.
