@@ -5,9 +5,10 @@ pub module
 
 import ./src/floor
 import ./src/geometry
+import ./src/journal { Journal }
 import ./src/operator { Operator }
 import ./src/plan
-import ./src/stage { Stage }
+import ./src/stage { Stage, Stop }
 import ./src/tangle
 
 pub type Coordinate = geometry.Coordinate
@@ -25,9 +26,17 @@ pub type Clash = plan.Clash
 pub type Thing = floor.Thing
 pub type Strand = tangle.Strand
 pub type Crossing = tangle.Crossing
+pub type Concern = journal.Concern
+pub type Warning = journal.Warning
 
 // A plan that's being played through. It only goes forward, so to go back, start another.
-pub type Rehearsal { plan: Plan, frame: Frame = 0, stage: Stage, operators: List<Operator> }
+pub type Rehearsal {
+  plan: Plan,
+  frame: Frame = 0,
+  stage: Stage,
+  operators: List<Operator>,
+  journal: Journal,
+}
 
 // Where a camera and its cable are.
 pub data CameraState {
@@ -44,7 +53,9 @@ export fn Rehearsal.new(take plan: Plan) -> Rehearsal fails BadPlan {
     Operator.new(index, plan.cameras[index].position, plan.cameras[index].moves)
   })
 
-  Rehearsal { plan, stage, operators }
+  var rehearsal = Rehearsal { plan, stage, operators, journal: Journal.new() }
+  rehearsal.note_concerns()
+  rehearsal
 }
 
 // Says what's wrong with a plan, in English.
@@ -55,20 +66,37 @@ export fn Rehearsal.play_to(edit self, frame: Frame) {
   while @frame < frame { @step() }
 }
 
-// Plays until every camera has finished its moves or is stuck for good.
+// Plays until the rehearsal is over.
 export fn Rehearsal.play_to_end(edit self) {
   while not @is_over() { @step() }
 }
 
-// Returns true if no camera will move again.
-export fn Rehearsal.is_over(self) -> Bool {
-  @operators.all(operator => operator.is_at_rest(@frame))
-}
+// Returns true once every camera has finished or is stuck for good, and no new warning can come.
+export fn Rehearsal.is_over(self) -> Bool { @operators.all(operator => operator.is_over(@frame)) }
 
 // Cameras take turns within a frame, so the earlier of two gets a place that both want.
 fn Rehearsal.step(edit self) {
   @frame += 1
   for edit operator in @operators { operator.work(edit @stage, @frame, @plan.frames_per_second) }
+  @note_concerns()
+}
+
+fn Rehearsal.note_concerns(edit self) {
+  for camera, operator in @operators {
+    if operator.stop is some(stop) { @journal.note(camera, concern_for(stop), @frame) }
+    for thing in @stage.snags(camera) { @journal.note(camera, :snagged(thing), @frame) }
+    for move in 0..operator.moves.size {
+      if operator.is_late(move, @frame) { @journal.note(camera, :late(move), @frame) }
+    }
+  }
+}
+
+fn concern_for(stop: Stop) -> Concern {
+  match stop {
+    :blocked(thing) => :blocked(thing)
+    :out_of_cable => :out_of_cable
+    :pinned(crossing) => :pinned(crossing)
+  }
 }
 
 // Returns the frame that the rehearsal has reached.
@@ -87,3 +115,6 @@ export fn Rehearsal.cameras(self) -> List<CameraState> {
 // Returns every crossing so far, oldest first, including those that have cleared. A crossing keeps
 // its place in this list.
 export fn Rehearsal.crossings(self) -> List<Crossing> { @stage.tangle.crossings }
+
+// Returns every warning so far, oldest first. One whose last frame is the current one may go on.
+export fn Rehearsal.warnings(self) -> List<Warning> { @journal.warnings }

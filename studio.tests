@@ -1,4 +1,4 @@
-import ./src/sketch { at, camera_on, plan_for, roll }
+import ./src/sketch { at, box, camera_on, plan_for, roll }
 
 fn played(plan: Plan) -> Rehearsal {
   var rehearsal = Rehearsal.new(plan)
@@ -58,3 +58,51 @@ test "a rehearsal ends even if a camera is stuck for good" {
 }
 
 test "an empty plan is over at once" { expect played(plan_for([])).current_frame() == 0 }
+
+// Returns the concern and the first and last frames of each of a camera's warnings.
+fn Rehearsal.warnings_for(self, camera: Size) -> List<(Concern, Int, Int)> {
+  own = @warnings().filter(warning => warning.camera == camera)
+  own.map(warning => (warning.concern, warning.first_frame, warning.last_frame))
+}
+
+// One camera, which needs 50 frames and 3,000 mm of cable for its move.
+fn lone(due: Frame, cable_length: Length) -> Plan {
+  plan_for([
+    camera_on([at(0, 5000), at(1000, 5000)], cable_length, [roll(0, due, [at(3000, 5000)])]),
+  ])
+}
+
+test "a move that ends in the frame when it's due isn't late" {
+  expect played(lone(50, 3000)).warnings().is_empty()
+  expect played(lone(49, 3000)).warnings_for(0) == [(:late(0), 49, 49)]
+  expect played(lone(0, 3000)).warnings_for(0) == [(:late(0), 0, 49)]
+}
+
+test "a camera that's stuck for good is played until it's late" {
+  expect played(lone(500, 2999)).warnings_for(0) == [(:out_of_cable, 50, 500), (:late(0), 500, 500)]
+}
+
+test "a camera that waits is told for how long, and for what" {
+  // It has its turn before camera 1 in frame 201, and then needs 41 frames for the last 1,632 mm.
+  warnings = played(in_the_way(at(4000, 7000))).warnings_for(0)
+  expect warnings == [(:blocked(:camera(1)), 60, 201), (:late(0), 100, 241)]
+}
+
+test "a pinned camera goes on once the upper cable has been dragged off" {
+  back = roll(400, 600, [at(6000, 9000)])
+  rehearsal = played(sweep([back], [roll(100, 300, [at(6000, 500)])]))
+  expect rehearsal.warnings_for(1) is [(:pinned(_), _, freed), (:late(0), 300, _)] and freed > 400
+  expect rehearsal.cameras()[1].position == at(6000, 500)
+}
+
+test "a cable that's dragged against scenery is snagged from then on" {
+  plan = Plan { ..sweep(), scenery: [Scenery { outline: box(3500, 2000, 4000, 3800) }] }
+  expect played(plan).warnings_for(0) is [(:snagged(:scenery(0)), _, last), ..] and last >= 100
+}
+
+test "a cable snags on a camera instead of passing under it" {
+  plan = plan_for([sweep().cameras[0], camera_on([at(3000, 0), at(3000, 3000)], 3000)])
+  rehearsal = played(plan)
+  expect rehearsal.warnings_for(0) is [(:snagged(:camera(1)), _, _), ..]
+  expect rehearsal.crossings().is_empty()
+}

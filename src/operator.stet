@@ -22,9 +22,19 @@ pub fn Operator.new(camera: Size, position: Point, moves: [Move]) -> Operator {
 
 pub fn Operator.is_finished(self) -> Bool { @arrivals.size == @moves.size }
 
-// Returns true if, as of `frame`, it will never move again unless another camera does.
-pub fn Operator.is_at_rest(self, frame: Frame) -> Bool {
-  (@is_finished() or @stop is not none) and @last_rolled != frame
+// Returns true if the camera didn't roll in `frame`, and has either finished, or is stopped and
+// already late for every move that's left.
+pub fn Operator.is_over(self, frame: Frame) -> Bool {
+  @last_rolled != frame
+    and (@is_finished() or @stop is not none)
+    and @moves[@arrivals.size..].all(move => move.due <= frame)
+}
+
+// Returns true if the move with this number should be over by `frame`, and isn't yet.
+pub fn Operator.is_late(self, move: Size, frame: Frame) -> Bool {
+  require move < @moves.size
+
+  move >= @arrivals.size and @moves[move].due <= frame
 }
 
 // Rolls the camera from where it was in the frame before to where it is in `frame`. One that's

@@ -1,7 +1,7 @@
 // The cameras and their cables on the floor. Every roll of a camera goes through here.
 
 import ./drag { Pull, fits }
-import ./floor { Floor, Thing }
+import ./floor { Bend, Floor, Thing }
 import ./geometry { Length, Point, Segment, micrometers_per_millimeter, path_micrometers }
 import ./plan { BadPlan, Camera, Clash, Frame, Plan }
 import ./shape { Shape, octagon }
@@ -82,6 +82,17 @@ pub fn Stage.position(self, camera: Size) -> Point {
 pub fn Stage.coiled(self, camera: Size) -> Int {
   laid = path_micrometers(@tangle.paths[camera]).ceil_div(micrometers_per_millimeter)
   @rigs[camera].cable_length - laid
+}
+
+// Returns what a camera's cable is bent around, once for each corner.
+pub fn Stage.snags(self, camera: Size) -> List<Thing> {
+  path = @tangle.paths[camera]
+  var things = List<Thing>()
+  for corner in 1..path.size - 1 {
+    if @floor.snag(camera, Bend.of(path, corner)) is some(thing) { things.push(thing) }
+  }
+
+  things
 }
 
 // Why a camera can't roll any further.

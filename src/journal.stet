@@ -1,0 +1,32 @@
+// The warnings so far. A concern that lasts for many frames in a row is one warning.
+
+import ./floor { Thing }
+import ./plan { Frame }
+
+// What's wrong for a camera.
+pub type Concern =
+  | blocked(Thing)  // It has stopped short of this.
+  | out_of_cable  // It has stopped because its cable is tight.
+  | pinned(Size)  // It has stopped because its cable is held down at the crossing with this number.
+  | snagged(Thing)  // Its cable is caught around a corner of this. It may still be rolling.
+  | late(Size)  // Its move with this number is due, and isn't over.
+
+// A concern that held in every frame from the first to the last, both included.
+pub data Warning { camera: Size, concern: Concern, first_frame: Frame, last_frame: Frame }
+
+pub type Journal {
+  pub readonly warnings: List<Warning> = [],
+  latest: Map<(Size, Concern), Size> = Map(),  // Where each concern's newest warning is.
+}
+
+pub fn Journal.new() -> Journal { Journal {} }
+
+// Records a concern. Frames have to be noted in order.
+pub fn Journal.note(edit self, camera: Size, concern: Concern, frame: Frame) {
+  if @latest.get((camera, concern)) is some(index) and @warnings[index].last_frame >= frame - 1 {
+    @warnings[index].last_frame = frame
+  } else {
+    @latest[(camera, concern)] = @warnings.size
+    @warnings.push(Warning { camera, concern, first_frame: frame, last_frame: frame })
+  }
+}
