@@ -10,6 +10,7 @@ import ./src/operator { Operator }
 import ./src/plan
 import ./src/stage { Stage, Stop }
 import ./src/tangle
+import ./src/view { equipment_in_view }
 
 pub type Coordinate = geometry.Coordinate
 pub type Length = geometry.Length
@@ -21,6 +22,8 @@ pub type Scenery = plan.Scenery
 pub type Camera = plan.Camera
 pub type Cable = plan.Cable
 pub type Move = plan.Move
+pub type Degrees = plan.Degrees
+pub type Shot = plan.Shot
 pub type BadPlan = plan.BadPlan
 pub type Clash = plan.Clash
 pub type Thing = floor.Thing
@@ -48,13 +51,15 @@ pub data CameraState {
 
 // Starts a rehearsal at frame 0.
 export fn Rehearsal.new(take plan: Plan) -> Rehearsal fails BadPlan {
+  plan.check_shots()
   stage = Stage.new(plan)
   operators = List.filled_by(plan.cameras.size, index => {
     Operator.new(index, plan.cameras[index].position, plan.cameras[index].moves)
   })
 
   var rehearsal = Rehearsal { plan, stage, operators, journal: Journal.new() }
-  rehearsal.note_concerns()
+  rehearsal.note_holdups()
+  rehearsal.note_sightings()
   rehearsal
 }
 
@@ -72,21 +77,34 @@ export fn Rehearsal.play_to_end(edit self) {
 }
 
 // Returns true once every camera has finished or is stuck for good, and no new warning can come.
-export fn Rehearsal.is_over(self) -> Bool { @operators.all(operator => operator.is_over(@frame)) }
+export fn Rehearsal.is_over(self) -> Bool {
+  @operators.all(operator => operator.is_over(@frame))
+    and @plan.shots.all(shot => shot.until <= @frame)
+}
 
 // Cameras take turns within a frame, so the earlier of two gets a place that both want.
 fn Rehearsal.step(edit self) {
   @frame += 1
   for edit operator in @operators { operator.work(edit @stage, @frame, @plan.frames_per_second) }
-  @note_concerns()
+  @note_holdups()
+  @note_sightings()
 }
 
-fn Rehearsal.note_concerns(edit self) {
+fn Rehearsal.note_holdups(edit self) {
   for camera, operator in @operators {
     if operator.stop is some(stop) { @journal.note(camera, concern_for(stop), @frame) }
     for thing in @stage.snags(camera) { @journal.note(camera, :snagged(thing), @frame) }
     for move in 0..operator.moves.size {
       if operator.is_late(move, @frame) { @journal.note(camera, :late(move), @frame) }
+    }
+  }
+}
+
+fn Rehearsal.note_sightings(edit self) {
+  for shot in @plan.shots {
+    if not shot.is_on_air(@frame) { continue }
+    for thing in equipment_in_view(@stage, shot) {
+      @journal.note(shot.camera, :sees(thing), @frame)
     }
   }
 }

@@ -1,4 +1,4 @@
-import ./src/sketch { at, box, camera_on, plan_for, roll }
+import ./src/sketch { at, box, camera_on, plan_for, roll, shot }
 
 fn played(plan: Plan) -> Rehearsal {
   var rehearsal = Rehearsal.new(plan)
@@ -105,4 +105,37 @@ test "a cable snags on a camera instead of passing under it" {
   rehearsal = played(plan)
   expect rehearsal.warnings_for(0) is [(:snagged(:camera(1)), _, _), ..]
   expect rehearsal.crossings().is_empty()
+}
+
+// Camera 1 rolls across camera 0's view. Its pedestal is in the wedge from frame 36 to frame 164.
+fn crossing_the_view(shots: [Shot]) -> Plan {
+  viewer = camera_on([at(0, 5000), at(1000, 5000)], 1000)
+  passer = camera_on([at(3010, 0), at(3010, 1000)], 9000, [roll(0, 200, [at(3010, 9000)])])
+  Plan { ..plan_for([viewer, passer]), shots }
+}
+
+fn sightings(shots: [Shot]) -> List<(Concern, Int, Int)> {
+  played(crossing_the_view(shots)).warnings_for(0)
+}
+
+const east = at(9000, 5000)
+
+test "equipment in view is a warning only while the viewer is on air" {
+  expect sightings([shot(0, 0, 300, east)]) == [(:sees(:camera(1)), 36, 164)]
+  expect sightings([shot(0, 0, 36, east), shot(0, 165, 300, east)]).is_empty()
+  expect sightings([shot(1, 0, 300, at(9000, 9000))]).is_empty()
+  expect sightings([shot(0, 90, 91, east), shot(0, 50, 60, east), shot(0, 70, 70, east)])
+    == [(:sees(:camera(1)), 50, 59), (:sees(:camera(1)), 90, 90)]
+}
+
+test "the first frame and a shot long after the last move are both checked" {
+  expect sightings([shot(0, 0, 1, at(3010, 1000))]) == [(:sees(:camera(1)), 0, 0)]
+  expect sightings([Shot { ..shot(0, 900, 910, east), floor_from: 1000 }])
+    == [(:sees(:cable(1)), 900, 909)]
+}
+
+test "a shot needs a camera, and can't run backward" {
+  expect Rehearsal.new(crossing_the_view([shot(2, 0, 9, east)])) fails :shot_without_camera(0)
+  expect Rehearsal.new(crossing_the_view([shot(0, 9, 8, east)])) fails :shot_backward(0)
+  expect explain(:shot_backward(0)) == "shots[0] ends before it begins"
 }

@@ -10,6 +10,7 @@ pub type Concern =
   | pinned(Size)  // It has stopped because its cable is held down at the crossing with this number.
   | snagged(Thing)  // Its cable is caught around a corner of this. It may still be rolling.
   | late(Size)  // Its move with this number is due, and isn't over.
+  | sees(Thing)  // It's on air, and has this camera or cable in view.
 
 // A concern that held in every frame from the first to the last, both included.
 pub data Warning { camera: Size, concern: Concern, first_frame: Frame, last_frame: Frame }

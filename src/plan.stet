@@ -8,6 +8,8 @@ pub type Frame = Size
 
 pub type FrameRate = Size where it >= 1
 
+pub type Degrees = Int where 1 <= it <= 179
+
 // Everything that's needed for one rehearsal.
 pub data Plan {
   width: Length,  // The floor runs from (0, 0) to (width, depth).
@@ -15,6 +17,7 @@ pub data Plan {
   frames_per_second: FrameRate,
   scenery: List<Scenery>,
   cameras: List<Camera>,
+  shots: List<Shot>,
 }
 
 // Something solid, such as a sofa. Its outline has to be convex, so give an L as two pieces. Pieces
@@ -47,6 +50,20 @@ pub data Cable {
   layer: Int,
 }
 
+// A time for which a camera is on air. Shots may be in any order, and may overlap, as in a split
+// screen. A break is a gap between them.
+pub data Shot {
+  camera: Size,
+  from: Frame,          // The first frame on air.
+  until: Frame,         // The first frame that's no longer on air.
+  subject: Point,       // The camera keeps this in the middle of the picture, even as it rolls.
+  angle: Degrees,       // From one side of the picture to the other.
+  depth: Length,        // How far ahead it sees, as to the backdrop.
+  floor_from: Length?,  // How far ahead the floor comes into the picture, if it does at all.
+}
+
+pub fn Shot.is_on_air(self, frame: Frame) -> Bool { @from <= frame < @until }
+
 // A camera, and the thing that it or its cable would share a place with.
 pub data Clash { camera: Size, other: Thing }
 
@@ -56,6 +73,15 @@ pub type BadPlan =
   | camera_obstructed(Clash)
   | cable_obstructed(Clash)
   | cable_too_short(Size)
+  | shot_without_camera(Size)
+  | shot_backward(Size)
+
+pub fn Plan.check_shots(self) fails BadPlan {
+  for index, shot in @shots {
+    if shot.camera >= @cameras.size { fail :shot_without_camera(index) }
+    if shot.until < shot.from { fail :shot_backward(index) }
+  }
+}
 
 pub BadPlan is Shown {
   fn text(self) -> Text {
@@ -64,6 +90,8 @@ pub BadPlan is Shown {
       :camera_obstructed(clash) => "cameras[{clash.camera}] starts in {name(clash.other)}"
       :cable_obstructed(clash) => "cameras[{clash.camera}].cable runs through {name(clash.other)}"
       :cable_too_short(index) => "cameras[{index}].cable is shorter than its route"
+      :shot_without_camera(index) => "shots[{index}] names a camera that isn't in the plan"
+      :shot_backward(index) => "shots[{index}] ends before it begins"
     }
   }
 }

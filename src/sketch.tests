@@ -1,7 +1,7 @@
 // Short ways to write geometry and plans in tests.
 
 import ./geometry { Coordinate, Length, Point }
-import ./plan { Cable, Camera, Frame, Move, Plan }
+import ./plan { Cable, Camera, Frame, Move, Plan, Shot }
 
 pub fn at(x: Coordinate, y: Coordinate) -> Point { Point { x, y } }
 
@@ -31,7 +31,12 @@ pub fn roll(start: Frame, due: Frame, route: [Point]) -> Move {
   Move { start, due, speed: 1000, route }
 }
 
+// A shot 90° wide and 6 m deep, which doesn't show the floor.
+pub fn shot(camera: Size, from: Frame, until: Frame, subject: Point) -> Shot {
+  Shot { camera, from, until, subject, angle: 90, depth: 6000, floor_from: none }
+}
+
 // A bare floor that's 10 m square, at 25 frames a second.
 pub fn plan_for(cameras: [Camera]) -> Plan {
-  Plan { width: 10_000, depth: 10_000, frames_per_second: 25, scenery: [], cameras }
+  Plan { width: 10_000, depth: 10_000, frames_per_second: 25, scenery: [], cameras, shots: [] }
 }
