@@ -1,0 +1,96 @@
+// Checks that plans, results and errors cross between C++ and the library unharmed.
+#include "studio.hpp"
+
+#include "expect.hpp"
+
+using namespace studio;
+
+// Camera 0 drags its cable over a loop of camera 1's, which pins that. Camera 1 watches it go.
+static Plan sweep() {
+  Plan plan{10000, 10000, 25};
+  plan.scenery = {{{8000, 8000}, {9000, 8000}, {9000, 9000}}};
+  plan.cameras = {
+      {{6000, 5000}, 400, {{0, 5000}, 7300}, {{0, 100, 1000, {{6000, 1000}}}}},
+      {{3000, 500}, 400, {{1000, 0}, 7800, {{2000, 4000}}}, {{100, 150, 1000, {{5000, 500}}}}},
+  };
+  plan.shots = {{1, 10, 20, {3000, 9000}, 10, 9000, 2000}};
+  return plan;
+}
+
+// Returns the exception that `action` throws.
+template <class Error, class Action>
+static Error thrown_by(Action action) {
+  try {
+    action();
+  } catch (const Error &error) {
+    return error;
+  }
+  std::fputs("failed: nothing was thrown\n", stderr);
+  std::exit(1);
+}
+
+static void positions_come_back() {
+  Rehearsal rehearsal(sweep());  // The plan is a temporary, so the rehearsal has to have its own.
+  rehearsal.play_to(30);
+  CameraState state = rehearsal.cameras().at(0);
+  EXPECT(rehearsal.current_frame() == 30 && !rehearsal.is_over());
+  EXPECT(state.position.x == 6000 && state.position.y == 3800 && state.coiled == 100);
+  EXPECT(state.cable.size() == 3 && state.cable[1].x == 6000 && state.cable[1].y == 5000);
+
+  rehearsal.play_to_end();
+  EXPECT(rehearsal.is_over() && rehearsal.cameras().at(0).arrivals == std::vector<int64_t>{100});
+}
+
+static void crossings_and_warnings_come_back() {
+  Rehearsal rehearsal(sweep());
+  rehearsal.play_to_end();
+  std::vector<Warning> warnings = rehearsal.warnings();
+  EXPECT(warnings.size() == 3);
+
+  const Warning &seen = warnings[0], &pinned = warnings[1], &late = warnings[2];
+  EXPECT(seen.camera == 1 && seen.first_frame == 10 && seen.last_frame == 19);
+  EXPECT(seen.concern.kind == studio_Concern_sees);
+  EXPECT(seen.concern.sees.kind == studio_Thing_cable && seen.concern.sees.cable == 0);
+  EXPECT(late.concern.kind == studio_Concern_late && late.concern.late == 0 && late.first_frame == 150);
+
+  EXPECT(pinned.concern.kind == studio_Concern_pinned);
+  Crossing pin = rehearsal.crossings().at(pinned.concern.pinned);
+  EXPECT(pin.upper.camera == 0 && pin.lower.camera == 1 && !pin.cleared.is_some);
+}
+
+static void layers_decide_what_starts_on_top() {
+  Plan plan = sweep();
+  plan.cameras[1].cable = {{1000, 10000}, 20000};
+  EXPECT(Rehearsal(plan).crossings().at(0).upper.camera == 1);
+  plan.cameras[0].cable.layer = 1;
+  EXPECT(Rehearsal(plan).crossings().at(0).upper.camera == 0);
+}
+
+static void a_bad_plan_says_which_part() {
+  Plan plan = sweep();
+  plan.cameras[1].cable.length = 5000;
+  BadPlan error = thrown_by<BadPlan>([&] { Rehearsal{plan}; });
+  EXPECT(error.problem.kind == studio_BadPlan_cable_too_short && error.problem.cable_too_short == 1);
+  EXPECT(std::string(error.what()) == "cameras[1].cable is shorter than its route");
+}
+
+static void a_number_out_of_range_harms_nothing_else() {
+  Rehearsal other(sweep());
+  Plan still = sweep(), far = sweep(), wide = sweep();
+  still.cameras[0].moves[0].speed = 0;
+  far.cameras[0].moves[0].route[0].x = INT64_MAX;
+  wide.shots[0].angle = 180;
+  for (const Plan &plan : {still, far, wide}) thrown_by<Stopped>([&] { Rehearsal{plan}; });
+
+  thrown_by<std::invalid_argument>([&] { other.play_to(-1); });
+  other.play_to_end();
+  EXPECT(other.warnings().size() == 3);
+}
+
+int main() {
+  positions_come_back();
+  crossings_and_warnings_come_back();
+  layers_decide_what_starts_on_top();
+  a_bad_plan_says_which_part();
+  a_number_out_of_range_harms_nothing_else();
+}

@@ -1,0 +1,15 @@
+#!/bin/sh
+# Builds the library for C++, and runs the C++ programs. It runs in the package's folder.
+set -eu
+
+stet build --lib c studio.stet -o dist/c
+cc -O2 -c dist/c/studio_rt.c -o dist/studio_rt.o
+cc -O2 -c dist/c/studio_try.c -o dist/studio_try.o
+
+build() {
+  c++ -std=c++17 -O2 -Wall -Wextra -Werror -Idist/c "hosts/cpp/$1.cpp" \
+    dist/studio_rt.o dist/studio_try.o dist/c/libstudio.a -pthread -o "dist/$1"
+}
+
+build studio_test
+dist/studio_test
