@@ -1,0 +1,270 @@
+// Shoves cameras about at random, and holds every roll to rules 1 to 4 of NOTES.md. The geometry
+// here is its own, and shares nothing with the library's.
+
+import random
+import ../src/drag { Pull }
+import ../src/floor { Bend }
+import ../src/geometry { Point, Segment }
+import ../src/plan { Cable, Camera, Plan, Scenery }
+import ../src/sketch { at, box, camera_on, plan_for }
+import ../src/stage { Stage, Stop }
+import ../src/tangle { Crossing, Strand }
+
+// On a coarse grid, cables often touch, overlap and share corners.
+table Studio                 | grid: Int | has_floor_outlets: Bool {
+  loose                      | 1         | false
+  aligned                    | 500       | false
+  aligned_with_floor_outlets | 500       | true
+}
+
+fn somewhere(edit rng: random.Rng, studio: Studio) -> Point {
+  cells = 9000 / studio.grid
+  at(500 + rng.below(cells) * studio.grid, 500 + rng.below(cells) * studio.grid)
+}
+
+fn random_plan(edit rng: random.Rng, studio: Studio) -> Plan {
+  var plan = plan_for([])
+  for _ in 0..rng.below(4) {
+    corner = somewhere(edit rng, studio)
+    outline = box(corner.x, corner.y, corner.x + 499, corner.y + 499)
+    plan.scenery.push(Scenery { outline: outline[..3 + rng.below(2)] })
+  }
+
+  while plan.cameras.size < 4 {
+    on_wall = at(2000 + 2000 * plan.cameras.size, 0)
+    outlet = if studio.has_floor_outlets { at(3000 + 4000 * rng.below(2), 5000) } else { on_wall }
+    route = List.filled_by(rng.below(4), _ => somewhere(edit rng, studio))
+    position = somewhere(edit rng, studio)
+    needed = length([outlet] + route + [position]).to_int() else panic("it's finite")
+    cable = Cable { outlet, length: needed + 1 + rng.below(3000), route, layer: rng.below(3) }
+    plan.cameras.push(Camera { position, radius: 125 * (1 + rng.below(2)), cable, moves: [] })
+    _ = Stage.new(plan) catch _ { _ = plan.cameras.pop() }
+  }
+
+  plan
+}
+
+fn offset(from: Point, to: Point) -> (F64, F64) { (F64(to.x - from.x), F64(to.y - from.y)) }
+
+fn length(path: [Point]) -> F64 {
+  var total = 0.0
+  for i in 1..path.size {
+    (x, y) = offset(path[i - 1], path[i])
+    total += x.hypot(y)
+  }
+
+  total
+}
+
+fn distance_to_path(point: Point, path: [Point]) -> F64 {
+  var nearest = length([point, path[0]])
+  for i in 1..path.size {
+    (x, y) = offset(path[i - 1], point)
+    (along_x, along_y) = offset(path[i - 1], path[i])
+    if path[i - 1] == path[i] { continue }
+    part = ((x * along_x + y * along_y) / (along_x * along_x + along_y * along_y)).clamp(0.0, 1.0)
+    nearest = min(nearest, (x - part * along_x).hypot(y - part * along_y))
+  }
+
+  nearest
+}
+
+fn angle(from: (F64, F64), to: (F64, F64)) -> F64 {
+  (from.0 * to.1 - from.1 * to.0).atan2(from.0 * to.0 + from.1 * to.1)
+}
+
+fn winding(path: [Point], center: Point) -> F64 {
+  var total = 0.0
+  for i in 1..path.size {
+    total += angle(offset(center, path[i - 1]), offset(center, path[i]))
+  }
+
+  total
+}
+
+// A cable's winding around a thing changes only as its ends go around that. If the cable jumped
+// over the thing, this would be out by a whole turn.
+fn keeps_its_side(before: [Point], center_before: Point, after: [Point], center: Point) -> Bool {
+  at_outlet = angle(offset(center_before, before[0]), offset(center, after[0]))
+  at_camera =
+    angle(offset(center_before, before[before.size - 1]), offset(center, after[after.size - 1]))
+  (winding(after, center) - winding(before, center_before) - at_camera + at_outlet).abs() < 0.001
+}
+
+fn expect_nothing_collides(plan: Plan, before: Stage, after: Stage) {
+  for index, camera in plan.cameras {
+    (old_path, path) = (before.tangle.paths[index], after.tangle.paths[index])
+    (position, radius) = (after.position(index), F64(camera.radius) - 0.000_001)
+    expect path[0] == camera.cable.outlet and length(path) <= F64(camera.cable.length) + 0.000_001
+    expect distance_to_path(position, box(0, 0, 10_000, 10_000) + [at(0, 0)]) >= radius
+
+    for other, neighbor in plan.cameras {
+      if other == index { continue }
+      expect length([position, after.position(other)]) >= radius + F64(neighbor.radius)
+      expect distance_to_path(position, after.tangle.paths[other]) >= radius
+      expect keeps_its_side(old_path, before.position(other), path, after.position(other))
+    }
+
+    for scenery in plan.scenery {
+      corners = scenery.outline
+      expect distance_to_path(position, corners + [corners[0]]) >= radius
+
+      // These are just inside the three corners that every piece has.
+      for (corner, x, y) in [(0, 3, 1), (1, -1, 1), (2, -1, -3)] {
+        inside = at(corners[corner].x + x, corners[corner].y + y)
+        expect keeps_its_side(old_path, inside, path, inside)
+      }
+    }
+  }
+}
+
+// Returns an end of a strand, hugely enlarged, and really nudged by its camera's number.
+fn nudged(stage: Stage, strand: Strand, end: Int) -> (i128, i128) {
+  point = stage.tangle.paths[strand.camera][strand.segment + end]
+  scale = i128(1_000_000)
+  ((point.x * scale + strand.camera) * scale, point.y * scale * scale + strand.camera)
+}
+
+fn side(stage: Stage, line: Strand, strand: Strand, end: Int) -> i128 {
+  (a, b, p) = (nudged(stage, line, 0), nudged(stage, line, 1), nudged(stage, strand, end))
+  ((b.0 - a.0) * (p.1 - a.1) - (b.1 - a.1) * (p.0 - a.0)).sign()
+}
+
+fn do_cross(stage: Stage, a: Strand, b: Strand) -> Bool {
+  paths = stage.tangle.paths
+  share_an_outlet = a.segment == 0 and b.segment == 0 and paths[a.camera][0] == paths[b.camera][0]
+  not share_an_outlet
+    and side(stage, a, b, 0) != side(stage, a, b, 1)
+    and side(stage, b, a, 0) != side(stage, b, a, 1)
+}
+
+fn standing(stage: Stage) -> List<Crossing> {
+  stage.tangle.crossings.filter(crossing => crossing.cleared is none)
+}
+
+fn expect_one_record_for_each_crossing(stage: Stage) {
+  var strands = List<Strand>(), count = 0
+  for camera, path in stage.tangle.paths {
+    for segment in 0..path.size - 1 { strands.push(Strand { camera, segment }) }
+  }
+
+  records = standing(stage)
+  for a in strands {
+    for b in strands {
+      if a.camera >= b.camera or not do_cross(stage, a, b) { continue }
+      count += 1
+      expect records.count(
+        each => (each.upper, each.lower) == (a, b) or (each.upper, each.lower) == (b, a)
+      ) == 1
+    }
+  }
+
+  expect records.size == count
+  for record in records {
+    for strand in [record.upper, record.lower] {
+      path = stage.tangle.paths[strand.camera]
+      expect distance_to_path(record.at, path[strand.segment..=strand.segment + 1]) < 1.0
+    }
+  }
+}
+
+// Counts the times that one cable goes over another from its right, less those from its left. Only
+// passing through it, or sweeping over an end of it, could change this.
+fn net_passes_over(stage: Stage, upper: Int, lower: Int) -> i128 {
+  over = standing(stage).filter(each => each.upper.camera == upper and each.lower.camera == lower)
+  over.sum(crossing => side(stage, crossing.lower, crossing.upper, 1))
+}
+
+fn expect_order_is_kept(studio: Studio, mover: Int, before: Stage, after: Stage) {
+  for number, crossing in after.tangle.crossings {
+    earlier = before.tangle.crossings.get(number) else {
+      expect crossing.upper.camera == mover
+      continue
+    }
+
+    expect (crossing.upper.camera, crossing.lower.camera)
+      == (earlier.upper.camera, earlier.lower.camera)
+    if earlier.cleared is not none { expect crossing == earlier }
+    if crossing.cleared != earlier.cleared { expect crossing.upper.camera == mover }
+  }
+
+  if studio.has_floor_outlets { return }
+  for upper in 0..4 {
+    for lower in 0..4 {
+      expect net_passes_over(after, upper, lower) == net_passes_over(before, upper, lower)
+    }
+  }
+}
+
+// Returns the stage after the rolls, and why each one that was refused was.
+fn shove(seed: Int, studio: Studio, rolls: Int) -> (Stage, List<Stop>) {
+  var rng = random.new(seed)
+  plan = random_plan(edit rng, studio)
+  var stage = Stage.new(plan), stops = List<Stop>()
+  expect_one_record_for_each_crossing(stage)
+  for frame in 1..=rolls {
+    (camera, before) = (rng.below(4), stage)
+    (from, reach) = (stage.position(camera), 1500 / studio.grid)
+    to = at(
+      from.x + rng.between(-reach, reach) * studio.grid,
+      from.y + rng.between(-reach, reach) * studio.grid,
+    )
+    if stage.roll(camera, Segment { from, to }, to, frame) is some(stop) {
+      expect stage.tangle == before.tangle
+      stops.push(stop)
+      continue
+    }
+
+    expect stage.position(camera) == to
+    expect_nothing_collides(plan, before, stage)
+    expect_one_record_for_each_crossing(stage)
+    expect_order_is_kept(studio, camera, before, stage)
+  }
+
+  (stage, stops)
+}
+
+test "no roll breaks a rule" (seed: Int, studio: Studio) {
+  set_time_limit(120s)
+  _ = shove(seed, studio, 400)
+}
+
+test "random rolls do form and clear crossings, and stop for every reason" {
+  set_time_limit(120s)
+  studio = each(Studio.all)
+  var crossings = List<Crossing>(), stops = List<Stop>()
+  for seed in 0..40 {
+    (stage, refusals) = shove(seed, studio, 400)
+    crossings.extend(stage.tangle.crossings)
+    stops.append(refusals)
+  }
+
+  expect crossings.count(crossing => crossing.formed > 0) >= 10
+  expect crossings.count(crossing => crossing.cleared is not none) >= 10
+  expect stops.has(:out_of_cable) and stops.any(stop => stop is :pinned(_))
+  expect stops.has(:blocked(:wall)) and stops.has(:blocked(:scenery(0)))
+  expect stops.has(:blocked(:camera(0))) and stops.has(:blocked(:cable(0)))
+}
+
+test "a cable is only called tight when it's caught at every bend" (seed: Int, studio: Studio) {
+  set_time_limit(120s)
+  (stage, _) = shove(seed, studio, 100)
+  for camera in 0..4 {
+    var alone = stage.tangle.with_only(camera)
+    if Pull { camera, floor: stage.floor, frame: 0 }.drag(edit alone, 1) { continue }
+    path = alone.paths[camera]
+    for corner in 1..path.size - 1 {
+      expect stage.floor.snag(camera, Bend.of(path, corner)) is not none
+    }
+  }
+}
+
+test "on a bare floor, a camera can go wherever a straight cable would reach" (seed: Int) {
+  var rng = random.new(seed)
+  var stage = Stage.new(plan_for([camera_on([at(0, 0), at(3000, 4000)], 8000)]))
+  for frame in 1..=50 {
+    to = somewhere(edit rng, :loose)
+    stop = stage.roll(0, Segment { from: stage.position(0), to }, to, frame)
+    expect stop == if to.x * to.x + to.y * to.y <= 8000 * 8000 { none } else { some(:out_of_cable) }
+  }
+}
