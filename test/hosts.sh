@@ -13,3 +13,7 @@ build() {
 
 build studio_test
 dist/studio_test
+
+build planner
+dist/planner >dist/planner.txt
+diff hosts/cpp/planner.txt dist/planner.txt
