@@ -94,9 +94,6 @@ fn Rehearsal.note_holdups(edit self) {
   for camera, operator in @operators {
     if operator.stop is some(stop) { @journal.note(camera, concern_for(stop), @frame) }
     for thing in @stage.snags(camera) { @journal.note(camera, :snagged(thing), @frame) }
-    for move in 0..operator.moves.size {
-      if operator.is_late(move, @frame) { @journal.note(camera, :late(move), @frame) }
-    }
   }
 }
 
@@ -135,4 +132,7 @@ export fn Rehearsal.cameras(self) -> List<CameraState> {
 export fn Rehearsal.crossings(self) -> List<Crossing> { @stage.tangle.crossings }
 
 // Returns every warning so far, oldest first. One whose last frame is the current one may go on.
-export fn Rehearsal.warnings(self) -> List<Warning> { @journal.warnings }
+export fn Rehearsal.warnings(self) -> List<Warning> {
+  late = @operators.flat_map(operator => operator.late_warnings(@frame))
+  (@journal.warnings + late).sorted_by(warning => warning.first_frame)
+}

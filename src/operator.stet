@@ -1,12 +1,13 @@
 // Takes one camera through its moves, a frame at a time.
 
 import ./geometry { Point, Segment }
+import ./journal { Warning }
 import ./plan { Frame, FrameRate, Move }
 import ./stage { Stage, Stop }
 
 pub type Operator {
   camera: Size,
-  pub readonly moves: List<Move>,
+  moves: List<Move>,
   pub readonly arrivals: List<Frame> = [],  // The frame in which each finished move ended.
   pub readonly stop: Stop? = none,  // What held the camera back in the latest frame.
   last_rolled: Frame? = none,  // The latest frame in which it made any headway.
@@ -30,11 +31,22 @@ pub fn Operator.is_over(self, frame: Frame) -> Bool {
     and @moves[@arrivals.size..].all(move => move.due <= frame)
 }
 
-// Returns true if the move with this number should be over by `frame`, and isn't yet.
-pub fn Operator.is_late(self, move: Size, frame: Frame) -> Bool {
-  require move < @moves.size
+// Returns a warning for each move that wasn't over when it was due, as of `frame`.
+pub fn Operator.late_warnings(self, frame: Frame) -> List<Warning> {
+  var warnings = List<Warning>()
+  for number, move in @moves {
+    last_frame = if @arrivals.get(number) is some(arrival) { arrival - 1 } else { frame }
+    if move.due <= last_frame {
+      warnings.push(Warning {
+        camera: @camera,
+        concern: :late(number),
+        first_frame: move.due,
+        last_frame,
+      })
+    }
+  }
 
-  move >= @arrivals.size and @moves[move].due <= frame
+  warnings
 }
 
 // Rolls the camera from where it was in the frame before to where it is in `frame`. One that's

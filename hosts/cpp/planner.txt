@@ -15,10 +15,10 @@ Everyone at once
   ! 9.24 to 9.32 s: camera 3 waits for cable 4
   ! 10.64 to 30.00 s: camera 1 is out of cable
   ! 10.76 to 30.00 s: camera 3 is pinned under cable 1
+  ! 19.00 to 23.96 s: camera 3 has camera 1 in shot
   ! 19.00 to 30.00 s: camera 1 is late for move 1
   ! 19.00 to 30.00 s: camera 2 is late for move 1
   ! 19.00 to 30.00 s: camera 3 is late for move 1
-  ! 19.00 to 23.96 s: camera 3 has camera 1 in shot
 One after another
   camera 1 reaches (8.50, 6.20)
   camera 2 reaches (10.00, 5.20)
