@@ -17,3 +17,6 @@ dist/studio_test
 build planner
 dist/planner >dist/planner.txt
 diff hosts/cpp/planner.txt dist/planner.txt
+
+build long_show_test
+dist/long_show_test
