@@ -5,44 +5,11 @@ import random
 import ../src/drag { Pull }
 import ../src/floor { Bend }
 import ../src/geometry { Point, Segment }
-import ../src/plan { Cable, Camera, Plan, Scenery }
+import ../src/plan { Plan }
 import ../src/sketch { at, box, camera_on, plan_for }
 import ../src/stage { Stage, Stop }
 import ../src/tangle { Crossing, Strand }
-
-// On a coarse grid, cables often touch, overlap and share corners.
-table Studio                 | grid: Int | has_floor_outlets: Bool {
-  loose                      | 1         | false
-  aligned                    | 500       | false
-  aligned_with_floor_outlets | 500       | true
-}
-
-fn somewhere(edit rng: random.Rng, studio: Studio) -> Point {
-  cells = 9000 / studio.grid
-  at(500 + rng.below(cells) * studio.grid, 500 + rng.below(cells) * studio.grid)
-}
-
-fn random_plan(edit rng: random.Rng, studio: Studio) -> Plan {
-  var plan = plan_for([])
-  for _ in 0..rng.below(4) {
-    corner = somewhere(edit rng, studio)
-    outline = box(corner.x, corner.y, corner.x + 499, corner.y + 499)
-    plan.scenery.push(Scenery { outline: outline[..3 + rng.below(2)] })
-  }
-
-  while plan.cameras.size < 4 {
-    on_wall = at(2000 + 2000 * plan.cameras.size, 0)
-    outlet = if studio.has_floor_outlets { at(3000 + 4000 * rng.below(2), 5000) } else { on_wall }
-    route = List.filled_by(rng.below(4), _ => somewhere(edit rng, studio))
-    position = somewhere(edit rng, studio)
-    needed = length([outlet] + route + [position]).to_int() else panic("it's finite")
-    cable = Cable { outlet, length: needed + 1 + rng.below(3000), route, layer: rng.below(3) }
-    plan.cameras.push(Camera { position, radius: 125 * (1 + rng.below(2)), cable, moves: [] })
-    _ = Stage.new(plan) catch _ { _ = plan.cameras.pop() }
-  }
-
-  plan
-}
+import ./random_plans { Studio, random_plan, somewhere }
 
 fn offset(from: Point, to: Point) -> (F64, F64) { (F64(to.x - from.x), F64(to.y - from.y)) }
 

@@ -1,0 +1,42 @@
+// Cluttered studios, made from a seed.
+
+import random
+import ../src/geometry { Point, path_micrometers }
+import ../src/plan { Cable, Camera, Plan, Scenery }
+import ../src/sketch { at, box, plan_for }
+import ../src/stage { Stage }
+
+// On a coarse grid, cables often touch, overlap and share corners.
+pub table Studio             | grid: Int | has_floor_outlets: Bool {
+  loose                      | 1         | false
+  aligned                    | 500       | false
+  aligned_with_floor_outlets | 500       | true
+}
+
+pub fn somewhere(edit rng: random.Rng, studio: Studio) -> Point {
+  cells = 9000 / studio.grid
+  at(500 + rng.below(cells) * studio.grid, 500 + rng.below(cells) * studio.grid)
+}
+
+// Returns a plan for four cameras that can be laid out. It has no moves or shots.
+pub fn random_plan(edit rng: random.Rng, studio: Studio) -> Plan {
+  var plan = plan_for([])
+  for _ in 0..rng.below(4) {
+    corner = somewhere(edit rng, studio)
+    outline = box(corner.x, corner.y, corner.x + 499, corner.y + 499)
+    plan.scenery.push(Scenery { outline: outline[..3 + rng.below(2)] })
+  }
+
+  while plan.cameras.size < 4 {
+    on_wall = at(2000 + 2000 * plan.cameras.size, 0)
+    outlet = if studio.has_floor_outlets { at(3000 + 4000 * rng.below(2), 5000) } else { on_wall }
+    route = List.filled_by(rng.below(4), _ => somewhere(edit rng, studio))
+    position = somewhere(edit rng, studio)
+    needed = path_micrometers([outlet] + route + [position]) / 1000
+    cable = Cable { outlet, length: needed + 1 + rng.below(3000), route, layer: rng.below(3) }
+    plan.cameras.push(Camera { position, radius: 125 * (1 + rng.below(2)), cable, moves: [] })
+    _ = Stage.new(plan) catch _ { _ = plan.cameras.pop() }
+  }
+
+  plan
+}
