@@ -3,7 +3,8 @@
 
 import ./floor { Bend, Floor }
 import ./geometry {
-  Length, Point, Segment, micrometers, micrometers_per_millimeter, path_micrometers, turn,
+  Length, Point, Segment, laid_micrometers, micrometers, micrometers_per_millimeter,
+  path_micrometers, turn,
 }
 import ./tangle { Tangle }
 
@@ -46,6 +47,10 @@ fn continues(leg: Segment, bend: Bend) -> Bool {
 
 // Pulls until no more than `length` is on the floor. Returns false if the cable goes tight first.
 pub fn Pull.drag(self, edit tangle: Tangle, length: Length) -> Bool {
+  require @camera < tangle.paths.size
+  claim tangle.moved_only(@camera, old tangle) and tangle.end(@camera) == (old tangle).end(@camera)
+  claim result == (laid_micrometers(tangle.paths[@camera]) <= length * 1000)
+
   while not fits(tangle.paths[@camera], length) {
     if not @ease_nearest_bend(edit tangle) { return false }
   }

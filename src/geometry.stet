@@ -23,6 +23,12 @@ pub fn turn(from: Point, to: Point, point: Point) -> Int {
 
 // Returns the distance in micrometers. It's rounded up, so a cable is never measured short.
 pub fn micrometers(from: Point, to: Point) -> Size {
+  spec exact_squared =
+    ((to.x - from.x) * (to.x - from.x) + (to.y - from.y) * (to.y - from.y)) * 1_000_000
+
+  claim result * result >= exact_squared
+  claim result == 0 or (result - 1) * (result - 1) < exact_squared
+
   across = (to.x - from.x) * micrometers_per_millimeter
   up = (to.y - from.y) * micrometers_per_millimeter
   squared = across * across + up * up
@@ -32,9 +38,21 @@ pub fn micrometers(from: Point, to: Point) -> Size {
 
 // Returns the length in micrometers of the path that visits the points in order.
 pub fn path_micrometers(path: [Point]) -> Int {
+  claim result == laid_micrometers(path)
+
   var total = 0
-  for i in 1..path.size { total += micrometers(path[i - 1], path[i]) }
+  for i in 1..path.size {
+    invariant total == laid_micrometers(path[..min(i, path.size)])
+
+    total += micrometers(path[i - 1], path[i])
+  }
+
   total
+}
+
+pub spec fn laid_micrometers(path: [Point]) -> Int {
+  if path.size < 2 { return 0 }
+  laid_micrometers(path[..path.size - 1]) + micrometers(path[path.size - 2], path[path.size - 1])
 }
 
 // Returns the length in millimeters, rounded up.

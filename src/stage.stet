@@ -2,7 +2,9 @@
 
 import ./drag { Pull, fits }
 import ./floor { Bend, Floor, Thing }
-import ./geometry { Length, Point, Segment, micrometers_per_millimeter, path_micrometers }
+import ./geometry {
+  Length, Point, Segment, laid_micrometers, micrometers_per_millimeter, path_micrometers,
+}
 import ./plan { BadPlan, Camera, Clash, Frame, Plan }
 import ./shape { Shape, octagon }
 import ./tangle { Path, Tangle }
@@ -15,9 +17,21 @@ pub type Stage {
   pub readonly floor: Floor,
   pub readonly tangle: Tangle,
 }
+  claim @tangle.paths.size == @rigs.size
+  // **Reach.** There's never more cable on the floor than a camera has.
+  claim every camera, rig in @rigs {
+    laid_micrometers(@tangle.paths[camera]) <= rig.cable_length * 1000
+  }
 
 // Sets everything where the plan starts it.
 pub fn Stage.new(plan: Plan) -> Stage fails BadPlan {
+  claim if succeeds {
+    result.rigs.size == plan.cameras.size and every index, camera in plan.cameras {
+      result.rigs[index] == Rig { radius: camera.radius, cable_length: camera.cable.length }
+        and result.tangle.paths[index][0] == camera.cable.outlet
+    }
+  }
+
   var floor = Floor.new(plan.width, plan.depth)
   for index, scenery in plan.scenery {
     shape = Shape.of_outline(scenery.outline) else fail :scenery_not_convex(index)
@@ -28,6 +42,12 @@ pub fn Stage.new(plan: Plan) -> Stage fails BadPlan {
 
   var paths = List<Path>()
   for index, camera in plan.cameras {
+    invariant paths.size == index
+    invariant every i in 0..index {
+      paths[i][0] == plan.cameras[i].cable.outlet
+        and laid_micrometers(paths[i]) <= plan.cameras[i].cable.length * 1000
+    }
+
     path = starting_path(camera)
     if cable_obstacle(floor, index, path) is some(other) {
       fail :cable_obstructed(Clash { camera: index, other })
@@ -61,6 +81,8 @@ fn place_pedestal(edit floor: Floor, index: Size, camera: Camera) fails BadPlan 
 }
 
 fn starting_path(camera: Camera) -> Path {
+  claim result[0] == camera.cable.outlet
+
   var path = [camera.cable.outlet] + camera.cable.route + [camera.position]
   path.dedup()
   path
@@ -73,10 +95,7 @@ fn cable_obstacle(floor: Floor, camera: Size, path: [Point]) -> Thing? {
   })?.thing
 }
 
-pub fn Stage.position(self, camera: Size) -> Point {
-  path = @tangle.paths[camera]
-  path[path.size - 1]
-}
+pub fn Stage.position(self, camera: Size) -> Point { @tangle.end(camera) }
 
 // Returns the whole millimeters of a camera's cable that aren't on the floor.
 pub fn Stage.coiled(self, camera: Size) -> Int {
@@ -105,6 +124,8 @@ pub type Stop =
 // it can't get all the way, nothing changes, and the result says why.
 pub fn Stage.roll(edit self, camera: Size, leg: Segment, to: Point, frame: Frame) -> Stop? {
   require camera < @rigs.size
+  claim @rigs == old @rigs and @tangle.moved_only(camera, old @tangle)
+  claim if result is none { @position(camera) == to } else { identical(self, old self) }
 
   if @obstacle_on_way(camera, to) is some(thing) { return :blocked(thing) }
 

@@ -27,6 +27,7 @@ data Meeting { segment: Size, other: Strand, at: Point }
 // Lays the cables. Where two cross, the one with the higher layer is on top, or else the later one.
 pub fn Tangle.new(take paths: List<Path>, layers: [Int]) -> Tangle {
   require layers.size == paths.size
+  claim result.paths == old paths
 
   var tangle = Tangle { paths }
   for camera, layer in layers {
@@ -110,6 +111,19 @@ fn Tangle.form(edit self, camera: Size, meeting: Meeting, frame: Size) {
   })
 }
 
+// Only this camera's cable has moved, and it's still plugged in at the same place.
+pub spec fn Tangle.moved_only(self, camera: Int, before: Tangle) -> Bool {
+  @paths.size == before.paths.size and every index, path in @paths {
+    if index == camera { path[0] == before.paths[index][0] } else { path == before.paths[index] }
+  }
+}
+
+pub fn Tangle.end(self, camera: Size) -> Point {
+  require camera < @paths.size
+
+  @paths[camera][@paths[camera].size - 1]
+}
+
 // Lays more cable, from its end to `to`. The camera rolls there first, so the way has to be clear
 // of other cables.
 pub fn Tangle.extend(edit self, camera: Size, to: Point) { @paths[camera].push(to) }
@@ -122,6 +136,7 @@ type Change = slides(Size, Meeting) | clears(Size) | forms(Meeting)
 // pull it out from under another cable.
 pub fn Tangle.reroute(edit self, camera: Size, corner: Size, via: [Point], frame: Size) -> Bool {
   require camera < @paths.size and 1 <= corner < @paths[camera].size - 1
+  claim @moved_only(camera, old self) and @end(camera) == (old self).end(camera)
 
   changes = @changes(camera, corner, via) else return false
   @paths[camera].replace_range(corner, corner + 1, via)
