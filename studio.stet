@@ -9,7 +9,7 @@ import ./src/journal { Journal }
 import ./src/operator { Operator }
 import ./src/plan
 import ./src/stage { Stage, Stop }
-import ./src/tangle
+import ./src/tangle { keeps_order }
 import ./src/view { equipment_in_view }
 
 pub type Coordinate = geometry.Coordinate
@@ -40,6 +40,10 @@ pub type Rehearsal {
   operators: List<Operator>,
   journal: Journal,
 }
+  // **Over and under.** However it's played, no crossing is ever turned over.
+  claim every method {
+    keeps_order(old @stage.tangle.crossings, @stage.tangle.crossings)
+  }
 
 // Where a camera and its cable are.
 pub data CameraState {

@@ -125,6 +125,7 @@ pub type Stop =
 pub fn Stage.roll(edit self, camera: Size, leg: Segment, to: Point, frame: Frame) -> Stop? {
   require camera < @rigs.size
   claim @rigs == old @rigs and @tangle.moved_only(camera, old @tangle)
+  claim @tangle.only_laid_on_top(camera, old @tangle)
   claim if result is none { @position(camera) == to } else { identical(self, old self) }
 
   if @obstacle_on_way(camera, to) is some(thing) { return :blocked(thing) }

@@ -111,6 +111,24 @@ fn Tangle.form(edit self, camera: Size, meeting: Meeting, frame: Size) {
   })
 }
 
+// Every crossing that was there before has the same number, and the same cable on top of the same
+// other one.
+pub spec fn keeps_order(before: [Crossing], after: [Crossing]) -> Bool {
+  before.size <= after.size and every number, crossing in before {
+    after[number].upper.camera == crossing.upper.camera
+      and after[number].lower.camera == crossing.lower.camera
+  }
+}
+
+// The crossings that were there keep their order, and this camera's cable is on top in any new
+// ones.
+pub spec fn Tangle.only_laid_on_top(self, camera: Int, before: Tangle) -> Bool {
+  keeps_order(before.crossings, @crossings)
+    and every number in before.crossings.size..@crossings.size {
+      @crossings[number].upper.camera == camera
+    }
+}
+
 // Only this camera's cable has moved, and it's still plugged in at the same place.
 pub spec fn Tangle.moved_only(self, camera: Int, before: Tangle) -> Bool {
   @paths.size == before.paths.size and every index, path in @paths {
@@ -137,6 +155,7 @@ type Change = slides(Size, Meeting) | clears(Size) | forms(Meeting)
 pub fn Tangle.reroute(edit self, camera: Size, corner: Size, via: [Point], frame: Size) -> Bool {
   require camera < @paths.size and 1 <= corner < @paths[camera].size - 1
   claim @moved_only(camera, old self) and @end(camera) == (old self).end(camera)
+  claim @only_laid_on_top(camera, old self)
 
   changes = @changes(camera, corner, via) else return false
   @paths[camera].replace_range(corner, corner + 1, via)
