@@ -43,18 +43,21 @@ fn half_hull(sorted: [Point]) -> List<Point> {
 // Returns the corners of an octagon that holds a round pedestal. A cable can bend around these
 // exactly, which it couldn't around a circle.
 pub fn octagon(center: Point, radius: Length) -> [Point; 8] {
-  half_side = (radius * 41_422).ceil_div(100_000)  // This is tan 22.5°, rounded up.
+  half = half_side(radius)
   [
-    Point { x: center.x + radius, y: center.y - half_side },
-    Point { x: center.x + radius, y: center.y + half_side },
-    Point { x: center.x + half_side, y: center.y + radius },
-    Point { x: center.x - half_side, y: center.y + radius },
-    Point { x: center.x - radius, y: center.y + half_side },
-    Point { x: center.x - radius, y: center.y - half_side },
-    Point { x: center.x - half_side, y: center.y - radius },
-    Point { x: center.x + half_side, y: center.y - radius },
+    Point { x: center.x + radius, y: center.y - half },
+    Point { x: center.x + radius, y: center.y + half },
+    Point { x: center.x + half, y: center.y + radius },
+    Point { x: center.x - half, y: center.y + radius },
+    Point { x: center.x - radius, y: center.y + half },
+    Point { x: center.x - radius, y: center.y - half },
+    Point { x: center.x - half, y: center.y - radius },
+    Point { x: center.x + half, y: center.y - radius },
   ]
 }
+
+// Returns half the length of the octagon's upright sides. The factor is tan 22.5°, rounded up.
+pub fn half_side(radius: Length) -> Length { (radius * 41_422).ceil_div(100_000) }
 
 // Returns true if the point is strictly inside.
 pub fn Shape.surrounds(self, point: Point) -> Bool { @overlaps([point]) }

@@ -7,6 +7,7 @@ import ./geometry {
 }
 import ./plan { BadPlan, Camera, Clash, Frame, Plan }
 import ./shape { Shape, octagon }
+import ./sweep { Sweep }
 import ./tangle { Path, Tangle }
 
 pub data Rig { radius: Length, cable_length: Length }
@@ -146,10 +147,13 @@ fn Stage.obstacle_on_way(self, camera: Size, to: Point) -> Thing? {
   radius = @rigs[camera].radius
   if not @floor.holds(to, radius) { return :wall }
 
-  swept = Shape.around(octagon(@position(camera), radius)[..] + octagon(to, radius))
-  if @floor.obstacle(camera, swept.corners) is some(thing) { return thing }
+  sweep = Sweep { from: @position(camera), to, radius }
+  for solid in @floor.solids {
+    if solid.thing != :camera(camera) and sweep.hits(solid.shape.corners) { return solid.thing }
+  }
+
   for other, path in @tangle.paths {
-    if other != camera and swept.overlaps_path(path) { return :cable(other) }
+    if other != camera and sweep.hits_path(path) { return :cable(other) }
   }
 
   none

@@ -1,0 +1,65 @@
+// The floor that a pedestal covers as it rolls in a straight line.
+
+import ./geometry { Length, Point }
+import ./shape { half_side }
+
+// The pedestal is the octagon around a circle of this radius.
+pub data Sweep { from: Point, to: Point, radius: Length }
+
+type Component = Int where -2_000_000 <= it <= 2_000_000
+
+pub data Direction { x: Component, y: Component }
+
+const across_sides = [
+  Direction { x: 1, y: 0 },
+  Direction { x: 0, y: 1 },
+  Direction { x: 1, y: 1 },
+  Direction { x: 1, y: -1 },
+]
+
+// Returns true if the pedestal would go into the convex shape with these corners, which may be just
+// a segment. Touching doesn't count.
+pub fn Sweep.hits(self, corners: [Point]) -> Bool {
+  // Two convex shapes are apart just when there's a gap across a side of one of them.
+  for direction in across_sides {
+    if @has_gap(direction, corners) { return false }
+  }
+
+  for i, corner in corners {
+    if @has_gap(across(corner, corners[(i + 1) % corners.size]), corners) { return false }
+  }
+
+  not @has_gap(across(@from, @to), corners)
+}
+
+// Returns true if the pedestal would roll onto the path that visits these points in order.
+pub fn Sweep.hits_path(self, path: [Point]) -> Bool {
+  for i in 1..path.size {
+    if @hits([path[i - 1], path[i]]) { return true }
+  }
+
+  false
+}
+
+fn across(from: Point, to: Point) -> Direction { Direction { x: from.y - to.y, y: to.x - from.x } }
+
+fn Sweep.has_gap(self, direction: Direction, corners: [Point]) -> Bool {
+  @is_behind(direction, corners)
+    or @is_behind(Direction { x: -direction.x, y: -direction.y }, corners)
+}
+
+// Returns true if every corner is at least as far in this direction as the pedestal ever gets.
+fn Sweep.is_behind(self, direction: Direction, corners: [Point]) -> Bool {
+  if direction.x == 0 and direction.y == 0 { return false }
+  front = max(direction.of(@from), direction.of(@to)) + reach(@radius, direction)
+  corners.all(corner => direction.of(corner) >= front)
+}
+
+// Returns how far a point is in this direction, in units that depend on the direction's size.
+fn Direction.of(self, point: Point) -> Int { @x * point.x + @y * point.y }
+
+// Returns how far the pedestal reaches from its center, in the same units.
+fn reach(radius: Length, direction: Direction) -> Int {
+  (x, y) = (direction.x.abs(), direction.y.abs())
+  radius * max(x, y) + half_side(radius) * min(x, y)
+}
