@@ -9,7 +9,11 @@ pub type Thing = camera(Size) | cable(Size) | scenery(Size) | wall
 
 pub data Solid { thing: Thing, shape: Shape }
 
-pub type Floor { width: Length, depth: Length, pub readonly solids: List<Solid> = [] }
+pub type Floor {
+  pub readonly width: Length,
+  pub readonly depth: Length,
+  pub readonly solids: List<Solid> = [],
+}
 
 pub fn Floor.new(width: Length, depth: Length) -> Floor { Floor { width, depth } }
 

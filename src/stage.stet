@@ -129,6 +129,17 @@ pub fn Stage.roll(edit self, camera: Size, leg: Segment, to: Point, frame: Frame
   claim @tangle.only_laid_on_top(camera, old @tangle)
   claim if result is none { @position(camera) == to } else { identical(self, old self) }
 
+  // **Right of way.** It never rolls onto another camera's cable, or into a wall.
+  spec radius = (old @rigs)[camera].radius
+  spec sweep = Sweep { from: (old self).position(camera), to, radius }
+  claim if result is none {
+    every other, path in @tangle.paths { other == camera or sweep.stays_off_path(path) }
+  }
+
+  claim if result is none {
+    radius <= to.x <= @floor.width - radius and radius <= to.y <= @floor.depth - radius
+  }
+
   if @obstacle_on_way(camera, to) is some(thing) { return :blocked(thing) }
 
   rig = @rigs[camera]
