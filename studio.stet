@@ -5,7 +5,7 @@ pub module
 
 import ./src/floor
 import ./src/geometry
-import ./src/journal { Journal }
+import ./src/journal { Journal, sees_only_on_air }
 import ./src/operator { Operator }
 import ./src/plan
 import ./src/stage { Stage, Stop }
@@ -40,6 +40,8 @@ pub type Rehearsal {
   operators: List<Operator>,
   journal: Journal,
 }
+  claim sees_only_on_air(@journal.warnings, @plan.shots)
+  claim every method { identical(@plan, old @plan) }
   // **Over and under.** However it's played, no crossing is ever turned over.
   claim every method {
     keeps_order(old @stage.tangle.crossings, @stage.tangle.crossings)
@@ -137,6 +139,9 @@ export fn Rehearsal.crossings(self) -> List<Crossing> { @stage.tangle.crossings 
 
 // Returns every warning so far, oldest first. One whose last frame is the current one may go on.
 export fn Rehearsal.warnings(self) -> List<Warning> {
+  // **On air.** What a camera has in view while it's off air is never a warning.
+  claim sees_only_on_air(result, @plan.shots)
+
   late = @operators.flat_map(operator => operator.late_warnings(@frame))
   (@journal.warnings + late).sorted_by(warning => warning.first_frame)
 }

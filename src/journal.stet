@@ -1,7 +1,7 @@
 // The warnings so far. A concern that lasts for many frames in a row is one warning.
 
 import ./floor { Thing }
-import ./plan { Frame }
+import ./plan { Frame, Shot }
 
 // What's wrong for a camera.
 pub type Concern =
@@ -19,11 +19,38 @@ pub type Journal {
   pub readonly warnings: List<Warning> = [],
   latest: Map<(Size, Concern), Size> = Map(),  // Where each concern's newest warning is.
 }
+  claim every key, index in @latest {
+    index < @warnings.size and (@warnings[index].camera, @warnings[index].concern) == key
+  }
+
+// Every warning of equipment in view lies wholly within its camera's shots.
+pub spec fn sees_only_on_air(warnings: [Warning], shots: [Shot]) -> Bool {
+  every warning in warnings {
+    if warning.concern is :sees(_) {
+      every frame in warning.first_frame..=warning.last_frame {
+        is_on_air(shots, warning.camera, frame)
+      }
+    }
+  }
+}
+
+pub spec fn is_on_air(shots: [Shot], camera: Int, frame: Int) -> Bool {
+  any shot in shots {
+    shot.camera == camera and shot.from <= frame and frame < shot.until
+  }
+}
 
 pub fn Journal.new() -> Journal { Journal {} }
 
 // Records a concern. Frames have to be noted in order.
 pub fn Journal.note(edit self, camera: Size, concern: Concern, frame: Frame) {
+  claim every shots: List<Shot> {
+    if sees_only_on_air(old @warnings, shots)
+        and (concern is not :sees(_) or is_on_air(shots, camera, frame)) {
+      sees_only_on_air(@warnings, shots)
+    }
+  }
+
   if @latest.get((camera, concern)) is some(index) and @warnings[index].last_frame >= frame - 1 {
     @warnings[index].last_frame = frame
   } else {

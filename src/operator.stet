@@ -33,6 +33,15 @@ pub fn Operator.is_over(self, frame: Frame) -> Bool {
 
 // Returns a warning for each move that wasn't over when it was due, as of `frame`.
 pub fn Operator.late_warnings(self, frame: Frame) -> List<Warning> {
+  claim every warning in result { warning.camera == @camera and warning.concern is :late(_) }
+
+  // **Lateness.** A move is warned of just if it arrived after it was due, or is due and
+  // unfinished.
+  claim every number, move in @moves {
+    result.any(warning => warning.concern == :late(number))
+      == if number < @arrivals.size { @arrivals[number] > move.due } else { move.due <= frame }
+  }
+
   var warnings = List<Warning>()
   for number, move in @moves {
     last_frame = if @arrivals.get(number) is some(arrival) { arrival - 1 } else { frame }
