@@ -4,7 +4,7 @@
 pub module
 
 import ./src/floor
-import ./src/geometry
+import ./src/geometry { laid_micrometers }
 import ./src/journal { Journal, sees_only_on_air }
 import ./src/operator { Operator }
 import ./src/plan
@@ -40,6 +40,7 @@ pub type Rehearsal {
   operators: List<Operator>,
   journal: Journal,
 }
+  claim @operators.size == @plan.cameras.size and @stage.is_rigged_for(@plan)
   claim sees_only_on_air(@journal.warnings, @plan.shots)
   claim every method { identical(@plan, old @plan) }
   // **Over and under.** However it's played, no crossing is ever turned over.
@@ -91,7 +92,12 @@ export fn Rehearsal.is_over(self) -> Bool {
 // Cameras take turns within a frame, so the earlier of two gets a place that both want.
 fn Rehearsal.step(edit self) {
   @frame += 1
-  for edit operator in @operators { operator.work(edit @stage, @frame, @plan.frames_per_second) }
+  for edit operator in @operators {
+    invariant @stage.follows(old @stage)
+
+    operator.work(edit @stage, @frame, @plan.frames_per_second)
+  }
+
   @note_holdups()
   @note_sightings()
 }
@@ -125,6 +131,15 @@ export fn Rehearsal.current_frame(self) -> Frame { @frame }
 
 // Returns the cameras as they are now, in the plan's order.
 export fn Rehearsal.cameras(self) -> List<CameraState> {
+  // **Reach.** Each cable runs from its outlet to its camera, and is no longer than the plan says.
+  claim result.size == @plan.cameras.size
+  claim every index, state in result {
+    cable = @plan.cameras[index].cable
+    state.cable.first() == cable.outlet
+      and state.cable.last() == state.position
+      and laid_micrometers(state.cable) <= cable.length * 1000
+  }
+
   List.filled_by(@operators.size, camera => CameraState {
     position: @stage.position(camera),
     cable: @stage.tangle.paths[camera],

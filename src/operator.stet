@@ -61,6 +61,8 @@ pub fn Operator.late_warnings(self, frame: Frame) -> List<Warning> {
 // Rolls the camera from where it was in the frame before to where it is in `frame`. One that's
 // stopped waits where it is, and tries again in the next frame.
 pub fn Operator.work(edit self, edit stage: Stage, frame: Frame, rate: FrameRate) {
+  claim stage.follows(old stage)
+
   move = @moves.get(@arrivals.size) else return
   if frame <= move.start { return }
 
@@ -68,6 +70,8 @@ pub fn Operator.work(edit self, edit stage: Stage, frame: Frame, rate: FrameRate
   @carry = allowance % rate
   var left = allowance / rate
   while move.route.get(@waypoint) is some(to) {
+    invariant stage.follows(old stage)
+
     leg = Segment { from: @leg_start, to }
     distance = min(left, leg.millimeters() - @leg_done)
     @stop = @roll(edit stage, leg, distance, frame)
@@ -94,9 +98,13 @@ fn Operator.roll(
   distance: Size,
   frame: Frame,
 ) -> Stop? {
+  claim stage.follows(old stage)
+
   goal = @leg_done + distance
   var stride = distance
   while @leg_done < goal {
+    invariant stage.follows(old stage)
+
     stride = min(stride, goal - @leg_done)
     to = leg.point_at(@leg_done + stride, leg.millimeters())
     match stage.roll(@camera, leg, to, frame) {

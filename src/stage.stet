@@ -8,7 +8,7 @@ import ./geometry {
 import ./plan { BadPlan, Camera, Clash, Frame, Plan }
 import ./shape { Shape, octagon }
 import ./sweep { Sweep }
-import ./tangle { Path, Tangle }
+import ./tangle { Path, Tangle, keeps_order }
 
 pub data Rig { radius: Length, cable_length: Length }
 
@@ -24,14 +24,24 @@ pub type Stage {
     laid_micrometers(@tangle.paths[camera]) <= rig.cable_length * 1000
   }
 
+// Each camera has the size, the cable and the outlet that the plan gives it.
+pub spec fn Stage.is_rigged_for(self, plan: Plan) -> Bool {
+  @rigs.size == plan.cameras.size and every index, camera in plan.cameras {
+    @rigs[index] == Rig { radius: camera.radius, cable_length: camera.cable.length }
+      and @tangle.paths[index][0] == camera.cable.outlet
+  }
+}
+
+// The same cameras are plugged into the same outlets, and no crossing has been turned over.
+pub spec fn Stage.follows(self, before: Stage) -> Bool {
+  @rigs == before.rigs
+    and keeps_order(before.tangle.crossings, @tangle.crossings)
+    and every camera in 0..@rigs.size { @tangle.paths[camera][0] == before.tangle.paths[camera][0] }
+}
+
 // Sets everything where the plan starts it.
 pub fn Stage.new(plan: Plan) -> Stage fails BadPlan {
-  claim if succeeds {
-    result.rigs.size == plan.cameras.size and every index, camera in plan.cameras {
-      result.rigs[index] == Rig { radius: camera.radius, cable_length: camera.cable.length }
-        and result.tangle.paths[index][0] == camera.cable.outlet
-    }
-  }
+  claim if succeeds { result.is_rigged_for(plan) }
 
   var floor = Floor.new(plan.width, plan.depth)
   for index, scenery in plan.scenery {
