@@ -16,6 +16,7 @@ pub type Coordinate = geometry.Coordinate
 pub type Length = geometry.Length
 pub type Point = geometry.Point
 pub type Frame = plan.Frame
+pub type Cue = plan.Cue
 pub type FrameRate = plan.FrameRate
 pub type Plan = plan.Plan
 pub type Scenery = plan.Scenery
@@ -75,18 +76,43 @@ export fn explain(problem: BadPlan) -> Text { "{problem}" }
 
 // Plays up to `frame`. It does nothing if the rehearsal is already that far on.
 export fn Rehearsal.play_to(edit self, frame: Frame) {
-  while @frame < frame { @step() }
+  while @frame < frame { @advance(frame) }
 }
 
 // Plays until the rehearsal is over.
 export fn Rehearsal.play_to_end(edit self) {
-  while not @is_over() { @step() }
+  while not @is_over() { @advance(Size.largest()) }
 }
 
 // Returns true once every camera has finished or is stuck for good, and no new warning can come.
-export fn Rehearsal.is_over(self) -> Bool {
-  @operators.all(operator => operator.is_over(@frame))
-    and @plan.shots.all(shot => shot.until <= @frame)
+export fn Rehearsal.is_over(self) -> Bool { @is_still() and @next_cue() is none }
+
+fn Rehearsal.is_still(self) -> Bool { @operators.all(operator => operator.is_still(@frame)) }
+
+// Returns the next frame in which a shot begins or ends, or an unfinished move starts or is due.
+fn Rehearsal.next_cue(self) -> Frame? {
+  claim if result is some(cue) { cue > @frame }
+  claim every shot in @plan.shots {
+    shot.until <= @frame or (result is some(cue) and cue <= shot.until)
+  }
+
+  cuts = @plan.shots.flat_map(shot => [shot.from, shot.until])
+  moves = @operators.flat_map(operator => operator.cues())
+  (cuts + moves).filter(cue => cue > @frame).min()
+}
+
+// Plays at least one frame, and goes no further than `limit`. While all is still, each frame is
+// like the last until the next cue, so a cue that's far off takes no longer to reach.
+fn Rehearsal.advance(edit self, limit: Frame) {
+  require @frame < limit
+
+  if @is_still() {
+    last_alike = min(@next_cue() else limit, limit) - 1
+    @journal.prolong(@frame, last_alike)
+    @frame = last_alike
+  }
+
+  @step()
 }
 
 // Cameras take turns within a frame, so the earlier of two gets a place that both want.

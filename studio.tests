@@ -139,3 +139,21 @@ test "a shot needs a camera, and can't run backward" {
   expect Rehearsal.new(crossing_the_view([shot(0, 9, 8, east)])) fails :shot_backward(0)
   expect explain(:shot_backward(0)) == "shots[0] ends before it begins"
 }
+
+test "the furthest cue is reached at once" {
+  far = 1 << 53
+  plan = Plan {
+    ..lone(far, 2999),
+    shots: [Shot { ..shot(0, 100, far - 5, at(0, 5000)), floor_from: 1 }],
+  }
+
+  expect played(plan).warnings_for(0)
+    == [(:out_of_cable, 50, far), (:sees(:cable(0)), 100, far - 6), (:late(0), far, far)]
+}
+
+test "a move that starts at the furthest cue is played through" {
+  far = 1 << 53
+  var plan = lone(far, 3000)
+  plan.cameras[0].moves[0].start = far
+  expect played(plan).warnings_for(0) == [(:late(0), far, far + 49)]
+}

@@ -19,6 +19,7 @@ pub type Journal {
   pub readonly warnings: List<Warning> = [],
   latest: Map<(Size, Concern), Size> = Map(),  // Where each concern's newest warning is.
 }
+  claim every warning in @warnings { warning.first_frame <= warning.last_frame }
   claim every key, index in @latest {
     index < @warnings.size and (@warnings[index].camera, @warnings[index].concern) == key
   }
@@ -52,9 +53,22 @@ pub fn Journal.note(edit self, camera: Size, concern: Concern, frame: Frame) {
   }
 
   if @latest.get((camera, concern)) is some(index) and @warnings[index].last_frame >= frame - 1 {
-    @warnings[index].last_frame = frame
+    @warnings[index].last_frame = max(@warnings[index].last_frame, frame)
   } else {
     @latest[(camera, concern)] = @warnings.size
     @warnings.push(Warning { camera, concern, first_frame: frame, last_frame: frame })
+  }
+}
+
+// Records that all the concerns of `frame` went on until `last_frame`.
+pub fn Journal.prolong(edit self, frame: Frame, last_frame: Frame) {
+  require frame <= last_frame
+  claim every shots: List<Shot> {
+    has_no_cut = every shot in shots { shot.until <= frame or last_frame < shot.until }
+    if sees_only_on_air(old @warnings, shots) and has_no_cut { sees_only_on_air(@warnings, shots) }
+  }
+
+  for edit warning in @warnings {
+    if warning.last_frame == frame { warning.last_frame = last_frame }
   }
 }

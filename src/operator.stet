@@ -2,7 +2,7 @@
 
 import ./geometry { Point, Segment }
 import ./journal { Warning }
-import ./plan { Frame, FrameRate, Move }
+import ./plan { Cue, Frame, FrameRate, Move }
 import ./stage { Stage, Stop }
 
 pub type Operator {
@@ -21,14 +21,16 @@ pub fn Operator.new(camera: Size, position: Point, moves: [Move]) -> Operator {
   Operator { camera, moves, leg_start: position }
 }
 
-pub fn Operator.is_finished(self) -> Bool { @arrivals.size == @moves.size }
+// Returns true if the camera didn't roll in `frame`, and won't until a cue comes or another rolls.
+pub fn Operator.is_still(self, frame: Frame) -> Bool {
+  if @last_rolled == frame { return false }
+  move = @moves.get(@arrivals.size) else return true
+  @stop is not none or frame < move.start
+}
 
-// Returns true if the camera didn't roll in `frame`, and has either finished, or is stopped and
-// already late for every move that's left.
-pub fn Operator.is_over(self, frame: Frame) -> Bool {
-  @last_rolled != frame
-    and (@is_finished() or @stop is not none)
-    and @moves[@arrivals.size..].all(move => move.due <= frame)
+// Returns the frames at which its unfinished moves start or are due.
+pub fn Operator.cues(self) -> List<Cue> {
+  @moves[@arrivals.size..].flat_map(move => [move.start, move.due])
 }
 
 // Returns a warning for each move that wasn't over when it was due, as of `frame`.
@@ -101,14 +103,17 @@ fn Operator.roll(
   claim stage.follows(old stage)
 
   goal = @leg_done + distance
-  var stride = distance
+
+  // One that's stopped tries the same millimeter again, so it stays stopped until something
+  // changes.
+  var stride = if @stop is none { distance } else { 1 }
   while @leg_done < goal {
     invariant stage.follows(old stage)
 
     stride = min(stride, goal - @leg_done)
     to = leg.point_at(@leg_done + stride, leg.millimeters())
     match stage.roll(@camera, leg, to, frame) {
-      none => (@leg_done, @last_rolled) = (@leg_done + stride, frame)
+      none => (@leg_done, @last_rolled, stride) = (@leg_done + stride, frame, stride * 2)
       some(stop) if stride == 1 => return stop
       some(_) => stride /= 2
     }

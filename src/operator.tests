@@ -29,7 +29,7 @@ test "a speed that doesn't divide into frames is kept exactly" {
 test "a move waits for the one before it, and takes at least a frame" {
   moves = [roll(0, 99, [at(1400, 1000)]), roll(0, 99, [at(1400, 1400)]), roll(0, 99, [])]
   trial = worked(moves, 30)
-  expect trial.operator.arrivals == [10, 20, 21] and trial.operator.is_finished()
+  expect trial.operator.arrivals == [10, 20, 21] and trial.operator.is_still(30)
 }
 
 test "a camera stops at the last millimeter that it can reach, at any speed" {

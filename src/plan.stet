@@ -6,6 +6,9 @@ import ./geometry { Length, Point }
 // A frame of video. A rehearsal starts at frame 0.
 pub type Frame = Size
 
+// A frame that the plan names. The limit leaves room to go on counting after the last one.
+pub type Cue = Frame where it <= 1 << 53
+
 pub type FrameRate = Size where it >= 1
 
 pub type Degrees = Int where 1 <= it <= 179
@@ -35,8 +38,8 @@ pub data Camera {
 // A roll through each point of `route` in turn, in straight lines. The camera sets off from frame
 // `start`, or once its previous move is over, and should be at the last point by frame `due`.
 pub data Move {
-  start: Frame,
-  due: Frame,
+  start: Cue,
+  due: Cue,
   speed: Length,  // Millimeters a second.
   route: List<Point>,
 }
@@ -54,8 +57,8 @@ pub data Cable {
 // screen. A break is a gap between them.
 pub data Shot {
   camera: Size,
-  from: Frame,          // The first frame on air.
-  until: Frame,         // The first frame that's no longer on air.
+  from: Cue,            // The first frame on air.
+  until: Cue,           // The first frame that's no longer on air.
   subject: Point,       // The camera keeps this in the middle of the picture, even as it rolls.
   angle: Degrees,       // From one side of the picture to the other.
   depth: Length,        // How far ahead it sees, as to the backdrop.

@@ -157,6 +157,10 @@ test "the warnings at the end tell what happened in every frame" (seed: Int, kin
       expect_holdups(camera, frame, before[index], now[index], concerns)
     }
   }
+
+  // Only the one that was played to its end at once could skip frames.
+  expect watched.is_over() and watched.warnings() == warnings
+  expect watched.cameras() == finished.cameras() and watched.crossings() == finished.crossings()
 }
 
 test "nothing new happens once a rehearsal is over" (seed: Int, kind: Studio) {
@@ -164,6 +168,6 @@ test "nothing new happens once a rehearsal is over" (seed: Int, kind: Studio) {
   var rehearsal = Rehearsal.new(random_show(seed, kind))
   rehearsal.play_to_end()
   (cameras, warning_count) = (rehearsal.cameras(), rehearsal.warnings().size)
-  rehearsal.play_to(rehearsal.current_frame() + 100)
+  for _ in 0..100 { rehearsal.play_to(rehearsal.current_frame() + 1) }
   expect rehearsal.cameras() == cameras and rehearsal.warnings().size == warning_count
 }
