@@ -157,3 +157,27 @@ test "a move that starts at the furthest cue is played through" {
   plan.cameras[0].moves[0].start = far
   expect played(plan).warnings_for(0) == [(:late(0), far, far + 49)]
 }
+
+test "the widest floor, the longest cable and the highest speed work together" {
+  edge = 1_000_000
+  dash = Move { ..roll(0, 9, [at(edge - 1, 1), at(-edge, edge), at(1, 1)]), speed: edge }
+  camera = Camera { ..camera_on([at(0, 0), at(1, edge - 1)], edge, [dash]), radius: 1 }
+  wide = Shot { ..shot(0, 0, 9, at(-edge, -edge)), angle: 179, depth: edge, floor_from: 1 }
+  plan = Plan {
+    ..plan_for([camera]),
+    width: edge,
+    depth: edge,
+    frames_per_second: 1,
+    shots: [wide],
+  }
+
+  rehearsal = played(plan)
+  expect rehearsal.cameras()[0].position == at(1, 500_000)
+  expect rehearsal.warnings().any(warning => warning.concern == :blocked(:wall))
+}
+
+test "no plan at all makes it panic" (plan: Plan) {
+  var rehearsal = Rehearsal.new(plan) catch _ { return }
+  rehearsal.play_to(20)
+  expect rehearsal.cameras().size == plan.cameras.size
+}

@@ -93,3 +93,11 @@ test "a pin is blamed only if the cable would reach without it" {
   expect stage.roll_to(0, at(3001, 5000)) == :pinned(0)
   expect stage.roll_to(0, at(9000, 5000)) == :out_of_cable
 }
+
+test "a camera may start on its outlet, and come back to it" {
+  outlet = at(5000, 5000)
+  var stage = Stage.new(plan_for([camera_on([outlet, outlet], 1000)]))
+  expect stage.coiled(0) == 1000
+  for point in [at(6000, 5000), outlet, at(4000, 5000)] { expect stage.roll_to(0, point) is none }
+  expect stage.tangle.paths[0] == [outlet, at(4000, 5000)]
+}

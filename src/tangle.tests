@@ -70,9 +70,11 @@ test "a cable stays underneath while the part beyond its pin is dragged" {
   expect tangle.standing() == [(1, 0, at(30, 30))] and tangle.crossings.size == 1
 }
 
-test "a crossing further along keeps to its segment" {
-  var tangle =
-    Tangle.new([[at(0, 0), at(5, 9), at(10, 0), at(20, 0), at(40, 20)], northward], [1, 0])
+test "a crossing further along keeps to its segment, whether that's over or under" {
+  kinked: Path = [at(0, 0), at(5, 9), at(10, 0), at(20, 0), at(40, 20)]
+  is_over = each(true, false)
+  var tangle = Tangle.new([kinked, northward], [if is_over { 1 } else { -1 }, 0])
   expect tangle.reroute(0, 1, [], 7)
-  expect tangle.crossings[0].upper == Strand { camera: 0, segment: 2 }
+  crossing = tangle.crossings[0]
+  expect (if is_over { crossing.upper } else { crossing.lower }) == Strand { camera: 0, segment: 2 }
 }

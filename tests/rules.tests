@@ -170,22 +170,28 @@ fn shove(seed: Int, studio: Studio, rolls: Int) -> (Stage, List<Stop>) {
   var stage = Stage.new(plan), stops = List<Stop>()
   expect_one_record_for_each_crossing(stage)
   for frame in 1..=rolls {
-    (camera, before) = (rng.below(4), stage)
+    camera = rng.below(4)
     (from, reach) = (stage.position(camera), 1500 / studio.grid)
     to = at(
       from.x + rng.between(-reach, reach) * studio.grid,
       from.y + rng.between(-reach, reach) * studio.grid,
     )
-    if stage.roll(camera, Segment { from, to }, to, frame) is some(stop) {
-      expect stage.tangle == before.tangle
-      stops.push(stop)
-      continue
-    }
 
-    expect stage.position(camera) == to
-    expect_nothing_collides(plan, before, stage)
-    expect_one_record_for_each_crossing(stage)
-    expect_order_is_kept(studio, camera, before, stage)
+    // Some legs are taken in one stride, and some in many, as they are in a rehearsal.
+    (leg, strides) = (Segment { from, to }, if rng.chance(0.8) { 1 } else { 2 + rng.below(20) })
+    for stride in 1..=strides {
+      (before, next) = (stage, leg.point_at(stride, strides))
+      if stage.roll(camera, leg, next, frame) is some(stop) {
+        expect stage.tangle == before.tangle
+        stops.push(stop)
+        break
+      }
+
+      expect stage.position(camera) == next
+      expect_nothing_collides(plan, before, stage)
+      expect_one_record_for_each_crossing(stage)
+      expect_order_is_kept(studio, camera, before, stage)
+    }
   }
 
   (stage, stops)
