@@ -2,7 +2,8 @@
 
 ## Open questions
 - **What pins a cable?** The spec doesn't say. Here a cable that lies under another can't be dragged at that crossing, so its camera can use only the slack on its own side.
-- **Where is the spare cable?** Here it's coiled at the camera. A camera pays out its coil first, and then drags what's on the floor, starting with what's nearest.
+- **Where is the spare cable?** Here it's coiled at the camera. A camera pays out its coil first, and then drags what's on the floor, starting with what's nearest. The spec only says "drags or pays out", so nobody winds a cable in: a camera that backs up leaves a loop on the floor until it needs that cable.
+- **Can scenery hide equipment from a shot?** The floor has no heights, so here it can't. A camera behind a flat is warned of, unless it's beyond the shot's depth.
 - **May a camera cross its own cable?** The spec only forbids "another cable", so it may. A cable that loops over itself makes no crossing and doesn't pin itself.
 
 ## Rules that must always hold
@@ -12,3 +13,17 @@
 4. A cable never passes through a camera, scenery or another cable.
 5. I'm warned of equipment in a shot on every frame that the shot is on air, and on no other.
 6. I'm warned of every move that's late, and told why a camera has stopped.
+
+## Other rules
+- A stopped camera waits where it is, and goes on as soon as it can. It doesn't steer around anything, and its later moves wait too.
+- Cameras roll at a steady speed, with no time to speed up. A move takes at least one frame.
+- Within a frame, cameras take turns in the plan's order, so the earlier of two gets a place that both want.
+- A pedestal counts as the octagon around its circle, whose corners stick out by 8% of the radius. Things may touch, but not overlap. A cable has no thickness.
+- A dragged cable rides over other cables and over outlets in the floor, and never moves them. It bends around scenery and cameras, and slack is pulled past those freely.
+- A pulled cable gives about 250 mm of its run at a time. Any slack that isn't needed yet goes into the coil.
+- A pin holds the lower cable for 50 mm beyond the crossing. Lying underneath isn't a warning until it stops a camera whose cable would otherwise reach.
+- A snag is a warning for as long as the cable is bent around the corner, even if it was laid that way or its camera is at rest.
+- Where two cables touch or run along one line, the later camera's counts as a hair to the right of the other, and above it on the plan. So they may cross at a corner that both are snagged on. Cables don't cross at an outlet that they share.
+- A camera can see its own cable, but not its own pedestal. One that stands exactly on its subject faces along x.
+- A move may aim outside the floor or into scenery. That isn't a bad plan, and the camera stops with a warning.
+- A rehearsal is over once no camera can roll any more, every shot has ended, and every unfinished move's start and due frames have come.
