@@ -55,10 +55,10 @@ A plan that can't be laid out throws `studio::BadPlan`, which names the part. A 
 
 ## What's proved
 - Each cable that you're given runs from its outlet to its camera, and is no longer than the plan says.
-- Throughout a roll, a camera's round pedestal stays off every other camera's cable, and it ends inside the walls.
+- Throughout a roll, a camera's round pedestal stays off every other camera's cable, and it ends inside the walls. That it isn't stopped needlessly is only tested.
 - A crossing keeps its number, and the same cable stays on top in it. A dragged cable is on top in each crossing that it makes. Finding the crossings, and telling when one has cleared, are only tested.
 - Every frame of a `sees` warning is one in which that camera is on air. What's in view is only tested.
-- Of a camera's moves, the late ones are just those that ended after they were due, or are due and unfinished. Recording the arrivals, and the frames of a `late` warning, are only tested.
+- The moves that are picked out as late are just those that ended after they were due, or are due and unfinished. Recording the arrivals, and listing those warnings with the right frames, are only tested.
 
 That a crossing names two different cables is checked whenever one is recorded.
 

@@ -176,7 +176,11 @@ export fn Rehearsal.cameras(self) -> List<CameraState> {
 
 // Returns every crossing so far, oldest first, including those that have cleared. A crossing keeps
 // its place in this list.
-export fn Rehearsal.crossings(self) -> List<Crossing> { @stage.tangle.crossings }
+export fn Rehearsal.crossings(self) -> List<Crossing> {
+  claim result == @stage.tangle.crossings
+
+  @stage.tangle.crossings
+}
 
 // Returns every warning so far, oldest first. One whose last frame is the current one may go on.
 export fn Rehearsal.warnings(self) -> List<Warning> {

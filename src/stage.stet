@@ -24,17 +24,20 @@ pub type Stage {
     laid_micrometers(@tangle.paths[camera]) <= rig.cable_length * 1000
   }
 
-// Each camera has the size, the cable and the outlet that the plan gives it.
+// The floor has the plan's size, and each camera has the radius, cable and outlet that it gives.
 pub spec fn Stage.is_rigged_for(self, plan: Plan) -> Bool {
-  @rigs.size == plan.cameras.size and every index, camera in plan.cameras {
-    @rigs[index] == Rig { radius: camera.radius, cable_length: camera.cable.length }
-      and @tangle.paths[index][0] == camera.cable.outlet
-  }
+  (@floor.width, @floor.depth) == (plan.width, plan.depth)
+    and @rigs.size == plan.cameras.size
+    and every index, camera in plan.cameras {
+      @rigs[index] == Rig { radius: camera.radius, cable_length: camera.cable.length }
+        and @tangle.paths[index][0] == camera.cable.outlet
+    }
 }
 
-// The same cameras are plugged into the same outlets, and no crossing has been turned over.
+// The walls, the cameras and their outlets are the same, and no crossing has been turned over.
 pub spec fn Stage.follows(self, before: Stage) -> Bool {
-  @rigs == before.rigs
+  (@floor.width, @floor.depth) == (before.floor.width, before.floor.depth)
+    and @rigs == before.rigs
     and keeps_order(before.tangle.crossings, @tangle.crossings)
     and every camera in 0..@rigs.size { @tangle.paths[camera][0] == before.tangle.paths[camera][0] }
 }
@@ -135,7 +138,7 @@ pub type Stop =
 // it can't get all the way, nothing changes, and the result says why.
 pub fn Stage.roll(edit self, camera: Size, leg: Segment, to: Point, frame: Frame) -> Stop? {
   require camera < @rigs.size
-  claim @rigs == old @rigs and @tangle.moved_only(camera, old @tangle)
+  claim @follows(old self) and @tangle.moved_only(camera, old @tangle)
   claim @tangle.only_laid_on_top(camera, old @tangle)
   claim if result is none { @position(camera) == to } else { identical(self, old self) }
 
