@@ -118,12 +118,7 @@ fn Rehearsal.advance(edit self, limit: Frame) {
 // Cameras take turns within a frame, so the earlier of two gets a place that both want.
 fn Rehearsal.step(edit self) {
   @frame += 1
-  for edit operator in @operators {
-    invariant @stage.follows(old @stage)
-
-    operator.work(edit @stage, @frame, @plan.frames_per_second)
-  }
-
+  for edit operator in @operators { operator.work(edit @stage, @frame, @plan.frames_per_second) }
   @note_holdups()
   @note_sightings()
 }

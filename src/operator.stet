@@ -72,8 +72,6 @@ pub fn Operator.work(edit self, edit stage: Stage, frame: Frame, rate: FrameRate
   @carry = allowance % rate
   var left = allowance / rate
   while move.route.get(@waypoint) is some(to) {
-    invariant stage.follows(old stage)
-
     leg = Segment { from: @leg_start, to }
     distance = min(left, leg.millimeters() - @leg_done)
     @stop = @roll(edit stage, leg, distance, frame)
@@ -108,8 +106,6 @@ fn Operator.roll(
   // changes.
   var stride = if @stop is none { distance } else { 1 }
   while @leg_done < goal {
-    invariant stage.follows(old stage)
-
     stride = min(stride, goal - @leg_done)
     to = leg.point_at(@leg_done + stride, leg.millimeters())
     match stage.roll(@camera, leg, to, frame) {

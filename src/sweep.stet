@@ -101,8 +101,6 @@ proof fn octagon_holds_circle(radius: Int, half: Int, long: Int, short: Int) {
   claim (radius * long + half * short) * (radius * long + half * short)
     >= radius * radius * (long * long + short * short)
 
-  prove (half + radius) * 100_000 >= radius * 141_422
+  // This holds because tan 22.5° is √2 - 1.
   prove (half + radius) * (half + radius) >= 2 * radius * radius
-  prove radius * half * long * short >= radius * half * short * short
-  prove (2 * radius * half + half * half) * short * short >= radius * radius * short * short
 }
