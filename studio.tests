@@ -32,6 +32,24 @@ test "a dragged cable comes to lie on top of the one that it sweeps over" {
   }
 }
 
+test "a crossing gives the first frame in which it's there, and the first in which it's gone" {
+  // Camera 0's cable is over the loop just while it's below the loop's tip.
+  var rehearsal = Rehearsal.new(sweep([roll(100, 400, [at(6000, 9000)])]))
+  var frames_over = List<Int>()
+  for frame in 0..=400 {
+    rehearsal.play_to(frame)
+    cable = rehearsal.cameras()[0].cable
+    past_tip = cable.find_where(point => point.x > 2000) else panic("the camera is past the tip")
+    if geometry.turn(cable[past_tip - 1], cable[past_tip], at(2000, 4000)) > 0 {
+      frames_over.push(frame)
+    }
+  }
+
+  (first, gone) = (frames_over[0], frames_over[frames_over.size - 1] + 1)
+  expect rehearsal.crossings().map(each => (each.formed, each.cleared))
+    == [(first, some(gone)), (first, some(gone))]
+}
+
 test "it makes no difference how playing is divided up" {
   var rehearsal = Rehearsal.new(sweep())
   for frame in [1, 50, 20, 99, 100] { rehearsal.play_to(frame) }

@@ -142,17 +142,20 @@ fn net_passes_over(stage: Stage, upper: Int, lower: Int) -> i128 {
   over.sum(crossing => side(stage, crossing.lower, crossing.upper, 1))
 }
 
-fn expect_order_is_kept(studio: Studio, mover: Int, before: Stage, after: Stage) {
+fn expect_order_is_kept(studio: Studio, mover: Int, frame: Int, before: Stage, after: Stage) {
   for number, crossing in after.tangle.crossings {
     earlier = before.tangle.crossings.get(number) else {
-      expect crossing.upper.camera == mover
+      expect crossing.upper.camera == mover and crossing.formed == frame
+      expect crossing.cleared is none or crossing.cleared == frame
       continue
     }
 
-    expect (crossing.upper.camera, crossing.lower.camera)
-      == (earlier.upper.camera, earlier.lower.camera)
+    expect (crossing.upper.camera, crossing.lower.camera, crossing.formed)
+      == (earlier.upper.camera, earlier.lower.camera, earlier.formed)
     if earlier.cleared is not none { expect crossing == earlier }
-    if crossing.cleared != earlier.cleared { expect crossing.upper.camera == mover }
+    if crossing.cleared != earlier.cleared {
+      expect crossing.upper.camera == mover and crossing.cleared == frame
+    }
   }
 
   if studio.has_floor_outlets { return }
@@ -190,7 +193,7 @@ fn shove(seed: Int, studio: Studio, rolls: Int) -> (Stage, List<Stop>) {
       expect stage.position(camera) == next
       expect_nothing_collides(plan, before, stage)
       expect_one_record_for_each_crossing(stage)
-      expect_order_is_kept(studio, camera, before, stage)
+      expect_order_is_kept(studio, camera, frame, before, stage)
     }
   }
 

@@ -163,6 +163,23 @@ test "the warnings at the end tell what happened in every frame" (seed: Int, kin
   expect watched.cameras() == finished.cameras() and watched.crossings() == finished.crossings()
 }
 
+test "the crossings at the end tell which were there in every frame" (seed: Int, kind: Studio) {
+  set_time_limit(120s)
+  plan = random_show(seed, kind)
+  var finished = Rehearsal.new(plan), watched = Rehearsal.new(plan)
+  finished.play_to_end()
+  crossings = finished.crossings()
+  for frame in 0..=finished.current_frame() {
+    watched.play_to(frame)
+    now = watched.crossings()
+    for number, crossing in crossings {
+      has_cleared = crossing.cleared is some(cleared) and cleared <= frame
+      expect (number < now.size) == (crossing.formed <= frame)
+      expect (now.get(number)?.cleared is not none) == has_cleared
+    }
+  }
+}
+
 test "nothing new happens once a rehearsal is over" (seed: Int, kind: Studio) {
   set_time_limit(120s)
   var rehearsal = Rehearsal.new(random_show(seed, kind))
