@@ -94,6 +94,18 @@ test "a pin is blamed only if the cable would reach without it" {
   expect stage.roll_to(0, at(9000, 5000)) == :out_of_cable
 }
 
+test "of several crossings, the one to blame is the nearest in which the cable is underneath" {
+  slack = camera_on([at(0, 1000), at(0, 5000), at(8000, 5000)], 12_000)
+  across = [2000, 6000, 4000].map(x => camera_on([at(x, 10_000), at(x, 4000)], 7000))
+  (layer, blamed_x) = each((0, 6000), (-1, 4000))
+  var plan = plan_for([slack] + across)
+  plan.cameras[2].cable.layer = layer
+
+  var stage = Stage.new(plan)
+  expect stage.roll_to(0, at(8001, 5000)) is some(:pinned(number))
+    and stage.tangle.crossings[number].at == at(blamed_x, 5000)
+}
+
 test "a camera may start on its outlet, and come back to it" {
   outlet = at(5000, 5000)
   var stage = Stage.new(plan_for([camera_on([outlet, outlet], 1000)]))

@@ -1,9 +1,9 @@
-// Shoves cameras about at random, and holds every roll to rules 1 to 4 of NOTES.md. The geometry
-// here is its own, and shares nothing with the library's.
+// Shoves cameras about at random, and holds every roll to rules 1 to 4 of NOTES.md, and every stop
+// to rule 6. The geometry here is its own, and shares nothing with the library's.
 
 import random
 import ../src/drag { Pull }
-import ../src/floor { Bend }
+import ../src/floor { Bend, Thing }
 import ../src/geometry { Point, Segment }
 import ../src/plan { Plan }
 import ../src/sketch { at, box, camera_on, plan_for }
@@ -166,6 +166,74 @@ fn expect_order_is_kept(studio: Studio, mover: Int, frame: Int, before: Stage, a
   }
 }
 
+// Returns how near two paths of one segment each come.
+fn gap(a: [Point; 2], b: [Point; 2]) -> F64 {
+  if straddles(a, b) and straddles(b, a) { return 0.0 }
+  min(
+    min(distance_to_path(a[0], b), distance_to_path(a[1], b)),
+    min(distance_to_path(b[0], a), distance_to_path(b[1], a)),
+  )
+}
+
+fn straddles(segment: [Point; 2], line: [Point; 2]) -> Bool {
+  along = offset(line[0], line[1])
+  angle(along, offset(line[0], segment[0])) * angle(along, offset(line[0], segment[1])) < 0.0
+}
+
+fn gap_to_path(segment: [Point; 2], path: [Point]) -> F64 {
+  var nearest = distance_to_path(path[0], segment)
+  for i in 1..path.size { nearest = min(nearest, gap(segment, [path[i - 1], path[i]])) }
+  nearest
+}
+
+// Returns how much room a round pedestal would leave between itself and a thing as it rolled.
+fn clearance(plan: Plan, stage: Stage, camera: Int, to: Point, thing: Thing) -> F64 {
+  way = [stage.position(camera), to]
+  from_center = match thing {
+    :wall => F64(min(min(to.x, to.y), min(plan.width - to.x, plan.depth - to.y)))
+    :cable(other) => gap_to_path(way, stage.tangle.paths[other])
+    :camera(other) => distance_to_path(stage.position(other), way) - F64(plan.cameras[other].radius)
+    :scenery(index) => {
+      corners = plan.scenery[index].outline
+      gap_to_path(way, corners + [corners[0]])
+    }
+  }
+
+  from_center - F64(plan.cameras[camera].radius)
+}
+
+// Returns how much cable lies between a crossing and the lower cable's camera.
+fn distance_to_camera(stage: Stage, crossing: Crossing) -> F64 {
+  length([crossing.at] + stage.tangle.paths[crossing.lower.camera][crossing.lower.segment + 1..])
+}
+
+fn expect_stop_is_explained(plan: Plan, stage: Stage, camera: Int, to: Point, stop: Stop) {
+  match stop {
+    :blocked(thing) => {
+      // The corners of the largest octagon stick out by 21 mm, and two may meet.
+      expect thing != :camera(camera) and thing != :cable(camera)
+      expect clearance(plan, stage, camera, to, thing)
+        < if thing is :camera(_) { 42.0 } else { 21.0 }
+    }
+    :pinned(number) => {
+      (pins, blamed) = (
+        standing(stage).filter(crossing => crossing.lower.camera == camera),
+        stage.tangle.crossings[number],
+      )
+
+      // A crossing's place is rounded to the millimeter.
+      expect pins.has(blamed)
+      expect pins.all(
+        pin => distance_to_camera(stage, pin) > distance_to_camera(stage, blamed) - 2.0
+      )
+    }
+    :out_of_cable => {
+      path = stage.tangle.paths[camera] + [to]
+      expect length(path) > F64(plan.cameras[camera].cable.length) - 1.0
+    }
+  }
+}
+
 // Returns the stage after the rolls, and why each one that was refused was.
 fn shove(seed: Int, studio: Studio, rolls: Int) -> (Stage, List<Stop>) {
   var rng = random.new(seed)
@@ -186,6 +254,7 @@ fn shove(seed: Int, studio: Studio, rolls: Int) -> (Stage, List<Stop>) {
       (before, next) = (stage, leg.point_at(stride, strides))
       if stage.roll(camera, leg, next, frame) is some(stop) {
         expect stage.tangle == before.tangle
+        expect_stop_is_explained(plan, stage, camera, next, stop)
         stops.push(stop)
         break
       }
