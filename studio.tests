@@ -125,6 +125,32 @@ test "a cable snags on a camera instead of passing under it" {
   expect rehearsal.crossings().is_empty()
 }
 
+test "a cable that's laid snagged is warned of from frame 0, for each thing that it's caught on" {
+  wound = camera_on([at(0, 1000), at(2000, 4000), at(4834, 4400), at(8000, 4400)], 12_000)
+  plan = Plan {
+    ..plan_for([wound, camera_on([at(5000, 0), at(5000, 4000)], 4000)]),
+    scenery: [Scenery { outline: box(2000, 3000, 3000, 4000) }],
+  }
+
+  var rehearsal = Rehearsal.new(plan)
+  for frame in [0, 9] {
+    rehearsal.play_to(frame)
+    expect rehearsal.warnings_for(0)
+      == [(:snagged(:scenery(0)), 0, frame), (:snagged(:camera(1)), 0, frame)]
+  }
+}
+
+test "a cable stays snagged while a loop is pulled in to the corner that it's caught on" {
+  corner = at(2000, 4000)
+  looped = [at(0, 1000), corner, at(2000, 3700), corner, at(5000, 4000)]
+  plan = Plan {
+    ..plan_for([camera_on(looped, 7300, [roll(0, 99, [at(5600, 4000)])])]),
+    scenery: [Scenery { outline: box(2000, 3000, 3000, 4000) }],
+  }
+
+  expect played(plan).warnings_for(0) == [(:snagged(:scenery(0)), 0, 16)]
+}
+
 // Camera 1 rolls across camera 0's view. Its pedestal is in the wedge from frame 36 to frame 164.
 fn crossing_the_view(shots: [Shot]) -> Plan {
   viewer = camera_on([at(0, 5000), at(1000, 5000)], 1000)

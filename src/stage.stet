@@ -119,8 +119,9 @@ pub fn Stage.coiled(self, camera: Size) -> Int {
 
 // Returns what a camera's cable is bent around, once for each corner.
 pub fn Stage.snags(self, camera: Size) -> List<Thing> {
-  path = @tangle.paths[camera]
-  var things = List<Thing>()
+  // A loop that has been pulled in leaves its point twice in a row, which would hide a bend there.
+  var path = copy @tangle.paths[camera], things = List<Thing>()
+  path.dedup()
   for corner in 1..path.size - 1 {
     if @floor.snag(camera, Bend.of(path, corner)) is some(thing) { things.push(thing) }
   }

@@ -10,6 +10,7 @@ import ../src/sketch { at, box, camera_on, plan_for }
 import ../src/stage { Stage, Stop }
 import ../src/tangle { Crossing, Strand }
 import ./random_plans { Studio, random_plan, somewhere }
+import ./snags { caught_on }
 
 fn offset(from: Point, to: Point) -> (F64, F64) { (F64(to.x - from.x), F64(to.y - from.y)) }
 
@@ -263,6 +264,9 @@ fn shove(seed: Int, studio: Studio, rolls: Int) -> (Stage, List<Stop>) {
       expect_nothing_collides(plan, before, stage)
       expect_one_record_for_each_crossing(stage)
       expect_order_is_kept(studio, camera, frame, before, stage)
+      for other in 0..4 {
+        expect Set.of(stage.snags(other)) == caught_on(plan, stage.tangle.paths, other)
+      }
     }
   }
 

@@ -5,6 +5,7 @@ import math { pi, tau }
 import random
 import studio { Camera, CameraState, Concern, Move, Plan, Point, Rehearsal, Shot, Warning }
 import ./random_plans { Studio, random_plan, somewhere }
+import ./snags { caught_on }
 
 fn random_show(seed: Int, kind: Studio) -> Plan {
   var rng = random.new(seed)
@@ -155,6 +156,10 @@ test "the warnings at the end tell what happened in every frame" (seed: Int, kin
       concerns = concerns_in(warnings, index, frame)
       expect_sightings(plan, frame, now, index, concerns)
       expect_holdups(camera, frame, before[index], now[index], concerns)
+
+      snags =
+        concerns.filter_map(concern => if concern is :snagged(thing) { some(thing) } else { none })
+      expect Set.of(snags) == caught_on(plan, now.map(state => state.cable), index)
     }
   }
 
