@@ -49,7 +49,7 @@ fn continues(leg: Segment, bend: Bend) -> Bool {
 pub fn Pull.drag(self, edit tangle: Tangle, length: Length) -> Bool {
   require @camera < tangle.paths.size
   claim tangle.moved_only(@camera, old tangle) and tangle.end(@camera) == (old tangle).end(@camera)
-  claim tangle.only_laid_on_top(@camera, old tangle)
+  claim tangle.only_laid_on_top(@camera, @frame, old tangle)
   claim result == (laid_micrometers(tangle.paths[@camera]) <= length * 1000)
 
   while not fits(tangle.paths[@camera], length) {
@@ -63,7 +63,7 @@ pub fn Pull.drag(self, edit tangle: Tangle, length: Length) -> Bool {
 fn Pull.ease_nearest_bend(self, edit tangle: Tangle) -> Bool {
   require @camera < tangle.paths.size
   claim tangle.moved_only(@camera, old tangle) and tangle.end(@camera) == (old tangle).end(@camera)
-  claim tangle.only_laid_on_top(@camera, old tangle)
+  claim tangle.only_laid_on_top(@camera, @frame, old tangle)
   claim result or identical(tangle, old tangle)
 
   pin = tangle.pin(@camera).map(number => tangle.crossings[number])

@@ -140,7 +140,7 @@ pub type Stop =
 pub fn Stage.roll(edit self, camera: Size, leg: Segment, to: Point, frame: Frame) -> Stop? {
   require camera < @rigs.size
   claim @follows(old self) and @tangle.moved_only(camera, old @tangle)
-  claim @tangle.only_laid_on_top(camera, old @tangle)
+  claim @tangle.only_laid_on_top(camera, frame, old @tangle)
   claim if result is none { @position(camera) == to } else { identical(self, old self) }
 
   // **Right of way.** It never rolls onto another camera's cable, or into a wall.

@@ -111,22 +111,29 @@ fn Tangle.form(edit self, camera: Size, meeting: Meeting, frame: Size) {
   })
 }
 
-// Every crossing that was there before has the same number, and the same cable on top of the same
-// other one.
+// Every crossing that was there before has the same number, the same first frame, and the same
+// cable on top of the same other one. One that had cleared hasn't changed at all.
 pub spec fn keeps_order(before: [Crossing], after: [Crossing]) -> Bool {
   before.size <= after.size and every number, crossing in before {
     after[number].upper.camera == crossing.upper.camera
       and after[number].lower.camera == crossing.lower.camera
+      and after[number].formed == crossing.formed
+      and (crossing.cleared is none or after[number] == crossing)
   }
 }
 
-// The crossings that were there keep their order, and this camera's cable is on top in any new
-// ones.
-pub spec fn Tangle.only_laid_on_top(self, camera: Int, before: Tangle) -> Bool {
-  keeps_order(before.crossings, @crossings)
-    and every number in before.crossings.size..@crossings.size {
-      @crossings[number].upper.camera == camera
-    }
+// The crossings that were there keep their order. Any that has formed or cleared since has this
+// camera's cable on top, and gives this frame. So the cable hasn't come out from under another, and
+// no crossing has given way to one that's the other way up.
+pub spec fn Tangle.only_laid_on_top(self, camera: Int, frame: Int, before: Tangle) -> Bool {
+  keeps_order(before.crossings, @crossings) and every number, crossing in @crossings {
+    is_new = number >= before.crossings.size
+    was_cleared = not is_new and before.crossings[number].cleared is not none
+    (not is_new or (crossing.upper.camera == camera and crossing.formed == frame))
+      and if crossing.cleared is some(cleared) and not was_cleared {
+        crossing.upper.camera == camera and cleared == frame
+      }
+  }
 }
 
 // Only this camera's cable has moved, and it's still plugged in at the same place.
@@ -155,7 +162,7 @@ type Change = slides(Size, Meeting) | clears(Size) | forms(Meeting)
 pub fn Tangle.reroute(edit self, camera: Size, corner: Size, via: [Point], frame: Size) -> Bool {
   require camera < @paths.size and 1 <= corner < @paths[camera].size - 1
   claim @moved_only(camera, old self) and @end(camera) == (old self).end(camera)
-  claim @only_laid_on_top(camera, old self)
+  claim @only_laid_on_top(camera, frame, old self)
 
   changes = @changes(camera, corner, via) else return false
   @paths[camera].replace_range(corner, corner + 1, via)
@@ -175,13 +182,35 @@ pub fn Tangle.reroute(edit self, camera: Size, corner: Size, via: [Point], frame
 // that's a crossing which has a number, and on the new path it has none yet.
 data Passage { meeting: Meeting, number: Size? }
 
+// Only a crossing that's still there can change, and only the upper cable can be dragged off it.
+spec fn Tangle.allows(self, camera: Int, change: Change) -> Bool {
+  match change {
+    :slides(number, _) => number < @crossings.size and @crossings[number].cleared is none
+    :clears(number) => @is_on_top_at(camera, number)
+    :forms(_) => true
+  }
+}
+
+spec fn Tangle.is_on_top_at(self, camera: Int, number: Int) -> Bool {
+  0 <= number < @crossings.size
+    and @crossings[number].cleared is none
+    and @crossings[number].upper.camera == camera
+}
+
 // Returns what a drag would do to the crossings, or none if it would move a pinned stretch.
 fn Tangle.changes(self, camera: Size, corner: Size, via: [Point]) -> List<Change>? {
+  claim if result is some(changes) {
+    every change in changes { @allows(camera, change) }
+  }
+
   path = @paths[camera]
   first = corner - 1
   var found = @meetings(camera, first, [path[first]] + via + [path[corner + 1]])
   var changes = List<Change>(), passages = List<Passage>()
   for number, crossing in @crossings {
+    invariant every change in changes { @allows(camera, change) }
+    invariant every passage in passages { passage.number is some(n) and @is_on_top_at(camera, n) }
+
     meeting = crossing.seen_from(camera) else continue
     if crossing.cleared is not none or not first <= meeting.segment <= corner { continue }
 
@@ -200,9 +229,17 @@ fn Tangle.changes(self, camera: Size, corner: Size, via: [Point]) -> List<Change
   changes + @follow(passages)
 }
 
+spec fn comes_from(passages: [Passage], change: Change) -> Bool {
+  if change is :slides(number, _) | :clears(number) {
+    any passage in passages { passage.number == number }
+  }
+}
+
 // Follows each other cable from its camera, which is never in the swept floor, so that it goes in
 // and out by turns. One that's left over goes in and ends at its outlet.
 fn Tangle.follow(self, take passages: List<Passage>) -> List<Change> {
+  claim every change in result { comes_from(old passages, change) }
+
   passages.sort_by(passage => {
     other = passage.meeting.other
     (other.camera, -other.segment, -@segment(other).progress(passage.meeting.at))
@@ -210,7 +247,14 @@ fn Tangle.follow(self, take passages: List<Passage>) -> List<Change> {
 
   var changes = List<Change>()
   for along_cable in passages.chunks_by(passage => passage.meeting.other.camera) {
-    for visit in along_cable.chunks(2) { changes.append(changes_for_visit(visit)) }
+    invariant every change in changes { comes_from(passages, change) }
+
+    for visit in along_cable.chunks(2) {
+      invariant every change in changes { comes_from(passages, change) }
+
+      prove every passage in visit { passages.has(passage) }
+      changes.append(changes_for_visit(visit))
+    }
   }
 
   changes
@@ -219,6 +263,8 @@ fn Tangle.follow(self, take passages: List<Passage>) -> List<Change> {
 // A cable that runs from the old path to the new one carries its crossing along. Otherwise the drag
 // has come off it, or has gone onto it.
 fn changes_for_visit(visit: [Passage]) -> List<Change> {
+  claim every change in result { comes_from(visit, change) }
+
   if visit is [a, b] {
     if a.number is some(number) and b.number is none { return [:slides(number, b.meeting)] }
     if b.number is some(number) and a.number is none { return [:slides(number, a.meeting)] }
