@@ -42,12 +42,41 @@ pub type Rehearsal {
   journal: Journal,
 }
   claim @operators.size == @plan.cameras.size and @stage.is_rigged_for(@plan)
+  claim every index, operator in @operators {
+    operator.camera == index and (operator.last_rolled else 0) <= @frame
+  }
   claim sees_only_on_air(@journal.warnings, @plan.shots)
-  claim every method { identical(@plan, old @plan) }
-  // **Over and under.** However it's played, no crossing is ever turned over.
+  claim every method { identical(@plan, old @plan) and @frame >= old @frame }
+  claim every method {
+    every index, operator in @operators {
+      (operator.last_rolled else 0) >= ((old @operators)[index].last_rolled else 0)
+    }
+  }
+  // **Over and under.** However it's played, no crossing is turned over or brought back, and one
+  // only forms or clears as its upper camera rolls.
   claim every method {
     keeps_order(old @stage.tangle.crossings, @stage.tangle.crossings)
+      and are_dragged(old @stage.tangle.crossings, @stage.tangle.crossings, @operators, old @frame)
   }
+
+// Each crossing that has formed or cleared gives a frame for that which is after `since`, and no
+// later than the last in which its upper camera rolled.
+spec fn are_dragged(
+  before: [Crossing],
+  after: [Crossing],
+  operators: [Operator],
+  since: Int,
+) -> Bool {
+  every number, crossing in after {
+    last_rolled = operators.get(crossing.upper.camera)?.last_rolled else 0
+    is_new = number >= before.size
+    was_cleared = not is_new and before[number].cleared is not none
+    (not is_new or since < crossing.formed <= last_rolled)
+      and if crossing.cleared is some(cleared) and not was_cleared {
+        since < cleared <= last_rolled
+      }
+  }
+}
 
 // Where a camera and its cable are.
 pub data CameraState {

@@ -6,11 +6,11 @@ import ./plan { Cue, Frame, FrameRate, Move }
 import ./stage { Stage, Stop }
 
 pub type Operator {
-  camera: Size,
-  moves: List<Move>,
+  pub readonly camera: Size,
+  pub readonly moves: List<Move>,
   pub readonly arrivals: List<Frame> = [],  // The frame in which each finished move ended.
   pub readonly stop: Stop? = none,  // What held the camera back in the latest frame.
-  last_rolled: Frame? = none,  // The latest frame in which it made any headway.
+  pub readonly last_rolled: Frame? = none,  // The latest frame in which it made any headway.
   waypoint: Size = 0,  // The point of the current move's route that it's heading for.
   leg_start: Point,
   leg_done: Size = 0,  // Millimeters.
@@ -60,10 +60,18 @@ pub fn Operator.late_warnings(self, frame: Frame) -> List<Warning> {
   warnings
 }
 
+// Only this camera's cable has been dragged, in this frame, and only if the camera has rolled.
+pub spec fn Operator.accounts_for(self, stage: Stage, before: Stage, frame: Int) -> Bool {
+  stage.follows(before)
+    and stage.tangle.only_laid_on_top(@camera, frame, before.tangle)
+    and (@last_rolled == frame or identical(stage, before))
+}
+
 // Rolls the camera from where it was in the frame before to where it is in `frame`. One that's
 // stopped waits where it is, and tries again in the next frame.
 pub fn Operator.work(edit self, edit stage: Stage, frame: Frame, rate: FrameRate) {
-  claim stage.follows(old stage)
+  claim @accounts_for(stage, old stage, frame)
+  claim @last_rolled == frame or @last_rolled == old @last_rolled
 
   move = @moves.get(@arrivals.size) else return
   if frame <= move.start { return }
@@ -98,7 +106,8 @@ fn Operator.roll(
   distance: Size,
   frame: Frame,
 ) -> Stop? {
-  claim stage.follows(old stage)
+  claim @accounts_for(stage, old stage, frame)
+  claim @last_rolled == frame or @last_rolled == old @last_rolled
 
   goal = @leg_done + distance
 
