@@ -117,12 +117,29 @@ pub fn Stage.coiled(self, camera: Size) -> Int {
   @rigs[camera].cable_length - laid
 }
 
+pub spec fn Stage.is_snagged_on(self, camera: Size, thing: Thing) -> Bool {
+  path = @tangle.paths[camera].deduped()
+  any corner in 1..path.size - 1 { snag_at(@floor, camera, path, corner) == thing }
+}
+
+spec fn snag_at(floor: Floor, camera: Size, path: [Point], corner: Int) -> Thing? {
+  floor.snag(camera, Bend { from: path[corner - 1], corner: path[corner], to: path[corner + 1] })
+}
+
 // Returns what a camera's cable is bent around, once for each corner.
 pub fn Stage.snags(self, camera: Size) -> List<Thing> {
+  claim every thing: Thing { result.has(thing) == @is_snagged_on(camera, thing) }
+
   // A loop that has been pulled in leaves its point twice in a row, which would hide a bend there.
   var path = copy @tangle.paths[camera], things = List<Thing>()
   path.dedup()
   for corner in 1..path.size - 1 {
+    invariant every thing: Thing {
+      things.has(thing) == any done in 1..min(corner, path.size - 1) {
+        snag_at(@floor, camera, path, done) == thing
+      }
+    }
+
     if @floor.snag(camera, Bend.of(path, corner)) is some(thing) { things.push(thing) }
   }
 
@@ -142,6 +159,9 @@ pub fn Stage.roll(edit self, camera: Size, leg: Segment, to: Point, frame: Frame
   claim @follows(old self) and @tangle.moved_only(camera, old @tangle)
   claim @tangle.only_laid_on_top(camera, frame, old @tangle)
   claim if result is none { @position(camera) == to } else { identical(self, old self) }
+
+  // **Pins.** The crossing that's blamed is one in which this cable lies under another right now.
+  claim if result is some(:pinned(number)) { @tangle.is_underneath_at(camera, number) }
 
   // **Right of way.** It never rolls onto another camera's cable, or into a wall.
   spec radius = (old @rigs)[camera].radius
@@ -186,6 +206,8 @@ fn Stage.obstacle_on_way(self, camera: Size, to: Point) -> Thing? {
 
 // A pin is to blame only if the cable would reach with the other cables lifted away.
 fn why_tight(pull: Pull, tangle: Tangle, length: Length) -> Stop {
+  claim if result is :pinned(number) { tangle.is_underneath_at(pull.camera, number) }
+
   pin = tangle.pin(pull.camera) else return :out_of_cable
   var alone = tangle.with_only(pull.camera)
   if pull.drag(edit alone, length) { :pinned(pin) } else { :out_of_cable }

@@ -47,8 +47,20 @@ pub fn Tangle.with_only(self, camera: Size) -> Tangle {
   Tangle { paths }
 }
 
+// The crossing with this number is still there, and this camera's cable is underneath in it.
+pub spec fn Tangle.is_underneath_at(self, camera: Int, number: Int) -> Bool {
+  0 <= number < @crossings.size
+    and @crossings[number].cleared is none
+    and @crossings[number].lower.camera == camera
+}
+
 // Returns the number of the crossing nearest the camera in which its cable is underneath.
 pub fn Tangle.pin(self, camera: Size) -> Size? {
+  claim if result is some(number) { @is_underneath_at(camera, number) }
+  claim if result is none {
+    every number in 0..@crossings.size { not @is_underneath_at(camera, number) }
+  }
+
   var nearest: Size? = none, furthest_along = (0, 0)
   for number, crossing in @crossings {
     if crossing.cleared is not none or crossing.lower.camera != camera { continue }
