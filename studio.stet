@@ -5,8 +5,8 @@ pub module
 
 import ./src/floor
 import ./src/geometry { laid_micrometers }
-import ./src/journal { Journal, sees_only_on_air }
-import ./src/operator { Operator }
+import ./src/journal { Journal, is_warned, sees_only_on_air }
+import ./src/operator { Operator, is_late }
 import ./src/plan
 import ./src/stage { Stage, Stop }
 import ./src/tangle { keeps_order }
@@ -43,7 +43,9 @@ pub type Rehearsal {
 }
   claim @operators.size == @plan.cameras.size and @stage.is_rigged_for(@plan)
   claim every index, operator in @operators {
-    operator.camera == index and (operator.last_rolled else 0) <= @frame
+    operator.camera == index
+      and operator.moves == @plan.cameras[index].moves
+      and (operator.last_rolled else 0) <= @frame
   }
   claim sees_only_on_air(@journal.warnings, @plan.shots)
   claim every method { identical(@plan, old @plan) and @frame >= old @frame }
@@ -190,6 +192,9 @@ export fn Rehearsal.cameras(self) -> List<CameraState> {
       and laid_micrometers(state.cable) <= cable.length * 1000
   }
 
+  // These are the arrivals that lateness is judged by.
+  claim every index, state in result { state.arrivals == @operators[index].arrivals }
+
   List.filled_by(@operators.size, camera => CameraState {
     position: @stage.position(camera),
     cable: @stage.tangle.paths[camera],
@@ -210,6 +215,16 @@ export fn Rehearsal.crossings(self) -> List<Crossing> {
 export fn Rehearsal.warnings(self) -> List<Warning> {
   // **On air.** What a camera has in view while it's off air is never a warning.
   claim sees_only_on_air(result, @plan.shots)
+
+  // **Lateness.** A move is warned of in just the frames from when it's due until it has ended.
+  claim every index, camera in @plan.cameras {
+    every number: Size {
+      every frame in 0..=@frame {
+        is_warned(result, index, :late(number), frame)
+          == is_late(camera.moves, @operators[index].arrivals, number, frame)
+      }
+    }
+  }
 
   late = @operators.flat_map(operator => operator.late_warnings(@frame))
   (@journal.warnings + late).sorted_by(warning => warning.first_frame)

@@ -19,10 +19,21 @@ pub type Journal {
   pub readonly warnings: List<Warning> = [],
   latest: Map<(Size, Concern), Size> = Map(),  // Where each concern's newest warning is.
 }
-  claim every warning in @warnings { warning.first_frame <= warning.last_frame }
+  claim every warning in @warnings {
+    warning.first_frame <= warning.last_frame and warning.concern is not :late(_)
+  }
   claim every key, index in @latest {
     index < @warnings.size and (@warnings[index].camera, @warnings[index].concern) == key
   }
+
+// One of the warnings says that the camera had this concern in this frame.
+pub spec fn is_warned(warnings: [Warning], camera: Int, concern: Concern, frame: Int) -> Bool {
+  any warning in warnings {
+    warning.camera == camera
+      and warning.concern == concern
+      and warning.first_frame <= frame <= warning.last_frame
+  }
+}
 
 // Every warning of equipment in view lies wholly within its camera's shots.
 pub spec fn sees_only_on_air(warnings: [Warning], shots: [Shot]) -> Bool {
@@ -43,8 +54,9 @@ pub spec fn is_on_air(shots: [Shot], camera: Int, frame: Int) -> Bool {
 
 pub fn Journal.new() -> Journal { Journal {} }
 
-// Records a concern. Frames have to be noted in order.
+// Records a concern. Frames have to be noted in order. Lateness is worked out from the arrivals.
 pub fn Journal.note(edit self, camera: Size, concern: Concern, frame: Frame) {
+  require concern is not :late(_)
   claim every shots: List<Shot> {
     if sees_only_on_air(old @warnings, shots)
         and (concern is not :sees(_) or is_on_air(shots, camera, frame)) {

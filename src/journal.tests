@@ -7,9 +7,9 @@ test "a warning runs for as long as its concern is noted in every frame" {
 test "each camera and each concern has its own warnings" {
   var journal = Journal.new()
   for frame in 1..=2 {
-    journal.note(0, :late(0), frame)
-    journal.note(0, :late(1), frame)
-    journal.note(1, :late(0), frame)
+    journal.note(0, :pinned(0), frame)
+    journal.note(0, :pinned(1), frame)
+    journal.note(1, :pinned(0), frame)
   }
 
   expect journal.warnings.size == 3 and journal.warnings.all(each => each.last_frame == 2)

@@ -1,7 +1,7 @@
 // Takes one camera through its moves, a frame at a time.
 
 import ./geometry { Point, Segment }
-import ./journal { Warning }
+import ./journal { Warning, is_warned }
 import ./plan { Cue, Frame, FrameRate, Move }
 import ./stage { Stage, Stop }
 
@@ -33,6 +33,13 @@ pub fn Operator.cues(self) -> List<Cue> {
   @moves[@arrivals.size..].flat_map(move => [move.start, move.due])
 }
 
+// The move with this number is due by `frame`, and hasn't ended by then.
+pub spec fn is_late(moves: [Move], arrivals: [Frame], number: Int, frame: Int) -> Bool {
+  0 <= number < moves.size
+    and moves[number].due <= frame
+    and (number >= arrivals.size or frame < arrivals[number])
+}
+
 // Returns a warning for each move that wasn't over when it was due, as of `frame`.
 pub fn Operator.late_warnings(self, frame: Frame) -> List<Warning> {
   claim every warning in result { warning.camera == @camera and warning.concern is :late(_) }
@@ -42,6 +49,12 @@ pub fn Operator.late_warnings(self, frame: Frame) -> List<Warning> {
   claim every number, move in @moves {
     result.any(warning => warning.concern == :late(number))
       == if number < @arrivals.size { @arrivals[number] > move.due } else { move.due <= frame }
+  }
+
+  claim every number: Size {
+    every then in 0..=frame {
+      is_warned(result, @camera, :late(number), then) == is_late(@moves, @arrivals, number, then)
+    }
   }
 
   var warnings = List<Warning>()
