@@ -3,14 +3,14 @@
 
 pub module
 
+import ./src/concerns { concerns, is_concern }
 import ./src/floor
 import ./src/geometry { laid_micrometers }
-import ./src/journal { Journal, is_warned, sees_only_on_air }
+import ./src/journal { Journal, has_same_past, is_warned, sees_only_on_air }
 import ./src/operator { Operator, is_late }
 import ./src/plan
-import ./src/stage { Stage, Stop }
+import ./src/stage { Stage }
 import ./src/tangle { keeps_order }
-import ./src/view { equipment_in_view }
 
 pub type Coordinate = geometry.Coordinate
 pub type Length = geometry.Length
@@ -48,6 +48,17 @@ pub type Rehearsal {
       and (operator.last_rolled else 0) <= @frame
   }
   claim sees_only_on_air(@journal.warnings, @plan.shots)
+  claim @journal.ends_by(@frame)
+  claim every camera, operator in @operators {
+    every concern: Concern {
+      is_warned(@journal.warnings, camera, concern, @frame)
+        == is_concern(@stage, operator, @plan.shots, @frame, concern)
+    }
+  }
+  // **History.** Playing on never changes what's said of a frame that has been played.
+  claim every method {
+    has_same_past(old @journal.warnings, @journal.warnings, old @frame)
+  }
   claim every method { identical(@plan, old @plan) and @frame >= old @frame }
   claim every method {
     every index, operator in @operators {
@@ -96,10 +107,9 @@ export fn Rehearsal.new(take plan: Plan) -> Rehearsal fails BadPlan {
     Operator.new(index, plan.cameras[index].position, plan.cameras[index].moves)
   })
 
-  var rehearsal = Rehearsal { plan, stage, operators, journal: Journal.new() }
-  rehearsal.note_holdups()
-  rehearsal.note_sightings()
-  rehearsal
+  var journal = Journal.new()
+  journal.note_all(concerns(stage, operators, plan.shots, 0), 0)
+  Rehearsal { plan, stage, operators, journal }
 }
 
 // Says what's wrong with a plan, in English.
@@ -124,7 +134,8 @@ fn Rehearsal.is_still(self) -> Bool { @operators.all(operator => operator.is_sti
 fn Rehearsal.next_cue(self) -> Frame? {
   claim if result is some(cue) { cue > @frame }
   claim every shot in @plan.shots {
-    shot.until <= @frame or (result is some(cue) and cue <= shot.until)
+    (shot.from <= @frame or (result is some(cue) and cue <= shot.from))
+      and (shot.until <= @frame or (result is some(cue) and cue <= shot.until))
   }
 
   cuts = @plan.shots.flat_map(shot => [shot.from, shot.until])
@@ -150,32 +161,7 @@ fn Rehearsal.advance(edit self, limit: Frame) {
 fn Rehearsal.step(edit self) {
   @frame += 1
   for edit operator in @operators { operator.work(edit @stage, @frame, @plan.frames_per_second) }
-  @note_holdups()
-  @note_sightings()
-}
-
-fn Rehearsal.note_holdups(edit self) {
-  for camera, operator in @operators {
-    if operator.stop is some(stop) { @journal.note(camera, concern_for(stop), @frame) }
-    for thing in @stage.snags(camera) { @journal.note(camera, :snagged(thing), @frame) }
-  }
-}
-
-fn Rehearsal.note_sightings(edit self) {
-  for shot in @plan.shots {
-    if not shot.is_on_air(@frame) { continue }
-    for thing in equipment_in_view(@stage, shot) {
-      @journal.note(shot.camera, :sees(thing), @frame)
-    }
-  }
-}
-
-fn concern_for(stop: Stop) -> Concern {
-  match stop {
-    :blocked(thing) => :blocked(thing)
-    :out_of_cable => :out_of_cable
-    :pinned(crossing) => :pinned(crossing)
-  }
+  @journal.note_all(concerns(@stage, @operators, @plan.shots, @frame), @frame)
 }
 
 // Returns the frame that the rehearsal has reached.
@@ -215,6 +201,16 @@ export fn Rehearsal.crossings(self) -> List<Crossing> {
 export fn Rehearsal.warnings(self) -> List<Warning> {
   // **On air.** What a camera has in view while it's off air is never a warning.
   claim sees_only_on_air(result, @plan.shots)
+
+  // **Holdups and sightings.** All else that's said of each frame is what the journal has for it.
+  claim every camera: Size {
+    every concern: Concern {
+      concern is :late(_) or every frame in 0..=@frame {
+        is_warned(result, camera, concern, frame)
+          == is_warned(@journal.warnings, camera, concern, frame)
+      }
+    }
+  }
 
   // **Lateness.** A move is warned of in just the frames from when it's due until it has ended.
   claim every index, camera in @plan.cameras {

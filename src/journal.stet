@@ -12,6 +12,8 @@ pub type Concern =
   | late(Size)  // Its move with this number is due, and isn't over.
   | sees(Thing)  // It's on air, and has this camera or cable in view.
 
+pub data Note { camera: Size, concern: Concern }
+
 // A concern that held in every frame from the first to the last, both included.
 pub data Warning { camera: Size, concern: Concern, first_frame: Frame, last_frame: Frame }
 
@@ -35,6 +37,21 @@ pub spec fn is_warned(warnings: [Warning], camera: Int, concern: Concern, frame:
   }
 }
 
+// The two lists say the same of each frame up to and including `last_frame`.
+pub spec fn has_same_past(before: [Warning], after: [Warning], last_frame: Int) -> Bool {
+  every camera: Size {
+    every concern: Concern {
+      every frame in 0..=last_frame {
+        is_warned(after, camera, concern, frame) == is_warned(before, camera, concern, frame)
+      }
+    }
+  }
+}
+
+pub spec fn Journal.ends_by(self, frame: Int) -> Bool {
+  every warning in @warnings { warning.last_frame <= frame }
+}
+
 // Every warning of equipment in view lies wholly within its camera's shots.
 pub spec fn sees_only_on_air(warnings: [Warning], shots: [Shot]) -> Bool {
   every warning in warnings {
@@ -54,9 +71,38 @@ pub spec fn is_on_air(shots: [Shot], camera: Int, frame: Int) -> Bool {
 
 pub fn Journal.new() -> Journal { Journal {} }
 
-// Records a concern. Frames have to be noted in order. Lateness is worked out from the arrivals.
-pub fn Journal.note(edit self, camera: Size, concern: Concern, frame: Frame) {
+// Records the concerns of a frame, which can't be before any that has been noted.
+pub fn Journal.note_all(edit self, notes: [Note], frame: Frame) {
+  proved require @ends_by(frame) and every note in notes { note.concern is not :late(_) }
+  claim @ends_by(frame) and has_same_past(old @warnings, @warnings, frame - 1)
+  claim every note: Note {
+    is_warned(@warnings, note.camera, note.concern, frame)
+      == (is_warned(old @warnings, note.camera, note.concern, frame) or notes.has(note))
+  }
+
+  claim every shots: List<Shot> {
+    are_on_air = every note in notes {
+      note.concern is not :sees(_) or is_on_air(shots, note.camera, frame)
+    }
+
+    if sees_only_on_air(old @warnings, shots) and are_on_air { sees_only_on_air(@warnings, shots) }
+  }
+
+  for note in notes { @note(note.camera, note.concern, frame) }
+}
+
+// Records one concern. Lateness isn't kept here, but worked out from the arrivals.
+fn Journal.note(edit self, camera: Size, concern: Concern, frame: Frame) {
   require concern is not :late(_)
+  proved require @ends_by(frame)
+  claim @ends_by(frame) and has_same_past(old @warnings, @warnings, frame - 1)
+  claim every who: Size {
+    every what: Concern {
+      is_warned(@warnings, who, what, frame)
+        == (is_warned(old @warnings, who, what, frame) or (who == camera and what == concern))
+    }
+  }
+
   claim every shots: List<Shot> {
     if sees_only_on_air(old @warnings, shots)
         and (concern is not :sees(_) or is_on_air(shots, camera, frame)) {
@@ -75,6 +121,14 @@ pub fn Journal.note(edit self, camera: Size, concern: Concern, frame: Frame) {
 // Records that all the concerns of `frame` went on until `last_frame`.
 pub fn Journal.prolong(edit self, frame: Frame, last_frame: Frame) {
   require frame <= last_frame
+  proved require @ends_by(frame)
+  claim @ends_by(last_frame) and has_same_past(old @warnings, @warnings, frame)
+  claim every who: Size {
+    every what: Concern {
+      is_warned(@warnings, who, what, last_frame) == is_warned(old @warnings, who, what, frame)
+    }
+  }
+
   claim every shots: List<Shot> {
     has_no_cut = every shot in shots { shot.until <= frame or last_frame < shot.until }
     if sees_only_on_air(old @warnings, shots) and has_no_cut { sees_only_on_air(@warnings, shots) }

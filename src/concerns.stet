@@ -1,0 +1,89 @@
+// What's wrong in one frame, apart from lateness.
+
+import ./floor { Thing }
+import ./journal { Concern, Note, is_on_air }
+import ./operator { Operator }
+import ./plan { Frame, Shot }
+import ./stage { Stage, Stop }
+import ./view { equipment_in_view }
+
+// The concern is why the camera has stopped, what its cable is caught on, or what it has on air.
+pub spec fn is_concern(
+  stage: Stage,
+  operator: Operator,
+  shots: [Shot],
+  frame: Int,
+  concern: Concern,
+) -> Bool {
+  is_held_up(stage, operator, concern)
+    or (concern is :sees(thing) and sees(stage, shots, operator.camera, thing, frame))
+}
+
+spec fn is_held_up(stage: Stage, operator: Operator, concern: Concern) -> Bool {
+  match concern {
+    :blocked(thing) => operator.stop == :blocked(thing)
+    :out_of_cable => operator.stop == :out_of_cable
+    :pinned(crossing) => operator.stop == :pinned(crossing)
+    :snagged(thing) => stage.is_snagged_on(operator.camera, thing)
+    :late(_) | :sees(_) => false
+  }
+}
+
+spec fn sees(stage: Stage, shots: [Shot], camera: Int, thing: Thing, frame: Int) -> Bool {
+  any shot in shots {
+    shot.camera == camera
+      and shot.from <= frame < shot.until
+      and equipment_in_view(stage, shot).has(thing)
+  }
+}
+
+// Returns every camera's concerns in this frame.
+pub fn concerns(stage: Stage, operators: [Operator], shots: [Shot], frame: Frame) -> List<Note> {
+  proved require operators.size == stage.rigs.size
+  proved require every index, operator in operators { operator.camera == index }
+  claim every note in result {
+    note.concern is not :late(_)
+      and (note.concern is not :sees(_) or is_on_air(shots, note.camera, frame))
+  }
+
+  claim every camera, operator in operators {
+    every concern: Concern {
+      result.has(Note { camera, concern }) == is_concern(stage, operator, shots, frame, concern)
+    }
+  }
+
+  operators.flat_map(operator => holdups(stage, operator)) + sightings(stage, shots, frame)
+}
+
+fn holdups(stage: Stage, operator: Operator) -> List<Note> {
+  require operator.camera < stage.rigs.size
+  claim every note: Note {
+    result.has(note)
+      == (note.camera == operator.camera and is_held_up(stage, operator, note.concern))
+  }
+
+  camera = operator.camera
+  snags = stage.snags(camera).map(thing => Note { camera, concern: :snagged(thing) })
+  stop = operator.stop else return snags
+  [Note { camera, concern: concern_for(stop) }] + snags
+}
+
+fn sightings(stage: Stage, shots: [Shot], frame: Frame) -> List<Note> {
+  claim every note: Note {
+    result.has(note)
+      == (note.concern is :sees(thing) and sees(stage, shots, note.camera, thing, frame))
+  }
+
+  shots
+    .filter(shot => shot.is_on_air(frame))
+    .flat_map(shot => equipment_in_view(stage, shot)
+      .map(thing => Note { camera: shot.camera, concern: :sees(thing) }))
+}
+
+fn concern_for(stop: Stop) -> Concern {
+  match stop {
+    :blocked(thing) => :blocked(thing)
+    :out_of_cable => :out_of_cable
+    :pinned(crossing) => :pinned(crossing)
+  }
+}
