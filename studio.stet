@@ -10,6 +10,7 @@ import ./src/journal { Journal, has_same_past, is_warned, sees_only_on_air }
 import ./src/operator { Operator, is_late }
 import ./src/plan
 import ./src/stage { Stage }
+import ./src/sweep { Sweep }
 import ./src/tangle { keeps_order }
 
 pub type Coordinate = geometry.Coordinate
@@ -176,6 +177,12 @@ export fn Rehearsal.cameras(self) -> List<CameraState> {
     state.cable.first() == cable.outlet
       and state.cable.last() == state.position
       and laid_micrometers(state.cable) <= cable.length * 1000
+  }
+
+  // **Right of way.** No camera's round pedestal is on another's cable.
+  claim every index, state in result {
+    pedestal = Sweep.standing(state.position, @plan.cameras[index].radius)
+    every other, neighbor in result { other == index or pedestal.stays_off_path(neighbor.cable) }
   }
 
   // These are the arrivals that lateness is judged by.

@@ -7,7 +7,7 @@ import ./geometry {
 }
 import ./plan { BadPlan, Camera, Clash, Frame, Plan }
 import ./shape { Shape, octagon }
-import ./sweep { Sweep }
+import ./sweep { Sweep, ends_off_path }
 import ./tangle { Path, Tangle, keeps_order }
 
 pub data Rig { radius: Length, cable_length: Length }
@@ -22,6 +22,12 @@ pub type Stage {
   // **Reach.** There's never more cable on the floor than a camera has.
   claim every camera, rig in @rigs {
     laid_micrometers(@tangle.paths[camera]) <= rig.cable_length * 1000
+  }
+  // **Right of way.** No camera stands on another's cable, whichever of the two moved last.
+  claim every camera, rig in @rigs {
+    every other, path in @tangle.paths {
+      other == camera or Sweep.standing(@tangle.end(camera), rig.radius).stays_off_path(path)
+    }
   }
 
 // The floor has the plan's size, and each camera has the radius, cable and outlet that it gives.
@@ -54,16 +60,19 @@ pub fn Stage.new(plan: Plan) -> Stage fails BadPlan {
 
   for index, camera in plan.cameras { place_pedestal(edit floor, index, camera) }
 
+  pedestals = plan.cameras.map(camera => Sweep.standing(camera.position, camera.radius))
   var paths = List<Path>()
   for index, camera in plan.cameras {
     invariant paths.size == index
     invariant every i in 0..index {
       paths[i][0] == plan.cameras[i].cable.outlet
+        and paths[i].last() == plan.cameras[i].position
+        and is_under_none(pedestals, i, paths[i])
         and laid_micrometers(paths[i]) <= plan.cameras[i].cable.length * 1000
     }
 
     path = starting_path(camera)
-    if cable_obstacle(floor, index, path) is some(other) {
+    if cable_obstacle(floor, pedestals, index, path) is some(other) {
       fail :cable_obstructed(Clash { camera: index, other })
     }
 
@@ -95,18 +104,30 @@ fn place_pedestal(edit floor: Floor, index: Size, camera: Camera) fails BadPlan 
 }
 
 fn starting_path(camera: Camera) -> Path {
-  claim result[0] == camera.cable.outlet
+  claim result[0] == camera.cable.outlet and result.last() == camera.position
 
   var path = [camera.cable.outlet] + camera.cable.route + [camera.position]
   path.dedup()
   path
 }
 
-fn cable_obstacle(floor: Floor, camera: Size, path: [Point]) -> Thing? {
+fn cable_obstacle(floor: Floor, pedestals: [Sweep], camera: Size, path: [Point]) -> Thing? {
+  claim if result is none { is_under_none(pedestals, camera, path) }
+
   if not path.all(point => floor.holds(point, 0)) { return :wall }
-  floor.solids.first_where(solid => {
-    solid.thing != :camera(camera) and solid.shape.overlaps_path(path)
-  })?.thing
+  for solid in floor.solids {
+    if solid.thing is :scenery(_) and solid.shape.overlaps_path(path) { return solid.thing }
+  }
+
+  for other, pedestal in pedestals {
+    if other != camera and pedestal.hits_path(path) { return :camera(other) }
+  }
+
+  none
+}
+
+spec fn is_under_none(pedestals: [Sweep], camera: Int, path: [Point]) -> Bool {
+  every other, pedestal in pedestals { other == camera or pedestal.stays_off_path(path) }
 }
 
 pub fn Stage.position(self, camera: Size) -> Point { @tangle.end(camera) }
@@ -182,6 +203,13 @@ pub fn Stage.roll(edit self, camera: Size, leg: Segment, to: Point, frame: Frame
   pull.pay_out(edit draft, leg, to)
   if not pull.drag(edit draft, rig.cable_length) { return why_tight(pull, draft, rig.cable_length) }
 
+  @check_clear_of_pedestals(camera, draft.paths[camera])
+  prove every other, path in @tangle.paths {
+    if other != camera { Sweep.standing(to, radius).stays_off_path(path) }
+  } by {
+    ends_off_path(sweep, path)
+  }
+
   @tangle = draft
   @floor.place(:camera(camera), Shape.around(octagon(to, rig.radius)))
   none
@@ -202,6 +230,20 @@ fn Stage.obstacle_on_way(self, camera: Size, to: Point) -> Thing? {
   }
 
   none
+}
+
+// A drag bends the cable around every pedestal. That geometry isn't proved, so its answer is
+// checked.
+fn Stage.check_clear_of_pedestals(self, camera: Size, path: [Point]) {
+  claim every other, rig in @rigs {
+    other == camera or Sweep.standing(@position(other), rig.radius).stays_off_path(path)
+  }
+
+  for other, rig in @rigs {
+    if other != camera and Sweep.standing(@position(other), rig.radius).hits_path(path) {
+      panic("a cable was dragged under a pedestal")
+    }
+  }
 }
 
 // A pin is to blame only if the cable would reach with the other cables lifted away.

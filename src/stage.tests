@@ -41,6 +41,7 @@ test "a cable can't start in a wall, scenery or another camera" {
 
   on_the_cable = camera_on([at(1000, 0), at(1000, 4601)], 6000)
   expect refusal(plan_for([west, on_the_cable])) == "cameras[0].cable runs through cameras[1]"
+  expect refusal(plan_for([west, camera_on([at(1000, 0), at(1000, 4600)], 6000)])) == "accepted"
 }
 
 test "a cable has to reach its camera" {

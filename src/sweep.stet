@@ -6,6 +6,11 @@ import ./shape { half_side }
 // The pedestal is the octagon around a circle of this radius.
 pub data Sweep { from: Point, to: Point, radius: Length }
 
+// Returns the floor that a pedestal covers where it stands.
+pub fn Sweep.standing(center: Point, radius: Length) -> Sweep {
+  Sweep { from: center, to: center, radius }
+}
+
 type Component = Int where -2_000_000 <= it <= 2_000_000
 
 pub data Direction { x: Component, y: Component }
@@ -34,6 +39,23 @@ spec fn Sweep.is_parted(self, direction: Direction, corners: [Point]) -> Bool {
 
 pub spec fn Sweep.stays_off_path(self, path: [Point]) -> Bool {
   every i in 1..path.size { @stays_off([path[i - 1], path[i]]) }
+}
+
+// A pedestal that has stayed off a path all the way is off it where it ends.
+pub proof fn ends_off_path(sweep: Sweep, path: [Point]) {
+  require sweep.stays_off_path(path)
+  claim Sweep.standing(sweep.to, sweep.radius).stays_off_path(path)
+
+  prove every i in 1..path.size {
+    Sweep.standing(sweep.to, sweep.radius).stays_off([path[i - 1], path[i]])
+  } by {
+    ends_off(sweep, [path[i - 1], path[i]])
+  }
+}
+
+proof fn ends_off(sweep: Sweep, corners: [Point]) {
+  require sweep.stays_off(corners)
+  claim Sweep.standing(sweep.to, sweep.radius).stays_off(corners)
 }
 
 // Returns true if the pedestal would go into the convex shape with these corners, which may be just

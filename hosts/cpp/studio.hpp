@@ -61,8 +61,8 @@ struct CameraState {
   std::vector<int64_t> arrivals;
 };
 
-// The library stopped a call, because a number was out of range or it ran out of memory. The
-// rehearsal can't be used again.
+// The library stopped a call, because a number was out of range, it ran out of memory, or one of
+// its checks on itself failed. The rehearsal can't be used again.
 struct Stopped : std::runtime_error {
   using std::runtime_error::runtime_error;
 };
