@@ -10,7 +10,7 @@ import ./src/journal { Journal, has_same_past, is_warned, sees_only_on_air }
 import ./src/operator { Operator, is_late }
 import ./src/plan
 import ./src/stage { Stage }
-import ./src/sweep { Sweep }
+import ./src/sweep { Sweep, are_apart }
 import ./src/tangle { keeps_order }
 
 pub type Coordinate = geometry.Coordinate
@@ -183,6 +183,14 @@ export fn Rehearsal.cameras(self) -> List<CameraState> {
   claim every index, state in result {
     pedestal = Sweep.standing(state.position, @plan.cameras[index].radius)
     every other, neighbor in result { other == index or pedestal.stays_off_path(neighbor.cable) }
+  }
+
+  // **Elbow room.** No two round pedestals overlap.
+  claim every index, state in result {
+    every other, neighbor in result {
+      both_radii = @plan.cameras[index].radius + @plan.cameras[other].radius
+      other == index or are_apart(state.position, neighbor.position, both_radii)
+    }
   }
 
   // These are the arrivals that lateness is judged by.

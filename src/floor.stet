@@ -2,6 +2,7 @@
 
 import ./geometry { Length, Point, turn }
 import ./shape { Shape }
+import ./sweep { Sweep, are_apart, ends_apart }
 
 // Something on the floor. Cameras and scenery are numbered by their places in the plan, from 0, and
 // a cable has its camera's number.
@@ -17,8 +18,18 @@ pub type Floor {
 
 pub fn Floor.new(width: Length, depth: Length) -> Floor { Floor { width, depth } }
 
+pub spec fn Floor.has_pedestal(self, camera: Size, center: Point, radius: Length) -> Bool {
+  any solid in @solids {
+    solid.thing == :camera(camera) and solid.shape.is_pedestal(center, radius)
+  }
+}
+
 // Puts a thing on the floor, or moves it if it's there already.
 pub fn Floor.place(edit self, thing: Thing, take shape: Shape) {
+  claim @solids.has(Solid { thing, shape: old shape })
+  claim every solid in old @solids { solid.thing == thing or @solids.has(solid) }
+  claim every solid in @solids { solid.thing == thing or (old @solids).has(solid) }
+
   match @solids.find_where(solid => solid.thing == thing) {
     some(index) => @solids[index].shape = shape
     none => @solids.push(Solid { thing, shape })
@@ -33,6 +44,49 @@ pub fn Floor.holds(self, point: Point, margin: Size) -> Bool {
 // Returns a solid thing that overlaps `area`, other than this camera itself.
 pub fn Floor.obstacle(self, camera: Size, area: [Point]) -> Thing? {
   @solids.first_where(solid => solid.obstructs(camera, area))?.thing
+}
+
+// Returns the wall or the solid thing that a camera would roll into, if there is one.
+pub fn Floor.obstacle_to(self, camera: Size, sweep: Sweep) -> Thing? {
+  claim if result is none {
+    sweep.radius <= sweep.to.x <= @width - sweep.radius
+      and sweep.radius <= sweep.to.y <= @depth - sweep.radius
+      and every solid in @solids {
+        solid.thing == :camera(camera) or sweep.stays_off(solid.shape.corners)
+      }
+  }
+
+  if not @holds(sweep.to, sweep.radius) { return :wall }
+  for solid in @solids {
+    if solid.thing != :camera(camera) and sweep.hits(solid.shape.corners) { return solid.thing }
+  }
+
+  none
+}
+
+// A camera that has stayed off all that's solid ends clear of another's round pedestal.
+pub proof fn keeps_apart(
+  floor: Floor,
+  camera: Size,
+  sweep: Sweep,
+  other: Size,
+  center: Point,
+  radius: Length,
+) {
+  require other != camera and floor.has_pedestal(other, center, radius)
+  require every solid in floor.solids {
+    solid.thing == :camera(camera) or sweep.stays_off(solid.shape.corners)
+  }
+
+  claim are_apart(sweep.to, center, sweep.radius + radius)
+
+  prove every solid in floor.solids {
+    if solid.thing == :camera(other) and solid.shape.is_pedestal(center, radius) {
+      are_apart(sweep.to, center, sweep.radius + radius)
+    }
+  } by {
+    ends_apart(sweep, solid.shape, center, radius)
+  }
 }
 
 fn Solid.obstructs(self, camera: Size, area: [Point]) -> Bool {

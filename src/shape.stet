@@ -17,6 +17,14 @@ pub fn Shape.around(points: [Point]) -> Shape {
   Shape { corners, bounds: Bounds.of(points) }
 }
 
+// Returns the footprint of a round pedestal.
+pub fn Shape.of_pedestal(center: Point, radius: Length) -> Shape {
+  claim result.is_pedestal(center, radius)
+
+  corners = octagon(center, radius)
+  Shape { corners, bounds: Bounds.of(corners) }
+}
+
 // Returns the shape with this outline, or none if that has a dent or no area.
 pub fn Shape.of_outline(outline: [Point]) -> Shape? {
   if outline.is_empty() { return none }
@@ -53,6 +61,21 @@ pub fn octagon(center: Point, radius: Length) -> [Point; 8] {
     Point { x: center.x - radius, y: center.y - half },
     Point { x: center.x - half, y: center.y - radius },
     Point { x: center.x + half, y: center.y - radius },
+  ]
+}
+
+// These are the corners of the octagon around a pedestal.
+pub spec fn Shape.is_pedestal(self, center: Point, radius: Length) -> Bool {
+  half = half_side(radius)
+  @corners.map(corner => (corner.x - center.x, corner.y - center.y)) == [
+    (radius, -half),
+    (radius, half),
+    (half, radius),
+    (-half, radius),
+    (-radius, half),
+    (-radius, -half),
+    (-half, -radius),
+    (half, -radius),
   ]
 }
 

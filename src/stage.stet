@@ -1,13 +1,13 @@
 // The cameras and their cables on the floor. Every roll of a camera goes through here.
 
 import ./drag { Pull, fits }
-import ./floor { Bend, Floor, Thing }
+import ./floor { Bend, Floor, Thing, keeps_apart }
 import ./geometry {
   Length, Point, Segment, laid_micrometers, micrometers_per_millimeter, path_micrometers,
 }
 import ./plan { BadPlan, Camera, Clash, Frame, Plan }
-import ./shape { Shape, octagon }
-import ./sweep { Sweep, ends_off_path }
+import ./shape { Shape }
+import ./sweep { Sweep, are_apart, ends_off_path }
 import ./tangle { Path, Tangle, keeps_order }
 
 pub data Rig { radius: Length, cable_length: Length }
@@ -27,6 +27,14 @@ pub type Stage {
   claim every camera, rig in @rigs {
     every other, path in @tangle.paths {
       other == camera or Sweep.standing(@tangle.end(camera), rig.radius).stays_off_path(path)
+    }
+  }
+  claim every camera, rig in @rigs { @floor.has_pedestal(camera, @tangle.end(camera), rig.radius) }
+  // **Elbow room.** No two round pedestals overlap.
+  claim every camera, rig in @rigs {
+    every other, neighbor in @rigs {
+      other == camera
+        or are_apart(@tangle.end(camera), @tangle.end(other), rig.radius + neighbor.radius)
     }
   }
 
@@ -58,7 +66,7 @@ pub fn Stage.new(plan: Plan) -> Stage fails BadPlan {
     floor.place(:scenery(index), shape)
   }
 
-  for index, camera in plan.cameras { place_pedestal(edit floor, index, camera) }
+  place_pedestals(edit floor, plan.cameras)
 
   pedestals = plan.cameras.map(camera => Sweep.standing(camera.position, camera.radius))
   var paths = List<Path>()
@@ -90,17 +98,33 @@ pub fn Stage.new(plan: Plan) -> Stage fails BadPlan {
   }
 }
 
-fn place_pedestal(edit floor: Floor, index: Size, camera: Camera) fails BadPlan {
-  if not floor.holds(camera.position, camera.radius) {
-    fail :camera_obstructed(Clash { camera: index, other: :wall })
-  }
+fn place_pedestals(edit floor: Floor, cameras: [Camera]) fails BadPlan {
+  claim if succeeds { are_placed(floor, cameras) }
 
-  pedestal = Shape.around(octagon(camera.position, camera.radius))
-  if floor.obstacle(index, pedestal.corners) is some(other) {
-    fail :camera_obstructed(Clash { camera: index, other })
-  }
+  for index, camera in cameras {
+    invariant are_placed(floor, cameras[..index])
 
-  floor.place(:camera(index), pedestal)
+    pedestal = Sweep.standing(camera.position, camera.radius)
+    if floor.obstacle_to(index, pedestal) is some(other) {
+      fail :camera_obstructed(Clash { camera: index, other })
+    }
+
+    prove every other in 0..index {
+      are_apart(camera.position, cameras[other].position, camera.radius + cameras[other].radius)
+    } by {
+      keeps_apart(floor, index, pedestal, other, cameras[other].position, cameras[other].radius)
+    }
+
+    floor.place(:camera(index), Shape.of_pedestal(camera.position, camera.radius))
+  }
+}
+
+spec fn are_placed(floor: Floor, cameras: [Camera]) -> Bool {
+  every index, camera in cameras {
+    floor.has_pedestal(index, camera.position, camera.radius) and every other in 0..index {
+      are_apart(camera.position, cameras[other].position, camera.radius + cameras[other].radius)
+    }
+  }
 }
 
 fn starting_path(camera: Camera) -> Path {
@@ -184,11 +208,18 @@ pub fn Stage.roll(edit self, camera: Size, leg: Segment, to: Point, frame: Frame
   // **Pins.** The crossing that's blamed is one in which this cable lies under another right now.
   claim if result is some(:pinned(number)) { @tangle.is_underneath_at(camera, number) }
 
-  // **Right of way.** It never rolls onto another camera's cable, or into a wall.
+  // **Right of way.** It never rolls onto another camera's cable, or into a camera, scenery or a
+  // wall.
   spec radius = (old @rigs)[camera].radius
   spec sweep = Sweep { from: (old self).position(camera), to, radius }
   claim if result is none {
     every other, path in @tangle.paths { other == camera or sweep.stays_off_path(path) }
+  }
+
+  claim if result is none {
+    every solid in @floor.solids {
+      solid.thing == :camera(camera) or sweep.stays_off(solid.shape.corners)
+    }
   }
 
   claim if result is none {
@@ -210,20 +241,21 @@ pub fn Stage.roll(edit self, camera: Size, leg: Segment, to: Point, frame: Frame
     ends_off_path(sweep, path)
   }
 
+  prove every other, neighbor in @rigs {
+    if other != camera { are_apart(to, @position(other), radius + neighbor.radius) }
+  } by {
+    keeps_apart(@floor, camera, sweep, other, @position(other), neighbor.radius)
+  }
+
   @tangle = draft
-  @floor.place(:camera(camera), Shape.around(octagon(to, rig.radius)))
+  @floor.place(:camera(camera), Shape.of_pedestal(to, rig.radius))
   none
 }
 
 // Looks at all the floor that the pedestal would sweep, so no speed can carry it over anything.
 fn Stage.obstacle_on_way(self, camera: Size, to: Point) -> Thing? {
-  radius = @rigs[camera].radius
-  if not @floor.holds(to, radius) { return :wall }
-
-  sweep = Sweep { from: @position(camera), to, radius }
-  for solid in @floor.solids {
-    if solid.thing != :camera(camera) and sweep.hits(solid.shape.corners) { return solid.thing }
-  }
+  sweep = Sweep { from: @position(camera), to, radius: @rigs[camera].radius }
+  if @floor.obstacle_to(camera, sweep) is some(thing) { return thing }
 
   for other, path in @tangle.paths {
     if other != camera and sweep.hits_path(path) { return :cable(other) }

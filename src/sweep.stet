@@ -1,7 +1,9 @@
 // The floor that a pedestal covers as it rolls in a straight line.
 
+part sweep_lemmas
+
 import ./geometry { Length, Point }
-import ./shape { half_side }
+import ./shape { Shape, half_side }
 
 // The pedestal is the octagon around a circle of this radius.
 pub data Sweep { from: Point, to: Point, radius: Length }
@@ -41,21 +43,9 @@ pub spec fn Sweep.stays_off_path(self, path: [Point]) -> Bool {
   every i in 1..path.size { @stays_off([path[i - 1], path[i]]) }
 }
 
-// A pedestal that has stayed off a path all the way is off it where it ends.
-pub proof fn ends_off_path(sweep: Sweep, path: [Point]) {
-  require sweep.stays_off_path(path)
-  claim Sweep.standing(sweep.to, sweep.radius).stays_off_path(path)
-
-  prove every i in 1..path.size {
-    Sweep.standing(sweep.to, sweep.radius).stays_off([path[i - 1], path[i]])
-  } by {
-    ends_off(sweep, [path[i - 1], path[i]])
-  }
-}
-
-proof fn ends_off(sweep: Sweep, corners: [Point]) {
-  require sweep.stays_off(corners)
-  claim Sweep.standing(sweep.to, sweep.radius).stays_off(corners)
+// Two round pedestals with these centers don't overlap.
+pub spec fn are_apart(a: Point, b: Point, both_radii: Int) -> Bool {
+  (a.x - b.x) * (a.x - b.x) + (a.y - b.y) * (a.y - b.y) >= both_radii * both_radii
 }
 
 // Returns true if the pedestal would go into the convex shape with these corners, which may be just
