@@ -9,6 +9,7 @@ import ./src/geometry { laid_micrometers }
 import ./src/journal { Journal, has_same_past, is_warned, sees_only_on_air }
 import ./src/operator { Operator, is_late }
 import ./src/plan
+import ./src/shape { Shape }
 import ./src/stage { Stage }
 import ./src/sweep { Sweep, are_apart }
 import ./src/tangle { keeps_order }
@@ -191,6 +192,17 @@ export fn Rehearsal.cameras(self) -> List<CameraState> {
       both_radii = @plan.cameras[index].radius + @plan.cameras[other].radius
       other == index or are_apart(state.position, neighbor.position, both_radii)
     }
+  }
+
+  // **The set.** Each round pedestal is inside the plan's walls, and off the shapes of its scenery.
+  claim every index, state in result {
+    (position, radius) = (state.position, @plan.cameras[index].radius)
+    radius <= position.x <= @plan.width - radius
+      and radius <= position.y <= @plan.depth - radius
+      and every piece in @plan.scenery {
+        Shape.of_outline(piece.outline) is some(shape)
+          and Sweep.standing(position, radius).stays_off(shape.corners)
+      }
   }
 
   // These are the arrivals that lateness is judged by.

@@ -2,7 +2,7 @@
 
 import ./geometry { Length, Point, turn }
 import ./shape { Shape }
-import ./sweep { Sweep, are_apart, ends_apart }
+import ./sweep { Sweep, are_apart, ends_apart, ends_off }
 
 // Something on the floor. Cameras and scenery are numbered by their places in the plan, from 0, and
 // a cable has its camera's number.
@@ -22,6 +22,22 @@ pub spec fn Floor.has_pedestal(self, camera: Size, center: Point, radius: Length
   any solid in @solids {
     solid.thing == :camera(camera) and solid.shape.is_pedestal(center, radius)
   }
+}
+
+// The round pedestal is inside the walls, and off all the scenery.
+pub spec fn Floor.has_room(self, center: Point, radius: Length) -> Bool {
+  radius <= center.x <= @width - radius
+    and radius <= center.y <= @depth - radius
+    and every solid in @solids {
+      solid.thing is not :scenery(_)
+        or Sweep.standing(center, radius).stays_off(solid.shape.corners)
+    }
+}
+
+// The floor has the same walls as before, and all the scenery is where it was.
+pub spec fn Floor.keeps_set(self, before: Floor) -> Bool {
+  (@width, @depth) == (before.width, before.depth)
+    and every solid in before.solids { solid.thing is not :scenery(_) or @solids.has(solid) }
 }
 
 // Puts a thing on the floor, or moves it if it's there already.
@@ -49,16 +65,24 @@ pub fn Floor.obstacle(self, camera: Size, area: [Point]) -> Thing? {
 // Returns the wall or the solid thing that a camera would roll into, if there is one.
 pub fn Floor.obstacle_to(self, camera: Size, sweep: Sweep) -> Thing? {
   claim if result is none {
-    sweep.radius <= sweep.to.x <= @width - sweep.radius
-      and sweep.radius <= sweep.to.y <= @depth - sweep.radius
-      and every solid in @solids {
-        solid.thing == :camera(camera) or sweep.stays_off(solid.shape.corners)
-      }
+    every solid in @solids {
+      solid.thing == :camera(camera) or sweep.stays_off(solid.shape.corners)
+    }
   }
+
+  claim if result is none { @has_room(sweep.to, sweep.radius) }
 
   if not @holds(sweep.to, sweep.radius) { return :wall }
   for solid in @solids {
     if solid.thing != :camera(camera) and sweep.hits(solid.shape.corners) { return solid.thing }
+  }
+
+  prove every solid in @solids {
+    if solid.thing is :scenery(_) {
+      Sweep.standing(sweep.to, sweep.radius).stays_off(solid.shape.corners)
+    }
+  } by {
+    ends_off(sweep, solid.shape.corners)
   }
 
   none

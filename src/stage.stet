@@ -1,11 +1,11 @@
 // The cameras and their cables on the floor. Every roll of a camera goes through here.
 
 import ./drag { Pull, fits }
-import ./floor { Bend, Floor, Thing, keeps_apart }
+import ./floor { Bend, Floor, Solid, Thing, keeps_apart }
 import ./geometry {
   Length, Point, Segment, laid_micrometers, micrometers_per_millimeter, path_micrometers,
 }
-import ./plan { BadPlan, Camera, Clash, Frame, Plan }
+import ./plan { BadPlan, Camera, Clash, Frame, Plan, Scenery }
 import ./shape { Shape }
 import ./sweep { Sweep, are_apart, ends_off_path }
 import ./tangle { Path, Tangle, keeps_order }
@@ -29,7 +29,10 @@ pub type Stage {
       other == camera or Sweep.standing(@tangle.end(camera), rig.radius).stays_off_path(path)
     }
   }
-  claim every camera, rig in @rigs { @floor.has_pedestal(camera, @tangle.end(camera), rig.radius) }
+  claim every camera, rig in @rigs {
+    @floor.has_pedestal(camera, @tangle.end(camera), rig.radius)
+      and @floor.has_room(@tangle.end(camera), rig.radius)
+  }
   // **Elbow room.** No two round pedestals overlap.
   claim every camera, rig in @rigs {
     every other, neighbor in @rigs {
@@ -38,9 +41,11 @@ pub type Stage {
     }
   }
 
-// The floor has the plan's size, and each camera has the radius, cable and outlet that it gives.
+// The floor has the plan's size and scenery, and each camera has the radius, cable and outlet that
+// it gives.
 pub spec fn Stage.is_rigged_for(self, plan: Plan) -> Bool {
   (@floor.width, @floor.depth) == (plan.width, plan.depth)
+    and has_scenery(@floor, plan.scenery)
     and @rigs.size == plan.cameras.size
     and every index, camera in plan.cameras {
       @rigs[index] == Rig { radius: camera.radius, cable_length: camera.cable.length }
@@ -48,9 +53,17 @@ pub spec fn Stage.is_rigged_for(self, plan: Plan) -> Bool {
     }
 }
 
-// The walls, the cameras and their outlets are the same, and no crossing has been turned over.
+spec fn has_scenery(floor: Floor, pieces: [Scenery]) -> Bool {
+  every index, piece in pieces {
+    Shape.of_outline(piece.outline) is some(shape)
+      and floor.solids.has(Solid { thing: :scenery(index), shape })
+  }
+}
+
+// The walls, the scenery, the cameras and their outlets are the same, and no crossing has been
+// turned over.
 pub spec fn Stage.follows(self, before: Stage) -> Bool {
-  (@floor.width, @floor.depth) == (before.floor.width, before.floor.depth)
+  @floor.keeps_set(before.floor)
     and @rigs == before.rigs
     and keeps_order(before.tangle.crossings, @tangle.crossings)
     and every camera in 0..@rigs.size { @tangle.paths[camera][0] == before.tangle.paths[camera][0] }
@@ -62,6 +75,8 @@ pub fn Stage.new(plan: Plan) -> Stage fails BadPlan {
 
   var floor = Floor.new(plan.width, plan.depth)
   for index, scenery in plan.scenery {
+    invariant has_scenery(floor, plan.scenery[..index])
+
     shape = Shape.of_outline(scenery.outline) else fail :scenery_not_convex(index)
     floor.place(:scenery(index), shape)
   }
@@ -99,6 +114,7 @@ pub fn Stage.new(plan: Plan) -> Stage fails BadPlan {
 }
 
 fn place_pedestals(edit floor: Floor, cameras: [Camera]) fails BadPlan {
+  claim floor.keeps_set(old floor)
   claim if succeeds { are_placed(floor, cameras) }
 
   for index, camera in cameras {
@@ -121,9 +137,11 @@ fn place_pedestals(edit floor: Floor, cameras: [Camera]) fails BadPlan {
 
 spec fn are_placed(floor: Floor, cameras: [Camera]) -> Bool {
   every index, camera in cameras {
-    floor.has_pedestal(index, camera.position, camera.radius) and every other in 0..index {
-      are_apart(camera.position, cameras[other].position, camera.radius + cameras[other].radius)
-    }
+    floor.has_pedestal(index, camera.position, camera.radius)
+      and floor.has_room(camera.position, camera.radius)
+      and every other in 0..index {
+        are_apart(camera.position, cameras[other].position, camera.radius + cameras[other].radius)
+      }
   }
 }
 
