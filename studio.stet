@@ -6,8 +6,8 @@ pub module
 import ./src/concerns { concerns, is_concern }
 import ./src/floor
 import ./src/geometry { laid_micrometers }
-import ./src/journal { Journal, has_same_past, is_warned, sees_only_on_air }
-import ./src/operator { Operator, is_late }
+import ./src/journal { Journal, has_same_past, in_order, is_warned, sees_only_on_air }
+import ./src/operator { Operator, all_late_warnings, has_arrived_truly, is_late }
 import ./src/plan
 import ./src/shape { Shape }
 import ./src/stage { Stage }
@@ -48,6 +48,8 @@ pub type Rehearsal {
     operator.camera == index
       and operator.moves == @plan.cameras[index].moves
       and (operator.last_rolled else 0) <= @frame
+      and operator.is_at(@stage.position(index))
+      and has_arrived_truly(operator.moves, operator.arrivals, @stage.position(index), @frame)
   }
   claim sees_only_on_air(@journal.warnings, @plan.shots)
   claim @journal.ends_by(@frame)
@@ -64,7 +66,12 @@ pub type Rehearsal {
   claim every method { identical(@plan, old @plan) and @frame >= old @frame }
   claim every method {
     every index, operator in @operators {
-      (operator.last_rolled else 0) >= ((old @operators)[index].last_rolled else 0)
+      before = (old @operators)[index]
+      (operator.last_rolled else 0) >= (before.last_rolled else 0)
+        and before.arrivals.is_prefix_of(operator.arrivals)
+        and every number in before.arrivals.size..operator.arrivals.size {
+          operator.arrivals[number] > old @frame
+        }
     }
   }
   // **Over and under.** However it's played, no crossing is turned over or brought back, and one
@@ -205,8 +212,11 @@ export fn Rehearsal.cameras(self) -> List<CameraState> {
       }
   }
 
-  // These are the arrivals that lateness is judged by.
-  claim every index, state in result { state.arrivals == @operators[index].arrivals }
+  // **Arrivals.** Lateness is judged by these, and a move only ends at the last point of its route.
+  claim every index, state in result {
+    state.arrivals == @operators[index].arrivals
+      and has_arrived_truly(@plan.cameras[index].moves, state.arrivals, state.position, @frame)
+  }
 
   List.filled_by(@operators.size, camera => CameraState {
     position: @stage.position(camera),
@@ -249,6 +259,5 @@ export fn Rehearsal.warnings(self) -> List<Warning> {
     }
   }
 
-  late = @operators.flat_map(operator => operator.late_warnings(@frame))
-  (@journal.warnings + late).sorted_by(warning => warning.first_frame)
+  in_order(@journal.warnings, all_late_warnings(@operators, @frame))
 }

@@ -138,3 +138,17 @@ pub fn Journal.prolong(edit self, frame: Frame, last_frame: Frame) {
     if warning.last_frame == frame { warning.last_frame = last_frame }
   }
 }
+
+// Returns the warnings of both lists, oldest first.
+pub fn in_order(first: [Warning], second: [Warning]) -> List<Warning> {
+  claim every warning in result { first.has(warning) or second.has(warning) }
+  claim every note: Note {
+    every frame: Frame {
+      is_warned(result, note.camera, note.concern, frame)
+        == (is_warned(first, note.camera, note.concern, frame)
+          or is_warned(second, note.camera, note.concern, frame))
+    }
+  }
+
+  (first + second).sorted_by(warning => warning.first_frame)
+}

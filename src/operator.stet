@@ -73,9 +73,52 @@ pub fn Operator.late_warnings(self, frame: Frame) -> List<Warning> {
   warnings
 }
 
+// Returns the late warnings of all the cameras, as of `frame`.
+pub fn all_late_warnings(operators: [Operator], frame: Frame) -> List<Warning> {
+  proved require every index, operator in operators { operator.camera == index }
+  claim every warning in result { warning.concern is :late(_) }
+  claim every index, operator in operators {
+    every number: Size {
+      every then in 0..=frame {
+        is_warned(result, index, :late(number), then)
+          == is_late(operator.moves, operator.arrivals, number, then)
+      }
+    }
+  }
+
+  operators.flat_map(operator => operator.late_warnings(frame))
+}
+
+// What the operator knows of its way along the route fits a camera at `position`.
+pub spec fn Operator.is_at(self, position: Point) -> Bool {
+  route = @moves.get(@arrivals.size)?.route else []
+  @waypoint <= route.size
+    and (@waypoint == 0 or @leg_start == route[@waypoint - 1])
+    and if @leg_done == 0 {
+      position == @leg_start
+    } else {
+      route.get(@waypoint) is some(to)
+        and @leg_done < Segment { from: @leg_start, to }.millimeters()
+    }
+}
+
+// No move ended after `frame`, and one that ended in it has left the camera at its last point.
+pub spec fn has_arrived_truly(
+  moves: [Move],
+  arrivals: [Frame],
+  position: Point,
+  frame: Int,
+) -> Bool {
+  arrivals.size <= moves.size and every number, arrival in arrivals {
+    moves[number].start < arrival <= frame
+      and (arrival < frame or (moves[number].route.last() else position) == position)
+  }
+}
+
 // Only this camera's cable has been dragged, in this frame, and only if the camera has rolled.
 pub spec fn Operator.accounts_for(self, stage: Stage, before: Stage, frame: Int) -> Bool {
   stage.follows(before)
+    and stage.tangle.moved_only(@camera, before.tangle)
     and stage.tangle.only_laid_on_top(@camera, frame, before.tangle)
     and (@last_rolled == frame or identical(stage, before))
 }
@@ -83,6 +126,12 @@ pub spec fn Operator.accounts_for(self, stage: Stage, before: Stage, frame: Int)
 // Rolls the camera from where it was in the frame before to where it is in `frame`. One that's
 // stopped waits where it is, and tries again in the next frame.
 pub fn Operator.work(edit self, edit stage: Stage, frame: Frame, rate: FrameRate) {
+  require @camera < stage.rigs.size
+  proved require @is_at(stage.position(@camera))
+  proved require has_arrived_truly(@moves, @arrivals, stage.position(@camera), frame - 1)
+  claim @is_at(stage.position(@camera))
+  claim has_arrived_truly(@moves, @arrivals, stage.position(@camera), frame)
+  claim @arrivals == old @arrivals or @arrivals == old @arrivals + [frame]
   claim @accounts_for(stage, old stage, frame)
   claim @last_rolled == frame or @last_rolled == old @last_rolled
 
@@ -119,6 +168,15 @@ fn Operator.roll(
   distance: Size,
   frame: Frame,
 ) -> Stop? {
+  require @camera < stage.rigs.size and @leg_done + distance <= leg.millimeters()
+  claim old @leg_done <= @leg_done <= old @leg_done + distance
+  claim (result is none) == (@leg_done == old @leg_done + distance)
+  claim if @leg_done == old @leg_done {
+    stage.position(@camera) == (old stage).position(@camera)
+  } else if @leg_done == leg.millimeters() {
+    stage.position(@camera) == leg.to
+  }
+
   claim @accounts_for(stage, old stage, frame)
   claim @last_rolled == frame or @last_rolled == old @last_rolled
 

@@ -172,7 +172,11 @@ spec fn is_under_none(pedestals: [Sweep], camera: Int, path: [Point]) -> Bool {
   every other, pedestal in pedestals { other == camera or pedestal.stays_off_path(path) }
 }
 
-pub fn Stage.position(self, camera: Size) -> Point { @tangle.end(camera) }
+pub fn Stage.position(self, camera: Size) -> Point {
+  require camera < @rigs.size
+
+  @tangle.end(camera)
+}
 
 // Returns the whole millimeters of a camera's cable that aren't on the floor.
 pub fn Stage.coiled(self, camera: Size) -> Int {

@@ -124,6 +124,11 @@ fn expect_holdups(
     expect concerns.has(:late(number)) == (move.due <= frame and now.arrivals.size <= number)
   }
 
+  if now.arrivals != before.arrivals {
+    expect now.arrivals == before.arrivals + [frame]
+    expect now.position == (camera.moves[before.arrivals.size].route.last() else before.position)
+  }
+
   stops = concerns.count(concern => concern is :blocked(_) | :out_of_cable | :pinned(_))
   rolled = F64(now.position.x - before.position.x).hypot(F64(now.position.y - before.position.y))
   if camera.moves.get(before.arrivals.size) is some(move) and move.start < frame {
