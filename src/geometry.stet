@@ -1,6 +1,8 @@
 // Points and segments on the floor. They're whole millimeters, so every question of which side a
 // point is on has an exact answer.
 
+part geometry_lemmas
+
 // Within a kilometer, a squared distance in micrometers still fits in an Int.
 const max_millimeters = 1_000_000
 pub const micrometers_per_millimeter = 1000
@@ -75,10 +77,20 @@ pub fn Segment.progress(self, point: Point) -> Int {
   (@to.x - @from.x) * (point.x - @from.x) + (@to.y - @from.y) * (point.y - @from.y)
 }
 
+// Each segment has its ends on different sides of the other, once `nudged` has been nudged.
+pub spec fn Segment.crosses(self, nudged: Segment) -> Bool {
+  opaque
+
+  @side_of(nudged.from, 1) != @side_of(nudged.to, 1)
+    and nudged.side_of(@from, -1) != nudged.side_of(@to, -1)
+}
+
 // Returns where this segment crosses `nudged`, which counts as lying a hair to the right of where
 // it's given, and a far smaller hair above. So two paths never merely touch. Where they share a
 // point or a stretch, each pair of their segments gives an answer that fits all the others.
 pub fn Segment.crossing_with(self, nudged: Segment) -> Point? {
+  claim (result is not none) == @crosses(nudged)
+
   if @side_of(nudged.from, 1) == @side_of(nudged.to, 1) { return none }
   if nudged.side_of(@from, -1) == nudged.side_of(@to, -1) { return none }
 

@@ -88,3 +88,21 @@ proof fn no_further_than_distance(x: Int, y: Int, dx: Int, dy: Int, gap: Int, le
   prove (x * dy - y * dx) * (x * dy - y * dx) >= 0
   prove (dx * dx + dy * dy) * (x * x + y * y) >= length * length * (x * x + y * y)
 }
+
+// The cable that's laid along a roll doesn't cross a path that the pedestal has stayed off.
+pub proof fn trail_misses(sweep: Sweep, other: Segment) {
+  require sweep.stays_off([other.from, other.to])
+
+  spec trail = Segment { from: sweep.from, to: sweep.to }
+  claim not trail.crosses(other) and not other.crosses(trail)
+
+  prove every direction: Direction {
+    if sweep.is_parted(direction, [other.from, other.to]) {
+      not trail.crosses(other) and not other.crosses(trail)
+    }
+  } by {
+    prove direction.x * direction.x + direction.y * direction.y >= 1
+    prove sweep.radius * sweep.radius * (direction.x * direction.x + direction.y * direction.y) >= 1
+    parted_segments_miss(trail, other, direction.x, direction.y)
+  }
+}
