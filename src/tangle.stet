@@ -1,5 +1,7 @@
 // Where the cables lie, and which lies over which.
 
+part tangle_counts
+
 import ./geometry { Point, Segment }
 
 // One straight stretch of a camera's cable. Segment 0 starts at the outlet.
@@ -31,7 +33,7 @@ pub fn Tangle.new(take paths: List<Path>, layers: [Int]) -> Tangle {
 
   var tangle = Tangle { paths }
   for camera, layer in layers {
-    for meeting in tangle.meetings(camera, 0, tangle.paths[camera]) {
+    for meeting in meetings(tangle.paths, camera, 0, tangle.paths[camera]) {
       other = meeting.other.camera
       if (layer, camera) > (layers[other], other) { tangle.form(camera, meeting, 0) }
     }
@@ -78,14 +80,42 @@ fn Tangle.segment(self, strand: Strand) -> Segment {
 
 // Returns where other cables would cross `stretch`, if it were this camera's cable from segment
 // `first` on.
-fn Tangle.meetings(self, camera: Size, first: Size, stretch: [Point]) -> List<Meeting> {
+fn meetings(paths: [Path], camera: Size, first: Size, stretch: [Point]) -> List<Meeting> {
+  claim every meeting in result {
+    meeting.other.camera != camera and meeting.other.camera < paths.size
+  }
+
+  claim every pair: Pair {
+    pair.times_met(camera, result) == Int(pair.is_met(paths, camera, first, stretch))
+  }
+
   var found = List<Meeting>()
   for i in 1..stretch.size {
+    invariant every pair: Pair {
+      pair.times_met(camera, found) == Int(
+        pair.is_met(paths, camera, first, stretch) and pair.is_before(camera, first + i - 1, 0, 0)
+      )
+    }
+
     own = Segment { from: stretch[i - 1], to: stretch[i] }
     segment = first + i - 1
-    for other_camera, path in @paths {
+    for other_camera, path in paths {
+      invariant every pair: Pair {
+        pair.times_met(camera, found) == Int(
+          pair.is_met(paths, camera, first, stretch)
+            and pair.is_before(camera, segment, other_camera, 0)
+        )
+      }
+
       if other_camera == camera { continue }
       for j in 1..path.size {
+        invariant every pair: Pair {
+          pair.times_met(camera, found) == Int(
+            pair.is_met(paths, camera, first, stretch)
+              and pair.is_before(camera, segment, other_camera, j - 1)
+          )
+        }
+
         // Cables that leave the same wall box meet there, but neither lies on the other.
         if segment == 0 and j == 1 and own.from == path[0] { continue }
 
@@ -217,7 +247,7 @@ fn Tangle.changes(self, camera: Size, corner: Size, via: [Point]) -> List<Change
 
   path = @paths[camera]
   first = corner - 1
-  var found = @meetings(camera, first, [path[first]] + via + [path[corner + 1]])
+  var found = meetings(@paths, camera, first, [path[first]] + via + [path[corner + 1]])
   var changes = List<Change>(), passages = List<Passage>()
   for number, crossing in @crossings {
     invariant every change in changes { @allows(camera, change) }
