@@ -12,7 +12,7 @@ import ./src/plan
 import ./src/shape { Shape }
 import ./src/stage { Stage }
 import ./src/sweep { Sweep, are_apart }
-import ./src/tangle { keeps_order }
+import ./src/tangle { Pair, keeps_order }
 
 pub type Coordinate = geometry.Coordinate
 pub type Length = geometry.Length
@@ -180,6 +180,7 @@ export fn Rehearsal.current_frame(self) -> Frame { @frame }
 export fn Rehearsal.cameras(self) -> List<CameraState> {
   // **Reach.** Each cable runs from its outlet to its camera, and is no longer than the plan says.
   claim result.size == @plan.cameras.size
+  claim every index, state in result { state.cable == @stage.tangle.paths[index] }
   claim every index, state in result {
     cable = @plan.cameras[index].cable
     state.cable.first() == cable.outlet
@@ -230,6 +231,12 @@ export fn Rehearsal.cameras(self) -> List<CameraState> {
 // its place in this list.
 export fn Rehearsal.crossings(self) -> List<Crossing> {
   claim result == @stage.tangle.crossings
+
+  // **One record.** Two strands that cross on the floor are named by exactly one crossing that
+  // hasn't cleared, and two that don't are named by none.
+  claim every pair: Pair {
+    pair.records(result) == Int(pair.is_crossed(@stage.tangle.paths))
+  }
 
   @stage.tangle.crossings
 }

@@ -6,7 +6,7 @@ import ./geometry {
   Length, Point, Segment, laid_micrometers, micrometers, micrometers_per_millimeter,
   path_micrometers, turn,
 }
-import ./tangle { Tangle }
+import ./tangle { Tangle, only_laid_on_top }
 
 // A pulled cable peels off the line that it lay on about this many millimeters at a time, so it
 // doesn't jump across the floor to win slack that isn't needed yet.
@@ -21,12 +21,24 @@ const least_gain = 1000
 // Who is pulling on a cable, where, and in which frame.
 pub data Pull { camera: Size, floor: read Floor, frame: Size }
 
+// Only this cable has moved, between the same two ends, and it has gone on top of what it met.
+pub spec fn Pull.has_dragged(self, before: Tangle, after: Tangle) -> Bool {
+  @camera < before.paths.size
+    and after.moved_only(@camera, before)
+    and after.paths[@camera].last() == before.paths[@camera].last()
+    and only_laid_on_top(before.crossings, after.crossings, @camera, @frame)
+}
+
 pub fn fits(path: [Point], length: Length) -> Bool {
   path_micrometers(path) <= length * micrometers_per_millimeter
 }
 
 // Lays cable behind a camera that has rolled along `leg` as far as `to`.
 pub fn Pull.pay_out(self, edit tangle: Tangle, leg: Segment, to: Point) {
+  proved require tangle.is_clear_way(@camera, to)
+  claim tangle.moved_only(@camera, old tangle) and tangle.end(@camera) == to
+  claim only_laid_on_top((old tangle).crossings, tangle.crossings, @camera, @frame)
+
   tangle.extend(@camera, to)
   corner = tangle.paths[@camera].size - 2
   if corner == 0 { return }
@@ -48,8 +60,7 @@ fn continues(leg: Segment, bend: Bend) -> Bool {
 // Pulls until no more than `length` is on the floor. Returns false if the cable goes tight first.
 pub fn Pull.drag(self, edit tangle: Tangle, length: Length) -> Bool {
   require @camera < tangle.paths.size
-  claim tangle.moved_only(@camera, old tangle) and tangle.end(@camera) == (old tangle).end(@camera)
-  claim tangle.only_laid_on_top(@camera, @frame, old tangle)
+  claim @has_dragged(old tangle, tangle)
   claim result == (laid_micrometers(tangle.paths[@camera]) <= length * 1000)
 
   while not fits(tangle.paths[@camera], length) {
@@ -62,8 +73,7 @@ pub fn Pull.drag(self, edit tangle: Tangle, length: Length) -> Bool {
 // Each call that returns true has made the cable shorter, or left it as long with fewer points.
 fn Pull.ease_nearest_bend(self, edit tangle: Tangle) -> Bool {
   require @camera < tangle.paths.size
-  claim tangle.moved_only(@camera, old tangle) and tangle.end(@camera) == (old tangle).end(@camera)
-  claim tangle.only_laid_on_top(@camera, @frame, old tangle)
+  claim @has_dragged(old tangle, tangle)
   claim result or identical(tangle, old tangle)
 
   pin = tangle.pin(@camera).map(number => tangle.crossings[number])
@@ -79,6 +89,10 @@ fn Pull.ease_nearest_bend(self, edit tangle: Tangle) -> Bool {
 // Cuts across one bend, by as little as wins some slack. The segment that leads to it may be
 // pinned.
 fn Pull.ease(self, edit tangle: Tangle, corner: Size, pinned_at: Point?) -> Bool {
+  require @camera < tangle.paths.size
+  claim @has_dragged(old tangle, tangle)
+  claim result or identical(tangle, old tangle)
+
   bend = Bend.of(tangle.paths[@camera], corner)
   if @floor.snag(@camera, bend) is not none { return false }
 

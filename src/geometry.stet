@@ -65,6 +65,7 @@ pub fn Segment.millimeters(self) -> Size {
 // Returns the point nearest to `part / whole` of the way along.
 pub fn Segment.point_at(self, part: Int, whole: Int) -> Point {
   require 0 <= part <= whole and whole > 0
+  claim part < whole or result == @to
 
   Point {
     x: @from.x + ((@to.x - @from.x).mul_div(part, whole, :half_even) else never),
@@ -85,6 +86,14 @@ pub spec fn Segment.crosses(self, nudged: Segment) -> Bool {
     and nudged.side_of(@from, -1) != nudged.side_of(@to, -1)
 }
 
+// The segment doesn't cross the path, whichever of them is nudged.
+pub spec fn Segment.misses(self, path: [Point]) -> Bool {
+  every i in 1..path.size {
+    other = Segment { from: path[i - 1], to: path[i] }
+    not @crosses(other) and not other.crosses(self)
+  }
+}
+
 // Returns where this segment crosses `nudged`, which counts as lying a hair to the right of where
 // it's given, and a far smaller hair above. So two paths never merely touch. Where they share a
 // point or a stretch, each pair of their segments gives an answer that fits all the others.
@@ -102,6 +111,9 @@ pub fn Segment.crossing_with(self, nudged: Segment) -> Point? {
 // Returns 1 if the point is to the left and -1 if it's to the right, once it has been nudged
 // forward (1) or back (-1). A segment of no length has no sides, and returns 0.
 fn Segment.side_of(self, point: Point, nudge: Int) -> Int {
+  require nudge == 1 or nudge == -1
+  claim never panics
+
   exact = turn(@from, @to, point)
   if exact != 0 { return exact.sign() }
   nudge * if @from.y != @to.y { (@from.y - @to.y).sign() } else { (@to.x - @from.x).sign() }

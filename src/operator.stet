@@ -4,6 +4,7 @@ import ./geometry { Point, Segment }
 import ./journal { Warning, is_warned }
 import ./plan { Cue, Frame, FrameRate, Move }
 import ./stage { Stage, Stop }
+import ./tangle { only_laid_on_top }
 
 pub type Operator {
   pub readonly camera: Size,
@@ -119,7 +120,7 @@ pub spec fn has_arrived_truly(
 pub spec fn Operator.accounts_for(self, stage: Stage, before: Stage, frame: Int) -> Bool {
   stage.follows(before)
     and stage.tangle.moved_only(@camera, before.tangle)
-    and stage.tangle.only_laid_on_top(@camera, frame, before.tangle)
+    and only_laid_on_top(before.tangle.crossings, stage.tangle.crossings, @camera, frame)
     and (@last_rolled == frame or identical(stage, before))
 }
 

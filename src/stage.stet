@@ -7,8 +7,8 @@ import ./geometry {
 }
 import ./plan { BadPlan, Camera, Clash, Frame, Plan, Scenery }
 import ./shape { Shape }
-import ./sweep { Sweep, are_apart, ends_off_path }
-import ./tangle { Path, Tangle, keeps_order }
+import ./sweep { Sweep, are_apart, ends_off_path, trail_misses_path }
+import ./tangle { Path, Tangle, keeps_order, only_laid_on_top }
 
 pub data Rig { radius: Length, cable_length: Length }
 
@@ -224,7 +224,7 @@ pub type Stop =
 pub fn Stage.roll(edit self, camera: Size, leg: Segment, to: Point, frame: Frame) -> Stop? {
   require camera < @rigs.size
   claim @follows(old self) and @tangle.moved_only(camera, old @tangle)
-  claim @tangle.only_laid_on_top(camera, frame, old @tangle)
+  claim only_laid_on_top(old @tangle.crossings, @tangle.crossings, camera, frame)
   claim if result is none { @position(camera) == to } else { identical(self, old self) }
 
   // **Pins.** The crossing that's blamed is one in which this cable lies under another right now.
@@ -249,6 +249,12 @@ pub fn Stage.roll(edit self, camera: Size, leg: Segment, to: Point, frame: Frame
   }
 
   if @obstacle_on_way(camera, to) is some(thing) { return :blocked(thing) }
+
+  prove every other, path in @tangle.paths {
+    if other != camera { Segment { from: sweep.from, to }.misses(path) }
+  } by {
+    trail_misses_path(sweep, path)
+  }
 
   rig = @rigs[camera]
   pull = Pull { camera, floor: @floor, frame }

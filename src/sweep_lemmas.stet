@@ -90,7 +90,20 @@ proof fn no_further_than_distance(x: Int, y: Int, dx: Int, dy: Int, gap: Int, le
 }
 
 // The cable that's laid along a roll doesn't cross a path that the pedestal has stayed off.
-pub proof fn trail_misses(sweep: Sweep, other: Segment) {
+pub proof fn trail_misses_path(sweep: Sweep, path: [Point]) {
+  require sweep.stays_off_path(path)
+  claim Segment { from: sweep.from, to: sweep.to }.misses(path)
+
+  prove every i in 1..path.size {
+    (trail, other) =
+      (Segment { from: sweep.from, to: sweep.to }, Segment { from: path[i - 1], to: path[i] })
+    not trail.crosses(other) and not other.crosses(trail)
+  } by {
+    trail_misses(sweep, Segment { from: path[i - 1], to: path[i] })
+  }
+}
+
+proof fn trail_misses(sweep: Sweep, other: Segment) {
   require sweep.stays_off([other.from, other.to])
 
   spec trail = Segment { from: sweep.from, to: sweep.to }

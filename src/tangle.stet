@@ -22,6 +22,8 @@ pub type Path = List<Point> where it.size >= 1
 
 // A crossing's number is its place in `crossings`, which keeps those that have cleared too.
 pub type Tangle { pub readonly paths: List<Path>, pub readonly crossings: List<Crossing> = [] }
+  // **One record.** Two strands have one record if they cross on the floor, and none if they don't.
+  claim every pair: Pair { pair.records(@crossings) == Int(pair.is_crossed(@paths)) }
 
 // A place where `segment` of the cable in hand crosses another.
 data Meeting { segment: Size, other: Strand, at: Point }
@@ -31,15 +33,29 @@ pub fn Tangle.new(take paths: List<Path>, layers: [Int]) -> Tangle {
   require layers.size == paths.size
   claim result.paths == old paths
 
-  var tangle = Tangle { paths }
+  var crossings = List<Crossing>()
   for camera, layer in layers {
-    for meeting in meetings(tangle.paths, camera, 0, tangle.paths[camera]) {
+    invariant every pair: Pair {
+      pair.records(crossings) == Int(pair.is_crossed(paths) and pair.top(layers) < camera)
+    }
+
+    found = meetings(paths, camera, 0, paths[camera])
+    for at, meeting in found {
+      invariant every pair: Pair {
+        pair.records(crossings)
+          == if pair.top(layers) == camera {
+            pair.times_met(camera, found[..at])
+          } else {
+            Int(pair.is_crossed(paths) and pair.top(layers) < camera)
+          }
+      }
+
       other = meeting.other.camera
-      if (layer, camera) > (layers[other], other) { tangle.form(camera, meeting, 0) }
+      if (layer, camera) > (layers[other], other) { crossings.push(meeting.on_top(camera, 0)) }
     }
   }
 
-  tangle
+  Tangle { paths, crossings }
 }
 
 // Returns how things would be if every other cable were wound back to its outlet.
@@ -141,16 +157,10 @@ fn meetings(paths: [Path], camera: Size, first: Size, stretch: [Point]) -> List<
   found
 }
 
-// Records that a camera's cable has come to lie on top at `meeting`.
-fn Tangle.form(edit self, camera: Size, meeting: Meeting, frame: Size) {
-  upper = Strand { camera, segment: meeting.segment }
-  @crossings.push(Crossing {
-    upper,
-    lower: meeting.other,
-    at: meeting.at,
-    formed: frame,
-    cleared: none,
-  })
+// Returns the crossing in which a camera's cable has come to lie on top here.
+fn Meeting.on_top(self, camera: Size, frame: Size) -> Crossing {
+  upper = Strand { camera, segment: @segment }
+  Crossing { upper, lower: @other, at: @at, formed: frame, cleared: none }
 }
 
 // Every crossing that was there before has the same number, the same first frame, and the same
@@ -167,10 +177,15 @@ pub spec fn keeps_order(before: [Crossing], after: [Crossing]) -> Bool {
 // The crossings that were there keep their order. Any that has formed or cleared since has this
 // camera's cable on top, and gives this frame. So the cable hasn't come out from under another, and
 // no crossing has given way to one that's the other way up.
-pub spec fn Tangle.only_laid_on_top(self, camera: Int, frame: Int, before: Tangle) -> Bool {
-  keeps_order(before.crossings, @crossings) and every number, crossing in @crossings {
-    is_new = number >= before.crossings.size
-    was_cleared = not is_new and before.crossings[number].cleared is not none
+pub spec fn only_laid_on_top(
+  before: [Crossing],
+  after: [Crossing],
+  camera: Int,
+  frame: Int,
+) -> Bool {
+  keeps_order(before, after) and every number, crossing in after {
+    is_new = number >= before.size
+    was_cleared = not is_new and before[number].cleared is not none
     (not is_new or (crossing.upper.camera == camera and crossing.formed == frame))
       and if crossing.cleared is some(cleared) and not was_cleared {
         crossing.upper.camera == camera and cleared == frame
@@ -193,7 +208,19 @@ pub fn Tangle.end(self, camera: Size) -> Point {
 
 // Lays more cable, from its end to `to`. The camera rolls there first, so the way has to be clear
 // of other cables.
-pub fn Tangle.extend(edit self, camera: Size, to: Point) { @paths[camera].push(to) }
+pub fn Tangle.extend(edit self, camera: Size, to: Point) {
+  require camera < @paths.size
+  proved require @is_clear_way(camera, to)
+
+  @paths[camera].push(to)
+}
+
+// A cable from this one's end to `to` would cross no other.
+pub spec fn Tangle.is_clear_way(self, camera: Size, to: Point) -> Bool {
+  camera < @paths.size and every other, path in @paths {
+    other == camera or Segment { from: @end(camera), to }.misses(path)
+  }
+}
 
 // What a drag does to a crossing, which is given by its number.
 type Change = slides(Size, Meeting) | clears(Size) | forms(Meeting)
@@ -204,45 +231,85 @@ type Change = slides(Size, Meeting) | clears(Size) | forms(Meeting)
 pub fn Tangle.reroute(edit self, camera: Size, corner: Size, via: [Point], frame: Size) -> Bool {
   require camera < @paths.size and 1 <= corner < @paths[camera].size - 1
   claim @moved_only(camera, old self) and @end(camera) == (old self).end(camera)
-  claim @only_laid_on_top(camera, frame, old self)
+  claim only_laid_on_top(old @crossings, @crossings, camera, frame)
+  claim result or identical(self, old self)
 
   changes = @changes(camera, corner, via) else return false
+  spec (paths, crossings, gained) = (@paths, @crossings, via.size - 1)
   @paths[camera].replace_range(corner, corner + 1, via)
   for edit crossing in @crossings { crossing.renumber(camera, corner, via.size - 1) }
-  for change in changes {
-    match change {
-      :slides(number, meeting) => @crossings[number].slide(camera, meeting)
-      :clears(number) => @crossings[number].cleared = frame
-      :forms(meeting) => @form(camera, meeting, frame)
-    }
+
+  spec renumbered = @crossings
+  prove keeps_order(crossings, renumbered)
+  prove every number, crossing in crossings {
+    is_renumbered(crossing, renumbered[number], camera, corner, gained)
   }
 
+  prove every pair: Pair {
+    pair.records(renumbered) + pair.gains(renumbered, camera, changes)
+      == Int(pair.is_crossed(@paths))
+  } by {
+    count_renumbered(pair, crossings, renumbered, camera, corner, gained)
+    sum_same(
+      changes,
+      change => pair.gain(crossings, camera, change),
+      change => pair.gain(renumbered, camera, change),
+    )
+    cross_rerouted(pair, paths, @paths, camera, corner, via)
+  }
+
+  apply(edit @crossings, changes, camera, frame)
   true
+}
+
+// Makes the changes of one drag, in which no crossing is changed twice.
+fn apply(edit crossings: List<Crossing>, changes: [Change], camera: Size, frame: Size) {
+  proved require are_allowed(changes, crossings, camera)
+  claim only_laid_on_top(old crossings, crossings, camera, frame)
+  claim every pair: Pair {
+    pair.records(crossings)
+      == pair.records(old crossings) + pair.gains(old crossings, camera, changes)
+  }
+
+  for done, change in changes {
+    invariant only_laid_on_top(old crossings, crossings, camera, frame)
+    invariant every number, crossing in old crossings {
+      times_changed(changes[..done], number) > 0 or crossings[number] == crossing
+    }
+
+    invariant every pair: Pair {
+      pair.records(crossings)
+        == pair.records(old crossings) + pair.gains(old crossings, camera, changes[..done])
+    }
+
+    match change {
+      :slides(number, meeting) => crossings[number].slide(camera, meeting)
+      :clears(number) => crossings[number].cleared = frame
+      :forms(meeting) => crossings.push(meeting.on_top(camera, frame))
+    }
+  }
 }
 
 // A place where another cable crosses the edge of the floor that a drag sweeps. On the old path
 // that's a crossing which has a number, and on the new path it has none yet.
 data Passage { meeting: Meeting, number: Size? }
 
-// Only a crossing that's still there can change, and only the upper cable can be dragged off it.
-spec fn Tangle.allows(self, camera: Int, change: Change) -> Bool {
-  match change {
-    :slides(number, _) => number < @crossings.size and @crossings[number].cleared is none
-    :clears(number) => @is_on_top_at(camera, number)
-    :forms(_) => true
-  }
-}
-
-spec fn Tangle.is_on_top_at(self, camera: Int, number: Int) -> Bool {
-  0 <= number < @crossings.size
-    and @crossings[number].cleared is none
-    and @crossings[number].upper.camera == camera
-}
-
 // Returns what a drag would do to the crossings, or none if it would move a pinned stretch.
 fn Tangle.changes(self, camera: Size, corner: Size, via: [Point]) -> List<Change>? {
+  require camera < @paths.size and 1 <= corner < @paths[camera].size - 1
+  spec stretch = [@paths[camera][corner - 1]] + via + [@paths[camera][corner + 1]]
   claim if result is some(changes) {
-    every change in changes { @allows(camera, change) }
+    are_allowed(changes, @crossings, camera)
+      and every change in changes { change.is_near(@crossings, camera, corner) }
+  }
+
+  // The records at the corner give way to one for each place where the new stretch is crossed.
+  claim if result is some(changes) {
+    every pair: Pair {
+      pair.gains(@crossings, camera, changes)
+        == Int(pair.is_met(@paths, camera, corner - 1, stretch))
+          - pair.records_at(@crossings, camera, corner)
+    }
   }
 
   path = @paths[camera]
@@ -250,8 +317,28 @@ fn Tangle.changes(self, camera: Size, corner: Size, via: [Point]) -> List<Change
   var found = meetings(@paths, camera, first, [path[first]] + via + [path[corner + 1]])
   var changes = List<Change>(), passages = List<Passage>()
   for number, crossing in @crossings {
-    invariant every change in changes { @allows(camera, change) }
-    invariant every passage in passages { passage.number is some(n) and @is_on_top_at(camera, n) }
+    invariant every change in changes {
+      change.is_allowed(@crossings, camera) and change.is_near(@crossings, camera, corner)
+    }
+
+    invariant every passage in passages {
+      passage.number is some(n)
+        and passage.alone().is_allowed(@crossings, camera)
+        and passage.alone().is_near(@crossings, camera, corner)
+        and passage.meeting.other.camera == @crossings[n].lower.camera
+    }
+
+    invariant every n: Size {
+      times_changed(changes, n) + passages.count(passage => passage.number == n) <= Int(n < number)
+    }
+
+    invariant every pair: Pair {
+      pair.gains(@crossings, camera, changes)
+          + passages.sum(passage => pair.gain(@crossings, camera, passage.alone()))
+          + pair.times_met(camera, found)
+        == Int(pair.is_met(@paths, camera, first, stretch))
+          - pair.records_at(@crossings[..number], camera, corner)
+    }
 
     meeting = crossing.seen_from(camera) else continue
     if crossing.cleared is not none or not first <= meeting.segment <= corner { continue }
@@ -271,32 +358,27 @@ fn Tangle.changes(self, camera: Size, corner: Size, via: [Point]) -> List<Change
   changes + @follow(passages)
 }
 
-spec fn comes_from(passages: [Passage], change: Change) -> Bool {
-  if change is :slides(number, _) | :clears(number) {
-    any passage in passages { passage.number == number }
-  }
-}
-
 // Follows each other cable from its camera, which is never in the swept floor, so that it goes in
 // and out by turns. One that's left over goes in and ends at its outlet.
 fn Tangle.follow(self, take passages: List<Passage>) -> List<Change> {
   claim every change in result { comes_from(old passages, change) }
+  claim every camera: Size { amount_to(result, old passages, @crossings, camera) }
 
   passages.sort_by(passage => {
     other = passage.meeting.other
     (other.camera, -other.segment, -@segment(other).progress(passage.meeting.at))
   })
 
-  var changes = List<Change>()
-  for along_cable in passages.chunks_by(passage => passage.meeting.other.camera) {
-    invariant every change in changes { comes_from(passages, change) }
+  var changes = List<Change>(), done = 0
+  while done < passages.size {
+    invariant done <= passages.size and every change in changes { comes_from(passages, change) }
+    invariant every camera: Size { amount_to(changes, passages[..done], @crossings, camera) }
 
-    for visit in along_cable.chunks(2) {
-      invariant every change in changes { comes_from(passages, change) }
-
-      prove every passage in visit { passages.has(passage) }
-      changes.append(changes_for_visit(visit))
-    }
+    cable = passages[done].meeting.other.camera
+    comes_out = passages.get(done + 1)?.meeting.other.camera == cable
+    visit = passages[done..done + if comes_out { 2 } else { 1 }]
+    changes.append(changes_for_visit(visit))
+    done += visit.size
   }
 
   changes
@@ -305,18 +387,26 @@ fn Tangle.follow(self, take passages: List<Passage>) -> List<Change> {
 // A cable that runs from the old path to the new one carries its crossing along. Otherwise the drag
 // has come off it, or has gone onto it.
 fn changes_for_visit(visit: [Passage]) -> List<Change> {
+  proved require every passage in visit {
+    passage.meeting.other.camera == visit[0].meeting.other.camera
+  }
+
   claim every change in result { comes_from(visit, change) }
+  claim every crossings: List<Crossing> {
+    every camera: Size { amount_to(result, visit, crossings, camera) }
+  }
 
   if visit is [a, b] {
     if a.number is some(number) and b.number is none { return [:slides(number, b.meeting)] }
     if b.number is some(number) and a.number is none { return [:slides(number, a.meeting)] }
   }
 
-  visit.map(passage => if passage.number is some(number) {
-    Change.clears(number)
-  } else {
-    :forms(passage.meeting)
-  })
+  visit.map(passage => passage.alone())
+}
+
+// Returns what becomes of a passage that isn't paired with one on the other path.
+fn Passage.alone(self) -> Change {
+  if @number is some(number) { :clears(number) } else { :forms(@meeting) }
 }
 
 fn Crossing.seen_from(self, camera: Size) -> Meeting? {
