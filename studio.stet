@@ -110,6 +110,8 @@ pub data CameraState {
 
 // Starts a rehearsal at frame 0.
 export fn Rehearsal.new(take plan: Plan) -> Rehearsal fails BadPlan {
+  claim if succeeds { identical(result.plan, old plan) and result.frame == 0 }
+
   plan.check_shots()
   stage = Stage.new(plan)
   operators = List.filled_by(plan.cameras.size, index => {

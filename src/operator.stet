@@ -19,6 +19,8 @@ pub type Operator {
 }
 
 pub fn Operator.new(camera: Size, position: Point, moves: [Move]) -> Operator {
+  claim result.is_at(position)
+
   Operator { camera, moves, leg_start: position }
 }
 

@@ -72,6 +72,9 @@ pub spec fn Stage.follows(self, before: Stage) -> Bool {
 // Sets everything where the plan starts it.
 pub fn Stage.new(plan: Plan) -> Stage fails BadPlan {
   claim if succeeds { result.is_rigged_for(plan) }
+  claim if succeeds {
+    every index, camera in plan.cameras { result.position(index) == camera.position }
+  }
 
   var floor = Floor.new(plan.width, plan.depth)
   for index, scenery in plan.scenery {
