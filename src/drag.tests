@@ -36,6 +36,13 @@ test "a cable is dragged no more than it needs to be" {
   expect tangle.paths[0] == [at(0, 0), at(0, 2750), at(4000, 3000)]
 }
 
+test "the slack that's nearest the camera is dragged first" {
+  zigzag: Path = elbow + [at(4000, 6000)]
+  var tangle = Tangle.new([zigzag], [0])
+  expect pull_on(empty).drag(edit tangle, 9900)
+  expect tangle.paths[0] == [at(0, 0), at(0, 3000), at(3750, 3000), at(4000, 6000)]
+}
+
 test "a cable can be pulled straight, and no shorter" {
   var tangle = Tangle.new([elbow], [0])
   expect pull_on(empty).drag(edit tangle, 5000) and tangle.paths[0] == [at(0, 0), at(4000, 3000)]

@@ -107,6 +107,13 @@ test "of several crossings, the one to blame is the nearest in which the cable i
     and stage.tangle.crossings[number].at == at(blamed_x, 5000)
 }
 
+test "cables don't cross at an outlet that they share, even if a route names it again" {
+  outlet = at(5000, 5000)
+  ends = [at(2000, 2000), at(8000, 2000), at(8000, 8000), at(2000, 8000)]
+  stage = Stage.new(plan_for(ends.map(end => camera_on([outlet, outlet, end], 5000))))
+  expect stage.tangle.crossings.is_empty()
+}
+
 test "a camera may start on its outlet, and come back to it" {
   outlet = at(5000, 5000)
   var stage = Stage.new(plan_for([camera_on([outlet, outlet], 1000)]))

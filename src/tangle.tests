@@ -57,6 +57,14 @@ test "one crossing forms or clears as it's dragged over an outlet in the floor" 
   expect flattened_across([at(50, 20), at(0, 20)]).crossings is [Crossing { cleared: some(7), .. }]
 }
 
+test "a crossing slides to the nearer of two places where the new path meets one strand" {
+  // The lower cable's outlet is under the roof's right side, and its camera is off to the left.
+  var tangle = Tangle.new([[at(0, 0), at(50, 100), at(100, 0)], [at(75, 40), at(0, 40)]], [1, 0])
+  expect tangle.reroute(0, 1, [at(10, 0), at(50, 80), at(90, 0)], 7)
+  expect tangle.crossings.map(each => (each.at, each.formed, each.cleared))
+    == [(at(30, 40), 0, none), (at(70, 40), 7, none)]
+}
+
 test "a cable isn't dragged from under another" {
   var tangle = Tangle.new([[at(0, 0), at(50, 100), at(100, 0)], eastward], [0, 1])
   before = tangle

@@ -5,7 +5,7 @@ import random
 import ../src/drag { Pull }
 import ../src/floor { Bend, Thing }
 import ../src/geometry { Point, Segment }
-import ../src/plan { Plan }
+import ../src/plan { Camera, Plan }
 import ../src/sketch { at, box, camera_on, plan_for }
 import ../src/stage { Stage, Stop }
 import ../src/tangle { Crossing, Strand }
@@ -276,6 +276,30 @@ fn shove(seed: Int, studio: Studio, rolls: Int) -> (Stage, List<Stop>) {
 test "no roll breaks a rule" (seed: Int, studio: Studio) {
   set_time_limit(120s)
   _ = shove(seed, studio, 400)
+}
+
+// Rounding to the millimeter matters most here, and cables often touch pedestals and each other.
+test "no roll breaks a rule among tiny cameras that are crowded together" (seed: Int) {
+  set_time_limit(120s)
+  var rng = random.new(seed), plan = plan_for([])
+  size = [20, 60, 900][rng.below(3)]
+  while plan.cameras.size < 4 {
+    path = List.filled_by(2 + rng.below(4), _ => at(rng.below(size), rng.below(size)))
+    cable_length = (length(path).to_int() else panic("it's a number")) + 1 + rng.below(size)
+    plan.cameras.push(Camera { ..camera_on(path, cable_length), radius: 1 + rng.below(size / 10) })
+    _ = Stage.new(plan) catch _ { plan.cameras.truncate(rng.below(plan.cameras.size)) }
+  }
+
+  var stage = Stage.new(plan)
+  for frame in 1..=300 {
+    (camera, before) = (rng.below(4), stage)
+    (from, reach) = (stage.position(camera), 1 + rng.below(size / 3))
+    to = at(from.x + rng.between(-reach, reach), from.y + rng.between(-reach, reach))
+    if stage.roll(camera, Segment { from, to }, to, frame) is not none { continue }
+    expect_nothing_collides(plan, before, stage)
+    expect_one_record_for_each_crossing(stage)
+    expect Set.of(stage.snags(camera)) == caught_on(plan, stage.tangle.paths, camera)
+  }
 }
 
 test "random rolls do form and clear crossings, and stop for every reason" {
