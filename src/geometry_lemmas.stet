@@ -19,11 +19,11 @@ pub proof fn parted_segments_miss(a: Segment, b: Segment, x: Int, y: Int) {
 
   claim not a.crosses(b) and not b.crosses(a)
 
-  // If they crossed, these would both be the point where they did, times the same weight.
   spec (s0, s1) = (turn(b.from, b.to, a.from), turn(b.from, b.to, a.to))
   spec (t0, t1) = (turn(a.from, a.to, b.from), turn(a.from, a.to, b.to))
-  prove s0 - s1 == t1 - t0
-  prove s0 * a1 - s1 * a0 == t1 * b0 - t0 * b1
+
+  // The lines meet at a weighted mean of a's ends, which is also one of b's ends.
+  prove s0 - s1 == t1 - t0 and s0 * a1 - s1 * a0 == t1 * b0 - t0 * b1
   means_differ(s0, -s1, t1, -t0, a1, a0, b0, b1)
   means_differ(-s0, s1, -t1, t0, a1, a0, b0, b1)
 }

@@ -86,7 +86,6 @@ proof fn no_further_than_distance(x: Int, y: Int, dx: Int, dy: Int, gap: Int, le
 
   prove (x * dx + y * dy) * (x * dx + y * dy) >= gap * gap
   prove (x * dy - y * dx) * (x * dy - y * dx) >= 0
-  prove (dx * dx + dy * dy) * (x * x + y * y) >= length * length * (x * x + y * y)
 }
 
 // The cable that's laid along a roll doesn't cross a path that the pedestal has stayed off.

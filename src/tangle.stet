@@ -107,12 +107,6 @@ fn meetings(paths: [Path], camera: Size, first: Size, stretch: [Point]) -> List<
 
   var found = List<Meeting>()
   for i in 1..stretch.size {
-    invariant every pair: Pair {
-      pair.times_met(camera, found) == Int(
-        pair.is_met(paths, camera, first, stretch) and pair.is_before(camera, first + i - 1, 0, 0)
-      )
-    }
-
     own = Segment { from: stretch[i - 1], to: stretch[i] }
     segment = first + i - 1
     for other_camera, path in paths {
@@ -240,11 +234,6 @@ pub fn Tangle.reroute(edit self, camera: Size, corner: Size, via: [Point], frame
   for edit crossing in @crossings { crossing.renumber(camera, corner, via.size - 1) }
 
   spec renumbered = @crossings
-  prove keeps_order(crossings, renumbered)
-  prove every number, crossing in crossings {
-    is_renumbered(crossing, renumbered[number], camera, corner, gained)
-  }
-
   prove every pair: Pair {
     pair.records(renumbered) + pair.gains(renumbered, camera, changes)
       == Int(pair.is_crossed(@paths))
@@ -282,10 +271,20 @@ fn apply(edit crossings: List<Crossing>, changes: [Change], camera: Size, frame:
         == pair.records(old crossings) + pair.gains(old crossings, camera, changes[..done])
     }
 
+    spec before = crossings
     match change {
       :slides(number, meeting) => crossings[number].slide(camera, meeting)
       :clears(number) => crossings[number].cleared = frame
       :forms(meeting) => crossings.push(meeting.on_top(camera, frame))
+    }
+
+    // No earlier change was to the same crossing, so this one does just what it was meant to.
+    prove if change is :slides(number, _) | :clears(number) {
+      before[number] == (old crossings)[number]
+    }
+
+    prove every pair: Pair {
+      pair.records(crossings) == pair.records(before) + pair.gain(old crossings, camera, change)
     }
   }
 }
