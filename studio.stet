@@ -49,10 +49,12 @@ pub type Rehearsal {
       and operator.moves == @plan.cameras[index].moves
       and (operator.last_rolled else 0) <= @frame
       and operator.is_at(@stage.position(index))
+      and operator.blames_own_pin(@stage.tangle.crossings)
       and has_arrived_truly(operator.moves, operator.arrivals, @stage.position(index), @frame)
   }
   claim sees_only_on_air(@journal.warnings, @plan.shots)
   claim @journal.ends_by(@frame)
+  // **Holdups and sightings.** What's said of this frame is just what's so in it.
   claim every camera, operator in @operators {
     every concern: Concern {
       is_warned(@journal.warnings, camera, concern, @frame)
@@ -128,6 +130,8 @@ export fn explain(problem: BadPlan) -> Text { "{problem}" }
 
 // Plays up to `frame`. It does nothing if the rehearsal is already that far on.
 export fn Rehearsal.play_to(edit self, frame: Frame) {
+  claim @frame == max(old @frame, frame)
+
   while @frame < frame { @advance(frame) }
 }
 
@@ -158,6 +162,7 @@ fn Rehearsal.next_cue(self) -> Frame? {
 // like the last until the next cue, so a cue that's far off takes no longer to reach.
 fn Rehearsal.advance(edit self, limit: Frame) {
   require @frame < limit
+  claim old @frame < @frame <= limit
 
   if @is_still() {
     last_alike = min(@next_cue() else limit, limit) - 1
@@ -248,7 +253,7 @@ export fn Rehearsal.warnings(self) -> List<Warning> {
   // **On air.** What a camera has in view while it's off air is never a warning.
   claim sees_only_on_air(result, @plan.shots)
 
-  // **Holdups and sightings.** All else that's said of each frame is what the journal has for it.
+  // Apart from lateness, what's said of each frame is just what the journal has for it.
   claim every camera: Size {
     every concern: Concern {
       concern is :late(_) or every frame in 0..=@frame {

@@ -4,7 +4,7 @@ import ./geometry { Point, Segment }
 import ./journal { Warning, is_warned }
 import ./plan { Cue, Frame, FrameRate, Move }
 import ./stage { Stage, Stop }
-import ./tangle { only_laid_on_top }
+import ./tangle { Crossing, only_laid_on_top }
 
 pub type Operator {
   pub readonly camera: Size,
@@ -118,6 +118,11 @@ pub spec fn has_arrived_truly(
   }
 }
 
+// If the camera has stopped for a pin, that's a crossing in which its own cable is the lower one.
+pub spec fn Operator.blames_own_pin(self, crossings: [Crossing]) -> Bool {
+  if @stop is some(:pinned(number)) { crossings.get(number)?.lower.camera == @camera }
+}
+
 // Only this camera's cable has been dragged, in this frame, and only if the camera has rolled.
 pub spec fn Operator.accounts_for(self, stage: Stage, before: Stage, frame: Int) -> Bool {
   stage.follows(before)
@@ -132,7 +137,8 @@ pub fn Operator.work(edit self, edit stage: Stage, frame: Frame, rate: FrameRate
   require @camera < stage.rigs.size
   proved require @is_at(stage.position(@camera))
   proved require has_arrived_truly(@moves, @arrivals, stage.position(@camera), frame - 1)
-  claim @is_at(stage.position(@camera))
+  proved require @blames_own_pin(stage.tangle.crossings)
+  claim @is_at(stage.position(@camera)) and @blames_own_pin(stage.tangle.crossings)
   claim has_arrived_truly(@moves, @arrivals, stage.position(@camera), frame)
   claim @arrivals == old @arrivals or @arrivals == old @arrivals + [frame]
   claim @accounts_for(stage, old stage, frame)
@@ -173,6 +179,7 @@ fn Operator.roll(
 ) -> Stop? {
   require @camera < stage.rigs.size and @leg_done + distance <= leg.millimeters()
   claim old @leg_done <= @leg_done <= old @leg_done + distance
+  claim if result is some(:pinned(number)) { stage.tangle.is_underneath_at(@camera, number) }
   claim (result is none) == (@leg_done == old @leg_done + distance)
   claim if @leg_done == old @leg_done {
     stage.position(@camera) == (old stage).position(@camera)
