@@ -54,19 +54,34 @@ int main() {
 A plan that can't be laid out throws `studio::BadPlan`, which names the part. A number that's out of range, such as a length over a kilometer, throws `studio::Stopped`. A rehearsal only goes forward, so to go back, start another. Four rolling cameras take about 10 µs a frame, or 3 seconds for a three-hour show.
 
 ## What's proved
-- Each cable that you're given runs from its outlet to its camera, and is no longer than the plan says.
-- Throughout a roll, a camera's round pedestal stays off every other camera's cable, and it ends inside the walls. That it isn't stopped needlessly is only tested.
-- A crossing keeps its number, and the same cable stays on top in it. A dragged cable is on top in each crossing that it makes. Finding the crossings, and telling when one has cleared, are only tested.
-- Every frame of a `sees` warning is one in which that camera is on air. What's in view is only tested.
-- The moves that are picked out as late are just those that ended after they were due, or are due and unfinished. Recording the arrivals, and listing those warnings with the right frames, are only tested.
+These hold for every plan, in every call that returns. Each says where its proof stops.
 
-That a crossing names two different cables is checked whenever one is recorded.
+**Cameras and cables**
+- Each cable that you're given runs from its outlet to its camera, and is no longer than the plan says.
+- Throughout a roll, a camera's round pedestal stays off other cameras, their cables and the scenery. Wherever it stands, it's inside the walls and clear of the scenery and the other pedestals. Turning a piece of scenery's outline into the corners that it stays off is only tested, and so is that it isn't stopped needlessly.
+- A move's arrival is only recorded with the camera at the last point of its route, and never changes afterward. That it's recorded as soon as the camera gets there is only tested.
+
+**Crossings**
+- Each place where two cables cross has exactly one crossing that hasn't cleared, and no other place has one. Whether cables cross where they only touch, and the point that's given as `at`, are only tested.
+- The same cable stays on top in a crossing, and one that has cleared never changes or comes back.
+- After frame 0, a crossing only forms or clears in a roll of the camera whose cable is on top, and gives that roll's frame. So a camera never drags its cable out from under another, and no roll swaps a crossing for one that's the other way up. Which cable starts on top, and that a crossing keeps its number as it slides, are only tested.
+
+**Warnings**
+- A move is warned of as late in just the frames from when it's due until its arrival.
+- In the frame that you've played to, including frame 0, the other warnings are just the stops, snags and on-air sightings that were found in it. Playing on never changes what's said of a frame. Telling what's in view, whether a bend is caught on something, and why a camera has stopped are only tested, as are the warnings of still frames that are skipped over.
+- Every frame of a `sees` warning is one in which that camera is on air.
+- The crossing that's blamed for a pin is one in which that camera's cable was underneath when it stopped. That it's the nearest, and really to blame, is only tested.
+
+## What's checked as it runs
+If one of these fails, that's a bug in the library, and the call throws `studio::Stopped`.
+- A dragged cable stays out from under the other cameras. The drag's geometry isn't proved, so this is checked on every roll. With that check, it's proved that you're never given a camera that stands on another's cable.
+- A crossing names two different cables.
 
 ## What's only tested
 Random rolls and rehearsals are checked at every step, against geometry that the tests work out for themselves:
-- Cameras keep out of scenery and each other, and cables never pass through scenery, cameras or each other.
-- There's exactly one record for each place where two cables cross.
-- Whatever is in an on-air shot is warned of, and a camera that can't move says why.
+- Cables never pass through scenery or each other, and never jump over a camera.
+- Every snag is warned of, and so is whatever is in an on-air shot.
+- A camera that can't move says why, and what it names is really in its way.
 - On a bare floor, a camera can go wherever a straight cable would reach.
 
-Speeds, pins, snags and the C++ wrapper have example tests. That no plan makes the library panic or loop forever is tested too, and not proved. The cables are a geometric model with no friction or stiffness, and [NOTES.md](NOTES.md) has its rules.
+Speeds, which slack is dragged, and the C++ wrapper have example tests. That no plan makes the library panic or loop forever is tested too, and not proved. The cables are a geometric model with no friction or stiffness, and [NOTES.md](NOTES.md) has its rules.
