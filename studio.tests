@@ -113,6 +113,18 @@ test "a pinned camera goes on once the upper cable has been dragged off" {
   expect rehearsal.cameras()[1].position == at(6000, 500)
 }
 
+test "a camera that waits against a pinned cable doesn't trap the slack beyond the pin" {
+  elbow = [at(0, 1000), at(7000, 3200), at(4000, 7000)]
+  rehearsal = played(plan_for([
+    camera_on(elbow, 12_180, [roll(100, 200, [at(4000, 9500)])]),
+    camera_on([at(1000, 0), at(1000, 4000)], 4000),
+    camera_on([at(3100, 0), at(3100, 1000)], 9000, [roll(0, 999, [at(3100, 5000)])]),
+  ]))
+
+  expect rehearsal.warnings_for(2) is [(:blocked(:cable(0)), _, _), ..]
+  expect rehearsal.warnings_for(0) == [] and rehearsal.cameras()[0].arrivals == [163]
+}
+
 test "a cable that's dragged against scenery is snagged from then on" {
   plan = Plan { ..sweep(), scenery: [Scenery { outline: box(3500, 2000, 4000, 3800) }] }
   expect played(plan).warnings_for(0) is [(:snagged(:scenery(0)), _, last), ..] and last >= 100
