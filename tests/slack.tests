@@ -1,0 +1,75 @@
+// Pulls on a cable that has one sharp bend, so that the slack it should give is known. Other things
+// lie within a millimeter of it, but never in the way of the pull.
+
+import random
+import studio { Camera, Plan, Point, Rehearsal, Scenery }
+import ../src/sketch { at, camera_on, plan_for, roll }
+
+fn distance(a: Point, b: Point) -> F64 { F64(b.x - a.x).hypot(F64(b.y - a.y)) }
+
+// The cable runs east from its outlet to the bend, and is crossed on the way.
+data Layout { outlet: Point, bend: Point, crossed_at: Int }
+
+fn Layout.random(edit rng: random.Rng) -> Layout {
+  Layout {
+    outlet: at(0, rng.between(2000, 4000)),
+    bend: at(rng.between(7000, 9000), rng.between(2000, 4000)),
+    crossed_at: rng.between(1500, 3500),
+  }
+}
+
+// Returns the point at `x` that's nearest to the cable, on its north (1) or south (-1) side.
+fn Layout.beside(self, x: Int, side: Int) -> Point {
+  rise = (@bend.y - @outlet.y) * x
+  at(x, @outlet.y + if side > 0 { -(-rise).floor_div(@bend.x) } else { rise.floor_div(@bend.x) })
+}
+
+// Camera 0 has no coil, and rolls north until it's stopped. Camera 1's cable has this layer.
+fn Layout.plan(self, edit rng: random.Rng, layer: Int) -> Plan {
+  path = [@outlet, @bend, at(4000, 7000)]
+  length = (distance(path[0], path[1]) + distance(path[1], path[2])).ceil()
+  puller = camera_on(path, 1 + length.to_int_clamped(0, 99_999), [roll(0, 0, [at(4000, 30_000)])])
+
+  // The other cable either goes straight across, or has a bend where it crosses.
+  side = if rng.chance(0.5) { 1 } else { -1 }
+  (x, bend) = (@crossed_at, @beside(@crossed_at, side))
+  bends = if rng.chance(0.5) { [bend][..] } else { [] }
+  var crosser = camera_on([at(x, bend.y + 100)] + bends + [at(x, 500)], 9000)
+  crosser.cable.layer = layer
+
+  var plan = Plan { ..plan_for([puller, crosser]), depth: 30_000 }
+  for _ in 0..rng.below(20) {
+    tip = @beside(rng.between(100, if side > 0 { x } else { @bend.x }), side)
+    if (tip.x - x).abs() < 100 { continue }
+    base = tip.y + 200 * side
+    plan.scenery.push(Scenery { outline: [tip, at(tip.x - 20, base), at(tip.x + 20, base)] })
+  }
+
+  plan
+}
+
+test "a pinned camera gets all the slack beyond the pin, whatever touches its cable" (seed: Int) {
+  var rng = random.new(seed)
+  layout = Layout.random(edit rng)
+  plan = layout.plan(edit rng, 1)
+  var rehearsal = Rehearsal.new(plan)
+  rehearsal.play_to_end()
+  expect rehearsal.warnings().any(warning => warning.concern == :pinned(0))
+
+  // The cable should be straight from 50 mm beyond the pin. All three points are rounded.
+  part = F64(layout.crossed_at) / F64(layout.bend.x) + 50.0 / distance(layout.outlet, layout.bend)
+  held = layout.beside((part * F64(layout.bend.x)).round().to_int_clamped(0, 9000), 1)
+  needed = distance(layout.outlet, held) + distance(held, rehearsal.cameras()[0].position)
+  expect (needed - F64(plan.cameras[0].cable.length)).abs() < 5.0
+}
+
+test "a small pull only moves the last 250 mm before a bend, whatever touches the cable" (
+  seed: Int,
+) {
+  var rng = random.new(seed)
+  layout = Layout.random(edit rng)
+  var rehearsal = Rehearsal.new(layout.plan(edit rng, each(1, -1)))
+  rehearsal.play_to(1)
+  expect rehearsal.cameras()[0].cable is [_, peeled_to, ..]
+    and (distance(peeled_to, layout.bend) - 250.0).abs() < 2.0
+}
