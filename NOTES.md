@@ -21,7 +21,7 @@
 - A pedestal counts as the octagon around its circle, whose corners stick out by 8% of the radius. Things may touch, but not overlap. A cable has no thickness.
 - A dragged cable rides over other cables and over outlets in the floor, and never moves them. It bends around scenery and cameras, and slack is pulled past those freely.
 - A pulled cable gives about 250 mm of its run at a time. Any slack that isn't needed yet goes into the coil.
-- A pin holds the lower cable for 50 mm beyond the crossing. Lying underneath isn't a warning until it stops a camera whose cable would otherwise reach. That warning names the nearest crossing to the camera in which it's underneath.
+- A pin holds the lower cable for 50 mm beyond the crossing. A cable only bends at whole millimeters, so one that's touched on both sides is held as far as the next that fits. Lying underneath isn't a warning until it stops a camera whose cable would otherwise reach. That warning names the nearest crossing to the camera in which it's underneath.
 - A snag is a warning for as long as the cable is bent around the corner, even if it was laid that way or its camera is at rest. If pieces of scenery share that corner, it names the first.
 - Where two cables touch or run along one line, the later camera's counts as shifted a hair along x, and far less along y. So they may cross at a corner that both are snagged on. Cables don't cross at an outlet that they share.
 - A camera can see its own cable, but not its own pedestal. One that stands exactly on its subject faces along x.

@@ -111,14 +111,22 @@ fn Pull.ease(self, edit tangle: Tangle, corner: Size, pinned_at: Point?) -> Bool
 fn Pull.peel(self, edit tangle: Tangle, corner: Size, distance: Size) -> Bool {
   bend = Bend.of(tangle.paths[@camera], corner)
   back = Segment { from: bend.corner, to: bend.from }
-  start = back.point_at(distance, back.millimeters())
 
-  // Rounding can put `start` just off the cable, and so move the stretch before it.
-  sliver = Bend { from: bend.from, corner: start, to: bend.corner }
-  if @floor.obstacle(@camera, sliver.area()) is not none { return false }
+  // Rounding puts `start` just off the cable, and so shifts the stretch before it. Whatever touches
+  // that stretch rules out one side. If both sides are touched, a point that's nearer the bend may
+  // round by less.
+  for nearer in reverse 1..=distance {
+    for start in back.points_around(nearer, back.millimeters()) {
+      sliver = Bend { from: bend.from, corner: start, to: bend.corner }
+      if @floor.obstacle(@camera, sliver.area()) is not none { continue }
 
-  via = [start] + @floor.corners_in_the_way(@camera, Bend { ..bend, from: start })
-  gain(bend, via) >= least_gain and tangle.reroute(@camera, corner, via, @frame)
+      via = [start] + @floor.corners_in_the_way(@camera, Bend { ..bend, from: start })
+      if gain(bend, via) < least_gain { return false }
+      if tangle.reroute(@camera, corner, via, @frame) { return true }
+    }
+  }
+
+  false
 }
 
 // Pulls the cable tight between the points on either side of a bend.

@@ -63,6 +63,16 @@ test "only the slack on the camera's side of a pin can be won" {
   expect tangle.crossings.size == 1 and tangle.pin(0) == 0
 }
 
+test "a pinned cable that's touched on both sides is held as far as the next point that fits" {
+  var floor = empty
+  floor.place(:scenery(0), Shape.around([at(300, 30), at(300, 90), at(250, 90)]))
+  floor.place(:scenery(1), Shape.around([at(600, 60), at(600, 0), at(650, 0)]))
+  sloped: Path = [at(0, 0), at(3000, 300), at(2000, 3000)]
+  var tangle = Tangle.new([sloped, [at(1503, 200), at(1503, 0)]], [0, 1])
+  expect not pull_on(floor).drag(edit tangle, 1)
+  expect tangle.paths[0] == [at(0, 0), at(1560, 156), at(2000, 3000)]
+}
+
 test "a doubled cable is recovered on the camera's side of a pin" {
   doubled: Path = [at(0, 0), at(3000, 0), at(2000, 0)]
   var tangle = Tangle.new([doubled, [at(1000, -500), at(1000, 500)]], [0, 1])

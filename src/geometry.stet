@@ -73,6 +73,22 @@ pub fn Segment.point_at(self, part: Int, whole: Int) -> Point {
   }
 }
 
+// Returns each way to round the point that's `part / whole` of the way along, with the nearest
+// first. Unless that one is on the segment, there's one on each side.
+pub fn Segment.points_around(self, part: Int, whole: Int) -> List<Point> {
+  require 0 <= part <= whole and whole > 0
+
+  (across, up) = ((@to.x - @from.x) * part, (@to.y - @from.y) * part)
+  var points: List<Point> = [@point_at(part, whole)]
+  for x in across.floor_div(whole)..=across.ceil_div(whole) {
+    for y in up.floor_div(whole)..=up.ceil_div(whole) {
+      points.push_unique(Point { x: @from.x + x, y: @from.y + y })
+    }
+  }
+
+  points
+}
+
 // Returns a number that orders points by how far along the segment they are.
 pub fn Segment.progress(self, point: Point) -> Int {
   (@to.x - @from.x) * (point.x - @from.x) + (@to.y - @from.y) * (point.y - @from.y)

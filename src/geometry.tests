@@ -21,6 +21,13 @@ test "a point along a segment is the nearest one" {
   expect segment.point_at(3, 3) == at(0, 30)
 }
 
+test "the points around a place on a segment are its roundings, with the nearest first" {
+  segment = line(at(10, 10), at(0, 30))
+  expect segment.points_around(1, 3) == [at(7, 17), at(6, 16), at(6, 17), at(7, 16)]
+  expect segment.points_around(1, 4) == [at(8, 15), at(7, 15)]
+  expect segment.points_around(1, 2) == [at(5, 20)]
+}
+
 test "segments cross where they meet" {
   flat = line(at(0, 0), at(10, 0))
   expect flat.crossing_with(line(at(2, -1), at(6, 3))) == at(3, 0)

@@ -1,8 +1,9 @@
 // Pulls on a cable that has one sharp bend, so that the slack it should give is known. Other things
-// lie within a millimeter of it, but never in the way of the pull.
+// lie within a millimeter of it on one side, but never in the way of the pull.
 
 import random
 import studio { Camera, Plan, Point, Rehearsal, Scenery }
+import ../src/geometry { Segment, turn }
 import ../src/sketch { at, camera_on, plan_for, roll }
 
 fn distance(a: Point, b: Point) -> F64 { F64(b.x - a.x).hypot(F64(b.y - a.y)) }
@@ -30,10 +31,11 @@ fn Layout.plan(self, edit rng: random.Rng, layer: Int) -> Plan {
   length = (distance(path[0], path[1]) + distance(path[1], path[2])).ceil()
   puller = camera_on(path, 1 + length.to_int_clamped(0, 99_999), [roll(0, 0, [at(4000, 30_000)])])
 
-  // The other cable either goes straight across, or has a bend where it crosses.
+  // The other cable either goes straight across, or has a bend where it crosses. One that was right
+  // on this cable could count as on the side that's opposite the scenery.
   side = if rng.chance(0.5) { 1 } else { -1 }
   (x, bend) = (@crossed_at, @beside(@crossed_at, side))
-  bends = if rng.chance(0.5) { [bend][..] } else { [] }
+  bends = if rng.chance(0.5) and turn(@outlet, @bend, bend) != 0 { [bend][..] } else { [] }
   var crosser = camera_on([at(x, bend.y + 100)] + bends + [at(x, 500)], 9000)
   crosser.cable.layer = layer
 
@@ -56,9 +58,10 @@ test "a pinned camera gets all the slack beyond the pin, whatever touches its ca
   rehearsal.play_to_end()
   expect rehearsal.warnings().any(warning => warning.concern == :pinned(0))
 
-  // The cable should be straight from 50 mm beyond the pin. All three points are rounded.
-  part = F64(layout.crossed_at) / F64(layout.bend.x) + 50.0 / distance(layout.outlet, layout.bend)
-  held = layout.beside((part * F64(layout.bend.x)).round().to_int_clamped(0, 9000), 1)
+  // The cable should be straight from 50 mm beyond the pin. Each of these points is rounded.
+  pin = rehearsal.crossings()[0].at
+  onward = Segment { from: pin, to: layout.bend }
+  held = onward.point_at(50, onward.millimeters())
   needed = distance(layout.outlet, held) + distance(held, rehearsal.cameras()[0].position)
   expect (needed - F64(plan.cameras[0].cable.length)).abs() < 5.0
 }

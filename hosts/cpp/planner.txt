@@ -3,15 +3,16 @@ Everyone at once
   camera 2 is stuck at (5.37, 5.07)
   camera 3 is stuck at (7.56, 4.60)
   camera 4 reaches (13.00, 3.80)
-  cable 1 lies over cable 2 at (4.92, 4.99)
+  cable 1 lies over cable 2 at (4.92, 5.01)
   cable 1 lies over cable 2 at (4.47, 2.55)
   cable 1 lies over cable 3 at (4.85, 4.60)
   cable 1 lies over cable 3 at (4.81, 4.38)
-  ! 5.44 to 8.16 s: camera 3 waits for cable 4
-  ! 6.60 to 8.20 s: camera 2 waits for camera 3
-  ! 8.28 to 30.00 s: camera 2 is pinned under cable 1
-  ! 8.28 to 8.96 s: camera 3 waits for cable 4
-  ! 8.60 to 30.00 s: camera 1 has snagged its cable on camera 2
+  ! 5.44 to 8.56 s: camera 3 waits for cable 4
+  ! 6.60 to 8.60 s: camera 2 waits for camera 3
+  ! 8.60 to 8.60 s: camera 1 has snagged its cable on camera 2
+  ! 8.68 to 30.00 s: camera 2 is pinned under cable 1
+  ! 8.68 to 8.96 s: camera 3 waits for cable 4
+  ! 8.92 to 30.00 s: camera 1 has snagged its cable on camera 2
   ! 9.24 to 9.32 s: camera 3 waits for cable 4
   ! 10.64 to 30.00 s: camera 1 is out of cable
   ! 10.76 to 30.00 s: camera 3 is pinned under cable 1
