@@ -96,6 +96,16 @@ test "a move that ends in the frame when it's due isn't late" {
   expect played(lone(0, 3000)).warnings_for(0) == [(:late(0), 0, 49)]
 }
 
+test "a move isn't late just because its route has many points" {
+  // This is 4,243 mm, however it's divided.
+  count = each(1, 300)
+  route =
+    List.filled_by(count, i => at(1000 + 3000 * (i + 1) / count, 1000 + 3000 * (i + 1) / count))
+  rehearsal =
+    played(plan_for([camera_on([at(0, 1000), at(1000, 1000)], 9000, [roll(0, 107, route)])]))
+  expect rehearsal.warnings() == [] and rehearsal.cameras()[0].arrivals == [107]
+}
+
 test "a camera that's stuck for good is played until it's late" {
   expect played(lone(500, 2999)).warnings_for(0) == [(:out_of_cable, 50, 500), (:late(0), 500, 500)]
 }
