@@ -1,6 +1,6 @@
 // Takes one camera through its moves, a frame at a time.
 
-import ./geometry { Point, Segment }
+import ./geometry { Point, Segment, micrometers, micrometers_per_millimeter }
 import ./journal { Warning, is_warned }
 import ./plan { Cue, Frame, FrameRate, Move }
 import ./stage { Stage, Stop }
@@ -14,9 +14,13 @@ pub type Operator {
   pub readonly last_rolled: Frame? = none,  // The latest frame in which it made any headway.
   waypoint: Size = 0,  // The point of the current move's route that it's heading for.
   leg_start: Point,
-  leg_done: Size = 0,  // Millimeters.
-  carry: Size = 0,     // What's left over from dividing the speed among frames.
+  leg_done: Size = 0,        // Millimeters.
+  carry: Size = 0,           // What's left over from dividing the speed among frames.
+  rounded_up: Fraction = 0,  // What the route's finished legs were counted as, less their length.
 }
+
+// Micrometers that come to less than a millimeter.
+type Fraction = Int where 0 <= it < micrometers_per_millimeter
 
 pub fn Operator.new(camera: Size, position: Point, moves: [Move]) -> Operator {
   claim result.is_at(position)
@@ -101,7 +105,7 @@ pub spec fn Operator.is_at(self, position: Point) -> Bool {
       position == @leg_start
     } else {
       route.get(@waypoint) is some(to)
-        and @leg_done < Segment { from: @leg_start, to }.millimeters()
+        and @leg_done < @millimeters_for(Segment { from: @leg_start, to })
     }
 }
 
@@ -152,7 +156,8 @@ pub fn Operator.work(edit self, edit stage: Stage, frame: Frame, rate: FrameRate
   var left = allowance / rate
   while move.route.get(@waypoint) is some(to) {
     leg = Segment { from: @leg_start, to }
-    distance = min(left, leg.millimeters() - @leg_done)
+    length = @millimeters_for(leg)
+    distance = min(left, length - @leg_done)
     @stop = @roll(edit stage, leg, distance, frame)
     if @stop is not none {
       // However slow it is, it then tries a millimeter in every frame, so `stop` is never stale.
@@ -160,13 +165,22 @@ pub fn Operator.work(edit self, edit stage: Stage, frame: Frame, rate: FrameRate
       return
     }
 
-    if @leg_done < leg.millimeters() { return }
+    if @leg_done < length { return }
     left -= distance
+    @rounded_up += length * micrometers_per_millimeter - micrometers(leg.from, leg.to)
     (@waypoint, @leg_start, @leg_done) = (@waypoint + 1, to, 0)
   }
 
   @arrivals.push(frame)
-  (@waypoint, @carry) = (0, 0)
+  (@waypoint, @carry, @rounded_up) = (0, 0, 0)
+}
+
+// Returns the whole millimeters that a leg counts as. It's the route so far that's rounded up, and
+// not each leg, so a route takes no longer for having many points.
+fn Operator.millimeters_for(self, leg: Segment) -> Size {
+  claim result > 0 or leg.from == leg.to
+
+  (micrometers(leg.from, leg.to) - @rounded_up).ceil_div(micrometers_per_millimeter)
 }
 
 // Rolls `distance` further along the leg, or else to the last millimeter that it can reach.
@@ -177,13 +191,13 @@ fn Operator.roll(
   distance: Size,
   frame: Frame,
 ) -> Stop? {
-  require @camera < stage.rigs.size and @leg_done + distance <= leg.millimeters()
+  require @camera < stage.rigs.size and @leg_done + distance <= @millimeters_for(leg)
   claim old @leg_done <= @leg_done <= old @leg_done + distance
   claim if result is some(:pinned(number)) { stage.tangle.is_underneath_at(@camera, number) }
   claim (result is none) == (@leg_done == old @leg_done + distance)
   claim if @leg_done == old @leg_done {
     stage.position(@camera) == (old stage).position(@camera)
-  } else if @leg_done == leg.millimeters() {
+  } else if @leg_done == @millimeters_for(leg) {
     stage.position(@camera) == leg.to
   }
 
@@ -197,7 +211,7 @@ fn Operator.roll(
   var stride = if @stop is none { distance } else { 1 }
   while @leg_done < goal {
     stride = min(stride, goal - @leg_done)
-    to = leg.point_at(@leg_done + stride, leg.millimeters())
+    to = leg.point_at(@leg_done + stride, @millimeters_for(leg))
     match stage.roll(@camera, leg, to, frame) {
       none => (@leg_done, @last_rolled, stride) = (@leg_done + stride, frame, stride * 2)
       some(stop) if stride == 1 => return stop
