@@ -109,6 +109,10 @@ fn Pull.ease(self, edit tangle: Tangle, corner: Size, pinned_at: Point?) -> Bool
 
 // Pulls the cable tight from `distance` millimeters before a bend to the point after it.
 fn Pull.peel(self, edit tangle: Tangle, corner: Size, distance: Size) -> Bool {
+  require @camera < tangle.paths.size
+  claim @has_dragged(old tangle, tangle)
+  claim result or identical(tangle, old tangle)
+
   bend = Bend.of(tangle.paths[@camera], corner)
   back = Segment { from: bend.corner, to: bend.from }
 
