@@ -1,6 +1,7 @@
 // Plays three hours in which four cameras never stop, and prints how long that took.
 #include <chrono>
 #include <cstdio>
+#include <ctime>
 
 #include "expect.hpp"
 #include "morning_show.hpp"
@@ -45,6 +46,47 @@ static studio::Warning last_warning(const char *title, const studio::Plan &plan,
   return rehearsal.warnings().back();
 }
 
+// Camera 0 drags its cable on and off a loop of each of the others, which shuffle to and fro. So
+// crossings, warnings and arrivals all pile up.
+static studio::Plan sweeping_show() {
+  studio::Plan plan{14000, 10000, second};
+  plan.cameras = {{{12000, 5000}, 400, {{0, 5000}, 12700}}};
+  for (int64_t left : {3000, 5500, 8000}) {
+    plan.cameras.push_back({{left + 1000, 500}, 400, {{left, 0}, 9500, {{left + 500, 4400}}}});
+  }
+
+  for (int64_t start = 0, count = 0; start < last_frame; start += move_frames, count++) {
+    int64_t due = start + move_frames, way = count % 2 == 0 ? -1 : 1;
+    plan.cameras[0].moves.push_back({start, due, 2100, {{12000, 5000 + 4000 * way}}});
+    for (size_t index = 1; index < 4; index++) {
+      studio::Camera &camera = plan.cameras[index];
+      camera.moves.push_back({start, due, 50, {{camera.position.x + 100 * way, 500}}});
+    }
+    plan.shots.push_back({1 + count % 3, start, due, {7000, 7000}, 60, 9000, 2000});
+  }
+  return plan;
+}
+
+// Returns the processor's time, which doesn't count waiting on a busy machine.
+static double seconds_to_play(studio::Rehearsal &rehearsal, int64_t frame) {
+  std::clock_t started = std::clock();
+  rehearsal.play_to(frame);
+  return double(std::clock() - started) / CLOCKS_PER_SEC;
+}
+
+static void a_frame_takes_no_longer_late_in_the_show() {
+  studio::Rehearsal rehearsal(sweeping_show());
+  int64_t quarter_hour = 15 * 60 * second;
+  double first = seconds_to_play(rehearsal, quarter_hour);
+  double middle = seconds_to_play(rehearsal, last_frame - quarter_hour);
+  double last = seconds_to_play(rehearsal, last_frame);
+  std::printf("sweeping: %.1f s, with %.2f s for the first quarter hour and %.2f s for the last\n",
+              first + middle + last, first, last);
+
+  EXPECT(rehearsal.crossings().size() > 5000 && rehearsal.warnings().size() > 2000);
+  EXPECT(last < 4 * first);
+}
+
 int main() {
   studio::Plan plan = long_show();
   studio::Warning last = last_warning("rolling", plan, last_frame / move_frames);
@@ -54,4 +96,6 @@ int main() {
   for (studio::Camera &camera : plan.cameras) camera.cable.length = 6000;
   last = last_warning("stuck", plan, 0);
   EXPECT(last.concern.kind == studio_Concern_late && last.first_frame == last_frame);
+
+  a_frame_takes_no_longer_late_in_the_show();
 }
