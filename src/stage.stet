@@ -17,8 +17,10 @@ pub type Stage {
   pub readonly rigs: List<Rig>,
   pub readonly floor: Floor,
   pub readonly tangle: Tangle,
+  standing: List<Size>,  // The numbers of the crossings that haven't cleared.
 }
   claim @tangle.paths.size == @rigs.size
+  claim @tangle.has_standing(@standing)
   // **Reach.** There's never more cable on the floor than a camera has.
   claim every camera, rig in @rigs {
     laid_micrometers(@tangle.paths[camera]) <= rig.cable_length * 1000
@@ -106,13 +108,15 @@ pub fn Stage.new(plan: Plan) -> Stage fails BadPlan {
     paths.push(path)
   }
 
+  tangle = Tangle.new(paths, plan.cameras.map(camera => camera.cable.layer))
   Stage {
     rigs: plan.cameras.map(camera => Rig {
       radius: camera.radius,
       cable_length: camera.cable.length,
     }),
     floor,
-    tangle: Tangle.new(paths, plan.cameras.map(camera => camera.cable.layer)),
+    standing: List.filled_by(tangle.crossings.size, number => number),
+    tangle,
   }
 }
 
@@ -261,9 +265,12 @@ pub fn Stage.roll(edit self, camera: Size, leg: Segment, to: Point, frame: Frame
 
   rig = @rigs[camera]
   pull = Pull { camera, floor: @floor, frame }
-  var draft = copy @tangle
+  var draft = @tangle.draft(@standing)
   pull.pay_out(edit draft, leg, to)
-  if not pull.drag(edit draft, rig.cable_length) { return why_tight(pull, draft, rig.cable_length) }
+  if not pull.drag(edit draft, rig.cable_length) {
+    pin = pin_to_blame(pull, draft, rig.cable_length) else return :out_of_cable
+    return :pinned(@standing[pin])
+  }
 
   @check_clear_of_pedestals(camera, draft.paths[camera])
   prove every other, path in @tangle.paths {
@@ -278,7 +285,7 @@ pub fn Stage.roll(edit self, camera: Size, leg: Segment, to: Point, frame: Frame
     keeps_apart(@floor, camera, sweep, other, @position(other), neighbor.radius)
   }
 
-  @tangle = draft
+  @tangle.adopt(draft, edit @standing, camera, frame)
   @floor.place(:camera(camera), Shape.of_pedestal(to, rig.radius))
   none
 }
@@ -310,10 +317,10 @@ fn Stage.check_clear_of_pedestals(self, camera: Size, path: [Point]) {
 }
 
 // A pin is to blame only if the cable would reach with the other cables lifted away.
-fn why_tight(pull: Pull, tangle: Tangle, length: Length) -> Stop {
-  claim if result is :pinned(number) { tangle.is_underneath_at(pull.camera, number) }
+fn pin_to_blame(pull: Pull, tangle: Tangle, length: Length) -> Size? {
+  claim if result is some(number) { tangle.is_underneath_at(pull.camera, number) }
 
-  pin = tangle.pin(pull.camera) else return :out_of_cable
+  pin = try tangle.pin(pull.camera)
   var alone = tangle.with_only(pull.camera)
-  if pull.drag(edit alone, length) { :pinned(pin) } else { :out_of_cable }
+  if pull.drag(edit alone, length) { pin } else { none }
 }

@@ -1,6 +1,6 @@
 // Where the cables lie, and which lies over which.
 
-part tangle_counts
+part tangle_counts, tangle_draft
 
 import ./geometry { Point, Segment }
 
@@ -32,6 +32,7 @@ data Meeting { segment: Size, other: Strand, at: Point }
 pub fn Tangle.new(take paths: List<Path>, layers: [Int]) -> Tangle {
   require layers.size == paths.size
   claim result.paths == old paths
+  claim every crossing in result.crossings { crossing.cleared is none }
 
   var crossings = List<Crossing>()
   for camera, layer in layers {
