@@ -87,6 +87,26 @@ static void a_frame_takes_no_longer_late_in_the_show() {
   EXPECT(last < 4 * first);
 }
 
+// An editor plays a frame at a time, and asks each time whether the rehearsal is over.
+static double seconds_to_step_through(const studio::Plan &plan) {
+  studio::Rehearsal rehearsal(plan);
+  std::clock_t started = std::clock();
+  while (!rehearsal.is_over()) rehearsal.play_to(rehearsal.current_frame() + 1);
+  EXPECT(rehearsal.current_frame() == last_frame);
+  return double(std::clock() - started) / CLOCKS_PER_SEC;
+}
+
+static void resting_takes_no_longer_than_rolling() {
+  studio::Plan hurried = long_show();
+  for (studio::Camera &camera : hurried.cameras) {
+    for (studio::Move &move : camera.moves) move.speed *= 4;
+  }
+
+  double rolling = seconds_to_step_through(long_show()), resting = seconds_to_step_through(hurried);
+  std::printf("a frame at a time: %.1f s rolling, and %.1f s mostly at rest\n", rolling, resting);
+  EXPECT(resting < 3 * rolling);
+}
+
 int main() {
   studio::Plan plan = long_show();
   studio::Warning last = last_warning("rolling", plan, last_frame / move_frames);
@@ -98,4 +118,5 @@ int main() {
   EXPECT(last.concern.kind == studio_Concern_late && last.first_frame == last_frame);
 
   a_frame_takes_no_longer_late_in_the_show();
+  resting_takes_no_longer_than_rolling();
 }
