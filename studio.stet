@@ -38,12 +38,15 @@ pub type Warning = journal.Warning
 // A plan that's being played through. It only goes forward, so to go back, start another.
 pub type Rehearsal {
   plan: Plan,
+  cues: List<Cue>,  // The plan's cues, in order.
   frame: Frame = 0,
   stage: Stage,
   operators: List<Operator>,
   journal: Journal,
 }
   claim @operators.size == @plan.cameras.size and @stage.is_rigged_for(@plan)
+  claim @cues.is_sorted()
+    and every shot in @plan.shots { @cues.has(shot.from) and @cues.has(shot.until) }
   claim every index, operator in @operators {
     operator.camera == index
       and operator.moves == @plan.cameras[index].moves
@@ -122,7 +125,7 @@ export fn Rehearsal.new(take plan: Plan) -> Rehearsal fails BadPlan {
 
   var journal = Journal.new()
   journal.note_all(concerns(stage, operators, plan.shots, 0), 0)
-  Rehearsal { plan, stage, operators, journal }
+  Rehearsal { cues: plan.cues(), plan, stage, operators, journal }
 }
 
 // Says what's wrong with a plan, in English.
@@ -141,11 +144,15 @@ export fn Rehearsal.play_to_end(edit self) {
 }
 
 // Returns true once every camera has finished or is stuck for good, and no new warning can come.
-export fn Rehearsal.is_over(self) -> Bool { @is_still() and @next_cue() is none }
+export fn Rehearsal.is_over(self) -> Bool {
+  @is_still()
+    and not @operators.any(operator => operator.awaits_cue(@frame))
+    and not @plan.shots.any(shot => shot.until > @frame)
+}
 
 fn Rehearsal.is_still(self) -> Bool { @operators.all(operator => operator.is_still(@frame)) }
 
-// Returns the next frame in which a shot begins or ends, or an unfinished move starts or is due.
+// Returns the next frame in which a shot begins or ends, or a move starts or is due.
 fn Rehearsal.next_cue(self) -> Frame? {
   claim if result is some(cue) { cue > @frame }
   claim every shot in @plan.shots {
@@ -153,9 +160,7 @@ fn Rehearsal.next_cue(self) -> Frame? {
       and (shot.until <= @frame or (result is some(cue) and cue <= shot.until))
   }
 
-  cuts = @plan.shots.flat_map(shot => [shot.from, shot.until])
-  moves = @operators.flat_map(operator => operator.cues())
-  (cuts + moves).filter(cue => cue > @frame).min()
+  @cues.get(@cues.partition_point(cue => cue <= @frame))
 }
 
 // Plays at least one frame, and goes no further than `limit`. While all is still, each frame is
@@ -166,7 +171,7 @@ fn Rehearsal.advance(edit self, limit: Frame) {
 
   if @is_still() {
     last_alike = min(@next_cue() else limit, limit) - 1
-    @journal.prolong(@frame, last_alike)
+    if last_alike > @frame { @journal.prolong(@frame, last_alike) }
     @frame = last_alike
   }
 

@@ -75,6 +75,10 @@ test "a rehearsal ends even if a camera is stuck for good" {
   expect state.position == at(3468, 5000) and state.arrivals.is_empty()
 }
 
+test "a rehearsal doesn't wait for a finished move to be due" {
+  expect played(lone(500, 3000)).current_frame() == 51
+}
+
 test "an empty plan is over at once" { expect played(plan_for([])).current_frame() == 0 }
 
 // Returns the concern and the first and last frames of each of a camera's warnings.

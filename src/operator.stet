@@ -2,7 +2,7 @@
 
 import ./geometry { Point, Segment, micrometers, micrometers_per_millimeter }
 import ./journal { Warning, is_warned }
-import ./plan { Cue, Frame, FrameRate, Move }
+import ./plan { Frame, FrameRate, Move }
 import ./stage { Stage, Stop }
 import ./tangle { Crossing, only_laid_on_top }
 
@@ -35,9 +35,9 @@ pub fn Operator.is_still(self, frame: Frame) -> Bool {
   @stop is not none or frame < move.start
 }
 
-// Returns the frames at which its unfinished moves start or are due.
-pub fn Operator.cues(self) -> List<Cue> {
-  @moves[@arrivals.size..].flat_map(move => [move.start, move.due])
+// Returns true if one of its unfinished moves starts or is due after `frame`.
+pub fn Operator.awaits_cue(self, frame: Frame) -> Bool {
+  @moves[@arrivals.size..].any(move => move.start > frame or move.due > frame)
 }
 
 // The move with this number is due by `frame`, and hasn't ended by then.

@@ -67,6 +67,16 @@ pub data Shot {
 
 pub fn Shot.is_on_air(self, frame: Frame) -> Bool { @from <= frame < @until }
 
+// Returns the frames in which a shot begins or ends, or a move starts or is due, in order.
+pub fn Plan.cues(self) -> List<Cue> {
+  claim result.is_sorted()
+  claim every shot in @shots { result.has(shot.from) and result.has(shot.until) }
+
+  cuts = @shots.flat_map(shot => [shot.from, shot.until])
+  moves = @cameras.flat_map(camera => camera.moves.flat_map(move => [move.start, move.due]))
+  (cuts + moves).sorted()
+}
+
 // A camera, and the thing that it or its cable would share a place with.
 pub data Clash { camera: Size, other: Thing }
 
