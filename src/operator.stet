@@ -210,6 +210,9 @@ fn Operator.roll(
   // changes.
   var stride = if @stop is none { distance } else { 1 }
   while @leg_done < goal {
+    // The camera only moves as it makes headway.
+    invariant @leg_done > old @leg_done or identical(stage, old stage)
+
     stride = min(stride, goal - @leg_done)
     to = leg.point_at(@leg_done + stride, @millimeters_for(leg))
     match stage.roll(@camera, leg, to, frame) {

@@ -111,13 +111,6 @@ fn meetings(paths: [Path], camera: Size, first: Size, stretch: [Point]) -> List<
     own = Segment { from: stretch[i - 1], to: stretch[i] }
     segment = first + i - 1
     for other_camera, path in paths {
-      invariant every pair: Pair {
-        pair.times_met(camera, found) == Int(
-          pair.is_met(paths, camera, first, stretch)
-            and pair.is_before(camera, segment, other_camera, 0)
-        )
-      }
-
       if other_camera == camera { continue }
       for j in 1..path.size {
         invariant every pair: Pair {
@@ -262,11 +255,11 @@ fn apply(edit crossings: List<Crossing>, changes: [Change], camera: Size, frame:
   }
 
   for done, change in changes {
-    invariant only_laid_on_top(old crossings, crossings, camera, frame)
     invariant every number, crossing in old crossings {
       times_changed(changes[..done], number) > 0 or crossings[number] == crossing
     }
 
+    // The records are those at the start, and what the changes so far have gained.
     invariant every pair: Pair {
       pair.records(crossings)
         == pair.records(old crossings) + pair.gains(old crossings, camera, changes[..done])

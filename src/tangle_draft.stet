@@ -55,11 +55,6 @@ pub fn Tangle.adopt(
     invariant standing.size == max(i, (old standing).size) and (old standing).is_prefix_of(standing)
     invariant covers(standing, @crossings)
     invariant are_picked(draft.crossings[..i], standing[..i], @crossings)
-    invariant every j in i..standing.size {
-      @crossings[standing[j]] == (old @crossings)[standing[j]]
-    }
-
-    invariant only_laid_on_top(old @crossings, @crossings, camera, frame)
 
     if standing.get(i) is some(number) {
       @crossings[number] = crossing
