@@ -5,6 +5,9 @@
 - **Where is the spare cable?** Here it's coiled at the camera. A camera pays out its coil first, and then drags what's on the floor, starting with what's nearest. The spec only says "drags or pays out", so nobody winds a cable in: a camera that backs up leaves a loop on the floor until it needs that cable.
 - **Can scenery hide equipment from a shot?** The floor has no heights, so here it can't. A camera behind a flat is warned of, unless it's beyond the shot's depth.
 - **May a camera cross its own cable?** The spec only forbids "another cable", so it may. A cable that loops over itself makes no crossing and doesn't pin itself.
+- **Do cables that share a run or a corner lie on each other?** Here the order of the cameras decides, by the rule about touching below, and that can decide whether a move succeeds. Say two cables run east along the wall from (0, 0), and turn north at x = 2000 and x = 5000. If the nearer camera is listed first, its cable is underneath and it can be pinned. If it's listed second, there's no crossing. Laying them a millimeter apart settles it. The alternative is to count a crossing only where the cables can't lie side by side.
+- **May a cable be laid through the seam between two pieces of scenery?** Here it may, since it has no thickness, so a plan that runs one through the joint of an L-shaped sofa is accepted. The alternative is to refuse it. Overlapping the pieces closes the seam.
+- **Should an outline that's nearly convex be accepted?** Here a dent of any size is a bad plan, so a round table that's drawn with 100 points can be refused, once they're rounded to millimeters. The alternative is to fill in small dents.
 
 ## Rules that must always hold
 1. A camera never goes further than its cable reaches.
@@ -16,10 +19,12 @@
 
 ## Other rules
 - A stopped camera waits where it is, and goes on as soon as it can. It doesn't steer around anything, and its later moves wait too.
-- Cameras roll at a steady speed, with no time to speed up. A move takes at least one frame.
+- Cameras roll at a steady speed, with no time to speed up, however many points a route has. A move takes at least one frame.
 - Within a frame, cameras take turns in the plan's order, so the earlier of two gets a place that both want.
 - A pedestal counts as the octagon around its circle, whose corners stick out by 8% of the radius. Things may touch, but not overlap. A cable has no thickness.
+- The corners of an outline may be in any order. It counts as the convex shape around them.
 - A dragged cable rides over other cables and over outlets in the floor, and never moves them. It bends around scenery and cameras, and slack is pulled past those freely.
+- A crossing can form and clear in the same frame, if a cable is dragged on and off another within it. It's still listed.
 - A pulled cable gives about 250 mm of its run at a time. Any slack that isn't needed yet goes into the coil.
 - A pin holds the lower cable for 50 mm beyond the crossing. A cable only bends at whole millimeters, so one that's touched on both sides is held as far as the next that fits. Lying underneath isn't a warning until it stops a camera whose cable would otherwise reach. That warning names the nearest crossing to the camera in which it's underneath.
 - A snag is a warning for as long as the cable is bent around the corner, even if it was laid that way or its camera is at rest. If pieces of scenery share that corner, it names the first.

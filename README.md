@@ -51,14 +51,14 @@ int main() {
 }
 ```
 
-A plan that can't be laid out throws `studio::BadPlan`, which names the part. A number that's out of range, such as a length over a kilometer, throws `studio::Stopped`. A rehearsal only goes forward, so to go back, start another. Four rolling cameras take about 10 µs a frame, or 3 seconds for a three-hour show.
+A plan that can't be laid out throws `studio::BadPlan`, which names the part. A number that's out of range, such as a length over a kilometer, throws `studio::Stopped`. A rehearsal only goes forward, so to go back, start another. Four rolling cameras take 10 to 20 µs a frame, or 3 to 5 seconds for a three-hour show. Each bend in a cable adds to that, so long cables that are paid out along finely drawn curves, with 500 bends each, take about 30 times as long.
 
 ## What's proved
 These hold for every plan, in every call that returns. Each says where its proof stops.
 
 **Cameras and cables**
 - Each cable that you're given runs from its outlet to its camera, and is no longer than the plan says.
-- Throughout a roll, a camera's round pedestal stays off other cameras, their cables and the scenery. Wherever it stands, it's inside the walls and clear of the scenery and the other pedestals. Turning a piece of scenery's outline into the corners that it stays off is only tested, and so is that it isn't stopped needlessly.
+- Throughout a roll, a camera's round pedestal stays off other cameras, their cables and the scenery. Wherever it stands, it's inside the walls and clear of the scenery and the other pedestals. Turning a piece of scenery's outline into the corners that it stays off is only tested, and so is that it follows its route, keeps its speed and isn't stopped needlessly.
 - A move's arrival is only recorded with the camera at the last point of its route, and never changes afterward. That it's recorded as soon as the camera gets there is only tested.
 
 **Crossings**
@@ -82,6 +82,7 @@ Random rolls and rehearsals are checked at every step, against geometry that the
 - Cables never pass through scenery or each other, and never jump over a camera.
 - Every snag is warned of, and so is whatever is in an on-air shot.
 - A camera that can't move says why, and what it names is really in its way.
-- On a bare floor, a camera can go wherever a straight cable would reach.
+- On a bare floor, a camera can go wherever a straight cable would reach, and keeps to its route and its speed.
+- A pinned camera gets all the slack on its side of the pin, even if things touch one side of its cable.
 
-Speeds, which slack is dragged, and the C++ wrapper have example tests. That no plan makes the library panic or loop forever is tested too, and not proved. The cables are a geometric model with no friction or stiffness, and [NOTES.md](NOTES.md) has its rules.
+Which slack is dragged first, the time that a long show takes, and the C++ wrapper have example tests. That no plan makes the library panic or loop forever is tested too, and not proved. The cables are a geometric model with no friction or stiffness, and [NOTES.md](NOTES.md) has its rules.
