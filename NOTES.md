@@ -1,10 +1,6 @@
 # Notes
 
 ## Open questions
-- **What pins a cable?** The spec doesn't say. Here a cable that lies under another can't be dragged at that crossing, so its camera can use only the slack on its own side.
-- **Where is the spare cable?** Here it's coiled at the camera. A camera pays out its coil first, and then drags what's on the floor, starting with what's nearest. The spec only says "drags or pays out", so nobody winds a cable in: a camera that backs up leaves a loop on the floor until it needs that cable.
-- **Can scenery hide equipment from a shot?** The floor has no heights, so here it can't. A camera behind a flat is warned of, unless it's beyond the shot's depth.
-- **May a camera cross its own cable?** The spec only forbids "another cable", so it may. A cable that loops over itself makes no crossing and doesn't pin itself.
 - **Do cables that share a run or a corner lie on each other?** Here the order of the cameras decides, by the rule about touching below, and that can decide whether a move succeeds. Say two cables run east along the wall from (0, 0), and turn north at x = 2000 and x = 5000. If the nearer camera is listed first, its cable is underneath and it can be pinned. If it's listed second, there's no crossing. Laying them a millimeter apart settles it. The alternative is to count a crossing only where the cables can't lie side by side.
 - **May a cable be laid through the seam between two pieces of scenery?** Here it may, since it has no thickness, so a plan that runs one through the joint of an L-shaped sofa is accepted. The alternative is to refuse it. Overlapping the pieces closes the seam.
 - **Should an outline that's nearly convex be accepted?** Here a dent of any size is a bad plan, so a round table that's drawn with 100 points can be refused, once they're rounded to millimeters. The alternative is to fill in small dents.
@@ -23,12 +19,16 @@
 - Within a frame, cameras take turns in the plan's order, so the earlier of two gets a place that both want.
 - A pedestal counts as the octagon around its circle, whose corners stick out by 8% of the radius. Things may touch, but not overlap. A cable has no thickness.
 - The corners of an outline may be in any order. It counts as the convex shape around them.
+- Spare cable is coiled at the camera. A camera pays out its coil first, and then drags what's on the floor, starting with what's nearest. Nobody winds a cable in, so a camera that backs up leaves a loop on the floor until it needs that cable.
+- A cable that lies under another is pinned at that crossing, so its camera can use only the slack on its own side.
+- A camera may cross its own cable. A cable that loops over itself makes no crossing and doesn't pin itself.
 - A dragged cable rides over other cables and over outlets in the floor, and never moves them. It bends around scenery and cameras, and slack is pulled past those freely.
 - A crossing can form and clear in the same frame, if a cable is dragged on and off another within it. It's still listed.
 - A pulled cable gives about 250 mm of its run at a time. Any slack that isn't needed yet goes into the coil.
 - A pin holds the lower cable for 50 mm beyond the crossing. A cable only bends at whole millimeters, so one that's touched on both sides is held as far as the next that fits. Lying underneath isn't a warning until it stops a camera whose cable would otherwise reach. That warning names the nearest crossing to the camera in which it's underneath.
 - A snag is a warning for as long as the cable is bent around the corner, even if it was laid that way or its camera is at rest. If pieces of scenery share that corner, it names the first.
 - Where two cables touch or run along one line, the later camera's counts as shifted a hair along x, and far less along y. So they may cross at a corner that both are snagged on. Cables don't cross at an outlet that they share.
+- Scenery hides nothing from a shot. A camera behind a flat is warned of, unless it's beyond the shot's depth.
 - A camera can see its own cable, but not its own pedestal. One that stands exactly on its subject faces along x.
 - A move may aim outside the floor or into scenery. That isn't a bad plan, and the camera stops with a warning.
 - A rehearsal is over once no camera can roll any more, every shot has ended, and every unfinished move's start and due frames have come.
