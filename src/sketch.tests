@@ -20,6 +20,14 @@ pub fn box(
   [at(left, bottom), at(right, bottom), at(right, top), at(left, top)]
 }
 
+// Returns the nearest point to the place on a circle that's this many degrees from the x axis.
+pub fn on_circle(center: Point, radius: Length, degrees: F64) -> Point {
+  angle = degrees.to_radians()
+  at(center.x + nearest(F64(radius) * angle.cos()), center.y + nearest(F64(radius) * angle.sin()))
+}
+
+fn nearest(number: F64) -> Int { number.round().to_int() else panic("it's a number") }
+
 // A camera with a radius of 400 mm, at the end of `path`, which is how its cable lies.
 pub fn camera_on(path: [Point], length: Length, moves: [Move] = []) -> Camera {
   cable = Cable { outlet: path[0], length, route: path[1..path.size - 1], layer: 0 }

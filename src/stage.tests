@@ -1,5 +1,5 @@
 import ./plan { Scenery }
-import ./sketch { at, box, camera_on, plan_for }
+import ./sketch { at, box, camera_on, on_circle, plan_for }
 
 const west = camera_on([at(0, 5000), at(2000, 5000)], 6000)
 
@@ -20,6 +20,20 @@ test "scenery has to be convex, either way round" {
   }
 
   expect refusal(with_scenery([], box(0, 0, 20, 20).reversed())) == "accepted"
+}
+
+test "a round table is accepted, though its points are rounded to millimeters" {
+  outline = List.filled_by(360, degrees => on_circle(at(7000, 5000), 600, F64(degrees)))
+  expect refusal(with_scenery([], outline)) == "accepted"
+}
+
+test "a dent of 2 mm is filled in, and one of 3 mm is refused" {
+  square = box(5000, 5000, 7000, 7000)
+  filled = with_scenery([], square[..3] + [at(6000, 6998), square[3]])
+  expect refusal(filled) == "accepted"
+  expect Stage.new(filled).floor.solids[0].shape.corners == square
+  expect refusal(with_scenery([], square[..3] + [at(6000, 6997), square[3]]))
+    == "scenery[0] needs a convex outline with some area"
 }
 
 test "a camera can't start in a wall, scenery or another camera" {
