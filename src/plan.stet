@@ -23,8 +23,8 @@ pub data Plan {
   shots: List<Shot>,
 }
 
-// Something solid, such as a sofa. Its outline has to be convex, so give an L as two pieces. Pieces
-// may overlap each other and the walls.
+// Something solid, such as a sofa. Its outline has to be convex, so give an L as two pieces. Dents
+// of up to 2 mm are filled in. Pieces may overlap each other and the walls.
 pub data Scenery { outline: List<Point> }
 
 // A camera on a round pedestal.

@@ -1,6 +1,10 @@
 // Convex footprints: scenery, pedestals, and the floor that something sweeps as it moves.
 
-import ./geometry { Length, Point, turn }
+import ./geometry { Length, Point, Segment, turn }
+
+// A dent in an outline is filled in if it's no deeper than this many millimeters. Rounding the
+// points of a curve leaves such dents.
+const deepest_dent = 2
 
 // The corners go counterclockwise. A shape with fewer than three is a segment or a point.
 pub type Shape { pub readonly corners: List<Point>, bounds: Bounds }
@@ -25,12 +29,27 @@ pub fn Shape.of_pedestal(center: Point, radius: Length) -> Shape {
   Shape { corners, bounds: Bounds.of(corners) }
 }
 
-// Returns the shape with this outline, or none if that has a dent or no area.
+// Returns the convex shape around an outline, or none if that has too deep a dent, or no area.
 pub fn Shape.of_outline(outline: [Point]) -> Shape? {
   if outline.is_empty() { return none }
   shape = Shape.around(outline)
-  if shape.corners.size < 3 or outline.any(point => shape.surrounds(point)) { return none }
+  if shape.corners.size < 3 or outline.any(point => shape.is_deep_inside(point)) { return none }
   shape
+}
+
+// Returns true if the point is inside, and further from every side than a dent may go.
+fn Shape.is_deep_inside(self, point: Point) -> Bool {
+  for i, from in @corners {
+    to = @corners[(i + 1) % @corners.size]
+
+    // The turn is the point's depth times the side's length, so its square compares exactly.
+    scaled_depth = i128(turn(from, to, point))
+    length_squared = Segment { from, to }.progress(to)
+    if scaled_depth <= 0 { return false }
+    if scaled_depth * scaled_depth <= deepest_dent * deepest_dent * length_squared { return false }
+  }
+
+  true
 }
 
 // Returns the corners on the way from the first point to the last, without the last.
@@ -81,9 +100,6 @@ pub spec fn Shape.is_pedestal(self, center: Point, radius: Length) -> Bool {
 
 // Returns half the length of the octagon's upright sides. The factor is tan 22.5°, rounded up.
 pub fn half_side(radius: Length) -> Length { (radius * 41_422).ceil_div(100_000) }
-
-// Returns true if the point is strictly inside.
-pub fn Shape.surrounds(self, point: Point) -> Bool { @overlaps([point]) }
 
 // Returns true if some of this shape's inside is in `other`, which is a point, a segment, or the
 // counterclockwise corners of a convex shape. Touching doesn't count.

@@ -11,7 +11,7 @@ test "a shape keeps only its outer corners, counterclockwise" {
 
 test "touching isn't overlapping" {
   shape = Shape.around(diamond)
-  expect not shape.surrounds(at(5, 0)) and shape.surrounds(at(5, 1))
+  expect not shape.overlaps([at(5, 0)]) and shape.overlaps([at(5, 1)])
   expect not shape.overlaps([at(0, 0), at(10, 0)])
   expect not shape.overlaps([at(4, -1), at(11, 6)])
   expect shape.overlaps([at(0, 1), at(10, 1)])
