@@ -58,6 +58,33 @@ test "a cable can't start in a wall, scenery or another camera" {
   expect refusal(plan_for([west, camera_on([at(1000, 0), at(1000, 4600)], 6000)])) == "accepted"
 }
 
+// Returns why a cable from (0, 4000) to (8000, 4000) can't be laid among these pieces of scenery.
+fn refusal_among(outlines: [List<Point>]) -> Text {
+  plan = plan_for([camera_on([at(0, 4000), at(8000, 4000)], 9000)])
+  refusal(Plan { ..plan, scenery: outlines.map(outline => Scenery { outline }) })
+}
+
+test "a cable can't start in the seam between two pieces of scenery" {
+  (south, north) = (box(3000, 2000, 5000, 4000), box(3000, 4000, 5000, 6000))
+  expect refusal_among([south, north]) == "cameras[0].cable runs through scenery[0]"
+  expect refusal_among([box(0, 0, 9, 9), north, south])
+    == "cameras[0].cable runs through scenery[1]"
+  expect refusal_among([south, box(4999, 4000, 6000, 6000)])
+    == "cameras[0].cable runs through scenery[0]"
+}
+
+test "a cable may start beside scenery, in a gap of a millimeter, or where two corners meet" {
+  south = box(3000, 2000, 5000, 4000)
+  expect refusal_among([south]) == "accepted"
+  expect refusal_among([south, box(4000, 3000, 6000, 4000)]) == "accepted"
+  expect refusal_among([south, box(3000, 4001, 5000, 6000)]) == "accepted"
+  expect refusal_among([south, box(5000, 4000, 6000, 6000)]) == "accepted"
+  expect refusal_among([south, [at(4000, 4000), at(5000, 6000), at(3000, 6000)]]) == "accepted"
+
+  along_wall = camera_on([at(0, 0), at(6000, 0), at(6000, 3000)], 9000)
+  expect refusal(with_scenery([along_wall], box(3000, 0, 5000, 2000))) == "accepted"
+}
+
 test "a cable has to reach its camera" {
   path = [at(0, 0), at(3000, 4000)]
   expect refusal(plan_for([camera_on(path, 4999)])) == "cameras[0].cable is shorter than its route"
