@@ -2,13 +2,12 @@
 
 ## Open questions
 - **Do cables that share a run or a corner lie on each other?** Here the order of the cameras decides, by the rule about touching below, and that can decide whether a move succeeds. Say two cables run east along the wall from (0, 0), and turn north at x = 2000 and x = 5000. If the nearer camera is listed first, its cable is underneath and it can be pinned. If it's listed second, there's no crossing. Laying them a millimeter apart settles it. The alternative is to count a crossing only where the cables can't lie side by side.
-- **May a cable be laid through the seam between two pieces of scenery?** Here it may, since it has no thickness, so a plan that runs one through the joint of an L-shaped sofa is accepted. The alternative is to refuse it. Overlapping the pieces closes the seam.
 
 ## Rules that must always hold
 1. A camera never goes further than its cable reaches.
 2. A camera never runs over another camera's cable, or into a camera, scenery or a wall.
 3. Every crossing has exactly one upper cable, which stays on top until that crossing clears. Only dragging the upper cable off clears it, and then it never comes back.
-4. A cable never passes through a camera, scenery or another cable.
+4. A cable never passes through a camera or another cable, or through scenery, however that's divided into pieces.
 5. I'm warned of equipment in a shot on every frame that the shot is on air, and on no other.
 6. I'm warned of every move that's late, and told why a camera has stopped.
 
@@ -18,6 +17,7 @@
 - Within a frame, cameras take turns in the plan's order, so the earlier of two gets a place that both want.
 - A pedestal counts as the octagon around its circle, whose corners stick out by 8% of the radius. Things may touch, but not overlap. A cable has no thickness.
 - The corners of an outline may be in any order. It counts as the convex shape around them, and is a bad plan if one of them is more than 2 mm inside that shape, or if it has no area.
+- A cable that runs for any length with scenery touching it on both sides is a bad plan, which names the lower-numbered of the two pieces. It may run along the outside of a piece, between a piece and a wall, through a gap of a millimeter, or through a point where two pieces only meet at a corner.
 - Spare cable is coiled at the camera. A camera pays out its coil first, and then drags what's on the floor, starting with what's nearest. Nobody winds a cable in, so a camera that backs up leaves a loop on the floor until it needs that cable.
 - A cable that lies under another is pinned at that crossing, so its camera can use only the slack on its own side.
 - A camera may cross its own cable. A cable that loops over itself makes no crossing and doesn't pin itself.

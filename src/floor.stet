@@ -1,6 +1,6 @@
 // The solid things on the studio floor, which cameras stop for and cables bend around.
 
-import ./geometry { Length, Point, turn }
+import ./geometry { Length, Point, Segment, turn }
 import ./shape { Shape }
 import ./sweep { Sweep, are_apart, ends_apart, ends_off }
 
@@ -115,6 +115,47 @@ pub proof fn keeps_apart(
 
 fn Solid.obstructs(self, camera: Size, area: [Point]) -> Bool {
   @thing != :camera(camera) and @shape.overlaps(area)
+}
+
+// Returns a piece of scenery that a cable would pass through. That includes running along the seam
+// between two pieces, and then it's the earlier of them.
+pub fn Floor.scenery_on(self, path: [Point]) -> Thing? {
+  for solid in @solids {
+    if solid.thing is :scenery(_) and solid.shape.overlaps_path(path) { return solid.thing }
+  }
+
+  for i in 1..path.size {
+    flanks = @flanks(Segment { from: path[i - 1], to: path[i] })
+    for flank in flanks {
+      if flanks.any(other => flank.faces(other)) { return flank.thing }
+    }
+  }
+
+  none
+}
+
+// Scenery that lies against one side of a segment, from `start` to `end` of its progress.
+data Flank { thing: Thing, is_on_left: Bool, start: Int, end: Int }
+
+fn Floor.flanks(self, segment: Segment) -> List<Flank> {
+  var flanks = List<Flank>()
+  for solid in @solids {
+    if solid.thing is not :scenery(_) { continue }
+    side = solid.shape.side_along(segment) else continue
+    (from, to) = (segment.progress(side.from), segment.progress(side.to))
+    flanks.push(Flank {
+      thing: solid.thing,
+      is_on_left: from < to,  // A shape's corners go counterclockwise.
+      start: max(min(from, to), 0),
+      end: min(max(from, to), segment.progress(segment.to)),
+    })
+  }
+
+  flanks
+}
+
+fn Flank.faces(self, other: Flank) -> Bool {
+  @is_on_left != other.is_on_left and max(@start, other.start) < min(@end, other.end)
 }
 
 // Three points in a row on a cable. It turns at `corner`.

@@ -121,6 +121,18 @@ pub fn Shape.overlaps_path(self, path: [Point]) -> Bool {
   false
 }
 
+// Returns the shape's side that's in line with this segment, if it has one.
+pub fn Shape.side_along(self, line: Segment) -> Segment? {
+  for i, from in @corners {
+    to = @corners[(i + 1) % @corners.size]
+    if turn(line.from, line.to, from) == 0 and turn(line.from, line.to, to) == 0 {
+      return Segment { from, to }
+    }
+  }
+
+  none
+}
+
 // Two convex shapes are apart just when one has an edge with all of the other outside it.
 fn has_edge_facing(corners: [Point], other: [Point]) -> Bool {
   for i, from in corners {

@@ -164,10 +164,7 @@ fn cable_obstacle(floor: Floor, pedestals: [Sweep], camera: Size, path: [Point])
   claim if result is none { is_under_none(pedestals, camera, path) }
 
   if not path.all(point => floor.holds(point, 0)) { return :wall }
-  for solid in floor.solids {
-    if solid.thing is :scenery(_) and solid.shape.overlaps_path(path) { return solid.thing }
-  }
-
+  if floor.scenery_on(path) is some(piece) { return piece }
   for other, pedestal in pedestals {
     if other != camera and pedestal.hits_path(path) { return :camera(other) }
   }
