@@ -1,0 +1,71 @@
+// Cables that share a point or a run. Each case is played with its two cameras in both orders.
+
+import studio { Camera, Concern, Plan, Point, Rehearsal, Scenery }
+import ../src/sketch { at, box, camera_on, plan_for, roll }
+
+// A finished rehearsal, and the numbers that its two cameras had.
+data Played { rehearsal: Rehearsal, a: Size, b: Size }
+
+fn play(a: Camera, b: Camera, scenery: [Scenery] = []) -> Played {
+  is_a_first = each(true, false)
+  cameras = if is_a_first { [a, b] } else { [b, a] }
+  var rehearsal = Rehearsal.new(Plan { ..plan_for(cameras), width: 14_000, scenery })
+  rehearsal.play_to_end()
+  Played { rehearsal, a: Int(not is_a_first), b: Int(is_a_first) }
+}
+
+// Returns the upper camera and the place of every crossing that has ever formed.
+fn Played.crossings(self) -> List<(Int, Point)> {
+  @rehearsal.crossings().map(crossing => (crossing.upper.camera, crossing.at))
+}
+
+fn Played.concerns(self, camera: Size) -> List<Concern> {
+  @rehearsal.warnings().filter(warning => warning.camera == camera).map(warning => warning.concern)
+}
+
+fn on_layer(layer: Int, take camera: Camera) -> Camera {
+  camera.cable.layer = layer
+  camera
+}
+
+const along_the_wall = camera_on([at(0, 0), at(5000, 0), at(5000, 3000)], 8000)
+
+test "cables that run together from one box don't pin each other" {
+  a = camera_on([at(0, 0), at(2000, 0), at(2000, 3000)], 5000, [roll(0, 200, [at(1000, 4500)])])
+  played = play(a, along_the_wall)
+  expect played.crossings() == [] and played.rehearsal.warnings() == []
+  expect played.rehearsal.cameras()[played.a].arrivals == [46]
+}
+
+test "a cable doesn't cross another by passing its outlet" {
+  expect play(camera_on([at(2000, 0), at(2000, 3000)], 5000), along_the_wall).crossings() == []
+}
+
+const eastward = camera_on([at(1000, 0), at(2000, 2000), at(5000, 2000), at(6000, 4000)], 10_000)
+const from_the_north: List<Point> = [at(0, 4000), at(3000, 2000), at(4000, 2000)]
+
+test "a run that changes sides is one crossing, at the end nearer the lower cable's camera" {
+  played = play(on_layer(1, eastward), camera_on(from_the_north + [at(5000, 800)], 10_000))
+  expect played.crossings() == [(played.a, at(4000, 2000))]
+}
+
+test "cables that run opposite ways cross at the end that the lower one leaves by" {
+  westward = camera_on([at(5000, 800)] + from_the_north[1..].reversed() + [at(500, 4000)], 10_000)
+  layer = each(1, -1)
+  played = play(on_layer(layer, eastward), westward)
+  expect played.crossings()
+    == [if layer > 0 { (played.a, at(3000, 2000)) } else { (played.b, at(4000, 2000)) }]
+}
+
+test "a cable that leaves a run or a point on the side that it came from doesn't cross" {
+  b = camera_on(from_the_north[..each(2, 3)] + [at(4000, 4000)], 10_000)
+  expect play(on_layer(1, eastward), b).crossings() == []
+}
+
+test "cables that are snagged on one corner, one outside the other, never cross" {
+  a = camera_on([at(4800, 0), at(5000, 3500), at(8000, 4000)], 7000)
+  b = camera_on([at(4000, 0), at(4000, 6000)], 7000, [roll(0, 200, [at(8000, 6000)])])
+  played = play(a, b, [Scenery { outline: box(5000, 3000, 5500, 3500) }])
+  expect played.crossings() == []
+  expect played.concerns(played.b) == [:snagged(:scenery(0)), :out_of_cable, :late(0)]
+}
