@@ -9,6 +9,7 @@ import ../src/plan { Camera, Plan }
 import ../src/sketch { at, box, camera_on, plan_for }
 import ../src/stage { Stage, Stop }
 import ../src/tangle { Crossing, Strand }
+import ./passings { expect_one_record_for_each_crossing, standing }
 import ./random_plans { Studio, random_plan, somewhere }
 import ./snags { caught_on }
 
@@ -86,64 +87,19 @@ fn expect_nothing_collides(plan: Plan, before: Stage, after: Stage) {
   }
 }
 
-// Returns an end of a strand, hugely enlarged, and really nudged by its camera's number.
-fn nudged(stage: Stage, strand: Strand, end: Int) -> (i128, i128) {
-  point = stage.tangle.paths[strand.camera][strand.segment + end]
-  scale = i128(1_000_000)
-  ((point.x * scale + strand.camera) * scale, point.y * scale * scale + strand.camera)
-}
-
-fn side(stage: Stage, line: Strand, strand: Strand, end: Int) -> i128 {
-  (a, b, p) = (nudged(stage, line, 0), nudged(stage, line, 1), nudged(stage, strand, end))
-  ((b.0 - a.0) * (p.1 - a.1) - (b.1 - a.1) * (p.0 - a.0)).sign()
-}
-
-fn do_cross(stage: Stage, a: Strand, b: Strand) -> Bool {
-  paths = stage.tangle.paths
-  share_an_outlet = a.segment == 0 and b.segment == 0 and paths[a.camera][0] == paths[b.camera][0]
-  not share_an_outlet
-    and side(stage, a, b, 0) != side(stage, a, b, 1)
-    and side(stage, b, a, 0) != side(stage, b, a, 1)
-}
-
-fn standing(stage: Stage) -> List<Crossing> {
-  stage.tangle.crossings.filter(crossing => crossing.cleared is none)
-}
-
-fn expect_one_record_for_each_crossing(stage: Stage) {
-  var strands = List<Strand>(), count = 0
-  for camera, path in stage.tangle.paths {
-    for segment in 0..path.size - 1 { strands.push(Strand { camera, segment }) }
-  }
-
-  records = standing(stage)
-  for a in strands {
-    for b in strands {
-      if a.camera >= b.camera or not do_cross(stage, a, b) { continue }
-      count += 1
-      expect records.count(
-        each => (each.upper, each.lower) == (a, b) or (each.upper, each.lower) == (b, a)
-      ) == 1
-    }
-  }
-
-  expect records.size == count
-  for record in records {
+// Returns how many times, on balance, each cable passes over each other.
+fn expect_crossings_are_recorded(stage: Stage) -> Map<(Int, Int), Int> {
+  for record in standing(stage.tangle) {
     for strand in [record.upper, record.lower] {
       path = stage.tangle.paths[strand.camera]
       expect distance_to_path(record.at, path[strand.segment..=strand.segment + 1]) < 1.0
     }
   }
+
+  expect_one_record_for_each_crossing(stage.tangle)
 }
 
-// Counts the times that one cable goes over another from its right, less those from its left. Only
-// passing through it, or sweeping over an end of it, could change this.
-fn net_passes_over(stage: Stage, upper: Int, lower: Int) -> i128 {
-  over = standing(stage).filter(each => each.upper.camera == upper and each.lower.camera == lower)
-  over.sum(crossing => side(stage, crossing.lower, crossing.upper, 1))
-}
-
-fn expect_order_is_kept(studio: Studio, mover: Int, frame: Int, before: Stage, after: Stage) {
+fn expect_order_is_kept(mover: Int, frame: Int, before: Stage, after: Stage) {
   for number, crossing in after.tangle.crossings {
     earlier = before.tangle.crossings.get(number) else {
       expect crossing.upper.camera == mover and crossing.formed == frame
@@ -156,13 +112,6 @@ fn expect_order_is_kept(studio: Studio, mover: Int, frame: Int, before: Stage, a
     if earlier.cleared is not none { expect crossing == earlier }
     if crossing.cleared != earlier.cleared {
       expect crossing.upper.camera == mover and crossing.cleared == frame
-    }
-  }
-
-  if studio.has_floor_outlets { return }
-  for upper in 0..4 {
-    for lower in 0..4 {
-      expect net_passes_over(after, upper, lower) == net_passes_over(before, upper, lower)
     }
   }
 }
@@ -218,7 +167,7 @@ fn expect_stop_is_explained(plan: Plan, stage: Stage, camera: Int, to: Point, st
     }
     :pinned(number) => {
       (pins, blamed) = (
-        standing(stage).filter(crossing => crossing.lower.camera == camera),
+        standing(stage.tangle).filter(crossing => crossing.lower.camera == camera),
         stage.tangle.crossings[number],
       )
 
@@ -235,22 +184,28 @@ fn expect_stop_is_explained(plan: Plan, stage: Stage, camera: Int, to: Point, st
   }
 }
 
+fn random_leg(edit rng: random.Rng, studio: Studio, from: Point) -> Segment {
+  reach = 1500 / studio.grid
+  to = at(
+    from.x + rng.between(-reach, reach) * studio.grid,
+    from.y + rng.between(-reach, reach) * studio.grid,
+  )
+
+  Segment { from, to }
+}
+
 // Returns the stage after the rolls, and why each one that was refused was.
 fn shove(seed: Int, studio: Studio, rolls: Int) -> (Stage, List<Stop>) {
   var rng = random.new(seed)
   plan = random_plan(edit rng, studio)
   var stage = Stage.new(plan), stops = List<Stop>()
-  expect_one_record_for_each_crossing(stage)
+  net_passes = expect_crossings_are_recorded(stage)
   for frame in 1..=rolls {
     camera = rng.below(4)
-    (from, reach) = (stage.position(camera), 1500 / studio.grid)
-    to = at(
-      from.x + rng.between(-reach, reach) * studio.grid,
-      from.y + rng.between(-reach, reach) * studio.grid,
-    )
+    leg = random_leg(edit rng, studio, stage.position(camera))
 
     // Some legs are taken in one stride, and some in many, as they are in a rehearsal.
-    (leg, strides) = (Segment { from, to }, if rng.chance(0.8) { 1 } else { 2 + rng.below(20) })
+    strides = if rng.chance(0.8) { 1 } else { 2 + rng.below(20) }
     for stride in 1..=strides {
       (before, next) = (stage, leg.point_at(stride, strides))
       if stage.roll(camera, leg, next, frame) is some(stop) {
@@ -262,8 +217,8 @@ fn shove(seed: Int, studio: Studio, rolls: Int) -> (Stage, List<Stop>) {
 
       expect stage.position(camera) == next
       expect_nothing_collides(plan, before, stage)
-      expect_one_record_for_each_crossing(stage)
-      expect_order_is_kept(studio, camera, frame, before, stage)
+      expect expect_crossings_are_recorded(stage) == net_passes or studio.has_floor_outlets
+      expect_order_is_kept(camera, frame, before, stage)
       for other in 0..4 {
         expect Set.of(stage.snags(other)) == caught_on(plan, stage.tangle.paths, other)
       }
@@ -297,8 +252,53 @@ test "no roll breaks a rule among tiny cameras that are crowded together" (seed:
     to = at(from.x + rng.between(-reach, reach), from.y + rng.between(-reach, reach))
     if stage.roll(camera, Segment { from, to }, to, frame) is not none { continue }
     expect_nothing_collides(plan, before, stage)
-    expect_one_record_for_each_crossing(stage)
+    _ = expect_crossings_are_recorded(stage)
     expect Set.of(stage.snags(camera)) == caught_on(plan, stage.tangle.paths, camera)
+  }
+}
+
+// Returns the crossings as they'd be if each camera had the number that's given for it, in order.
+fn renumbered(stage: Stage, number: [Int]) -> List<Crossing> {
+  var crossings = standing(stage.tangle)
+  for edit crossing in crossings {
+    crossing = Crossing {
+      ..crossing,
+      upper: Strand { ..crossing.upper, camera: number[crossing.upper.camera] },
+      lower: Strand { ..crossing.lower, camera: number[crossing.lower.camera] },
+    }
+  }
+
+  crossings.sorted_by(
+    each => (each.upper.camera, each.upper.segment, each.lower.camera, each.lower.segment)
+  )
+}
+
+test "renumbering the cameras changes no roll" (seed: Int, studio: Studio) {
+  set_time_limit(120s)
+  var rng = random.new(seed), number = [0, 1, 2, 3]
+  var plan = random_plan(edit rng, studio)
+  for index in 0..4 { plan.cameras[index].cable.layer = index }
+  rng.shuffle(edit number)
+
+  var stage = Stage.new(plan)
+  var twin = Stage.new(Plan { ..plan, cameras: number.map(index => plan.cameras[index]) })
+  for frame in 1..=200 {
+    (ours, theirs) = (renumbered(stage, [0, 1, 2, 3]), renumbered(twin, number))
+    expect ours.size == theirs.size
+    for i, crossing in ours {
+      expect Crossing { ..theirs[i], at: crossing.at } == crossing
+      expect length([crossing.at, theirs[i].at]) < 1.5
+    }
+
+    // A crossing that's just halfway between two millimeters may be rounded either way. A cable
+    // that's pinned there then lies a little differently.
+    if ours != theirs { return }
+
+    camera = rng.below(4)
+    leg = random_leg(edit rng, studio, twin.position(camera))
+    _ = twin.roll(camera, leg, leg.to, frame)
+    _ = stage.roll(number[camera], leg, leg.to, frame)
+    expect twin.tangle.paths[camera] == stage.tangle.paths[number[camera]]
   }
 }
 
