@@ -1,7 +1,7 @@
 # Notes
 
 ## Open questions
-- **Do cables that share a run or a corner lie on each other?** Here the order of the cameras decides, by the rule about touching below, and that can decide whether a move succeeds. Say two cables run east along the wall from (0, 0), and turn north at x = 2000 and x = 5000. If the nearer camera is listed first, its cable is underneath and it can be pinned. If it's listed second, there's no crossing. Laying them a millimeter apart settles it. The alternative is to count a crossing only where the cables can't lie side by side.
+There are none.
 
 ## Rules that must always hold
 1. A camera never goes further than its cable reaches.
@@ -10,6 +10,7 @@
 4. A cable never passes through a camera or another cable, or through scenery, however that's divided into pieces.
 5. I'm warned of equipment in a shot on every frame that the shot is on air, and on no other.
 6. I'm warned of every move that's late, and told why a camera has stopped.
+7. Whether two cables cross, and how many times, depends only on where they lie, and never on the order of the cameras.
 
 ## Other rules
 - A stopped camera waits where it is, and goes on as soon as it can. It doesn't steer around anything, and its later moves wait too.
@@ -26,7 +27,9 @@
 - A pulled cable gives about 250 mm of its run at a time. Any slack that isn't needed yet goes into the coil.
 - A pin holds the lower cable for 50 mm beyond the crossing. A cable only bends at whole millimeters, so one that's touched on both sides is held as far as the next that fits. Lying underneath isn't a warning until it stops a camera whose cable would otherwise reach. That warning names the nearest crossing to the camera in which it's underneath.
 - A snag is a warning for as long as the cable is bent around the corner, even if it was laid that way or its camera is at rest. If pieces of scenery share that corner, it names the first.
-- Where two cables touch or run along one line, the later camera's counts as shifted a hair along x, and far less along y. So they may cross at a corner that both are snagged on. Cables don't cross at an outlet that they share.
+- Where two cables share a point or a run, whether they were laid there or dragged there, they cross only if one comes in on one side of the other and leaves on its other side. That's one crossing for the whole run, even if a cable doubles back within it, at the end that's nearer the lower cable's camera. A corner that both are snagged on is a shared point like any other.
+- Two cables don't cross in a point or a run that they share if it takes in either one's outlet.
+- A drag that would undo a crossing by bringing two cables side by side is only open to the upper cable. So cables that are hooked around each other stay hooked.
 - Scenery hides nothing from a shot. A camera behind a flat is warned of, unless it's beyond the shot's depth.
 - A camera can see its own cable, but not its own pedestal. One that stands exactly on its subject faces along x.
 - A move may aim outside the floor or into scenery. That isn't a bad plan, and the camera stops with a warning.

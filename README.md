@@ -51,6 +51,8 @@ int main() {
 }
 ```
 
+Cables that are drawn along one line are taken to lie side by side, so if you mean one to lie across the other, draw it crossing.
+
 A plan that can't be laid out throws `studio::BadPlan`, which names the part. A number that's out of range, such as a length over a kilometer, throws `studio::Stopped`. A rehearsal only goes forward, so to go back, start another. Four rolling cameras take 10 to 20 µs a frame, or 3 to 5 seconds for a three-hour show. Each bend in a cable adds to that, so long cables that are paid out along finely drawn curves, with 500 bends each, take about 30 times as long.
 
 ## What's proved
@@ -62,7 +64,7 @@ These hold for every plan, in every call that returns. Each says where its proof
 - A move's arrival is only recorded with the camera at the last point of its route, and never changes afterward. That it's recorded as soon as the camera gets there is only tested.
 
 **Crossings**
-- Each place where two cables cross has exactly one crossing that hasn't cleared, and no other place has one. Whether cables cross where they only touch, and the point that's given as `at`, are only tested.
+- Wherever two cables cut straight across each other, there's exactly one crossing that hasn't cleared. There's none between two segments that are apart, or that meet at either cable's outlet, and no two segments have more than one. Whether a point or a run that cables share is a crossing, that a run has only one, and the point that's given as `at`, are only tested.
 - The same cable stays on top in a crossing, and one that has cleared never changes or comes back.
 - After frame 0, a crossing only forms or clears in a roll of the camera whose cable is on top, and gives that roll's frame. So a camera never drags its cable out from under another, and no roll swaps a crossing for one that's the other way up. Which cable starts on top, and that a crossing keeps its number as it slides, are only tested.
 
@@ -79,7 +81,9 @@ If one of these fails, that's a bug in the library, and the call throws `studio:
 
 ## What's only tested
 Random rolls and rehearsals are checked at every step, against geometry that the tests work out for themselves:
-- Cables never pass through scenery or each other, and never jump over a camera.
+- Cables never pass through scenery or each other, and never jump over a camera. They're never laid or dragged into a seam between two pieces.
+- Cables that share a point or a run cross just where one changes sides, in whatever order the cameras are listed.
+- An outline is refused just if it has a dent that's deeper than 2 mm, or no area.
 - Every snag is warned of, and so is whatever is in an on-air shot.
 - A camera that can't move says why, and what it names is really in its way.
 - On a bare floor, a camera can go wherever a straight cable would reach, and keeps to its route and its speed.

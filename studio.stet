@@ -244,11 +244,10 @@ export fn Rehearsal.cameras(self) -> List<CameraState> {
 export fn Rehearsal.crossings(self) -> List<Crossing> {
   claim result == @stage.tangle.crossings
 
-  // **One record.** Two strands that cross on the floor are named by exactly one crossing that
-  // hasn't cleared, and two that don't are named by none.
-  claim every pair: Pair {
-    pair.records(result) == Int(pair.is_crossed(@stage.tangle.paths))
-  }
+  // **One record.** Two strands that cross cleanly are named by exactly one crossing that hasn't
+  // cleared, and two that only touch by at most one. None names two that are apart, or that meet at
+  // an outlet.
+  claim every pair: Pair { pair.may_have(pair.records(result), @stage.tangle.paths) }
 
   @stage.tangle.crossings
 }

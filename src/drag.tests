@@ -73,6 +73,18 @@ test "a pinned cable that's touched on both sides is held as far as the next poi
   expect tangle.paths[0] == [at(0, 0), at(1560, 156), at(2000, 3000)]
 }
 
+test "a cable that's pinned in a sloping run is held for 50 mm beyond the end of that" {
+  // There's no whole millimeter on the cable there, so it's shifted to one side of the run.
+  sloped: Path = [at(0, 0), at(3000, 30), at(2000, 3000)]
+  joining: Path = [at(900, 500), at(1000, 10), at(1500, 15), at(1600, -500)]
+  mirrored: Path = [at(900, -500), at(1000, 10), at(1500, 15), at(1600, 500)]
+  other = each(joining, joining.reversed(), mirrored, mirrored.reversed())
+  var tangle = Tangle.new([sloped, other], [0, 1])
+  expect not pull_on(empty).drag(edit tangle, 1)
+  expect tangle.paths[0] is [_, Point { x: 1549, .. }, _]  // Lengths are rounded up.
+  expect tangle.crossings is [Crossing { at: Point { x: 1500, .. }, cleared: none, .. }]
+}
+
 test "a doubled cable is recovered on the camera's side of a pin" {
   doubled: Path = [at(0, 0), at(3000, 0), at(2000, 0)]
   var tangle = Tangle.new([doubled, [at(1000, -500), at(1000, 500)]], [0, 1])

@@ -94,30 +94,51 @@ pub fn Segment.progress(self, point: Point) -> Int {
   (@to.x - @from.x) * (point.x - @from.x) + (@to.y - @from.y) * (point.y - @from.y)
 }
 
-// Each segment has its ends on different sides of the other, once `nudged` has been nudged.
-pub spec fn Segment.crosses(self, nudged: Segment) -> Bool {
-  opaque
-
-  @side_of(nudged.from, 1) != @side_of(nudged.to, 1)
-    and nudged.side_of(@from, -1) != nudged.side_of(@to, -1)
+// Returns true if the point is on the segment, or is one of its ends.
+pub fn Segment.holds(self, point: Point) -> Bool {
+  turn(@from, @to, point) == 0
+    and min(@from.x, @to.x) <= point.x <= max(@from.x, @to.x)
+    and min(@from.y, @to.y) <= point.y <= max(@from.y, @to.y)
 }
 
-// The segment doesn't cross the path, whichever of them is nudged.
-pub spec fn Segment.misses(self, path: [Point]) -> Bool {
-  every i in 1..path.size {
-    other = Segment { from: path[i - 1], to: path[i] }
-    not @crosses(other) and not other.crosses(self)
+// Returns true if the segments cross cleanly: each has an end on either side of the other.
+pub fn Segment.cuts(self, other: Segment) -> Bool { @parts(other) and other.parts(self) }
+
+fn Segment.parts(self, other: Segment) -> Bool {
+  (before, after) = (turn(@from, @to, other.from), turn(@from, @to, other.to))
+  (before < 0 and after > 0) or (before > 0 and after < 0)
+}
+
+// Returns true if the segments have a point in common.
+pub fn Segment.meets(self, other: Segment) -> Bool {
+  // Most pairs are far apart, and this is the quickest way to tell.
+  if max(@from.x, @to.x) < min(other.from.x, other.to.x)
+      or max(other.from.x, other.to.x) < min(@from.x, @to.x)
+      or max(@from.y, @to.y) < min(other.from.y, other.to.y)
+      or max(other.from.y, other.to.y) < min(@from.y, @to.y) {
+    return false
   }
+
+  @cuts(other) or @holds(other.from) or @holds(other.to) or other.holds(@from) or other.holds(@to)
+}
+
+// The segment has no point in common with the path.
+pub spec fn Segment.misses(self, path: [Point]) -> Bool {
+  every i in 1..path.size { not @meets(Segment { from: path[i - 1], to: path[i] }) }
+}
+
+// Returns true if each segment has its ends on different sides of the other, once `nudged` has been
+// nudged.
+pub fn Segment.crosses(self, nudged: Segment) -> Bool {
+  @side_of(nudged.from, 1) != @side_of(nudged.to, 1)
+    and nudged.side_of(@from, -1) != nudged.side_of(@to, -1)
 }
 
 // Returns where this segment crosses `nudged`, which counts as lying a hair to the right of where
 // it's given, and a far smaller hair above. So two paths never merely touch. Where they share a
 // point or a stretch, each pair of their segments gives an answer that fits all the others.
 pub fn Segment.crossing_with(self, nudged: Segment) -> Point? {
-  claim (result is not none) == @crosses(nudged)
-
-  if @side_of(nudged.from, 1) == @side_of(nudged.to, 1) { return none }
-  if nudged.side_of(@from, -1) == nudged.side_of(@to, -1) { return none }
+  if not @crosses(nudged) { return none }
 
   before = turn(nudged.from, nudged.to, @from).abs()
   after = turn(nudged.from, nudged.to, @to).abs()

@@ -10,22 +10,61 @@ pub proof fn nudging_only_breaks_ties(a: Segment, b: Segment) {
   claim if across_a > 0 or across_b > 0 { not a.crosses(b) }
 }
 
-// Two segments don't cross if all of one is further in some direction than all of the other.
+// It makes no difference which of two segments comes first.
+pub proof fn meeting_is_mutual(a: Segment, b: Segment) {
+  claim a.meets(b) == b.meets(a) and a.cuts(b) == b.cuts(a)
+}
+
+// Segments that cross cleanly do meet, so the quick test that `meets` starts with loses nothing.
+pub proof fn cutting_is_meeting(a: Segment, b: Segment) {
+  claim if a.cuts(b) { a.meets(b) }
+
+  if max(a.from.x, a.to.x) < min(b.from.x, b.to.x) { parted_segments_miss(a, b, 1, 0) }
+  if max(b.from.x, b.to.x) < min(a.from.x, a.to.x) { parted_segments_miss(a, b, -1, 0) }
+  if max(a.from.y, a.to.y) < min(b.from.y, b.to.y) { parted_segments_miss(a, b, 0, 1) }
+  if max(b.from.y, b.to.y) < min(a.from.y, a.to.y) { parted_segments_miss(a, b, 0, -1) }
+}
+
+// Two segments don't meet if all of one is further in some direction than all of the other.
 pub proof fn parted_segments_miss(a: Segment, b: Segment, x: Int, y: Int) {
   spec (a0, a1) = (x * a.from.x + y * a.from.y, x * a.to.x + y * a.to.y)
   spec (b0, b1) = (x * b.from.x + y * b.from.y, x * b.to.x + y * b.to.y)
 
   require max(a0, a1) < min(b0, b1)
 
-  claim not a.crosses(b) and not b.crosses(a)
+  claim not a.meets(b) and not a.cuts(b)
 
   spec (s0, s1) = (turn(b.from, b.to, a.from), turn(b.from, b.to, a.to))
   spec (t0, t1) = (turn(a.from, a.to, b.from), turn(a.from, a.to, b.to))
+
+  prove not a.holds(b.from) and not a.holds(b.to) and not b.holds(a.from) and not b.holds(a.to) by {
+    lies_between(a, b.from, x, y)
+    lies_between(a, b.to, x, y)
+    lies_between(b, a.from, x, y)
+    lies_between(b, a.to, x, y)
+  }
 
   // The lines meet at a weighted mean of a's ends, which is also one of b's ends.
   prove s0 - s1 == t1 - t0 and s0 * a1 - s1 * a0 == t1 * b0 - t0 * b1
   means_differ(s0, -s1, t1, -t0, a1, a0, b0, b1)
   means_differ(-s0, s1, -t1, t0, a1, a0, b0, b1)
+}
+
+// In any direction, a point of a segment is between its ends.
+proof fn lies_between(segment: Segment, point: Point, x: Int, y: Int) {
+  spec (from, to) = (segment.from, segment.to)
+  spec (start, end, at) = (x * from.x + y * from.y, x * to.x + y * to.y, x * point.x + y * point.y)
+  claim if segment.holds(point) { min(start, end) <= at <= max(start, end) }
+
+  if segment.holds(point) {
+    signs_agree(to.x - point.x, point.x - from.x, at - start, end - at)
+    signs_agree(to.y - point.y, point.y - from.y, at - start, end - at)
+  }
+}
+
+proof fn signs_agree(p: Int, q: Int, u: Int, v: Int) {
+  require p * u == q * v and ((p >= 0 and q >= 0) or (p <= 0 and q <= 0))
+  claim p + q == 0 or (u >= 0 and v >= 0) or (u <= 0 and v <= 0)
 }
 
 // A weighted mean of two low numbers is below one of two high numbers.

@@ -88,15 +88,13 @@ proof fn no_further_than_distance(x: Int, y: Int, dx: Int, dy: Int, gap: Int, le
   prove (x * dy - y * dx) * (x * dy - y * dx) >= 0
 }
 
-// The cable that's laid along a roll doesn't cross a path that the pedestal has stayed off.
+// The cable that's laid along a roll doesn't meet a path that the pedestal has stayed off.
 pub proof fn trail_misses_path(sweep: Sweep, path: [Point]) {
   require sweep.stays_off_path(path)
   claim Segment { from: sweep.from, to: sweep.to }.misses(path)
 
   prove every i in 1..path.size {
-    (trail, other) =
-      (Segment { from: sweep.from, to: sweep.to }, Segment { from: path[i - 1], to: path[i] })
-    not trail.crosses(other) and not other.crosses(trail)
+    not Segment { from: sweep.from, to: sweep.to }.meets(Segment { from: path[i - 1], to: path[i] })
   } by {
     trail_misses(sweep, Segment { from: path[i - 1], to: path[i] })
   }
@@ -106,12 +104,10 @@ proof fn trail_misses(sweep: Sweep, other: Segment) {
   require sweep.stays_off([other.from, other.to])
 
   spec trail = Segment { from: sweep.from, to: sweep.to }
-  claim not trail.crosses(other) and not other.crosses(trail)
+  claim not trail.meets(other)
 
   prove every direction: Direction {
-    if sweep.is_parted(direction, [other.from, other.to]) {
-      not trail.crosses(other) and not other.crosses(trail)
-    }
+    if sweep.is_parted(direction, [other.from, other.to]) { not trail.meets(other) }
   } by {
     prove direction.x * direction.x + direction.y * direction.y >= 1
     prove sweep.radius * sweep.radius * (direction.x * direction.x + direction.y * direction.y) >= 1

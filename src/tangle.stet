@@ -1,14 +1,15 @@
 // Where the cables lie, and which lies over which.
 
-part tangle_counts, tangle_draft
+part tangle_contacts, tangle_counts, tangle_draft
 
-import ./geometry { Point, Segment }
+import ./geometry { Point, Segment, cutting_is_meeting, meeting_is_mutual, turn }
 
 // One straight stretch of a camera's cable. Segment 0 starts at the outlet.
 pub data Strand { camera: Size, segment: Size }
 
 // A place where one cable lies over another. It follows the upper cable as that's dragged along the
-// lower one. Once it has cleared it never changes, and says where it was last.
+// lower one. If the two share a run, it's at the end of that which is nearer the lower cable's
+// camera. Once it has cleared it never changes, and says where it was last.
 pub data Crossing {
   upper: Strand,
   lower: Strand,
@@ -22,8 +23,9 @@ pub type Path = List<Point> where it.size >= 1
 
 // A crossing's number is its place in `crossings`, which keeps those that have cleared too.
 pub type Tangle { pub readonly paths: List<Path>, pub readonly crossings: List<Crossing> = [] }
-  // **One record.** Two strands have one record if they cross on the floor, and none if they don't.
-  claim every pair: Pair { pair.records(@crossings) == Int(pair.is_crossed(@paths)) }
+  // **One record.** Two strands have one record if they cross cleanly, and at most one if they only
+  // touch. They have none if they're apart, or meet at an outlet.
+  claim every pair: Pair { pair.may_have(pair.records(@crossings), @paths) }
 
 // A place where `segment` of the cable in hand crosses another.
 data Meeting { segment: Size, other: Strand, at: Point }
@@ -37,20 +39,37 @@ pub fn Tangle.new(take paths: List<Path>, layers: [Int]) -> Tangle {
   var crossings = List<Crossing>()
   for camera, layer in layers {
     invariant every pair: Pair {
-      pair.records(crossings) == Int(pair.is_crossed(paths) and pair.top(layers) < camera)
+      if pair.top(layers) < camera {
+        pair.may_have(pair.records(crossings), paths)
+      } else {
+        pair.records(crossings) == 0
+      }
     }
 
-    found = meetings(paths, camera, 0, paths[camera])
-    for at, meeting in found {
+    path = paths[camera]
+    layout = Layout { paths, camera, path }
+    survey = layout.survey(0, path.size - 2, [])
+    prove every pair: Pair {
+      if pair.top(layers) == camera {
+        pair.may_have(pair.times_met(camera, survey.crossings), paths)
+      }
+    } by {
+      count_surveyed(pair, survey, layout, 0, path.size - 2, paths)
+    }
+
+    spec before = crossings
+    for at, contact in survey.crossings {
       invariant every pair: Pair {
         pair.records(crossings)
-          == if pair.top(layers) == camera {
-            pair.times_met(camera, found[..at])
-          } else {
-            Int(pair.is_crossed(paths) and pair.top(layers) < camera)
-          }
+          == pair.records(before)
+            + if pair.top(layers) == camera {
+              pair.times_met(camera, survey.crossings[..at])
+            } else {
+              0
+            }
       }
 
+      meeting = contact.meeting
       other = meeting.other.camera
       if (layer, camera) > (layers[other], other) { crossings.push(meeting.on_top(camera, 0)) }
     }
@@ -91,58 +110,7 @@ pub fn Tangle.pin(self, camera: Size) -> Size? {
 }
 
 fn Tangle.segment(self, strand: Strand) -> Segment {
-  path = @paths[strand.camera]
-  Segment { from: path[strand.segment], to: path[strand.segment + 1] }
-}
-
-// Returns where other cables would cross `stretch`, if it were this camera's cable from segment
-// `first` on.
-fn meetings(paths: [Path], camera: Size, first: Size, stretch: [Point]) -> List<Meeting> {
-  claim every meeting in result {
-    meeting.other.camera != camera and meeting.other.camera < paths.size
-  }
-
-  claim every pair: Pair {
-    pair.times_met(camera, result) == Int(pair.is_met(paths, camera, first, stretch))
-  }
-
-  var found = List<Meeting>()
-  for i in 1..stretch.size {
-    own = Segment { from: stretch[i - 1], to: stretch[i] }
-    segment = first + i - 1
-    for other_camera, path in paths {
-      if other_camera == camera { continue }
-      for j in 1..path.size {
-        invariant every pair: Pair {
-          pair.times_met(camera, found) == Int(
-            pair.is_met(paths, camera, first, stretch)
-              and pair.is_before(camera, segment, other_camera, j - 1)
-          )
-        }
-
-        // Cables that leave the same wall box meet there, but neither lies on the other.
-        if segment == 0 and j == 1 and own.from == path[0] { continue }
-
-        // It has to be the same cable that's nudged, whichever of the two is asking.
-        other = Segment { from: path[j - 1], to: path[j] }
-        place = if camera < other_camera {
-          own.crossing_with(other)
-        } else {
-          other.crossing_with(own)
-        }
-
-        if place is some(at) {
-          found.push(Meeting {
-            segment,
-            other: Strand { camera: other_camera, segment: j - 1 },
-            at,
-          })
-        }
-      }
-    }
-  }
-
-  found
+  segment_of(@paths[strand.camera], strand.segment)
 }
 
 // Returns the crossing in which a camera's cable has come to lie on top here.
@@ -203,7 +171,7 @@ pub fn Tangle.extend(edit self, camera: Size, to: Point) {
   @paths[camera].push(to)
 }
 
-// A cable from this one's end to `to` would cross no other.
+// A cable from this one's end to `to` would meet no other.
 pub spec fn Tangle.is_clear_way(self, camera: Size, to: Point) -> Bool {
   camera < @paths.size and every other, path in @paths {
     other == camera or Segment { from: @end(camera), to }.misses(path)
@@ -223,24 +191,7 @@ pub fn Tangle.reroute(edit self, camera: Size, corner: Size, via: [Point], frame
   claim result or identical(self, old self)
 
   changes = @changes(camera, corner, via) else return false
-  spec (paths, crossings, gained) = (@paths, @crossings, via.size - 1)
   @paths[camera].replace_range(corner, corner + 1, via)
-  for edit crossing in @crossings { crossing.renumber(camera, corner, via.size - 1) }
-
-  spec renumbered = @crossings
-  prove every pair: Pair {
-    pair.records(renumbered) + pair.gains(renumbered, camera, changes)
-      == Int(pair.is_crossed(@paths))
-  } by {
-    count_renumbered(pair, crossings, renumbered, camera, corner, gained)
-    sum_same(
-      changes,
-      change => pair.gain(crossings, camera, change),
-      change => pair.gain(renumbered, camera, change),
-    )
-    cross_rerouted(pair, paths, @paths, camera, corner, via)
-  }
-
   apply(edit @crossings, changes, camera, frame)
   true
 }
@@ -290,34 +241,31 @@ data Passage { meeting: Meeting, number: Size? }
 // Returns what a drag would do to the crossings, or none if it would move a pinned stretch.
 fn Tangle.changes(self, camera: Size, corner: Size, via: [Point]) -> List<Change>? {
   require camera < @paths.size and 1 <= corner < @paths[camera].size - 1
-  spec stretch = [@paths[camera][corner - 1]] + via + [@paths[camera][corner + 1]]
-  claim if result is some(changes) {
-    are_allowed(changes, @crossings, camera)
-      and every change in changes { change.is_near(@crossings, camera, corner) }
-  }
-
-  // The records at the corner give way to one for each place where the new stretch is crossed.
+  spec rerouted =
+    @paths.with_item_at(camera, @paths[camera][..corner] + via + @paths[camera][corner + 1..])
+  claim if result is some(changes) { are_allowed(changes, @crossings, camera) }
   claim if result is some(changes) {
     every pair: Pair {
-      pair.gains(@crossings, camera, changes)
-        == Int(pair.is_met(@paths, camera, corner - 1, stretch))
-          - pair.records_at(@crossings, camera, corner)
+      pair.may_have(pair.records(@crossings) + pair.gains(@crossings, camera, changes), rerouted)
     }
   }
 
-  path = @paths[camera]
-  first = corner - 1
-  var found = meetings(@paths, camera, first, [path[first]] + via + [path[corner + 1]])
-  var changes = List<Change>(), passages = List<Passage>()
-  for number, crossing in @crossings {
-    invariant every change in changes {
-      change.is_allowed(@crossings, camera) and change.is_near(@crossings, camera, corner)
-    }
+  (first, gained) = (corner - 1, via.size - 1)
+  before = Layout { paths: @paths, camera, path: @paths[camera] }
+  after = Layout { ..before, path: before.path[..corner] + via + before.path[corner + 1..] }
+  pins = @crossings
+    .filter(each => each.cleared is none and each.lower == Strand { camera, segment: first })
+    .map(pin => Touch { segment: first, other: pin.upper })
+  survey = after.survey(first, corner + gained, pins)
+  spec surveyed = survey
+  drag = Drag { camera, corner, gained, touches: survey.touches }
 
+  var found = take survey.crossings, changes = List<Change>(), passages = List<Passage>()
+  for number, crossing in @crossings {
+    invariant every change in changes { change.is_allowed(@crossings, camera) }
     invariant every passage in passages {
       passage.number is some(n)
         and passage.alone().is_allowed(@crossings, camera)
-        and passage.alone().is_near(@crossings, camera, corner)
         and passage.meeting.other.camera == @crossings[n].lower.camera
     }
 
@@ -325,21 +273,30 @@ fn Tangle.changes(self, camera: Size, corner: Size, via: [Point]) -> List<Change
       times_changed(changes, n) + passages.count(passage => passage.number == n) <= Int(n < number)
     }
 
+    // The records that the drag reaches give way to one for each crossing that was found.
     invariant every pair: Pair {
-      pair.gains(@crossings, camera, changes)
+      pair.records(@crossings[..number])
+          + pair.gains(@crossings, camera, changes)
           + passages.sum(passage => pair.gain(@crossings, camera, passage.alone()))
           + pair.times_met(camera, found)
-        == Int(pair.is_met(@paths, camera, first, stretch))
-          - pair.records_at(@crossings[..number], camera, corner)
+        == pair.times_met(camera, surveyed.crossings)
+          + pair.records_left(@crossings[..number], drag)
     }
 
     meeting = crossing.seen_from(camera) else continue
-    if crossing.cleared is not none or not first <= meeting.segment <= corner { continue }
+    if crossing.cleared is not none { continue }
+    if not drag.reaches(meeting) {
+      if meeting.segment > corner { changes.push(:slides(number, drag.renumbered(meeting))) }
+      continue
+    }
 
     // The first segment keeps its start, and with it any cable that it still crosses.
-    kept = found.find_where(new => new.segment == first and new.other == meeting.other)
+    kept = found.find_where(new => {
+      new.meeting.other.camera == meeting.other.camera and new.touches.has(meeting.touch())
+    })
+
     if meeting.segment == first and kept is some(index) {
-      changes.push(:slides(number, found.remove(index)))
+      changes.push(:slides(number, found.remove(index).meeting))
     } else if crossing.lower.camera == camera {
       return none
     } else {
@@ -347,34 +304,94 @@ fn Tangle.changes(self, camera: Size, corner: Size, via: [Point]) -> List<Change
     }
   }
 
-  passages.append(found.map(meeting => Passage { meeting, number: none }))
-  changes + @follow(passages)
+  prove every pair: Pair {
+    pair.may_have(
+      pair.times_met(camera, surveyed.crossings) + pair.records_left(@crossings, drag),
+      rerouted,
+    )
+  } by {
+    count_surveyed(pair, surveyed, after, first, corner + gained, rerouted)
+    count_left(pair, @crossings, drag)
+    lies_as_before(pair, pair.earlier(drag).records(@crossings), @paths, rerouted, drag, via)
+    if not pair.is_surveyed(camera, first, corner + gained, surveyed.touches) {
+      prove pair.earlier(drag).may_have(pair.earlier(drag).records(@crossings), @paths)
+    }
+  }
+
+  passages.append(found.map(contact => Passage { meeting: contact.meeting, number: none }))
+
+  // Another cable can also get in or out of the swept floor by way of this one's outlet.
+  var outlets = List<Meeting>()
+  if passages.size > 1 and survey.touches.any(touch => touch.segment == 0) {
+    outlets = survey.outlets + before.survey(first, corner, []).outlets
+  }
+
+  changes.append(@follow(passages, outlets))
+  prove every pair: Pair {
+    pair.records(@crossings) + pair.gains(@crossings, camera, changes)
+      == pair.times_met(camera, surveyed.crossings) + pair.records_left(@crossings, drag)
+  }
+
+  changes
+}
+
+// A cable has gained or lost segments at `corner`, and the new ones are in contacts with `touches`.
+data Drag { camera: Size, corner: Size, gained: Int, touches: read Set<Touch> }
+
+// Returns true if the drag moves the strand that a crossing is on, or a run that it's at the end
+// of.
+fn Drag.reaches(self, meeting: Meeting) -> Bool {
+  @corner - 1 <= meeting.segment <= @corner or @touches.has(@renumbered(meeting).touch())
+}
+
+fn Drag.renumbered(self, meeting: Meeting) -> Meeting {
+  if meeting.segment <= @corner { return meeting }
+  Meeting { ..meeting, segment: meeting.segment + @gained }
 }
 
 // Follows each other cable from its camera, which is never in the swept floor, so that it goes in
-// and out by turns. One that's left over goes in and ends at its outlet.
-fn Tangle.follow(self, take passages: List<Passage>) -> List<Change> {
+// and out by turns. One that's left over goes in and ends at its outlet. At each of `outlets` it
+// goes in or out without a crossing.
+fn Tangle.follow(self, take passages: List<Passage>, outlets: [Meeting]) -> List<Change> {
   claim every change in result { comes_from(old passages, change) }
-  claim every camera: Size { amount_to(result, old passages, @crossings, camera) }
+  claim every crossings: List<Crossing> {
+    every camera: Size { amount_to(result, old passages, crossings, camera) }
+  }
 
-  passages.sort_by(passage => {
-    other = passage.meeting.other
-    (other.camera, -other.segment, -@segment(other).progress(passage.meeting.at))
-  })
+  passages.sort_by(passage => @order_along(passage.meeting))
 
   var changes = List<Change>(), done = 0
   while done < passages.size {
     invariant done <= passages.size and every change in changes { comes_from(passages, change) }
-    invariant every camera: Size { amount_to(changes, passages[..done], @crossings, camera) }
+    invariant every crossings: List<Crossing> {
+      every camera: Size { amount_to(changes, passages[..done], crossings, camera) }
+    }
 
-    cable = passages[done].meeting.other.camera
-    comes_out = passages.get(done + 1)?.meeting.other.camera == cable
+    turns = @turns_before(passages, done, outlets)
+    comes_out = passages.get(done + 1)?.meeting.other.camera == passages[done].meeting.other.camera
+      and turns % 2 == 0
+      and @turns_before(passages, done + 1, outlets) == turns + 1
     visit = passages[done..done + if comes_out { 2 } else { 1 }]
     changes.append(changes_for_visit(visit))
     done += visit.size
   }
 
   changes
+}
+
+// Orders meetings by the other cable, and then along that from its camera.
+fn Tangle.order_along(self, meeting: Meeting) -> (Int, Int, Int) {
+  other = meeting.other
+  (other.camera, -other.segment, -@segment(other).progress(meeting.at))
+}
+
+// Returns how many times a cable has gone in or out before one of its passages, which are in order.
+fn Tangle.turns_before(self, passages: [Passage], index: Size, outlets: [Meeting]) -> Int {
+  meeting = passages[index].meeting
+  cable = meeting.other.camera
+  passages[..index].count(passage => passage.meeting.other.camera == cable) + outlets.count(
+    each => each.other.camera == cable and @order_along(each) < @order_along(meeting)
+  )
 }
 
 // A cable that runs from the old path to the new one carries its crossing along. Otherwise the drag
@@ -412,13 +429,6 @@ fn Crossing.seen_from(self, camera: Size) -> Meeting? {
   }
 
   none
-}
-
-// Keeps up with a cable that has gained or lost segments at `corner`.
-fn Crossing.renumber(edit self, camera: Size, corner: Size, gained: Int) {
-  if @cleared is not none { return }
-  if @upper.camera == camera and @upper.segment > corner { @upper.segment += gained }
-  if @lower.camera == camera and @lower.segment > corner { @lower.segment += gained }
 }
 
 fn Crossing.slide(edit self, camera: Size, meeting: Meeting) {

@@ -78,6 +78,33 @@ test "a cable stays underneath while the part beyond its pin is dragged" {
   expect tangle.standing() == [(1, 0, at(30, 30))] and tangle.crossings.size == 1
 }
 
+test "a crossing slides to the end of a run that the upper cable is dragged into" {
+  stepped: Path = [at(30, -20), at(30, 0), at(70, 0), at(70, 90)]
+  (other, end) = each((stepped, at(70, 0)), (stepped.reversed(), at(30, 0)))
+  tangle = flattened_across(other)
+  expect tangle.standing() == [(0, 1, end)] and tangle.crossings.size == 1
+}
+
+test "crossings clear as the upper cable comes to lie alongside, unless the two are hooked" {
+  loop_below: Path = [at(30, -20), at(30, 0), at(70, 0), at(70, -20)]
+  sagging: Path = [at(0, 0), at(50, -10), at(100, 0)]
+  var tangle = Tangle.new([sagging, loop_below], [1, 0])
+  var hooked = copy tangle
+  expect tangle.reroute(0, 1, [], 7) and tangle.crossings.map(each => each.cleared) == [7, 7]
+
+  first = hooked.crossings[0]
+  hooked.crossings[0] = Crossing { ..first, upper: first.lower, lower: first.upper }
+  expect not hooked.reroute(0, 1, [], 7)
+}
+
+test "a crossing keeps its number on a cable that also passes the dragged one's outlet" {
+  // From its camera, the other goes out of the swept floor at the outlet, and then across it again.
+  other: Path = [at(60, -20), at(60, 120), at(-20, 120), at(0, 0), at(20, 10), at(20, -20)]
+  tangle = flattened_across(other)
+  expect tangle.crossings.map(each => (each.at, each.formed, each.cleared))
+    == [(at(60, 0), 0, none), (at(20, 0), 7, none)]
+}
+
 test "a crossing further along keeps to its segment, whether that's over or under" {
   kinked: Path = [at(0, 0), at(5, 9), at(10, 0), at(20, 0), at(40, 20)]
   is_over = each(true, false)

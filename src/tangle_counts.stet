@@ -24,55 +24,147 @@ pub spec fn Pair.records(self, crossings: [Crossing]) -> Int {
   crossings.count(crossing => @is_joined_by(crossing))
 }
 
-// The strands are of two different cables, and cross on the floor.
-pub spec fn Pair.is_crossed(self, paths: [Path]) -> Bool {
-  0 <= @one.camera < paths.size and would_cross(paths, 0, paths[@one.camera], @one, @other)
+// The two strands may have this many records, as they lie.
+pub spec fn Pair.may_have(self, records: Int, paths: [Path]) -> Bool {
+  if @one.camera == @other.camera or not @one.is_in(paths) or not @other.is_in(paths) {
+    return records == 0
+  }
+
+  allows(@one.on(paths), @one.segment, @other.on(paths), @other.segment, records)
 }
 
-// `stretch` would cross the other strand at `own`, if it were that cable from segment `first` on.
-spec fn would_cross(
-  paths: [Path],
+// Segment `i` of one cable and segment `j` of another may have this many records.
+spec fn allows(a: Segment, i: Int, b: Segment, j: Int, records: Int) -> Bool {
+  opaque
+
+  has_outlet = (i == 0 and b.holds(a.from)) or (j == 0 and a.holds(b.from))
+  Int(a.cuts(b)) <= records <= Int(a.meets(b) and not has_outlet)
+}
+
+spec fn AnyStrand.is_in(self, paths: [Path]) -> Bool {
+  0 <= @camera < paths.size and 0 <= @segment < paths[@camera].size - 1
+}
+
+spec fn AnyStrand.on(self, paths: [Path]) -> Segment {
+  Segment { from: paths[@camera][@segment], to: paths[@camera][@segment + 1] }
+}
+
+// The touch names strands of two different cables.
+spec fn Layout.has(self, touch: Touch) -> Bool {
+  touch.segment < @path.size - 1
+    and touch.other.camera != @camera
+    and touch.other.camera < @paths.size
+    and touch.other.segment < @paths[touch.other.camera].size - 1
+}
+
+spec fn Layout.is_met(self, touch: Touch) -> Bool {
+  opaque
+
+  @has(touch) and @own(touch).meets(@other(touch))
+}
+
+spec fn Layout.is_cut(self, touch: Touch) -> Bool {
+  opaque
+
+  @has(touch) and @own(touch).cuts(@other(touch))
+}
+
+spec fn Survey.crossings_at(self, touch: Touch) -> Int {
+  @crossings.count(contact => contact.meeting.touch() == touch)
+}
+
+// The strands of each touch really meet, and have as many of the crossings as they may.
+spec fn Survey.is_sound(self, layout: Layout) -> Bool {
+  (every contact in @crossings { @touches.has(contact.meeting.touch()) })
+    and every touch in @touches {
+      layout.is_met(touch)
+        and Int(layout.is_cut(touch)) <= @crossings_at(touch) <= Int(not layout.is_at_outlet(touch))
+    }
+}
+
+spec fn Layout.is_at_outlet(self, touch: Touch) -> Bool {
+  opaque
+
+  @has(touch) and @has_outlet(touch)
+}
+
+// It has every touch on the segments from `first` to `last`.
+spec fn Survey.covers(self, layout: Layout, first: Int, last: Int) -> Bool {
+  every touch: Touch {
+    if first <= touch.segment <= last and layout.is_met(touch) { @touches.has(touch) }
+  }
+}
+
+// Returns the pair as a touch, if just one of its strands could be this camera's.
+spec fn Pair.touch(self, camera: Int) -> Touch? {
+  (own, far) = if @one.camera == camera { (@one, @other) } else { (@other, @one) }
+  if own.camera != camera or far.camera == camera { return none }
+  if not (0 <= own.segment <= 1 << 56
+      and 0 <= far.camera <= 1 << 56
+      and 0 <= far.segment <= 1 << 56) {
+    return none
+  }
+
+  Touch { segment: own.segment, other: Strand { camera: far.camera, segment: far.segment } }
+}
+
+// The pair is on the segments from `first` to `last`, or in a contact that runs on from those.
+spec fn Pair.is_surveyed(self, camera: Int, first: Int, last: Int, touches: Set<Touch>) -> Bool {
+  @is_within(camera, first, last) or (@touch(camera) is some(touch) and touches.has(touch))
+}
+
+// A survey finds as many crossings as a pair may have, if it takes that pair in, and otherwise
+// none.
+proof fn count_surveyed(
+  pair: Pair,
+  survey: Survey,
+  layout: Layout,
   first: Int,
-  stretch: [Point],
-  own: AnyStrand,
-  other: AnyStrand,
-) -> Bool {
-  if own.camera == other.camera or not 0 <= other.camera < paths.size { return false }
-  (at, path) = (own.segment - first, paths[other.camera])
-  if not (0 <= at < stretch.size - 1 and 0 <= other.segment < path.size - 1) { return false }
-  if own.segment == 0 and other.segment == 0 and stretch[at] == path[0] { return false }
+  last: Int,
+  paths: [Path],
+) {
+  require survey.is_sound(layout) and survey.covers(layout, first, last)
+  require paths.size == layout.paths.size and layout.camera < paths.size
+  require every camera, path in paths {
+    path == if camera == layout.camera { layout.path } else { layout.paths[camera] }
+  }
 
-  near = Segment { from: stretch[at], to: stretch[at + 1] }
-  far = Segment { from: path[other.segment], to: path[other.segment + 1] }
-  if own.camera < other.camera { near.crosses(far) } else { far.crosses(near) }
+  spec count = pair.times_met(layout.camera, survey.crossings)
+  claim if pair.is_surveyed(layout.camera, first, last, survey.touches) {
+    pair.may_have(count, paths)
+  } else {
+    count == 0
+  }
+
+  if pair.touch(layout.camera) is some(touch) {
+    count_same(
+      survey.crossings,
+      contact => pair.is_at(layout.camera, contact.meeting),
+      contact => contact.meeting.touch() == touch,
+    )
+    if layout.has(touch) {
+      meeting_is_mutual(layout.own(touch), layout.other(touch))
+      cutting_is_meeting(layout.own(touch), layout.other(touch))
+    }
+  } else {
+    prove count == 0
+  }
 }
 
-spec fn Pair.is_met(self, paths: [Path], camera: Int, first: Int, stretch: [Point]) -> Bool {
-  (@one.camera == camera and would_cross(paths, first, stretch, @one, @other))
-    or (@other.camera == camera and would_cross(paths, first, stretch, @other, @one))
+// The touch comes before this place in the search, which goes along the cable in hand.
+spec fn Touch.is_before(self, segment: Int, other_camera: Int, other_segment: Int) -> Bool {
+  @segment < segment
+    or (@segment == segment
+      and (@other.camera < other_camera
+        or (@other.camera == other_camera and @other.segment < other_segment)))
 }
 
 spec fn Pair.is_at(self, camera: Size, meeting: Meeting) -> Bool {
   @is_of(camera, meeting.segment, meeting.other)
 }
 
-spec fn Pair.times_met(self, camera: Size, found: [Meeting]) -> Int {
-  found.count(meeting => @is_at(camera, meeting))
-}
-
-// The pair comes before this place in the search, which goes along the cable in hand.
-spec fn Pair.is_before(
-  self,
-  camera: Int,
-  segment: Int,
-  other_camera: Int,
-  other_segment: Int,
-) -> Bool {
-  (own, far) = if @one.camera == camera { (@one, @other) } else { (@other, @one) }
-  own.segment < segment
-    or (own.segment == segment
-      and (far.camera < other_camera
-        or (far.camera == other_camera and far.segment < other_segment)))
+spec fn Pair.times_met(self, camera: Size, found: [Contact]) -> Int {
+  found.count(contact => @is_at(camera, contact.meeting))
 }
 
 // Returns how many records a change adds for this pair of strands, less those that it takes away.
@@ -129,95 +221,74 @@ spec fn Pair.is_within(self, camera: Int, first: Int, last: Int) -> Bool {
     or (@other.camera == camera and first <= @other.segment <= last)
 }
 
-// Returns how many records the pair has on the two segments that meet at `corner`.
-spec fn Pair.records_at(self, crossings: [Crossing], camera: Int, corner: Int) -> Int {
-  if @is_within(camera, corner - 1, corner) { @records(crossings) } else { 0 }
+// Returns what the pair was called before the drag.
+spec fn Pair.earlier(self, drag: Drag) -> Pair {
+  Pair { one: @one.earlier(drag), other: @other.earlier(drag) }
 }
 
-// Returns what the pair was called before the camera's cable gained segments at `corner`.
-spec fn Pair.earlier(self, camera: Int, corner: Int, gained: Int) -> Pair {
-  Pair { one: @one.earlier(camera, corner, gained), other: @other.earlier(camera, corner, gained) }
-}
-
-spec fn AnyStrand.earlier(self, camera: Int, corner: Int, gained: Int) -> AnyStrand {
-  if @camera == camera and @segment > corner + gained {
-    AnyStrand { camera, segment: @segment - gained }
+spec fn AnyStrand.earlier(self, drag: Drag) -> AnyStrand {
+  if @camera == drag.camera and @segment > drag.corner + drag.gained {
+    AnyStrand { ..self, segment: @segment - drag.gained }
   } else {
     self
   }
 }
 
-spec fn is_renumbered(
-  before: Crossing,
-  after: Crossing,
-  camera: Int,
-  corner: Int,
-  gained: Int,
-) -> Bool {
-  after.cleared == before.cleared
-    and (before.cleared is not none
-      or (is_shifted(before.upper, after.upper, camera, corner, gained)
-        and is_shifted(before.lower, after.lower, camera, corner, gained)))
+// The drag doesn't reach this crossing, which names the pair once it has been renumbered.
+spec fn Pair.is_left(self, crossing: Crossing, drag: Drag) -> Bool {
+  meeting = crossing.seen_from(drag.camera) else return @is_joined_by(crossing)
+  segment = meeting.segment + if meeting.segment > drag.corner { drag.gained } else { 0 }
+  crossing.cleared is none
+    and not drag.corner - 1 <= meeting.segment <= drag.corner
+    and not (0 <= segment <= 1 << 56 and drag.touches.has(Touch { segment, other: meeting.other }))
+    and @is_of(drag.camera, segment, meeting.other)
 }
 
-spec fn is_shifted(before: Strand, after: Strand, camera: Int, corner: Int, gained: Int) -> Bool {
-  shift = if before.camera == camera and before.segment > corner { gained } else { 0 }
-  after.camera == before.camera and after.segment == before.segment + shift
+spec fn Pair.records_left(self, crossings: [Crossing], drag: Drag) -> Int {
+  crossings.count(crossing => @is_left(crossing, drag))
 }
 
-// Renumbering leaves the records at the corner alone, and carries the others to their new names.
-proof fn count_renumbered(
-  pair: Pair,
-  before: [Crossing],
-  after: [Crossing],
-  camera: Int,
-  corner: Int,
-  gained: Int,
-) {
-  require gained >= -1 and before.size == after.size
-  require every number, crossing in before {
-    is_renumbered(crossing, after[number], camera, corner, gained)
+// A drag leaves no record in what was surveyed, and carries the others to their new names.
+proof fn count_left(pair: Pair, crossings: [Crossing], drag: Drag) {
+  require drag.gained >= -1
+
+  spec is_surveyed =
+    pair.is_surveyed(drag.camera, drag.corner - 1, drag.corner + drag.gained, drag.touches)
+  claim pair.records_left(crossings, drag)
+    == if is_surveyed { 0 } else { pair.earlier(drag).records(crossings) }
+
+  prove every crossing in crossings {
+    pair.is_left(crossing, drag) == (not is_surveyed and pair.earlier(drag).is_joined_by(crossing))
   }
 
-  decreases before.size
-  claim pair.records(after)
-    == pair.records_at(before, camera, corner)
-      + if pair.is_within(camera, corner - 1, corner + gained) {
-        0
-      } else {
-        pair.earlier(camera, corner, gained).records(before)
-      }
-
-  spec last = before.size - 1
-  if last >= 0 {
-    count_renumbered(pair, before[..last], after[..last], camera, corner, gained)
+  if not is_surveyed {
+    count_same(
+      crossings,
+      crossing => pair.is_left(crossing, drag),
+      crossing => pair.earlier(drag).is_joined_by(crossing),
+    )
   }
 }
 
-// Away from the new stretch, a cable that has been rerouted crosses what it did before.
-proof fn cross_rerouted(
+// Away from the new stretch, a cable that has been rerouted lies as it did before.
+proof fn lies_as_before(
   pair: Pair,
+  records: Int,
   before: [Path],
   after: [Path],
-  camera: Int,
-  corner: Int,
+  drag: Drag,
   via: [Point],
 ) {
-  require 0 <= camera < before.size
-    and 1 <= corner < before[camera].size - 1
-    and after.size == before.size
+  spec (camera, corner) = (drag.camera, drag.corner)
 
-  spec path = before[camera]
-
-  require after[camera] == path[..corner] + via + path[corner + 1..]
+  require camera < before.size and 1 <= corner < before[camera].size - 1
+  require after.size == before.size and drag.gained == via.size - 1
+  require after[camera] == before[camera][..corner] + via + before[camera][corner + 1..]
   require every other in 0..before.size { other == camera or after[other] == before[other] }
 
-  claim pair.is_crossed(after)
-    == if pair.is_within(camera, corner - 1, corner + via.size - 1) {
-      pair.is_met(before, camera, corner - 1, [path[corner - 1]] + via + [path[corner + 1]])
-    } else {
-      pair.earlier(camera, corner, via.size - 1).is_crossed(before)
-    }
+  claim if not pair.is_within(camera, corner - 1, corner + drag.gained) {
+    pair.may_have(records, after) == pair.earlier(drag).may_have(records, before)
+  }
 }
 
 // Only a crossing that's still there can change, and only the upper cable can be dragged off it.
@@ -237,14 +308,6 @@ spec fn Change.is_allowed(self, crossings: [Crossing], camera: Int) -> Bool {
 spec fn are_allowed(changes: [Change], crossings: [Crossing], camera: Int) -> Bool {
   (every change in changes { change.is_allowed(crossings, camera) })
     and every number: Size { times_changed(changes, number) <= 1 }
-}
-
-// The change isn't to a crossing beyond the corner, which would be renumbered.
-spec fn Change.is_near(self, crossings: [Crossing], camera: Int, corner: Int) -> Bool {
-  if self is :slides(number, _) | :clears(number) and crossings.get(number) is some(crossing) {
-    (crossing.upper.camera != camera or crossing.upper.segment <= corner)
-      and (crossing.lower.camera != camera or crossing.lower.segment <= corner)
-  }
 }
 
 // Returns the camera whose cable is laid on top.

@@ -6,14 +6,14 @@ import ../src/plan { Cable, Camera, Plan, Scenery }
 import ../src/sketch { at, box, plan_for }
 import ../src/stage { Stage }
 
-// On a coarse grid, cables often touch, overlap and share corners. In a bundle, each follows some of
-// an earlier one's route.
-pub table Studio | grid: Int | has_floor_outlets: Bool | is_bundled: Bool {
-  loose | 1 | false | false
-  aligned | 500 | false | false
-  aligned_with_floor_outlets | 500 | true | false
-  bundled | 500 | false | true
-  bundled_with_floor_outlets | 500 | true | true
+// On a coarse grid, cables often touch, overlap and share corners. In a bundle, most follow some
+// of an earlier one's route.
+pub table Studio             | grid: Int | has_floor_outlets: Bool | is_bundled: Bool {
+  loose                      | 1         | false                   | false
+  aligned                    | 500       | false                   | false
+  aligned_with_floor_outlets | 500       | true                    | false
+  bundled                    | 500       | false                   | true
+  bundled_with_floor_outlets | 500       | true                    | true
 }
 
 pub fn somewhere(edit rng: random.Rng, studio: Studio) -> Point {
@@ -34,7 +34,7 @@ pub fn random_plan(edit rng: random.Rng, studio: Studio) -> Plan {
     on_wall = at(2000 + 2000 * plan.cameras.size, 0)
     outlet = if studio.has_floor_outlets { at(3000 + 4000 * rng.below(2), 5000) } else { on_wall }
     var route = List.filled_by(rng.below(4), _ => somewhere(edit rng, studio))
-    if studio.is_bundled and rng.choice(plan.cameras) is some(earlier) {
+    if studio.is_bundled and rng.chance(0.9) and rng.choice(plan.cameras) is some(earlier) {
       route = earlier.cable.route.first_items(1 + rng.below(4)) + route.first_items(1)
       if rng.chance(0.2) { route.reverse() }
     }
