@@ -69,3 +69,18 @@ test "cables that are snagged on one corner, one outside the other, never cross"
   expect played.crossings() == []
   expect played.concerns(played.b) == [:snagged(:scenery(0)), :out_of_cable, :late(0)]
 }
+
+// The run slopes, so few of its points are whole millimeters.
+const along_a_slope = camera_on([at(0, 0), at(5000, 1800), at(5000, 4000)], 8000)
+
+test "a cable that's pulled off a sloping run isn't rounded across its neighbor" {
+  a = camera_on([at(0, 0), at(2000, 720), at(2000, 3000)], 4406, [roll(0, 200, [at(1000, 4000)])])
+  played = play(a, along_a_slope)
+  expect played.crossings() == [] and played.rehearsal.warnings() == []
+}
+
+test "a cable that's paid out beyond a sloping run isn't rounded across its neighbor" {
+  a = camera_on([at(0, 0), at(7000, 2520)], 12_000, [roll(0, 200, [at(10_000, 3600)])])
+  played = play(a, along_a_slope)
+  expect played.crossings() == [] and played.rehearsal.warnings() == []
+}
