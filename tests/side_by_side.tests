@@ -1,6 +1,8 @@
 // Cables that share a point or a run. Each case is played with its two cameras in both orders.
 
+import random
 import studio { Camera, Concern, Plan, Point, Rehearsal, Scenery }
+import ../src/geometry { path_micrometers }
 import ../src/sketch { at, box, camera_on, plan_for, roll }
 
 // A finished rehearsal, and the numbers that its two cameras had.
@@ -83,4 +85,32 @@ test "a cable that's paid out beyond a sloping run isn't rounded across its neig
   a = camera_on([at(0, 0), at(7000, 2520)], 12_000, [roll(0, 200, [at(10_000, 3600)])])
   played = play(a, along_a_slope)
   expect played.crossings() == [] and played.rehearsal.warnings() == []
+}
+
+// Three cables run from one box at any slope. The outer two turn off to their own sides, and the
+// middle one goes on further. So each can be pulled or paid out without crossing another.
+test "cables in a bundle stay side by side as their cameras roll away" (seed: Int) {
+  var rng = random.new(seed), cameras = List<Camera>()
+  (outlet, stride) = (at(0, 15_000), at(rng.between(20, 60), rng.between(-20, 20)))
+  for side in [1, 0, -1] {
+    strides = if side == 0 { 200 } else { rng.between(50, 100) }
+    bend = at(outlet.x + stride.x * strides, outlet.y + stride.y * strides)
+
+    // The middle cable either turns off too, or runs straight to its camera.
+    (path, goal) = if side == 0 and rng.chance(0.5) {
+      ([outlet, bend][..], at(bend.x + stride.x * 30, bend.y + stride.y * 30))
+    } else {
+      way = if side == 0 { [1, -1][rng.below(2)] } else { side }
+      position = at(bend.x, bend.y + 4000 * way)
+      ([outlet, bend, position][..], at(position.x, position.y + rng.between(1, 300) * way))
+    }
+
+    length = path_micrometers(path) / 1000 + if path.size == 2 { 9000 } else { 1 }
+    cameras.push(camera_on(path, length, [roll(rng.below(20), 200, [goal])]))
+  }
+
+  rng.shuffle(edit cameras)
+  var rehearsal = Rehearsal.new(Plan { ..plan_for(cameras), width: 30_000, depth: 30_000 })
+  rehearsal.play_to_end()
+  expect rehearsal.crossings() == [] and rehearsal.warnings() == []
 }
