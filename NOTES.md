@@ -25,7 +25,8 @@ There are none.
 - A dragged cable rides over other cables and over outlets in the floor, and never moves them. It bends around scenery and cameras, and slack is pulled past those freely.
 - A crossing can form and clear in the same frame, if a cable is dragged on and off another within it. It's still listed.
 - A pulled cable gives about 250 mm of its run at a time. Any slack that isn't needed yet goes into the coil.
-- A pin holds the lower cable for 50 mm beyond the crossing. A cable only bends at whole millimeters, so one that's touched on both sides is held as far as the next that fits. Lying underneath isn't a warning until it stops a camera whose cable would otherwise reach. That warning names the nearest crossing to the camera in which it's underneath.
+- A cable that's paid out or peeled up isn't put across one beside it just by being rounded to whole millimeters. One that's pulled quite straight goes where its ends take it.
+- A pin holds the lower cable for 50 mm beyond the crossing. A cable only bends at whole millimeters, so one that's touched on both sides, even by other cables, is held as far as the next that fits. Lying underneath isn't a warning until it stops a camera whose cable would otherwise reach. That warning names the nearest crossing to the camera in which it's underneath.
 - A snag is a warning for as long as the cable is bent around the corner, even if it was laid that way or its camera is at rest. If pieces of scenery share that corner, it names the first.
 - Where two cables share a point or a run, whether they were laid there or dragged there, they cross only if one comes in on one side of the other and leaves on its other side. That's one crossing for the whole run, even if a cable doubles back within it, at the end that's nearer the lower cable's camera. A corner that both are snagged on is a shared point like any other.
 - Two cables don't cross in a point or a run that they share if it takes in either one's outlet.

@@ -82,7 +82,7 @@ If one of these fails, that's a bug in the library, and the call throws `studio:
 ## What's only tested
 Random rolls and rehearsals are checked at every step, against geometry that the tests work out for themselves:
 - Cables never pass through scenery or each other, and never jump over a camera. They're never laid or dragged into a seam between two pieces.
-- Cables that share a point or a run cross just where one changes sides, in whatever order the cameras are listed.
+- Cables that share a point or a run cross just where one changes sides, in whatever order the cameras are listed. Rounding doesn't put one across its neighbor in a bundle.
 - An outline is refused just if it has a dent that's deeper than 2 mm, or no area.
 - Every snag is warned of, and so is whatever is in an on-air shot.
 - A camera that can't move says why, and what it names is really in its way.

@@ -44,10 +44,10 @@ pub fn Pull.pay_out(self, edit tangle: Tangle, leg: Segment, to: Point) {
   if corner == 0 { return }
 
   // A straight run is kept as one segment. As many short ones, each rounded to the millimeter, it
-  // would zigzag and use up too much cable.
+  // would zigzag and use up too much cable. That rounding mustn't put it across a cable beside it.
   bend = Bend.of(tangle.paths[@camera], corner)
   if continues(leg, bend) and @floor.obstacle(@camera, bend.area()) is none {
-    _ = tangle.reroute(@camera, corner, [], @frame)
+    _ = tangle.reroute(@camera, corner, [], @frame, may_cross: false)
   }
 }
 
@@ -120,17 +120,35 @@ fn Pull.peel(self, edit tangle: Tangle, corner: Size, distance: Size) -> Bool {
   // that stretch rules out one side. If both sides are touched, a point that's nearer the bend may
   // round by less.
   for nearer in reverse 1..=distance {
-    for start in back.points_around(nearer, back.millimeters()) {
+    starts = back.points_around(nearer, back.millimeters())
+    for start in starts {
       sliver = Bend { from: bend.from, corner: start, to: bend.corner }
       if @floor.obstacle(@camera, sliver.area()) is not none { continue }
 
       via = [start] + @floor.corners_in_the_way(@camera, Bend { ..bend, from: start })
       if gain(bend, via) < least_gain { return false }
+      if tangle.reroute(@camera, corner, via, @frame, may_cross: false) { return true }
+      if @is_rounded_across(tangle, corner, via, starts) { continue }
       if tangle.reroute(@camera, corner, via, @frame) { return true }
     }
   }
 
   false
+}
+
+// Returns true if just shifting the cable to the start of `via` would put it across another, which
+// it would stay off if the peel began at a different one of `starts`.
+fn Pull.is_rounded_across(
+  self,
+  tangle: Tangle,
+  corner: Size,
+  via: [Point],
+  starts: [Point],
+) -> Bool {
+  shifted = [via[0], tangle.paths[@camera][corner]]
+  tangle.newly_crossed(@camera, corner, shifted).any(cable => {
+    starts.any(start => not tangle.newly_crossed(@camera, corner, [start] + via[1..]).has(cable))
+  })
 }
 
 // Pulls the cable tight between the points on either side of a bend.

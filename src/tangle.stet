@@ -183,17 +183,35 @@ type Change = slides(Size, Meeting) | clears(Size) | forms(Meeting)
 
 // Drags point `corner` of a camera's cable away, so that the cable goes by `via` instead. It comes
 // to lie on top of any cable that it sweeps over. Returns false, and changes nothing, if that would
-// pull it out from under another cable.
-pub fn Tangle.reroute(edit self, camera: Size, corner: Size, via: [Point], frame: Size) -> Bool {
+// pull it out from under another cable, or would form a crossing when `may_cross` is false.
+pub fn Tangle.reroute(
+  edit self,
+  camera: Size,
+  corner: Size,
+  via: [Point],
+  frame: Size,
+  may_cross: Bool = true,
+) -> Bool {
   require camera < @paths.size and 1 <= corner < @paths[camera].size - 1
   claim @moved_only(camera, old self) and @end(camera) == (old self).end(camera)
   claim only_laid_on_top(old @crossings, @crossings, camera, frame)
   claim result or identical(self, old self)
 
   changes = @changes(camera, corner, via) else return false
+  if not may_cross and changes.any(change => change is :forms(_)) { return false }
   @paths[camera].replace_range(corner, corner + 1, via)
   apply(edit @crossings, changes, camera, frame)
   true
+}
+
+// Returns the cameras whose cables this one would form a crossing with, if it were so rerouted.
+pub fn Tangle.newly_crossed(self, camera: Size, corner: Size, via: [Point]) -> List<Size> {
+  changes = @changes(camera, corner, via) else return []
+  changes.filter_map(change => if change is :forms(meeting) {
+    some(meeting.other.camera)
+  } else {
+    none
+  })
 }
 
 // Makes the changes of one drag, in which no crossing is changed twice.
