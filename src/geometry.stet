@@ -138,6 +138,8 @@ pub fn Segment.crosses(self, nudged: Segment) -> Bool {
 // it's given, and a far smaller hair above. So two paths never merely touch. Where they share a
 // point or a stretch, each pair of their segments gives an answer that fits all the others.
 pub fn Segment.crossing_with(self, nudged: Segment) -> Point? {
+  claim (result is not none) == @crosses(nudged)
+
   if not @crosses(nudged) { return none }
 
   before = turn(nudged.from, nudged.to, @from).abs()

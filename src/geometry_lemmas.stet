@@ -19,6 +19,7 @@ pub proof fn meeting_is_mutual(a: Segment, b: Segment) {
 pub proof fn cutting_is_meeting(a: Segment, b: Segment) {
   claim if a.cuts(b) { a.meets(b) }
 
+  // Each part of that test finds a gap along one axis.
   if max(a.from.x, a.to.x) < min(b.from.x, b.to.x) { parted_segments_miss(a, b, 1, 0) }
   if max(b.from.x, b.to.x) < min(a.from.x, a.to.x) { parted_segments_miss(a, b, -1, 0) }
   if max(a.from.y, a.to.y) < min(b.from.y, b.to.y) { parted_segments_miss(a, b, 0, 1) }
@@ -56,6 +57,7 @@ proof fn lies_between(segment: Segment, point: Point, x: Int, y: Int) {
   spec (start, end, at) = (x * from.x + y * from.y, x * to.x + y * to.y, x * point.x + y * point.y)
   claim if segment.holds(point) { min(start, end) <= at <= max(start, end) }
 
+  // The point divides the segment in the same ratio along x, along y and in this direction.
   if segment.holds(point) {
     signs_agree(to.x - point.x, point.x - from.x, at - start, end - at)
     signs_agree(to.y - point.y, point.y - from.y, at - start, end - at)

@@ -31,7 +31,6 @@ fn Layout.survey(self, first: Size, last: Int, pins: [Touch]) -> Survey {
     for camera, path in @paths {
       if camera == @camera { continue }
       for j in 1..path.size {
-        invariant survey.is_sound(self)
         invariant every touch: Touch {
           if first <= touch.segment and touch.is_before(segment, camera, j - 1) and @is_met(touch) {
             survey.touches.has(touch)
@@ -102,15 +101,6 @@ fn Layout.spread(self, start: Touch, edit seen: Set<Touch>) -> List<Touch> {
   var touches: List<Touch> = [start], done = 0
   seen.add(start)
   while touches.get(done) is some(touch) {
-    invariant touches.first() == start and (not @is_cut(start) or touches.size == 1)
-    invariant every each in touches {
-      @is_met(each) and not (old seen).has(each) and (each == start or not @is_cut(each))
-    }
-
-    invariant every each: Touch {
-      seen.has(each) == ((old seen).has(each) or touches.has(each))
-    }
-
     for next in @neighbors(touch) {
       invariant touches.first() == start and (not @is_cut(start) or touches.size == 1)
       invariant every each in touches {

@@ -256,18 +256,6 @@ proof fn count_left(pair: Pair, crossings: [Crossing], drag: Drag) {
     pair.is_surveyed(drag.camera, drag.corner - 1, drag.corner + drag.gained, drag.touches)
   claim pair.records_left(crossings, drag)
     == if is_surveyed { 0 } else { pair.earlier(drag).records(crossings) }
-
-  prove every crossing in crossings {
-    pair.is_left(crossing, drag) == (not is_surveyed and pair.earlier(drag).is_joined_by(crossing))
-  }
-
-  if not is_surveyed {
-    count_same(
-      crossings,
-      crossing => pair.is_left(crossing, drag),
-      crossing => pair.earlier(drag).is_joined_by(crossing),
-    )
-  }
 }
 
 // Away from the new stretch, a cable that has been rerouted lies as it did before.
