@@ -64,7 +64,7 @@ These hold for every plan, in every call that returns. Each says where its proof
 - A move's arrival is only recorded with the camera at the last point of its route, and never changes afterward. That it's recorded as soon as the camera gets there is only tested.
 
 **Crossings**
-- Wherever two cables cut straight across each other, there's exactly one crossing that hasn't cleared. There's none between two segments that are apart, or that meet at either cable's outlet, and no two segments have more than one. Whether a point or a run that cables share is a crossing, that a run has only one, and the point that's given as `at`, are only tested.
+- Wherever two cables cross away from their bends, there's exactly one crossing that hasn't cleared. No two segments have more than one. They have none if they're apart, or if one starts at its outlet on the other. Whether a point or a run that cables share is a crossing, that a run has only one, and the point that's given as `at`, are only tested.
 - The same cable stays on top in a crossing, and one that has cleared never changes or comes back.
 - After frame 0, a crossing only forms or clears in a roll of the camera whose cable is on top, and gives that roll's frame. So a camera never drags its cable out from under another, and no roll swaps a crossing for one that's the other way up. Which cable starts on top, and that a crossing keeps its number as it slides, are only tested.
 

@@ -245,8 +245,8 @@ export fn Rehearsal.crossings(self) -> List<Crossing> {
   claim result == @stage.tangle.crossings
 
   // **One record.** Two strands that cross cleanly are named by exactly one crossing that hasn't
-  // cleared, and two that only touch by at most one. None names two that are apart, or that meet at
-  // an outlet.
+  // cleared, and two that only touch by at most one. None names two that are apart, or one that
+  // starts at its outlet on the other.
   claim every pair: Pair { pair.may_have(pair.records(result), @stage.tangle.paths) }
 
   @stage.tangle.crossings

@@ -127,16 +127,15 @@ pub spec fn Segment.misses(self, path: [Point]) -> Bool {
   every i in 1..path.size { not @meets(Segment { from: path[i - 1], to: path[i] }) }
 }
 
-// Returns true if each segment has its ends on different sides of the other, once `nudged` has been
-// nudged.
+// Returns true if this segment crosses `nudged`, which counts as lying a hair to the right of where
+// it's given, and a far smaller hair above. So two paths never merely touch. Where they share a
+// point or a stretch, each pair of their segments gives an answer that fits all the others.
 pub fn Segment.crosses(self, nudged: Segment) -> Bool {
   @side_of(nudged.from, 1) != @side_of(nudged.to, 1)
     and nudged.side_of(@from, -1) != nudged.side_of(@to, -1)
 }
 
-// Returns where this segment crosses `nudged`, which counts as lying a hair to the right of where
-// it's given, and a far smaller hair above. So two paths never merely touch. Where they share a
-// point or a stretch, each pair of their segments gives an answer that fits all the others.
+// Returns where this segment crosses `nudged`, if it does.
 pub fn Segment.crossing_with(self, nudged: Segment) -> Point? {
   claim (result is not none) == @crosses(nudged)
 

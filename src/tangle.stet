@@ -24,7 +24,7 @@ pub type Path = List<Point> where it.size >= 1
 // A crossing's number is its place in `crossings`, which keeps those that have cleared too.
 pub type Tangle { pub readonly paths: List<Path>, pub readonly crossings: List<Crossing> = [] }
   // **One record.** Two strands have one record if they cross cleanly, and at most one if they only
-  // touch. They have none if they're apart, or meet at an outlet.
+  // touch. They have none if they're apart, or if one starts at its outlet on the other.
   claim every pair: Pair { pair.may_have(pair.records(@crossings), @paths) }
 
 // A place where `segment` of the cable in hand crosses another.
@@ -207,10 +207,9 @@ pub fn Tangle.reroute(
 // Returns the cameras whose cables this one would form a crossing with, if it were so rerouted.
 pub fn Tangle.newly_crossed(self, camera: Size, corner: Size, via: [Point]) -> List<Size> {
   changes = @changes(camera, corner, via) else return []
-  changes.filter_map(change => if change is :forms(meeting) {
-    some(meeting.other.camera)
-  } else {
-    none
+  changes.filter_map(change => {
+    :forms(meeting) = change else return none
+    meeting.other.camera
   })
 }
 
@@ -356,8 +355,7 @@ fn Tangle.changes(self, camera: Size, corner: Size, via: [Point]) -> List<Change
 // A cable has gained or lost segments at `corner`, and the new ones are in contacts with `touches`.
 data Drag { camera: Size, corner: Size, gained: Int, touches: read Set<Touch> }
 
-// Returns true if the drag moves the strand that a crossing is on, or a run that it's at the end
-// of.
+// Returns true if the drag moves the strand that a crossing is on, or the run that it ends.
 fn Drag.reaches(self, meeting: Meeting) -> Bool {
   @corner - 1 <= meeting.segment <= @corner or @touches.has(@renumbered(meeting).touch())
 }
