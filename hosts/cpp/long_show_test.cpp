@@ -1,5 +1,6 @@
 // Plays three hours in which four cameras never stop, and prints how long that took.
 #include <chrono>
+#include <cmath>
 #include <cstdio>
 #include <ctime>
 
@@ -107,6 +108,27 @@ static void resting_takes_no_longer_than_rolling() {
   EXPECT(resting < 3 * rolling);
 }
 
+// Four cables share 2,000 bends from one box, and then fan out. There's a finely drawn table too.
+static void a_long_bundle_stays_side_by_side() {
+  studio::Plan plan{30000, 30000, second, {{}}};
+  for (int i = 0; i < 10000; i++) {
+    double angle = 2 * M_PI * i / 10000;
+    plan.scenery[0].push_back({25000 + std::lround(2000 * std::cos(angle)), 3000 + std::lround(2000 * std::sin(angle))});
+  }
+
+  studio::Cable cable{{0, 1000}, 100000};
+  for (int i = 1; i <= 2000; i++) {
+    cable.route.push_back({7 * i, 1000 + std::lround(3000 * std::sin(M_PI * i / 2000))});
+  }
+  for (int64_t x : {10000, 22000, 4000, 16000}) {
+    plan.cameras.push_back({{x, 20000}, 400, cable, {{0, 100, 1000, {{x, 24000}}}}});
+  }
+
+  studio::Rehearsal rehearsal(plan);
+  std::printf("a long bundle: %.1f s\n", seconds_to_play(rehearsal, 100));
+  EXPECT(rehearsal.crossings().empty() && rehearsal.warnings().empty());
+}
+
 int main() {
   studio::Plan plan = long_show();
   studio::Warning last = last_warning("rolling", plan, last_frame / move_frames);
@@ -119,4 +141,5 @@ int main() {
 
   a_frame_takes_no_longer_late_in_the_show();
   resting_takes_no_longer_than_rolling();
+  a_long_bundle_stays_side_by_side();
 }
