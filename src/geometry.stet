@@ -124,7 +124,13 @@ pub fn Segment.meets(self, other: Segment) -> Bool {
 
 // The segment has no point in common with the path.
 pub spec fn Segment.misses(self, path: [Point]) -> Bool {
-  every i in 1..path.size { not @meets(Segment { from: path[i - 1], to: path[i] }) }
+  every i in 1..path.size { @is_apart_from(Segment { from: path[i - 1], to: path[i] }) }
+}
+
+pub spec fn Segment.is_apart_from(self, other: Segment) -> Bool {
+  opaque
+
+  not @meets(other)
 }
 
 // Returns true if this segment crosses `nudged`, which counts as lying a hair to the right of where

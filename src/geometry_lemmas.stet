@@ -33,7 +33,7 @@ pub proof fn parted_segments_miss(a: Segment, b: Segment, x: Int, y: Int) {
 
   require max(a0, a1) < min(b0, b1)
 
-  claim not a.meets(b) and not a.cuts(b)
+  claim a.is_apart_from(b) and not a.cuts(b)
 
   spec (s0, s1) = (turn(b.from, b.to, a.from), turn(b.from, b.to, a.to))
   spec (t0, t1) = (turn(a.from, a.to, b.from), turn(a.from, a.to, b.to))

@@ -94,7 +94,10 @@ pub proof fn trail_misses_path(sweep: Sweep, path: [Point]) {
   claim Segment { from: sweep.from, to: sweep.to }.misses(path)
 
   prove every i in 1..path.size {
-    not Segment { from: sweep.from, to: sweep.to }.meets(Segment { from: path[i - 1], to: path[i] })
+    Segment { from: sweep.from, to: sweep.to }.is_apart_from(Segment {
+      from: path[i - 1],
+      to: path[i],
+    })
   } by {
     trail_misses(sweep, Segment { from: path[i - 1], to: path[i] })
   }
@@ -104,10 +107,10 @@ proof fn trail_misses(sweep: Sweep, other: Segment) {
   require sweep.stays_off([other.from, other.to])
 
   spec trail = Segment { from: sweep.from, to: sweep.to }
-  claim not trail.meets(other)
+  claim trail.is_apart_from(other)
 
   prove every direction: Direction {
-    if sweep.is_parted(direction, [other.from, other.to]) { not trail.meets(other) }
+    if sweep.is_parted(direction, [other.from, other.to]) { trail.is_apart_from(other) }
   } by {
     prove direction.x * direction.x + direction.y * direction.y >= 1
     prove sweep.radius * sweep.radius * (direction.x * direction.x + direction.y * direction.y) >= 1
