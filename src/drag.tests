@@ -85,6 +85,17 @@ test "a cable that's pinned in a sloping run is held for 50 mm beyond the end of
   expect tangle.crossings is [Crossing { at: Point { x: 1500, .. }, cleared: none, .. }]
 }
 
+test "a peel doesn't round a cable into a run that would carry its pin toward the camera" {
+  // Both cables ran to (3500, 8000), and the upper one has been peeled back from there already.
+  run = [at(1500, 2500), at(8000, 1500)]
+  lower: Path = [at(2000, 0)] + run + [at(3500, 8000), at(2239, 7146)]
+  upper: Path = [at(4000, 0)] + run + [at(3642, 7794), at(3000, 6400)]
+  var tangle = Tangle.new([lower, upper], [0, 1])
+  expect not pull_on(empty).drag(edit tangle, 1)
+  expect tangle.crossings[0].at == run[1]
+  expect tangle.paths[0] is [_, _, _, held, _] and micrometers(run[1], held) < 52_000
+}
+
 test "a doubled cable is recovered on the camera's side of a pin" {
   doubled: Path = [at(0, 0), at(3000, 0), at(2000, 0)]
   var tangle = Tangle.new([doubled, [at(1000, -500), at(1000, 500)]], [0, 1])
