@@ -307,9 +307,12 @@ fn Tangle.changes(self, camera: Size, corner: Size, via: [Point]) -> List<Change
       continue
     }
 
-    // The first segment keeps its start, and with it any cable that it still crosses.
+    // The first segment keeps its start, and with it any cable that it still crosses. A pin isn't
+    // carried off that segment by a new run, since that would trap the slack along it.
     kept = found.find_where(new => {
-      new.meeting.other.camera == meeting.other.camera and new.touches.has(meeting.touch())
+      new.meeting.other.camera == meeting.other.camera
+        and new.touches.has(meeting.touch())
+        and (crossing.upper.camera == camera or new.meeting.segment == first)
     })
 
     if meeting.segment == first and kept is some(index) {
