@@ -6,11 +6,12 @@ There are none.
 ## Rules that must always hold
 1. A camera never goes further than its cable reaches.
 2. A camera never runs over another camera's cable, or into a camera, scenery or a wall.
-3. Every crossing has exactly one upper cable, which stays on top until that crossing clears. Only dragging the upper cable off clears it, and then it never comes back.
-4. A cable never passes through a camera or another cable, or through scenery, however that's divided into pieces.
+3. Whoever drags a cable, every crossing has exactly one upper cable, which stays on top until that crossing clears. Only dragging the upper cable off clears it, and then it never comes back.
+4. Whoever drags a cable, it never passes through a camera or another cable, or through scenery, however that's divided into pieces.
 5. I'm warned of equipment in a shot on every frame that the shot is on air, and on no other.
 6. I'm warned of every move that's late, and told why a camera has stopped.
 7. Whether two cables cross, and how many times, depends only on where they lie, and never on the order of the cameras.
+8. An assistant moves only the cable that they're tending, only while on duty, and never lengthens what's on the floor. They never pull once their aim is met.
 
 ## Other rules
 - A stopped camera waits where it is, and goes on as soon as it can. It doesn't steer around anything, and its later moves wait too.
@@ -19,14 +20,14 @@ There are none.
 - A pedestal counts as the octagon around its circle, whose corners stick out by 8% of the radius. Things may touch, but not overlap. A cable has no thickness.
 - The corners of an outline may be in any order. It counts as the convex shape around them, and is a bad plan if one of them is more than 2 mm inside that shape, or if it has no area.
 - A cable that runs for any length with scenery touching it on both sides is a bad plan, which names the lower-numbered of the two pieces. It may run along the outside of a piece, between a piece and a wall, through a gap of a millimeter, or through a point where two pieces only meet at a corner.
-- Spare cable is coiled at the camera. A camera pays out its coil first, and then drags what's on the floor, starting with what's nearest. Nobody winds a cable in, so a camera that backs up leaves a loop on the floor until it needs that cable.
-- A cable that lies under another is pinned at that crossing, so its camera can use only the slack on its own side.
+- Spare cable is coiled at the camera. A camera pays out its coil first, and then drags what's on the floor, starting with what's nearest. Only an assistant winds a cable in, so a camera that backs up without one leaves a loop on the floor until it needs that cable.
+- A cable that lies under another is pinned at that crossing, so its camera or its assistant can win only the slack on the camera's side.
 - A camera may cross its own cable. A cable that loops over itself makes no crossing and doesn't pin itself.
 - A dragged cable rides over other cables and over outlets in the floor, and never moves them. It bends around scenery and cameras, and slack is pulled past those freely.
 - A crossing can form and clear in the same frame, if a cable is dragged on and off another within it. It's still listed.
 - A pulled cable gives about 250 mm of its run at a time. Any slack that isn't needed yet goes into the coil.
 - A cable that's paid out or peeled up isn't put across one beside it just by being rounded to whole millimeters. One that's pulled quite straight goes where its ends take it.
-- A pin holds the lower cable for 50 mm beyond the crossing. A cable only bends at whole millimeters, so one that's touched on both sides, even by other cables, is held as far as the next that fits. Lying underneath isn't a warning until it stops a camera whose cable would otherwise reach. That warning names the nearest crossing to the camera in which it's underneath.
+- A pin holds the lower cable for 50 mm beyond the crossing. A cable only bends at whole millimeters, so one that's touched on both sides, even by other cables, is held as far as the next that fits. Lying underneath isn't a warning until it stops a camera whose cable would otherwise reach, or traps the slack of one that's tended. Either warning names the nearest crossing to the camera in which it's underneath.
 - A snag is a warning for as long as the cable is bent around the corner, even if it was laid that way or its camera is at rest. If pieces of scenery share that corner, it names the first.
 - Where two cables share a point or a run, whether they were laid there or dragged there, they cross only if one comes in on one side of the other and leaves on its other side. That's one crossing for the whole run, even if a cable doubles back within it, at the end that's nearer the lower cable's camera. A corner that both are snagged on is a shared point like any other.
 - Two cables don't cross in a point or a run that they share if it takes in either one's outlet.
@@ -34,4 +35,11 @@ There are none.
 - Scenery hides nothing from a shot. A camera behind a flat is warned of, unless it's beyond the shot's depth.
 - A camera can see its own cable, but not its own pedestal. One that stands exactly on its subject faces along x.
 - A move may aim outside the floor or into scenery. That isn't a bad plan, and the camera stops with a warning.
-- A rehearsal is over once no camera can roll any more, every shot has ended, and every unfinished move's start and due frames have come.
+- A rehearsal is over once no camera can roll any more, every shot and duty has ended, and every unfinished move's start and due frames have come.
+- In each frame of a duty but frame 0, the assistant works straight after their camera's turn, whether or not it rolled. They drag its cable just as it would, into its coil, until their aim is met. The last pull may overshoot.
+- After n frames of work, the aim is what lay on the floor before the duty, less n frames' worth of the assistant's speed. It isn't rounded to millimeters. Each duty has its own aim, even if it follows straight on from another.
+- If the aim isn't met and the cable is tight or pinned, what was won is kept, and the aim starts afresh from what's on the floor.
+- Slack is trapped if the cable, pulled as tight as its pins allow, would be more than 250 mm longer than with the other cables lifted away. That's judged at the end of every frame of a duty, including frame 0.
+- An assistant's speed has the same range as a camera's, from a millimeter to a kilometer a second.
+- A duty is a bad plan if it names no camera, ends before it begins, or shares a frame with another that has the same assistant or camera. Two that clash are named in the plan's order.
+- An empty duty still has to name a camera. It clashes with nothing, and a rehearsal doesn't wait for it.
