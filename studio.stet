@@ -9,6 +9,7 @@ import ./src/geometry { laid_micrometers }
 import ./src/journal { Journal, has_same_past, in_order, is_warned, sees_only_on_air }
 import ./src/operator { Operator, all_late_warnings, has_arrived_truly, is_late }
 import ./src/plan
+import ./src/roster { rosters }
 import ./src/shape { Shape }
 import ./src/stage { Stage }
 import ./src/sweep { Sweep, are_apart }
@@ -27,8 +28,12 @@ pub type Cable = plan.Cable
 pub type Move = plan.Move
 pub type Degrees = plan.Degrees
 pub type Shot = plan.Shot
+pub type Assistant = plan.Assistant
+pub type Duty = plan.Duty
 pub type BadPlan = plan.BadPlan
 pub type Clash = plan.Clash
+pub type DutyNumber = plan.DutyNumber
+pub type DutyClash = plan.DutyClash
 pub type Thing = floor.Thing
 pub type Strand = tangle.Strand
 pub type Crossing = tangle.Crossing
@@ -118,6 +123,7 @@ export fn Rehearsal.new(take plan: Plan) -> Rehearsal fails BadPlan {
   claim if succeeds { identical(result.plan, old plan) and result.frame == 0 }
 
   plan.check_shots()
+  _ = rosters(plan)
   stage = Stage.new(plan)
   operators = List.filled_by(plan.cameras.size, index => {
     Operator.new(index, plan.cameras[index].position, plan.cameras[index].moves)

@@ -246,7 +246,9 @@ test "the widest floor, the longest cable and the highest speed work together" {
   expect rehearsal.warnings().any(warning => warning.concern == :blocked(:wall))
 }
 
-test "no plan at all makes it panic" (plan: Plan) {
+test "no plan at all makes it panic" (drawn: Plan) {
+  // Drawn duties are nearly always refused, so the plan is tried without them too.
+  plan = Plan { ..drawn, assistants: drawn.assistants[..each(drawn.assistants.size, 0)] }
   var rehearsal = Rehearsal.new(plan) catch _ { return }
   rehearsal.play_to(20)
   expect rehearsal.cameras().size == plan.cameras.size

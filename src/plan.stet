@@ -21,6 +21,7 @@ pub data Plan {
   scenery: List<Scenery>,
   cameras: List<Camera>,
   shots: List<Shot>,
+  assistants: List<Assistant> = [],
 }
 
 // Something solid, such as a sofa. Its outline has to be convex, so give an L as two pieces. Dents
@@ -67,6 +68,20 @@ pub data Shot {
 
 pub fn Shot.is_on_air(self, frame: Frame) -> Bool { @from <= frame < @until }
 
+// Someone who takes in the slack of a camera's cable.
+pub data Assistant {
+  speed: Length,       // How fast the camera's coil grows, in millimeters a second.
+  duties: List<Duty>,  // These may be in any order.
+}
+
+// A time for which an assistant tends a camera. Two duties can't share a frame if they have the
+// same assistant or the same camera.
+pub data Duty {
+  camera: Size,
+  from: Cue,   // The first frame on duty.
+  until: Cue,  // The first frame that's no longer on duty.
+}
+
 // Returns the frames in which a shot begins or ends, or a move starts or is due, in order.
 pub fn Plan.cues(self) -> List<Cue> {
   claim result.is_sorted()
@@ -80,6 +95,17 @@ pub fn Plan.cues(self) -> List<Cue> {
 // A camera, and the thing that it or its cable would share a place with.
 pub data Clash { camera: Size, other: Thing }
 
+// An assistant's place in the plan, and a duty's place in that assistant's list.
+pub data DutyNumber { assistant: Size, duty: Size }
+
+// Two duties that share a frame, in the plan's order.
+pub data DutyClash { first: DutyNumber, second: DutyNumber }
+
+pub fn DutyClash.of(a: DutyNumber, b: DutyNumber) -> DutyClash {
+  (first, second) = if (a.assistant, a.duty) < (b.assistant, b.duty) { (a, b) } else { (b, a) }
+  DutyClash { first, second }
+}
+
 // Why a plan can't be rehearsed. A number is a place in one of the plan's lists, from 0.
 pub type BadPlan =
   | scenery_not_convex(Size)
@@ -88,6 +114,9 @@ pub type BadPlan =
   | cable_too_short(Size)
   | shot_without_camera(Size)
   | shot_backward(Size)
+  | duty_without_camera(DutyNumber)
+  | duty_backward(DutyNumber)
+  | duties_clash(DutyClash)
 
 pub fn Plan.check_shots(self) fails BadPlan {
   for index, shot in @shots {
@@ -105,9 +134,14 @@ pub BadPlan is Shown {
       :cable_too_short(index) => "cameras[{index}].cable is shorter than its route"
       :shot_without_camera(index) => "shots[{index}] names a camera that isn't in the plan"
       :shot_backward(index) => "shots[{index}] ends before it begins"
+      :duty_without_camera(duty) => "{duty.name()} names a camera that isn't in the plan"
+      :duty_backward(duty) => "{duty.name()} ends before it begins"
+      :duties_clash(clash) => "{clash.first.name()} shares a frame with {clash.second.name()}"
     }
   }
 }
+
+fn DutyNumber.name(self) -> Text { "assistants[{@assistant}].duties[{@duty}]" }
 
 fn name(thing: Thing) -> Text {
   match thing {

@@ -1,7 +1,7 @@
 // Short ways to write geometry and plans in tests.
 
 import ./geometry { Coordinate, Length, Point }
-import ./plan { Cable, Camera, Frame, Move, Plan, Shot }
+import ./plan { Assistant, Cable, Camera, Duty, Frame, Move, Plan, Shot }
 
 pub fn at(x: Coordinate, y: Coordinate) -> Point { Point { x, y } }
 
@@ -43,6 +43,10 @@ pub fn roll(start: Frame, due: Frame, route: [Point]) -> Move {
 pub fn shot(camera: Size, from: Frame, until: Frame, subject: Point) -> Shot {
   Shot { camera, from, until, subject, angle: 90, depth: 6000, floor_from: none }
 }
+
+pub fn duty(camera: Size, from: Frame, until: Frame) -> Duty { Duty { camera, from, until } }
+
+pub fn assistant(duties: [Duty], speed: Length = 1000) -> Assistant { Assistant { speed, duties } }
 
 // A bare floor that's 10 m square, at 25 frames a second.
 pub fn plan_for(cameras: [Camera]) -> Plan {

@@ -17,6 +17,7 @@
 namespace studio {
 
 using Point = studio_Point;
+using Duty = studio_Duty;
 using Thing = studio_Thing;
 using Crossing = studio_Crossing;
 using Warning = studio_Warning;
@@ -47,11 +48,17 @@ struct Shot {
   std::optional<int64_t> floor_from = {};
 };
 
+struct Assistant {
+  int64_t speed;
+  std::vector<Duty> duties = {};
+};
+
 struct Plan {
   int64_t width, depth, frames_per_second;
   std::vector<std::vector<Point>> scenery = {};
   std::vector<Camera> cameras = {};
   std::vector<Shot> shots = {};
+  std::vector<Assistant> assistants = {};
 };
 
 struct CameraState {
@@ -91,8 +98,14 @@ class Rehearsal {
     std::vector<studio_Shot> shots;
     for (const Shot &shot : plan.shots) shots.push_back(to_c(shot));
 
+    std::vector<studio_Assistant> assistants;
+    for (const Assistant &assistant : plan.assistants) {
+      assistants.push_back({assistant.speed, lend<studio_DutyList>(assistant.duties)});
+    }
+
     studio_Plan lent = {plan.width, plan.depth, plan.frames_per_second, lend<studio_SceneryList>(scenery),
-                        lend<studio_CameraList>(cameras), lend<studio_ShotList>(shots)};
+                        lend<studio_CameraList>(cameras), lend<studio_ShotList>(shots),
+                        lend<studio_AssistantList>(assistants)};
     studio_RehearsalOrBadPlan made;
     call(studio_try_Rehearsal_new, lent, &made);
     if (made.kind == studio_RehearsalOrBadPlan_failed) {

@@ -74,6 +74,15 @@ static void a_bad_plan_says_which_part() {
   EXPECT(std::string(error.what()) == "cameras[1].cable is shorter than its route");
 }
 
+static void a_bad_plan_says_which_duties_clash() {
+  Plan plan = sweep();
+  plan.assistants = {{1000, {{1, 0, 50}, {0, 99, 200}}}, {1000, {{0, 0, 100}}}};
+  BadPlan error = thrown_by<BadPlan>([&] { Rehearsal{plan}; });
+  EXPECT(error.problem.kind == studio_BadPlan_duties_clash);
+  EXPECT(error.problem.duties_clash.first.duty == 1 && error.problem.duties_clash.second.assistant == 1);
+  EXPECT(std::string(error.what()) == "assistants[0].duties[1] shares a frame with assistants[1].duties[0]");
+}
+
 static void a_number_out_of_range_harms_nothing_else() {
   Rehearsal other(sweep());
   Plan still = sweep(), far = sweep(), wide = sweep();
@@ -92,5 +101,6 @@ int main() {
   crossings_and_warnings_come_back();
   layers_decide_what_starts_on_top();
   a_bad_plan_says_which_part();
+  a_bad_plan_says_which_duties_clash();
   a_number_out_of_range_harms_nothing_else();
 }

@@ -1,0 +1,60 @@
+// Who tends which camera, and when.
+
+import ./geometry { Length }
+import ./plan { BadPlan, Duty, DutyClash, DutyNumber, Plan }
+
+// A duty, with its place in the plan and its assistant's speed.
+pub data Shift { number: DutyNumber, speed: Length, duty: Duty }
+
+// The shifts of one camera or of one assistant, in order of time, without any that are empty.
+pub type Roster { pub readonly shifts: List<Shift> }
+  claim are_in_turn(@shifts)
+
+spec fn are_in_turn(shifts: [Shift]) -> Bool {
+  every i, shift in shifts {
+    shift.duty.from < shift.duty.until
+      and every earlier in 0..i { shifts[earlier].duty.until <= shift.duty.from }
+  }
+}
+
+// Returns each camera's roster.
+pub fn rosters(plan: Plan) -> List<Roster> fails BadPlan {
+  var shifts = List<Shift>()
+  for assistant in 0..plan.assistants.size {
+    shifts.extend(Roster.new(shifts_of(plan, assistant)).shifts)
+  }
+
+  var found = List<Roster>()
+  for camera in 0..plan.cameras.size {
+    found.push(Roster.new(shifts.filter(shift => shift.duty.camera == camera)))
+  }
+
+  found
+}
+
+fn shifts_of(plan: Plan, assistant: Size) -> List<Shift> fails BadPlan {
+  require assistant < plan.assistants.size
+
+  var shifts = List<Shift>()
+  for index, duty in plan.assistants[assistant].duties {
+    number = DutyNumber { assistant, duty: index }
+    if duty.camera >= plan.cameras.size { fail :duty_without_camera(number) }
+    if duty.until < duty.from { fail :duty_backward(number) }
+    shifts.push(Shift { number, speed: plan.assistants[assistant].speed, duty })
+  }
+
+  shifts
+}
+
+fn Roster.new(unordered: [Shift]) -> Roster fails BadPlan {
+  shifts = unordered
+    .filter(shift => shift.duty.from < shift.duty.until)
+    .sorted_by(shift => shift.duty.from)
+  for i, shift in shifts {
+    if i > 0 and shift.duty.from < shifts[i - 1].duty.until {
+      fail :duties_clash(DutyClash.of(shifts[i - 1].number, shift.number))
+    }
+  }
+
+  Roster { shifts }
+}
