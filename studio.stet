@@ -9,7 +9,7 @@ import ./src/geometry { laid_micrometers }
 import ./src/journal { Journal, has_same_past, in_order, is_warned, sees_only_on_air }
 import ./src/operator { Operator, all_late_warnings, has_arrived_truly, is_late }
 import ./src/plan
-import ./src/roster { rosters }
+import ./src/roster { Roster, camera_rosters }
 import ./src/shape { Shape }
 import ./src/stage { Stage }
 import ./src/sweep { Sweep, are_apart }
@@ -47,6 +47,7 @@ pub type Rehearsal {
   frame: Frame = 0,
   stage: Stage,
   operators: List<Operator>,
+  rosters: List<Roster>,  // One for each camera.
   journal: Journal,
 }
   claim @operators.size == @plan.cameras.size and @stage.is_rigged_for(@plan)
@@ -116,6 +117,7 @@ pub data CameraState {
   cable: List<Point>,     // From the outlet to the camera. Segment n runs from point n to the next.
   coiled: Int,            // Millimeters of cable that haven't been paid out.
   arrivals: List<Frame>,  // The frame in which each finished move ended.
+  assistant: Size?,       // Who is on duty with it in this frame.
 }
 
 // Starts a rehearsal at frame 0.
@@ -123,7 +125,7 @@ export fn Rehearsal.new(take plan: Plan) -> Rehearsal fails BadPlan {
   claim if succeeds { identical(result.plan, old plan) and result.frame == 0 }
 
   plan.check_shots()
-  _ = rosters(plan)
+  rosters = camera_rosters(plan)
   stage = Stage.new(plan)
   operators = List.filled_by(plan.cameras.size, index => {
     Operator.new(index, plan.cameras[index].position, plan.cameras[index].moves)
@@ -131,7 +133,7 @@ export fn Rehearsal.new(take plan: Plan) -> Rehearsal fails BadPlan {
 
   var journal = Journal.new()
   journal.note_all(concerns(stage, operators, plan.shots, 0), 0)
-  Rehearsal { cues: plan.cues(), plan, stage, operators, journal }
+  Rehearsal { cues: plan.cues(), plan, stage, operators, rosters, journal }
 }
 
 // Says what's wrong with a plan, in English.
@@ -149,16 +151,18 @@ export fn Rehearsal.play_to_end(edit self) {
   while not @is_over() { @advance(Size.largest()) }
 }
 
-// Returns true once every camera has finished or is stuck for good, and no new warning can come.
+// Returns true once every camera has finished or is stuck for good, every duty has ended, and no
+// new warning can come.
 export fn Rehearsal.is_over(self) -> Bool {
   @is_still()
     and not @operators.any(operator => operator.awaits_cue(@frame))
     and not @plan.shots.any(shot => shot.until > @frame)
+    and @rosters.all(each => each.has_ended(@frame))
 }
 
 fn Rehearsal.is_still(self) -> Bool { @operators.all(operator => operator.is_still(@frame)) }
 
-// Returns the next frame in which a shot begins or ends, or a move starts or is due.
+// Returns the next frame in which a shot or a duty begins or ends, or a move starts or is due.
 fn Rehearsal.next_cue(self) -> Frame? {
   claim if result is some(cue) { cue > @frame }
   claim every shot in @plan.shots {
@@ -242,6 +246,7 @@ export fn Rehearsal.cameras(self) -> List<CameraState> {
     cable: @stage.tangle.paths[camera],
     coiled: @stage.coiled(camera),
     arrivals: @operators[camera].arrivals,
+    assistant: @rosters[camera].shift_at(@frame)?.number.assistant,
   })
 }
 

@@ -82,14 +82,17 @@ pub data Duty {
   until: Cue,  // The first frame that's no longer on duty.
 }
 
-// Returns the frames in which a shot begins or ends, or a move starts or is due, in order.
+// Returns the frames in which a shot or a duty begins or ends, or a move starts or is due, in
+// order.
 pub fn Plan.cues(self) -> List<Cue> {
   claim result.is_sorted()
   claim every shot in @shots { result.has(shot.from) and result.has(shot.until) }
 
   cuts = @shots.flat_map(shot => [shot.from, shot.until])
   moves = @cameras.flat_map(camera => camera.moves.flat_map(move => [move.start, move.due]))
-  (cuts + moves).sorted()
+  duties = @assistants.flat_map(assistant => assistant.duties)
+  handovers = duties.flat_map(duty => [duty.from, duty.until])
+  (cuts + moves + handovers).sorted()
 }
 
 // A camera, and the thing that it or its cable would share a place with.

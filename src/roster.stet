@@ -1,7 +1,7 @@
 // Who tends which camera, and when.
 
 import ./geometry { Length }
-import ./plan { BadPlan, Duty, DutyClash, DutyNumber, Plan }
+import ./plan { BadPlan, Duty, DutyClash, DutyNumber, Frame, Plan }
 
 // A duty, with its place in the plan and its assistant's speed.
 pub data Shift { number: DutyNumber, speed: Length, duty: Duty }
@@ -17,8 +17,8 @@ spec fn are_in_turn(shifts: [Shift]) -> Bool {
   }
 }
 
-// Returns each camera's roster.
-pub fn rosters(plan: Plan) -> List<Roster> fails BadPlan {
+// Returns each camera's roster, once it has checked each assistant's.
+pub fn camera_rosters(plan: Plan) -> List<Roster> fails BadPlan {
   var shifts = List<Shift>()
   for assistant in 0..plan.assistants.size {
     shifts.extend(Roster.new(shifts_of(plan, assistant)).shifts)
@@ -58,3 +58,10 @@ fn Roster.new(unordered: [Shift]) -> Roster fails BadPlan {
 
   Roster { shifts }
 }
+
+pub fn Roster.shift_at(self, frame: Frame) -> Shift? {
+  shift = try @shifts.get(@shifts.partition_point(each => each.duty.until <= frame))
+  if shift.duty.from <= frame { shift } else { none }
+}
+
+pub fn Roster.has_ended(self, frame: Frame) -> Bool { (@shifts.last()?.duty.until else 0) <= frame }

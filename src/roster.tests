@@ -13,7 +13,7 @@ fn plan_with(assistants: [Assistant]) -> Plan {
 
 // Returns why a plan with two cameras and these assistants is refused.
 fn refusal(assistants: [Assistant]) -> Text {
-  _ = rosters(plan_with(assistants)) catch problem { return "{problem}" }
+  _ = camera_rosters(plan_with(assistants)) catch problem { return "{problem}" }
   "accepted"
 }
 
@@ -70,7 +70,7 @@ test "duties are refused just if two clash, and those two are named" (drawn: Lis
     }
   }
 
-  _ = rosters(plan_with(assistants)) catch problem {
+  _ = camera_rosters(plan_with(assistants)) catch problem {
     expect problem is :duties_clash(clash) and clashes.has(clash)
     return
   }

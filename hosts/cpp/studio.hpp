@@ -66,6 +66,7 @@ struct CameraState {
   std::vector<Point> cable;
   int64_t coiled;
   std::vector<int64_t> arrivals;
+  std::optional<int64_t> assistant = {};
 };
 
 // The library stopped a call, because a number was out of range, it ran out of memory, or one of
@@ -131,6 +132,7 @@ class Rehearsal {
     std::vector<CameraState> states;
     for (const studio_CameraState &state : items(list)) {
       states.push_back({state.position, items(state.cable), state.coiled, items(state.arrivals)});
+      if (state.assistant.is_some) states.back().assistant = state.assistant.value;
     }
     call(studio_try_drop_CameraStateList, &list);
     return states;

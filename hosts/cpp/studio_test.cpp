@@ -58,6 +58,13 @@ static void crossings_and_warnings_come_back() {
   EXPECT(pin.upper.camera == 0 && pin.lower.camera == 1 && !pin.cleared.is_some);
 }
 
+static void the_assistant_on_duty_comes_back() {
+  Plan plan = sweep();
+  plan.assistants = {{1000}, {1000, {{1, 0, 10}}}};
+  std::vector<CameraState> states = Rehearsal(plan).cameras();
+  EXPECT(!states.at(0).assistant && states.at(1).assistant == 1);
+}
+
 static void layers_decide_what_starts_on_top() {
   Plan plan = sweep();
   plan.cameras[1].cable = {{1000, 10000}, 20000};
@@ -99,6 +106,7 @@ static void a_number_out_of_range_harms_nothing_else() {
 int main() {
   positions_come_back();
   crossings_and_warnings_come_back();
+  the_assistant_on_duty_comes_back();
   layers_decide_what_starts_on_top();
   a_bad_plan_says_which_part();
   a_bad_plan_says_which_duties_clash();
