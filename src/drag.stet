@@ -63,7 +63,16 @@ pub fn Pull.drag(self, edit tangle: Tangle, length: Length) -> Bool {
   claim @has_dragged(old tangle, tangle)
   claim result == (laid_micrometers(tangle.paths[@camera]) <= length * 1000)
 
-  while not fits(tangle.paths[@camera], length) {
+  @drag_to(edit tangle, length * micrometers_per_millimeter)
+}
+
+// Does the same for an `aim` in micrometers, which may be less than nothing.
+pub fn Pull.drag_to(self, edit tangle: Tangle, aim: Int) -> Bool {
+  require @camera < tangle.paths.size
+  claim @has_dragged(old tangle, tangle)
+  claim result == (laid_micrometers(tangle.paths[@camera]) <= aim)
+
+  while path_micrometers(tangle.paths[@camera]) > aim {
     if not @ease_nearest_bend(edit tangle) { return false }
   }
 

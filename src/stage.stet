@@ -1,4 +1,5 @@
-// The cameras and their cables on the floor. Every roll of a camera goes through here.
+// The cameras and their cables on the floor. Every roll of a camera, and every pull by an
+// assistant, goes through here.
 
 import ./drag { Pull, fits }
 import ./floor { Bend, Floor, Solid, Thing, keeps_apart }
@@ -182,10 +183,12 @@ pub fn Stage.position(self, camera: Size) -> Point {
   @tangle.end(camera)
 }
 
+// Returns the micrometers of a camera's cable that are on the floor.
+pub fn Stage.laid(self, camera: Size) -> Int { path_micrometers(@tangle.paths[camera]) }
+
 // Returns the whole millimeters of a camera's cable that aren't on the floor.
 pub fn Stage.coiled(self, camera: Size) -> Int {
-  laid = path_micrometers(@tangle.paths[camera]).ceil_div(micrometers_per_millimeter)
-  @rigs[camera].cable_length - laid
+  @rigs[camera].cable_length - @laid(camera).ceil_div(micrometers_per_millimeter)
 }
 
 pub spec fn Stage.is_snagged_on(self, camera: Size, thing: Thing) -> Bool {
@@ -285,6 +288,20 @@ pub fn Stage.roll(edit self, camera: Size, leg: Segment, to: Point, frame: Frame
   @tangle.adopt(draft, edit @standing, camera, frame)
   @floor.place(:camera(camera), Shape.of_pedestal(to, rig.radius))
   none
+}
+
+// Pulls a camera's cable into its coil, until no more than `aim` micrometers are on the floor or
+// it's held fast. Returns true if the cable has changed.
+pub fn Stage.take_in(edit self, camera: Size, aim: Int, frame: Frame) -> Bool {
+  require camera < @rigs.size
+
+  var draft = @tangle.draft(@standing)
+  _ = Pull { camera, floor: @floor, frame }.drag_to(edit draft, aim)
+  if draft.paths[camera] == @tangle.paths[camera] { return false }
+
+  @check_clear_of_pedestals(camera, draft.paths[camera])
+  @tangle.adopt(draft, edit @standing, camera, frame)
+  true
 }
 
 // Looks at all the floor that the pedestal would sweep, so no speed can carry it over anything.

@@ -1,5 +1,5 @@
-// Shoves cameras about at random, and holds every roll to rules 1 to 4 of NOTES.md, and every stop
-// to rule 6. The geometry here is its own, and shares nothing with the library's.
+// Shoves cameras about at random, and holds every roll and pull to rules 1 to 4 of NOTES.md, and
+// every stop to rule 6. The geometry here is its own, and shares nothing with the library's.
 
 import random
 import ../src/drag { Pull }
@@ -194,13 +194,31 @@ fn random_leg(edit rng: random.Rng, studio: Studio, from: Point) -> Segment {
   Segment { from, to }
 }
 
+// Takes in up to `most` millimeters of some camera's cable, as an assistant would.
+fn tug(edit rng: random.Rng, plan: Plan, edit stage: Stage, most: Size, frame: Size) {
+  (camera, before) = (rng.below(4), stage)
+  _ = stage.take_in(camera, stage.laid(camera) - rng.below(most * 1000), frame)
+  expect_nothing_collides(plan, before, stage)
+  expect_order_is_kept(camera, frame, before, stage)
+  for other, path in stage.tangle.paths {
+    expect other == camera or path == before.tangle.paths[other]
+    expect length(path) <= length(before.tangle.paths[other]) + 0.000_001
+    expect Set.of(stage.snags(other)) == caught_on(plan, stage.tangle.paths, other)
+  }
+}
+
 // Returns the stage after the rolls, and why each one that was refused was.
-fn shove(seed: Int, studio: Studio, rolls: Int) -> (Stage, List<Stop>) {
+fn shove(seed: Int, studio: Studio, rolls: Int, is_tended: Bool = false) -> (Stage, List<Stop>) {
   var rng = random.new(seed)
   plan = random_plan(edit rng, studio)
   var stage = Stage.new(plan), stops = List<Stop>()
   net_passes = expect_crossings_are_recorded(stage)
   for frame in 1..=rolls {
+    if is_tended {
+      tug(edit rng, plan, edit stage, if frame % 10 == 0 { 30_000 } else { 500 }, frame)
+      expect expect_crossings_are_recorded(stage) == net_passes or studio.has_floor_outlets
+    }
+
     camera = rng.below(4)
     leg = random_leg(edit rng, studio, stage.position(camera))
 
@@ -233,9 +251,13 @@ test "no roll breaks a rule" (seed: Int, studio: Studio) {
   _ = shove(seed, studio, 400)
 }
 
-// Rounding to the millimeter matters most here, and cables often touch pedestals and each other.
-test "no roll breaks a rule among tiny cameras that are crowded together" (seed: Int) {
+test "no pull by an assistant breaks a rule" (seed: Int, studio: Studio) {
   set_time_limit(120s)
+  _ = shove(seed, studio, 200, is_tended: true)
+}
+
+// Rounding to the millimeter matters most here, and cables often touch pedestals and each other.
+fn jostle(seed: Int, is_tended: Bool) {
   var rng = random.new(seed), plan = plan_for([])
   size = [20, 60, 900][rng.below(3)]
   while plan.cameras.size < 4 {
@@ -247,6 +269,11 @@ test "no roll breaks a rule among tiny cameras that are crowded together" (seed:
 
   var stage = Stage.new(plan)
   for frame in 1..=300 {
+    if is_tended {
+      tug(edit rng, plan, edit stage, size / 10, frame)
+      _ = expect_crossings_are_recorded(stage)
+    }
+
     (camera, before) = (rng.below(4), stage)
     (from, reach) = (stage.position(camera), 1 + rng.below(size / 3))
     to = at(from.x + rng.between(-reach, reach), from.y + rng.between(-reach, reach))
@@ -255,6 +282,16 @@ test "no roll breaks a rule among tiny cameras that are crowded together" (seed:
     _ = expect_crossings_are_recorded(stage)
     expect Set.of(stage.snags(camera)) == caught_on(plan, stage.tangle.paths, camera)
   }
+}
+
+test "no roll breaks a rule among tiny cameras that are crowded together" (seed: Int) {
+  set_time_limit(120s)
+  jostle(seed, is_tended: false)
+}
+
+test "no pull breaks a rule among tiny cameras that are crowded together" (seed: Int) {
+  set_time_limit(120s)
+  jostle(seed, is_tended: true)
 }
 
 // Returns the crossings as they'd be if each camera had the number that's given for it, in order.
