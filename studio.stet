@@ -14,6 +14,7 @@ import ./src/shape { Shape }
 import ./src/stage { Stage }
 import ./src/sweep { Sweep, are_apart }
 import ./src/tangle { Pair, keeps_order }
+import ./src/tender { Tender }
 
 pub type Coordinate = geometry.Coordinate
 pub type Length = geometry.Length
@@ -46,8 +47,9 @@ pub type Rehearsal {
   cues: List<Cue>,  // The plan's cues, in order.
   frame: Frame = 0,
   stage: Stage,
-  operators: List<Operator>,
-  rosters: List<Roster>,  // One for each camera.
+  operators: List<Operator>,  // Each camera has an operator, a roster and a tender.
+  rosters: List<Roster>,
+  tenders: List<Tender>,
   journal: Journal,
 }
   claim @operators.size == @plan.cameras.size and @stage.is_rigged_for(@plan)
@@ -131,9 +133,10 @@ export fn Rehearsal.new(take plan: Plan) -> Rehearsal fails BadPlan {
     Operator.new(index, plan.cameras[index].position, plan.cameras[index].moves)
   })
 
+  tenders = List.filled_by(plan.cameras.size, index => Tender.new(index))
   var journal = Journal.new()
   journal.note_all(concerns(stage, operators, plan.shots, 0), 0)
-  Rehearsal { cues: plan.cues(), plan, stage, operators, rosters, journal }
+  Rehearsal { cues: plan.cues(), plan, stage, operators, rosters, tenders, journal }
 }
 
 // Says what's wrong with a plan, in English.
@@ -173,14 +176,25 @@ fn Rehearsal.next_cue(self) -> Frame? {
   @cues.get(@cues.partition_point(cue => cue <= @frame))
 }
 
+// Returns the next frame that has to be played for an assistant's sake, or `limit` if that's
+// sooner.
+fn Rehearsal.next_tended_frame(self, limit: Frame) -> Frame {
+  var next = limit
+  for each in @tenders {
+    next = min(next, each.next_frame(@stage, @frame, @plan.frames_per_second) else limit)
+  }
+
+  next
+}
+
 // Plays at least one frame, and goes no further than `limit`. While all is still, each frame is
-// like the last until the next cue, so a cue that's far off takes no longer to reach.
+// like the last until the next cue or pull, so one that's far off takes no longer to reach.
 fn Rehearsal.advance(edit self, limit: Frame) {
   require @frame < limit
   claim old @frame < @frame <= limit
 
   if @is_still() {
-    last_alike = min(@next_cue() else limit, limit) - 1
+    last_alike = min(@next_cue() else limit, @next_tended_frame(limit)) - 1
     if last_alike > @frame { @journal.prolong(@frame, last_alike) }
     @frame = last_alike
   }
@@ -191,7 +205,12 @@ fn Rehearsal.advance(edit self, limit: Frame) {
 // Cameras take turns within a frame, so the earlier of two gets a place that both want.
 fn Rehearsal.step(edit self) {
   @frame += 1
-  for edit operator in @operators { operator.work(edit @stage, @frame, @plan.frames_per_second) }
+  for camera in 0..@operators.size {
+    @tenders[camera].take_aim(@stage, @rosters[camera].shift_at(@frame), @frame)
+    @operators[camera].work(edit @stage, @frame, @plan.frames_per_second)
+    @tenders[camera].work(edit @stage, @frame, @plan.frames_per_second)
+  }
+
   @journal.note_all(concerns(@stage, @operators, @plan.shots, @frame), @frame)
 }
 
