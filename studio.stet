@@ -69,7 +69,7 @@ pub type Rehearsal {
   claim every camera, operator in @operators {
     every concern: Concern {
       is_warned(@journal.warnings, camera, concern, @frame)
-        == is_concern(@stage, operator, @plan.shots, @frame, concern)
+        == is_concern(@stage, operator, @rosters[camera], @plan.shots, @frame, concern)
     }
   }
   // **History.** Playing on never changes what's said of a frame that has been played.
@@ -135,7 +135,7 @@ export fn Rehearsal.new(take plan: Plan) -> Rehearsal fails BadPlan {
 
   tenders = List.filled_by(plan.cameras.size, index => Tender.new(index))
   var journal = Journal.new()
-  journal.note_all(concerns(stage, operators, plan.shots, 0), 0)
+  journal.note_all(concerns(stage, operators, rosters, plan.shots, 0), 0)
   Rehearsal { cues: plan.cues(), plan, stage, operators, rosters, tenders, journal }
 }
 
@@ -211,7 +211,7 @@ fn Rehearsal.step(edit self) {
     @tenders[camera].work(edit @stage, @frame, @plan.frames_per_second)
   }
 
-  @journal.note_all(concerns(@stage, @operators, @plan.shots, @frame), @frame)
+  @journal.note_all(concerns(@stage, @operators, @rosters, @plan.shots, @frame), @frame)
 }
 
 // Returns the frame that the rehearsal has reached.

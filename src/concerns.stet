@@ -4,19 +4,25 @@ import ./floor { Thing }
 import ./journal { Concern, Note, is_on_air }
 import ./operator { Operator }
 import ./plan { Frame, Shot }
+import ./roster { Roster }
 import ./stage { Stage, Stop }
 import ./view { equipment_in_view }
 
-// The concern is why the camera has stopped, what its cable is caught on, or what it has on air.
+// The concern is why the camera has stopped, what its cable is caught on, what it has on air, or
+// what traps the slack from its assistant.
 pub spec fn is_concern(
   stage: Stage,
   operator: Operator,
+  roster: Roster,
   shots: [Shot],
   frame: Int,
   concern: Concern,
 ) -> Bool {
   is_held_up(stage, operator, concern)
     or (concern is :sees(thing) and sees(stage, shots, operator.camera, thing, frame))
+    or (concern is :trapped_slack(crossing)
+      and roster.is_on_duty(frame)
+      and stage.slack_trap(operator.camera) == crossing)
 }
 
 spec fn is_held_up(stage: Stage, operator: Operator, concern: Concern) -> Bool {
@@ -25,7 +31,7 @@ spec fn is_held_up(stage: Stage, operator: Operator, concern: Concern) -> Bool {
     :out_of_cable => operator.stop == :out_of_cable
     :pinned(crossing) => operator.stop == :pinned(crossing)
     :snagged(thing) => stage.is_snagged_on(operator.camera, thing)
-    :late(_) | :sees(_) => false
+    :late(_) | :sees(_) | :trapped_slack(_) => false
   }
 }
 
@@ -38,8 +44,14 @@ spec fn sees(stage: Stage, shots: [Shot], camera: Int, thing: Thing, frame: Int)
 }
 
 // Returns every camera's concerns in this frame.
-pub fn concerns(stage: Stage, operators: [Operator], shots: [Shot], frame: Frame) -> List<Note> {
-  proved require operators.size == stage.rigs.size
+pub fn concerns(
+  stage: Stage,
+  operators: [Operator],
+  rosters: [Roster],
+  shots: [Shot],
+  frame: Frame,
+) -> List<Note> {
+  proved require operators.size == stage.rigs.size and rosters.size == stage.rigs.size
   proved require every index, operator in operators { operator.camera == index }
   claim every note in result {
     note.concern is not :late(_)
@@ -48,11 +60,14 @@ pub fn concerns(stage: Stage, operators: [Operator], shots: [Shot], frame: Frame
 
   claim every camera, operator in operators {
     every concern: Concern {
-      result.has(Note { camera, concern }) == is_concern(stage, operator, shots, frame, concern)
+      result.has(Note { camera, concern })
+        == is_concern(stage, operator, rosters[camera], shots, frame, concern)
     }
   }
 
-  operators.flat_map(operator => holdups(stage, operator)) + sightings(stage, shots, frame)
+  operators.flat_map(operator => holdups(stage, operator))
+    + sightings(stage, shots, frame)
+    + trapped_slack(stage, rosters, frame)
 }
 
 fn holdups(stage: Stage, operator: Operator) -> List<Note> {
@@ -78,6 +93,19 @@ fn sightings(stage: Stage, shots: [Shot], frame: Frame) -> List<Note> {
     .filter(shot => shot.is_on_air(frame))
     .flat_map(shot => equipment_in_view(stage, shot)
       .map(thing => Note { camera: shot.camera, concern: :sees(thing) }))
+}
+
+fn trapped_slack(stage: Stage, rosters: [Roster], frame: Frame) -> List<Note> {
+  require rosters.size == stage.rigs.size
+
+  var notes = List<Note>()
+  for camera, each in rosters {
+    if each.shift_at(frame) is not none and stage.slack_trap(camera) is some(crossing) {
+      notes.push(Note { camera, concern: :trapped_slack(crossing) })
+    }
+  }
+
+  notes
 }
 
 fn concern_for(stop: Stop) -> Concern {

@@ -11,6 +11,7 @@ pub type Concern =
   | snagged(Thing)  // Its cable is caught around a corner of this. It may still be rolling.
   | late(Size)  // Its move with this number is due, and isn't over.
   | sees(Thing)  // It's on air, and has this camera or cable in view.
+  | trapped_slack(Size)  // It's tended, and has slack behind the crossing with this number.
 
 pub data Note { camera: Size, concern: Concern }
 

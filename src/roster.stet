@@ -59,6 +59,10 @@ fn Roster.new(unordered: [Shift]) -> Roster fails BadPlan {
   Roster { shifts }
 }
 
+pub spec fn Roster.is_on_duty(self, frame: Int) -> Bool {
+  any shift in @shifts { shift.duty.from <= frame < shift.duty.until }
+}
+
 pub fn Roster.shift_at(self, frame: Frame) -> Shift? {
   shift = try @shifts.get(@shifts.partition_point(each => each.duty.until <= frame))
   if shift.duty.from <= frame { shift } else { none }

@@ -11,6 +11,9 @@ import ./shape { Shape }
 import ./sweep { Sweep, are_apart, ends_off_path, trail_misses_path }
 import ./tangle { Path, Tangle, keeps_order, only_laid_on_top }
 
+// Pins may hold back this many millimeters of a tended cable without a warning.
+const harmless_slack = 250
+
 pub data Rig { radius: Length, cable_length: Length }
 
 // A camera is at the end of its cable, so the tangle has its position.
@@ -337,4 +340,20 @@ fn pin_to_blame(pull: Pull, tangle: Tangle, length: Length) -> Size? {
   pin = try tangle.pin(pull.camera)
   var alone = tangle.with_only(pull.camera)
   if pull.drag(edit alone, length) { pin } else { none }
+}
+
+// Returns the number of the pin nearest a camera, if its cable's pins trap too much slack.
+pub fn Stage.slack_trap(self, camera: Size) -> Size? {
+  require camera < @rigs.size
+
+  var draft = @tangle.draft(@standing)
+  pin = try draft.pin(camera)
+  pull = Pull { camera, floor: @floor, frame: 0 }
+  _ = pull.drag_to(edit draft, 0)
+
+  // The cable goes tight along the same line from here as from where it lies. It only has to be
+  // pulled until it has given more than what's harmless.
+  var alone = draft.with_only(camera)
+  harmless = path_micrometers(draft.paths[camera]) - harmless_slack * micrometers_per_millimeter
+  if pull.drag_to(edit alone, harmless - 1) { @standing[pin] } else { none }
 }

@@ -174,3 +174,64 @@ test "with an assistant each, the morning show's cameras go at once on 30 m cabl
   unaided = played(morning_show([])).cameras()
   expect unaided[1].arrivals == [] and unaided[2].arrivals == []
 }
+
+fn on_layer(layer: Int, take camera: Camera) -> Camera {
+  camera.cable.layer = layer
+  camera
+}
+
+const detour = camera_on([at(1000, 4000), at(1000, 1000), at(8000, 1000), at(8000, 4000)], 20_000)
+const across_detour = on_layer(1, camera_on([at(4000, 0), at(4000, 8000)], 8000))
+
+test "slack behind a pin stays on the floor, and is warned of in just the frames of a duty" {
+  (from, until) = each((0, 300), (100, 1_000_000_000_000))
+  rehearsal = played(tended([detour, across_detour], [assistant([duty(0, from, until)])]))
+  state = rehearsal.cameras()[0]
+  expect state.cable == [at(1000, 4000), at(1000, 1000), at(4050, 1000), at(8000, 4000)]
+  expect state.coiled == 8989
+  expect rehearsal.said() == [(0, :trapped_slack(0), from, until - 1)]
+  expect rehearsal.crossings().map(crossing => crossing.at) == [at(4000, 1000)]
+}
+
+test "a crossing slides as its upper cable is taken in" {
+  rehearsal = played(tended([on_layer(2, detour), across_detour]))
+  state = rehearsal.cameras()[0]
+  expect state.cable == [at(1000, 4000), at(8000, 4000)] and state.coiled == 13_000
+  expect rehearsal.said() == []
+  expect rehearsal.crossings() is [crossing]
+    and (crossing.at, crossing.formed, crossing.cleared) == (at(4000, 4000), 0, none)
+}
+
+const arch = camera_on([at(0, 2000), at(4000, 5000), at(8000, 2000)], 20_000)
+const across_arch = camera_on([at(0, 4000), at(10_000, 4000)], 10_000)
+
+test "an assistant clears crossings while no camera rolls" {
+  rehearsal = played(tended([on_layer(1, arch), across_arch]))
+  expect rehearsal.crossings().size == 2
+  expect rehearsal.crossings().all(crossing => crossing.cleared is some(1..=50))
+  expect rehearsal.cameras()[0].cable == [at(0, 2000), at(8000, 2000)]
+}
+
+test "an assistant can't pull a cable out from under another, and the nearest pin is named" {
+  plan = tended([arch, on_layer(1, across_arch)])
+  rehearsal = played(plan)
+  expect rehearsal.cameras().map(state => state.cable)
+    == Rehearsal.new(plan).cameras().map(state => state.cable)
+  expect rehearsal.said() is [(0, :trapped_slack(number), 0, 299)]
+    and rehearsal.crossings()[number].at == at(5333, 4000)
+}
+
+test "one assistant goes on as soon as another has pulled the pin off" {
+  // The arch's tip lies over the last leg of camera 0's cable.
+  under = camera_on([at(0, 9000), at(0, 4000), at(10_000, 4000)], 20_000)
+  crew = [assistant([duty(0, 0, 900)]), assistant([duty(1, 500, 900)], speed: 1_000_000)]
+  rehearsal = played(tended([under, arch], crew))
+  expect rehearsal.said() is [(0, :trapped_slack(_), 0, 499)]
+  expect rehearsal.cameras()[0].cable == [at(0, 9000), at(10_000, 4000)]
+}
+
+test "250 mm of trapped slack isn't a warning, and any more is" {
+  (tip, count) = each((at(875, 4000), 0), (at(875, 4001), 1))
+  doubled = camera_on([at(1000, 4000), tip, at(2000, 4000), at(6000, 4000)], 20_000)
+  expect Rehearsal.new(tended([doubled, across_detour])).said().size == count
+}

@@ -39,6 +39,8 @@ static std::string describe(const studio_Concern &concern, const std::vector<stu
     case studio_Concern_snagged: return "has snagged its cable on " + name(concern.snagged);
     case studio_Concern_late: return "is late for move " + std::to_string(concern.late + 1);
     case studio_Concern_sees: return "has " + name(concern.sees) + " in shot";
+    case studio_Concern_trapped_slack:
+      return "has slack trapped under " + cable(crossings.at(concern.trapped_slack).upper.camera);
   }
   throw std::logic_error("unknown kind of warning");
 }
