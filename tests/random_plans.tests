@@ -2,8 +2,8 @@
 
 import random
 import ../src/geometry { Point, path_micrometers }
-import ../src/plan { Cable, Camera, Plan, Scenery }
-import ../src/sketch { at, box, plan_for }
+import ../src/plan { Assistant, Cable, Camera, Plan, Scenery }
+import ../src/sketch { assistant, at, box, duty, plan_for }
 import ../src/stage { Stage }
 
 // On a coarse grid, cables often touch, overlap and share corners. In a bundle, most follow some
@@ -47,4 +47,24 @@ pub fn random_plan(edit rng: random.Rng, studio: Studio) -> Plan {
   }
 
   plan
+}
+
+// Returns up to four assistants, whose duties with four cameras often follow straight on.
+pub fn random_crew(edit rng: random.Rng) -> List<Assistant> {
+  var crew = List.filled_by(1 + rng.below(4), _ => {
+    top_speed = [100, 3000, 50_000][rng.below(3)]
+    assistant([], 1 + rng.below(top_speed))
+  })
+
+  var free_from = [0; 4]
+  for _ in 0..rng.below(12) {
+    (who, camera) = (rng.below(crew.size), rng.below(4))
+    earliest = max(free_from[camera], crew[who].duties.last()?.until else 0)
+    from = earliest + if rng.chance(0.5) { 0 } else { rng.below(20) }
+    free_from[camera] = from + rng.below(50)
+    crew[who].duties.push(duty(camera, from, free_from[camera]))
+  }
+
+  for edit member in crew { rng.shuffle(edit member.duties) }
+  crew
 }

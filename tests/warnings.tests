@@ -4,10 +4,10 @@
 import math { pi, tau }
 import random
 import studio { Camera, CameraState, Concern, Move, Plan, Point, Rehearsal, Shot, Warning }
-import ./random_plans { Studio, random_plan, somewhere }
+import ./random_plans { Studio, random_crew, random_plan, somewhere }
 import ./snags { caught_on }
 
-fn random_show(seed: Int, kind: Studio) -> Plan {
+pub fn random_show(seed: Int, kind: Studio, is_tended: Bool) -> Plan {
   var rng = random.new(seed)
   var plan = random_plan(edit rng, kind)
   for edit camera in plan.cameras {
@@ -32,6 +32,7 @@ fn random_show(seed: Int, kind: Studio) -> Plan {
     }
   })
 
+  if is_tended { plan.assistants = random_crew(edit rng) }
   plan
 }
 
@@ -139,7 +140,7 @@ fn expect_holdups(
   }
 }
 
-fn concerns_in(warnings: [Warning], camera: Int, frame: Int) -> List<Concern> {
+pub fn concerns_in(warnings: [Warning], camera: Int, frame: Int) -> List<Concern> {
   held =
     warnings.filter(each => each.camera == camera and each.first_frame <= frame <= each.last_frame)
   held.map(warning => warning.concern)
@@ -147,7 +148,7 @@ fn concerns_in(warnings: [Warning], camera: Int, frame: Int) -> List<Concern> {
 
 test "the warnings at the end tell what happened in every frame" (seed: Int, kind: Studio) {
   set_time_limit(120s)
-  plan = random_show(seed, kind)
+  plan = random_show(seed, kind, each(false, true))
   var finished = Rehearsal.new(plan), watched = Rehearsal.new(plan)
   finished.play_to_end()
   warnings = finished.warnings()
@@ -175,7 +176,7 @@ test "the warnings at the end tell what happened in every frame" (seed: Int, kin
 
 test "the crossings at the end tell which were there in every frame" (seed: Int, kind: Studio) {
   set_time_limit(120s)
-  plan = random_show(seed, kind)
+  plan = random_show(seed, kind, each(false, true))
   var finished = Rehearsal.new(plan), watched = Rehearsal.new(plan)
   finished.play_to_end()
   crossings = finished.crossings()
@@ -192,7 +193,7 @@ test "the crossings at the end tell which were there in every frame" (seed: Int,
 
 test "nothing new happens once a rehearsal is over" (seed: Int, kind: Studio) {
   set_time_limit(120s)
-  var rehearsal = Rehearsal.new(random_show(seed, kind))
+  var rehearsal = Rehearsal.new(random_show(seed, kind, each(false, true)))
   rehearsal.play_to_end()
   (cameras, warning_count) = (rehearsal.cameras(), rehearsal.warnings().size)
   for _ in 0..100 { rehearsal.play_to(rehearsal.current_frame() + 1) }
