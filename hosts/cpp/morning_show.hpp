@@ -45,4 +45,13 @@ inline studio::Plan second_draft() {
   return plan;
 }
 
+// Everyone sets off at once again, on 30 m cables. Three assistants keep the leading cables out of
+// the way. Nobody follows the camera at the back, so it can leave a trail.
+inline studio::Plan third_draft() {
+  studio::Plan plan = first_draft();
+  for (studio::Camera &camera : plan.cameras) camera.cable.length = 30000;
+  for (int64_t camera : {1, 2, 3}) plan.assistants.push_back({1000, {{camera, break_begins, break_ends}}});
+  return plan;
+}
+
 }  // namespace morning_show

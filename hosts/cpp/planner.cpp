@@ -1,4 +1,4 @@
-// Rehearses two drafts of the morning show's move, and prints what the crew needs to know.
+// Rehearses three drafts of the morning show's move, and prints what the crew needs to know.
 #include <iomanip>
 #include <iostream>
 #include <sstream>
@@ -74,4 +74,5 @@ static void report(const char *title, const studio::Plan &plan) {
 int main() {
   report("Everyone at once", morning_show::first_draft());
   report("One after another", morning_show::second_draft());
+  report("Everyone at once, with long cables and three assistants", morning_show::third_draft());
 }

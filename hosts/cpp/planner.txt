@@ -32,3 +32,9 @@ One after another
   cable 2 lies over cable 4 at (7.29, 2.67)
   cable 2 lies over cable 4 at (7.14, 2.53)
   no warnings
+Everyone at once, with long cables and three assistants
+  camera 1 reaches (8.50, 6.20)
+  camera 2 reaches (10.00, 5.20)
+  camera 3 reaches (11.40, 4.60)
+  camera 4 reaches (13.00, 3.80)
+  ! 9.56 to 30.00 s: camera 4 has snagged its cable on the pillar
