@@ -129,6 +129,32 @@ static void a_long_bundle_stays_side_by_side() {
   EXPECT(rehearsal.crossings().empty() && rehearsal.warnings().empty());
 }
 
+// Four assistants change cameras in every frame, which is over a million duties, latest first.
+static void a_crew_can_have_any_number_of_duties() {
+  studio::Plan plan = long_show();
+  for (int64_t who = 0; who < 4; who++) {
+    plan.assistants.push_back({1000});
+    for (int64_t frame = last_frame - 1; frame >= 0; frame--) {
+      plan.assistants.back().duties.push_back({(who + frame) % 4, frame, frame + 1});
+    }
+  }
+  last_warning("a million duties", plan, last_frame / move_frames);
+}
+
+// One cable goes tight, and the other is pinned.
+static void an_idle_crew_takes_no_time() {
+  int64_t until = 1000000000000;
+  studio::Plan plan{14000, 10000, second};
+  plan.cameras = {{{8000, 4000}, 400, {{1000, 4000}, 20000, {{1000, 1000}, {8000, 1000}}}},
+                  {{4000, 8000}, 400, {{4000, 0}, 9000, {{4000, 6000}, {4500, 7000}}}}};
+  plan.assistants = {{1, {{0, 0, until}}}, {1000, {{1, 0, until}}}};
+
+  studio::Rehearsal rehearsal(plan);
+  EXPECT(seconds_to_play(rehearsal, until) < 0.5 && rehearsal.is_over());
+  studio::Warning trapped = rehearsal.warnings().at(0);
+  EXPECT(trapped.concern.kind == studio_Concern_trapped_slack && trapped.last_frame == until - 1);
+}
+
 int main() {
   studio::Plan plan = long_show();
   studio::Warning last = last_warning("rolling", plan, last_frame / move_frames);
@@ -142,4 +168,6 @@ int main() {
   a_frame_takes_no_longer_late_in_the_show();
   resting_takes_no_longer_than_rolling();
   a_long_bundle_stays_side_by_side();
+  a_crew_can_have_any_number_of_duties();
+  an_idle_crew_takes_no_time();
 }
