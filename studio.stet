@@ -9,11 +9,11 @@ import ./src/geometry { laid_micrometers }
 import ./src/journal { Journal, has_same_past, in_order, is_warned, sees_only_on_air }
 import ./src/operator { Operator, all_late_warnings, has_arrived_truly, is_late }
 import ./src/plan
-import ./src/roster { Roster, camera_rosters }
+import ./src/roster { Roster, camera_rosters, is_as_planned }
 import ./src/shape { Shape }
 import ./src/stage { Stage }
 import ./src/sweep { Sweep, are_apart }
-import ./src/tangle { Pair, keeps_order }
+import ./src/tangle { Pair, Path, keeps_order }
 import ./src/tender { Tender }
 
 pub type Coordinate = geometry.Coordinate
@@ -63,6 +63,17 @@ pub type Rehearsal {
       and operator.blames_own_pin(@stage.tangle.crossings)
       and has_arrived_truly(operator.moves, operator.arrivals, @stage.position(index), @frame)
   }
+  claim @rosters.size == @operators.size and @tenders.size == @operators.size
+  claim every camera, each in @rosters { each.is_for(@plan, camera) }
+  claim every each in @rosters {
+    every shift in each.shifts { @cues.has(shift.duty.from) and @cues.has(shift.duty.until) }
+  }
+  claim every camera, each in @tenders {
+    each.camera == camera
+      and if each.last_pulled is some(pulled) {
+        pulled <= @frame and @rosters[camera].is_on_duty(pulled)
+      }
+  }
   claim sees_only_on_air(@journal.warnings, @plan.shots)
   claim @journal.ends_by(@frame)
   // **Holdups and sightings.** What's said of this frame is just what's so in it.
@@ -87,28 +98,63 @@ pub type Rehearsal {
         }
     }
   }
+  claim every method {
+    every camera, each in @tenders {
+      (each.last_pulled else 0) >= ((old @tenders)[camera].last_pulled else 0)
+    }
+  }
+  // **Tending.** Unless its camera rolls, a cable only moves in a duty, and never gets longer.
+  claim every method {
+    are_only_tended(old @stage.tangle.paths, @stage.tangle.paths, @operators, @tenders, old @frame)
+  }
   // **Over and under.** However it's played, no crossing is turned over or brought back, and one
-  // only forms or clears as its upper camera rolls.
+  // only forms or clears as its upper cable is dragged, by its camera or by an assistant.
   claim every method {
     keeps_order(old @stage.tangle.crossings, @stage.tangle.crossings)
-      and are_dragged(old @stage.tangle.crossings, @stage.tangle.crossings, @operators, old @frame)
+      and are_dragged(
+        old @stage.tangle.crossings,
+        @stage.tangle.crossings,
+        @operators,
+        @tenders,
+        old @frame,
+      )
   }
 
+// If a camera hasn't rolled after `since`, its cable is no longer than it was. If that hasn't been
+// pulled either, it lies as it did.
+spec fn are_only_tended(
+  before: [Path],
+  after: [Path],
+  operators: [Operator],
+  tenders: [Tender],
+  since: Int,
+) -> Bool {
+  before.size == after.size and every camera, path in after {
+    if (operators.get(camera)?.last_rolled else 0) <= since {
+      laid_micrometers(path) <= laid_micrometers(before[camera])
+        and ((tenders.get(camera)?.last_pulled else 0) > since or path == before[camera])
+    }
+  }
+}
+
 // Each crossing that has formed or cleared gives a frame for that which is after `since`, and no
-// later than the last in which its upper camera rolled.
+// later than the last in which its upper camera rolled, or had its cable taken in.
 spec fn are_dragged(
   before: [Crossing],
   after: [Crossing],
   operators: [Operator],
+  tenders: [Tender],
   since: Int,
 ) -> Bool {
   every number, crossing in after {
-    last_rolled = operators.get(crossing.upper.camera)?.last_rolled else 0
+    upper = crossing.upper.camera
+    last_dragged =
+      max(operators.get(upper)?.last_rolled else 0, tenders.get(upper)?.last_pulled else 0)
     is_new = number >= before.size
     was_cleared = not is_new and before[number].cleared is not none
-    (not is_new or since < crossing.formed <= last_rolled)
+    (not is_new or since < crossing.formed <= last_dragged)
       and if crossing.cleared is some(cleared) and not was_cleared {
-        since < cleared <= last_rolled
+        since < cleared <= last_dragged
       }
   }
 }
@@ -173,12 +219,22 @@ fn Rehearsal.next_cue(self) -> Frame? {
       and (shot.until <= @frame or (result is some(cue) and cue <= shot.until))
   }
 
+  claim every each in @rosters {
+    every shift in each.shifts {
+      (shift.duty.from <= @frame or (result is some(cue) and cue <= shift.duty.from))
+        and (shift.duty.until <= @frame or (result is some(cue) and cue <= shift.duty.until))
+    }
+  }
+
   @cues.get(@cues.partition_point(cue => cue <= @frame))
 }
 
 // Returns the next frame that has to be played for an assistant's sake, or `limit` if that's
 // sooner.
 fn Rehearsal.next_tended_frame(self, limit: Frame) -> Frame {
+  require @frame < limit
+  claim @frame < result <= limit
+
   var next = limit
   for each in @tenders {
     next = min(next, each.next_frame(@stage, @frame, @plan.frames_per_second) else limit)
@@ -195,6 +251,7 @@ fn Rehearsal.advance(edit self, limit: Frame) {
 
   if @is_still() {
     last_alike = min(@next_cue() else limit, @next_tended_frame(limit)) - 1
+    prove every each in @rosters { each.is_on_duty(last_alike) == each.is_on_duty(@frame) }
     if last_alike > @frame { @journal.prolong(@frame, last_alike) }
     @frame = last_alike
   }
@@ -258,6 +315,15 @@ export fn Rehearsal.cameras(self) -> List<CameraState> {
   claim every index, state in result {
     state.arrivals == @operators[index].arrivals
       and has_arrived_truly(@plan.cameras[index].moves, state.arrivals, state.position, @frame)
+  }
+
+  // **Duties.** A camera names an assistant in just the frames of their duties with it.
+  claim every index, state in result {
+    every who, assistant in @plan.assistants {
+      (state.assistant == who) == assistant.tends(index, @frame)
+    }
+  } by {
+    is_as_planned(@rosters[index], @plan, index, who, @frame)
   }
 
   List.filled_by(@operators.size, camera => CameraState {

@@ -20,9 +20,19 @@ pub spec fn is_concern(
 ) -> Bool {
   is_held_up(stage, operator, concern)
     or (concern is :sees(thing) and sees(stage, shots, operator.camera, thing, frame))
-    or (concern is :trapped_slack(crossing)
-      and roster.is_on_duty(frame)
-      and stage.slack_trap(operator.camera) == crossing)
+    or is_trapped(stage, roster, operator.camera, frame, concern)
+}
+
+spec fn is_trapped(
+  stage: Stage,
+  roster: Roster,
+  camera: Size,
+  frame: Int,
+  concern: Concern,
+) -> Bool {
+  concern is :trapped_slack(crossing)
+    and roster.is_on_duty(frame)
+    and stage.slack_trap(camera) == crossing
 }
 
 spec fn is_held_up(stage: Stage, operator: Operator, concern: Concern) -> Bool {
@@ -97,6 +107,11 @@ fn sightings(stage: Stage, shots: [Shot], frame: Frame) -> List<Note> {
 
 fn trapped_slack(stage: Stage, rosters: [Roster], frame: Frame) -> List<Note> {
   require rosters.size == stage.rigs.size
+  claim every note: Note {
+    result.has(note)
+      == (rosters.get(note.camera) is some(own)
+        and is_trapped(stage, own, note.camera, frame, note.concern))
+  }
 
   var notes = List<Note>()
   for camera, each in rosters {

@@ -3,8 +3,8 @@
 
 import ./floor { Bend, Floor }
 import ./geometry {
-  Length, Point, Segment, laid_micrometers, micrometers, micrometers_per_millimeter,
-  path_micrometers, turn,
+  Length, Point, Segment, laid_by_way_of, laid_micrometers, micrometers, micrometers_per_millimeter,
+  path_micrometers, straight_is_shortest, turn,
 }
 import ./tangle { Tangle, only_laid_on_top }
 
@@ -21,11 +21,13 @@ const least_gain = 1000
 // Who is pulling on a cable, where, and in which frame.
 pub data Pull { camera: Size, floor: read Floor, frame: Size }
 
-// Only this cable has moved, between the same two ends, and it has gone on top of what it met.
+// Only this cable has moved, between the same two ends. It's no longer than it was, and it has gone
+// on top of what it met.
 pub spec fn Pull.has_dragged(self, before: Tangle, after: Tangle) -> Bool {
   @camera < before.paths.size
     and after.moved_only(@camera, before)
     and after.paths[@camera].last() == before.paths[@camera].last()
+    and laid_micrometers(after.paths[@camera]) <= laid_micrometers(before.paths[@camera])
     and only_laid_on_top(before.crossings, after.crossings, @camera, @frame)
 }
 
@@ -71,6 +73,7 @@ pub fn Pull.drag_to(self, edit tangle: Tangle, aim: Int) -> Bool {
   require @camera < tangle.paths.size
   claim @has_dragged(old tangle, tangle)
   claim result == (laid_micrometers(tangle.paths[@camera]) <= aim)
+  claim before Pull.ease_nearest_bend(_, pulled) { laid_micrometers(pulled.paths[@camera]) > aim }
 
   while path_micrometers(tangle.paths[@camera]) > aim {
     if not @ease_nearest_bend(edit tangle) { return false }
@@ -136,6 +139,7 @@ fn Pull.peel(self, edit tangle: Tangle, corner: Size, distance: Size) -> Bool {
 
       via = [start] + @floor.corners_in_the_way(@camera, Bend { ..bend, from: start })
       if gain(bend, via) < least_gain { return false }
+      proof laid_by_way_of(tangle.paths[@camera], corner, via)
       if tangle.reroute(@camera, corner, via, @frame, may_cross: false) { return true }
       if @is_rounded_across(tangle, corner, via, starts) { continue }
       if tangle.reroute(@camera, corner, via, @frame) { return true }
@@ -162,8 +166,14 @@ fn Pull.is_rounded_across(
 
 // Pulls the cable tight between the points on either side of a bend.
 fn Pull.straighten(self, edit tangle: Tangle, corner: Size) -> Bool {
+  require @camera < tangle.paths.size
+  claim @has_dragged(old tangle, tangle)
+  claim result or identical(tangle, old tangle)
+
   bend = Bend.of(tangle.paths[@camera], corner)
   via = @floor.corners_in_the_way(@camera, bend)
+  proof laid_by_way_of(tangle.paths[@camera], corner, via)
+  proof straight_is_shortest(bend.from, bend.corner, bend.to)
   (via.is_empty() or gain(bend, via) > 0) and tangle.reroute(@camera, corner, via, @frame)
 }
 

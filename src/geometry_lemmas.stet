@@ -85,3 +85,68 @@ proof fn means_differ(
     p * low + q * also_low < r * high + s * also_high
   }
 }
+
+// Going by `via` in place of a corner changes a path's length just as it does that bend's.
+pub proof fn laid_by_way_of(path: [Point], corner: Int, via: [Point]) {
+  require 1 <= corner < path.size - 1
+
+  spec from = path[corner - 1]
+  spec to = path[corner + 1]
+  claim laid_micrometers(path[..corner] + via + path[corner + 1..])
+    == laid_micrometers(path)
+      - micrometers(from, path[corner])
+      - micrometers(path[corner], to)
+      + laid_micrometers([from] + via + [to])
+
+  spec rerouted = path[..corner] + via + path[corner + 1..]
+  laid_in_two(path, corner + 1)
+  laid_in_two(rerouted, corner + via.size)
+  laid_in_two(rerouted[..=corner + via.size], corner - 1)
+  prove rerouted[corner + via.size..] == path[corner + 1..]
+  prove rerouted[..=corner + via.size][..corner] == path[..corner]
+  prove rerouted[..=corner + via.size][corner - 1..] == [from] + via + [to]
+  prove laid_micrometers(path[..=corner])
+    == laid_micrometers(path[..corner]) + micrometers(from, path[corner])
+  prove laid_micrometers(path[..=corner + 1])
+    == laid_micrometers(path[..=corner]) + micrometers(path[corner], to)
+}
+
+proof fn laid_in_two(path: [Point], at: Int) {
+  require 0 <= at < path.size
+  decreases path.size
+  claim laid_micrometers(path) == laid_micrometers(path[..=at]) + laid_micrometers(path[at..])
+
+  if at < path.size - 1 { laid_in_two(path[..path.size - 1], at) }
+}
+
+// The straight way is no longer than one by a corner, even though each length is rounded up.
+pub proof fn straight_is_shortest(from: Point, corner: Point, to: Point) {
+  claim micrometers(from, to) <= micrometers(from, corner) + micrometers(corner, to)
+
+  sum_is_within(
+    (corner.x - from.x) * 1000,
+    (corner.y - from.y) * 1000,
+    micrometers(from, corner),
+    (to.x - corner.x) * 1000,
+    (to.y - corner.y) * 1000,
+    micrometers(corner, to),
+  )
+}
+
+// If (x, y) is no longer than `first`, and (u, v) than `second`, their sum is no longer than both.
+proof fn sum_is_within(x: Int, y: Int, first: Int, u: Int, v: Int, second: Int) {
+  require first >= 0 and x * x + y * y <= first * first
+  require second >= 0 and u * u + v * v <= second * second
+  claim (x + u) * (x + u) + (y + v) * (y + v) <= (first + second) * (first + second)
+
+  spec dot = x * u + y * v
+  spec cross = x * v - y * u
+  prove dot * dot + cross * cross == (x * x + y * y) * (u * u + v * v)
+  product_grows(x * x + y * y, u * u + v * v, first * first, second * second)
+  roots_keep_order(dot, first * second)
+}
+
+proof fn roots_keep_order(less: Int, more: Int) {
+  require more >= 0 and less * less <= more * more
+  claim less <= more
+}

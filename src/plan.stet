@@ -82,11 +82,18 @@ pub data Duty {
   until: Cue,  // The first frame that's no longer on duty.
 }
 
+pub spec fn Assistant.tends(self, camera: Int, frame: Int) -> Bool {
+  any duty in @duties { duty.camera == camera and duty.from <= frame < duty.until }
+}
+
 // Returns the frames in which a shot or a duty begins or ends, or a move starts or is due, in
 // order.
 pub fn Plan.cues(self) -> List<Cue> {
   claim result.is_sorted()
   claim every shot in @shots { result.has(shot.from) and result.has(shot.until) }
+  claim every assistant in @assistants {
+    every duty in assistant.duties { result.has(duty.from) and result.has(duty.until) }
+  }
 
   cuts = @shots.flat_map(shot => [shot.from, shot.until])
   moves = @cameras.flat_map(camera => camera.moves.flat_map(move => [move.start, move.due]))

@@ -17,15 +17,43 @@ spec fn are_in_turn(shifts: [Shift]) -> Bool {
   }
 }
 
+// The plan has this duty under this number, for an assistant with this speed.
+spec fn Shift.is_in(self, plan: Plan) -> Bool {
+  plan.assistants.get(@number.assistant) is some(assistant)
+    and assistant.speed == @speed
+    and assistant.duties.get(@number.duty) == @duty
+}
+
+// The roster has just the plan's duties with this camera, apart from those that are empty.
+pub spec fn Roster.is_for(self, plan: Plan, camera: Int) -> Bool {
+  every shift: Shift {
+    @shifts.has(shift)
+      == (shift.is_in(plan) and shift.duty.camera == camera and shift.duty.from < shift.duty.until)
+  }
+}
+
 // Returns each camera's roster, once it has checked each assistant's.
 pub fn camera_rosters(plan: Plan) -> List<Roster> fails BadPlan {
+  claim if succeeds {
+    result.size == plan.cameras.size and every camera, each in result { each.is_for(plan, camera) }
+  }
+
   var shifts = List<Shift>()
   for assistant in 0..plan.assistants.size {
+    invariant every shift: Shift {
+      shifts.has(shift)
+        == (shift.is_in(plan)
+          and shift.number.assistant < assistant
+          and shift.duty.from < shift.duty.until)
+    }
+
     shifts.extend(Roster.new(shifts_of(plan, assistant)).shifts)
   }
 
   var found = List<Roster>()
   for camera in 0..plan.cameras.size {
+    invariant found.size == camera and every done, each in found { each.is_for(plan, done) }
+
     found.push(Roster.new(shifts.filter(shift => shift.duty.camera == camera)))
   }
 
@@ -34,9 +62,19 @@ pub fn camera_rosters(plan: Plan) -> List<Roster> fails BadPlan {
 
 fn shifts_of(plan: Plan, assistant: Size) -> List<Shift> fails BadPlan {
   require assistant < plan.assistants.size
+  claim if succeeds {
+    every shift: Shift {
+      result.has(shift) == (shift.is_in(plan) and shift.number.assistant == assistant)
+    }
+  }
 
   var shifts = List<Shift>()
   for index, duty in plan.assistants[assistant].duties {
+    invariant every shift: Shift {
+      shifts.has(shift)
+        == (shift.is_in(plan) and shift.number.assistant == assistant and shift.number.duty < index)
+    }
+
     number = DutyNumber { assistant, duty: index }
     if duty.camera >= plan.cameras.size { fail :duty_without_camera(number) }
     if duty.until < duty.from { fail :duty_backward(number) }
@@ -47,10 +85,18 @@ fn shifts_of(plan: Plan, assistant: Size) -> List<Shift> fails BadPlan {
 }
 
 fn Roster.new(unordered: [Shift]) -> Roster fails BadPlan {
+  claim if succeeds {
+    every shift: Shift {
+      result.shifts.has(shift) == (unordered.has(shift) and shift.duty.from < shift.duty.until)
+    }
+  }
+
   shifts = unordered
     .filter(shift => shift.duty.from < shift.duty.until)
     .sorted_by(shift => shift.duty.from)
   for i, shift in shifts {
+    invariant are_in_turn(shifts[..i])
+
     if i > 0 and shift.duty.from < shifts[i - 1].duty.until {
       fail :duties_clash(DutyClash.of(shifts[i - 1].number, shift.number))
     }
@@ -64,8 +110,33 @@ pub spec fn Roster.is_on_duty(self, frame: Int) -> Bool {
 }
 
 pub fn Roster.shift_at(self, frame: Frame) -> Shift? {
+  claim (result is not none) == @is_on_duty(frame)
+  claim every each: Shift {
+    (result == each) == (@shifts.has(each) and each.duty.from <= frame < each.duty.until)
+  }
+
   shift = try @shifts.get(@shifts.partition_point(each => each.duty.until <= frame))
   if shift.duty.from <= frame { shift } else { none }
 }
 
 pub fn Roster.has_ended(self, frame: Frame) -> Bool { (@shifts.last()?.duty.until else 0) <= frame }
+
+// A camera's roster has an assistant on duty just when the plan does.
+pub proof fn is_as_planned(roster: Roster, plan: Plan, camera: Int, who: Size, frame: Int) {
+  require roster.is_for(plan, camera) and who < plan.assistants.size
+
+  spec assistant = plan.assistants[who]
+  claim assistant.tends(camera, frame) == any shift in roster.shifts {
+    shift.number.assistant == who and shift.duty.from <= frame < shift.duty.until
+  }
+
+  prove every index, duty in assistant.duties {
+    shift = Shift {
+      number: DutyNumber { assistant: who, duty: index },
+      speed: assistant.speed,
+      duty,
+    }
+
+    if duty.camera == camera and duty.from < duty.until { roster.shifts.has(shift) }
+  }
+}

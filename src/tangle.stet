@@ -196,6 +196,8 @@ pub fn Tangle.reroute(
   claim @moved_only(camera, old self) and @end(camera) == (old self).end(camera)
   claim only_laid_on_top(old @crossings, @crossings, camera, frame)
   claim result or identical(self, old self)
+  spec path = (old @paths)[camera]
+  claim if result { @paths[camera] == path[..corner] + via + path[corner + 1..] }
 
   changes = @changes(camera, corner, via) else return false
   if not may_cross and changes.any(change => change is :forms(_)) { return false }
