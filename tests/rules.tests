@@ -378,3 +378,23 @@ test "on a bare floor, a camera can go wherever a straight cable would reach" (s
     expect stop == if to.x * to.x + to.y * to.y <= 8000 * 8000 { none } else { some(:out_of_cable) }
   }
 }
+
+test "a cable is only held fast once the slack beyond its pin is won" (seed: Int, studio: Studio) {
+  set_time_limit(120s)
+  var stage = shove(seed, studio, 20).0
+  for camera in 0..4 {
+    _ = stage.take_in(camera, 0, 21)
+    path = stage.tangle.paths[camera]
+    pin = stage.tangle.pin(camera).map(number => stage.tangle.crossings[number])
+    first = (pin?.lower.segment else 0) + 1
+    for corner in first..path.size - 1 {
+      if stage.floor.snag(camera, Bend.of(path, corner)) is not none { continue }
+      bend = Bend { ..Bend.of(path, corner), from: pin?.at else panic("nothing holds this bend") }
+      tight = [bend.from] + stage.floor.corners_in_the_way(camera, bend) + [bend.to]
+
+      // The 50 mm that a pin holds may lead straight away from the camera, and its ends are
+      // rounded.
+      expect corner == first and length([bend.from, bend.corner, bend.to]) - length(tight) < 105.0
+    }
+  }
+}
