@@ -1,6 +1,6 @@
 # Studio cameras and their cables
 
-A library that rehearses wheeled camera moves with trailing cables, for a planner written in C++. You give it the floor, the outlets, the moves and the shots. It rolls each camera a frame at a time, pays out or drags its cable, and remembers which cable lies over which. It returns the positions, the crossings and these warnings, each with its first and last frame:
+A library that rehearses wheeled camera moves with trailing cables, for a planner written in C++. You give it the floor, the outlets, the moves, the shots and any cable assistants. It rolls each camera a frame at a time, pays out, drags or takes in its cable, and remembers which cable lies over which. It returns the positions, the crossings and these warnings, each with its first and last frame:
 
 | Warning | The camera |
 |-|-|
@@ -10,9 +10,10 @@ A library that rehearses wheeled camera moves with trailing cables, for a planne
 | `snagged` | has its cable caught around scenery or another camera |
 | `late` | hasn't finished a move that's due |
 | `sees` | is on air, and has a camera or a cable in view |
+| `trapped_slack` | has an assistant, but cables that lie on its own hold back more than 250 mm of slack |
 
 ## Try it
-This builds the library, and a small planner that rehearses a morning show's move from the sofa to the kitchen. [planner.txt](hosts/cpp/planner.txt) has what it prints: the cameras tangle if all four go at once, and arrive if they go in turn.
+This builds the library, and a small planner that rehearses a morning show's move from the sofa to the kitchen. [planner.txt](hosts/cpp/planner.txt) has what it prints: the cameras tangle if all four go at once, and arrive if they go in turn. With 30 m cables and three assistants, they can all go at once.
 
 ```sh
 stet release studio.stet --lib c -o out
@@ -55,6 +56,20 @@ Cables that are drawn along one line are taken to lie side by side, so if you me
 
 A plan that can't be laid out throws `studio::BadPlan`, which names the part. A number that's out of range, such as a length over a kilometer, throws `studio::Stopped`. A rehearsal only goes forward, so to go back, start another. Four rolling cameras take 10 to 20 µs a frame, or 3 to 5 seconds for a three-hour show. Each bend in a cable adds to that, so long cables that are paid out along finely drawn curves, with 500 bends each, take about 30 times as long.
 
+### Assistants
+A camera leaves its cable wherever it has been, unless an assistant takes in the slack. Each assistant has a speed, which is how fast the camera's coil grows, and any number of duties:
+
+```cpp
+// At 1 m/s, with camera 0 in frames 0 to 99, and then with camera 1 in frames 100 to 299.
+plan.assistants.push_back({1000, {{0, 0, 100}, {1, 100, 300}}});
+```
+
+A camera's state gives the number of the `assistant` who's on duty with it, if there is one. Two duties can't share a frame if they have the same assistant or the same camera.
+
+**Assistants take up no floor, are never in shot, and go from camera to camera in no time.** So leave them room, and leave a gap between duties for the walk.
+
+An assistant on every camera about doubles the time of a frame. Trapped slack is found by a trial pull in each frame that's played, so a tended cable that's pinned can cost more: about 0.5 ms a frame with 500 bends, 8 ms with 2,000, and a few milliseconds in the worst knots. Frames in which nothing can change take no time.
+
 ## What's proved
 These hold for every plan, in every call that returns. Each says where its proof stops.
 
@@ -63,20 +78,26 @@ These hold for every plan, in every call that returns. Each says where its proof
 - Throughout a roll, a camera's round pedestal stays off other cameras, their cables and the scenery. Wherever it stands, it's inside the walls and clear of the scenery and the other pedestals. Turning a piece of scenery's outline into the corners that it stays off is only tested, and so is that it follows its route, keeps its speed and isn't stopped needlessly.
 - A move's arrival is only recorded with the camera at the last point of its route, and never changes afterward. That it's recorded as soon as the camera gets there is only tested.
 
+**Assistants**
+- An assistant moves only the cable that they're tending, only in a frame of a duty with it, and never lengthens what's on the floor.
+- They pull nothing in a frame in which their aim is met already. Where the aim starts from, and that they pull just until it's met or the cable is held fast, are only tested.
+- A camera's state names an assistant in just the frames of their duties with it. Which duties are refused is only tested.
+
 **Crossings**
 - Wherever two cables cross away from their bends, there's exactly one crossing that hasn't cleared. No two segments have more than one. They have none if they're apart, or if one starts at its outlet on the other. Whether a point or a run that cables share is a crossing, that a run has only one, and the point that's given as `at`, are only tested.
 - The same cable stays on top in a crossing, and one that has cleared never changes or comes back.
-- After frame 0, a crossing only forms or clears in a roll of the camera whose cable is on top, and gives that roll's frame. So a camera never drags its cable out from under another, and no roll swaps a crossing for one that's the other way up. Which cable starts on top, and that a crossing keeps its number as it slides, are only tested.
+- After frame 0, a crossing only forms or clears in a roll of the camera whose cable is on top, or in a pull by its assistant, and gives that frame. So nobody drags a cable out from under another, or swaps a crossing for one that's the other way up. Which cable starts on top, and that a crossing keeps its number as it slides, are only tested.
 
 **Warnings**
 - A move is warned of as late in just the frames from when it's due until its arrival.
-- In the frame that you've played to, including frame 0, the other warnings are just the stops, snags and on-air sightings that were found in it. Playing on never changes what's said of a frame. Telling what's in view, whether a bend is caught on something, and why a camera has stopped are only tested, as are the warnings of still frames that are skipped over.
+- In the frame that you've played to, including frame 0, the other warnings are just the stops, snags, trapped slack and on-air sightings that were found in it. Playing on never changes what's said of a frame. Telling what's in view, whether a bend is caught on something, and why a camera has stopped are only tested, as are the warnings of still frames that are skipped over.
 - Every frame of a `sees` warning is one in which that camera is on air.
+- In the frame that you've played to, slack is only said to be trapped during a duty, and the crossing that's named is one in which that cable is underneath. That it's the nearest, and how much is trapped, are only tested.
 - The crossing that's blamed for a pin is one in which that camera's cable was underneath when it stopped. That it's the nearest, and really to blame, is only tested.
 
 ## What's checked as it runs
 If one of these fails, that's a bug in the library, and the call throws `studio::Stopped`.
-- A dragged cable stays out from under the other cameras. The drag's geometry isn't proved, so this is checked on every roll. With that check, it's proved that you're never given a camera that stands on another's cable.
+- A dragged cable stays out from under the other cameras. The drag's geometry isn't proved, so this is checked on every roll, and whenever an assistant has pulled. With that check, it's proved that you're never given a camera that stands on another's cable.
 - A crossing names two different cables.
 
 ## What's only tested
@@ -88,5 +109,7 @@ Random rolls and rehearsals are checked at every step, against geometry that the
 - A camera that can't move says why, and what it names is really in its way.
 - On a bare floor, a camera can go wherever a straight cable would reach, and keeps to its route and its speed.
 - A pinned camera gets all the slack on its side of the pin, even if things touch one side of its cable.
+
+Assistants are held to a slow model in every frame, including those that the library skips. That model, and the test that they get all the slack on their side of a pin, use the library's own geometry.
 
 Which slack is dragged first, the time that a long show takes, and the C++ wrapper have example tests. That no plan makes the library panic or loop forever is tested too, and not proved. The cables are a geometric model with no friction or stiffness, and [NOTES.md](NOTES.md) has its rules.
