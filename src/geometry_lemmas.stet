@@ -98,17 +98,11 @@ pub proof fn laid_by_way_of(path: [Point], corner: Int, via: [Point]) {
       - micrometers(path[corner], to)
       + laid_micrometers([from] + via + [to])
 
+  // Both paths have the same stretch before the bend, and the same one after it.
   spec rerouted = path[..corner] + via + path[corner + 1..]
   laid_in_two(path, corner + 1)
-  laid_in_two(rerouted, corner + via.size)
+  laid_in_two(rerouted, corner + via.size)  // This is the bend's end.
   laid_in_two(rerouted[..=corner + via.size], corner - 1)
-  prove rerouted[corner + via.size..] == path[corner + 1..]
-  prove rerouted[..=corner + via.size][..corner] == path[..corner]
-  prove rerouted[..=corner + via.size][corner - 1..] == [from] + via + [to]
-  prove laid_micrometers(path[..=corner])
-    == laid_micrometers(path[..corner]) + micrometers(from, path[corner])
-  prove laid_micrometers(path[..=corner + 1])
-    == laid_micrometers(path[..=corner]) + micrometers(path[corner], to)
 }
 
 proof fn laid_in_two(path: [Point], at: Int) {

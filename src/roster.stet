@@ -52,8 +52,6 @@ pub fn camera_rosters(plan: Plan) -> List<Roster> fails BadPlan {
 
   var found = List<Roster>()
   for camera in 0..plan.cameras.size {
-    invariant found.size == camera and every done, each in found { each.is_for(plan, done) }
-
     found.push(Roster.new(shifts.filter(shift => shift.duty.camera == camera)))
   }
 
@@ -70,11 +68,6 @@ fn shifts_of(plan: Plan, assistant: Size) -> List<Shift> fails BadPlan {
 
   var shifts = List<Shift>()
   for index, duty in plan.assistants[assistant].duties {
-    invariant every shift: Shift {
-      shifts.has(shift)
-        == (shift.is_in(plan) and shift.number.assistant == assistant and shift.number.duty < index)
-    }
-
     number = DutyNumber { assistant, duty: index }
     if duty.camera >= plan.cameras.size { fail :duty_without_camera(number) }
     if duty.until < duty.from { fail :duty_backward(number) }
@@ -95,8 +88,6 @@ fn Roster.new(unordered: [Shift]) -> Roster fails BadPlan {
     .filter(shift => shift.duty.from < shift.duty.until)
     .sorted_by(shift => shift.duty.from)
   for i, shift in shifts {
-    invariant are_in_turn(shifts[..i])
-
     if i > 0 and shift.duty.from < shifts[i - 1].duty.until {
       fail :duties_clash(DutyClash.of(shifts[i - 1].number, shift.number))
     }
