@@ -1,17 +1,19 @@
 # Notes
 
 ## Open questions
-There are none.
+- **What should happen when a piece of scenery is due to be set where a camera or a cable is?** The ticket has it on the floor from that frame, but that would break rules 2 and 4. For now the piece waits until its place is clear, and the rehearsal lists that as a delay. A delay isn't one of the warnings, since a new kind of warning would stop a planner from building if its `switch` has to name them all. Should it be one?
 
 ## Rules that must always hold
 1. A camera never goes further than its cable reaches.
-2. A camera never runs over another camera's cable, or into a camera, scenery or a wall.
+2. A camera never runs over another camera's cable, or into a camera, scenery or a wall. Nor is scenery ever set on a camera.
 3. Whoever drags a cable, every crossing has exactly one upper cable, which stays on top until that crossing clears. Only dragging the upper cable off clears it, and then it never comes back.
-4. Whoever drags a cable, it never passes through a camera or another cable, or through scenery, however that's divided into pieces.
+4. Whoever drags a cable, it never passes through a camera or another cable, or through scenery, however that's divided into pieces. Nor is scenery ever set on a cable.
 5. I'm warned of equipment in a shot on every frame that the shot is on air, and on no other.
 6. I'm warned of every move that's late, and told why a camera has stopped.
 7. Whether two cables cross, and how many times, depends only on where they lie, and never on the order of the cameras.
 8. An assistant moves only the cable that they're tending, only while on duty, and never lengthens what's on the floor. They never pull once their aim is met.
+9. A piece of scenery never stops a camera or catches a cable before it's set, or once it's struck.
+10. Striking a piece doesn't itself move any cable.
 
 ## Other rules
 - A stopped camera waits where it is, and goes on as soon as it can. It doesn't steer around anything, and its later moves wait too.
@@ -19,7 +21,7 @@ There are none.
 - Within a frame, cameras take turns in the plan's order, so the earlier of two gets a place that both want.
 - A pedestal counts as the octagon around its circle, whose corners stick out by 8% of the radius. Things may touch, but not overlap. A cable has no thickness.
 - The corners of an outline may be in any order. It counts as the convex shape around them, and is a bad plan if one of them is more than 2 mm inside that shape, or if it has no area.
-- A cable that runs for any length with scenery touching it on both sides is a bad plan, which names the lower-numbered of the two pieces. It may run along the outside of a piece, between a piece and a wall, through a gap of a millimeter, or through a point where two pieces only meet at a corner.
+- A cable that starts with scenery touching it on both sides for any length is a bad plan, which names the lower-numbered of the two pieces. It may run along the outside of a piece, between a piece and a wall, through a gap of a millimeter, or through a point where two pieces only meet at a corner.
 - Spare cable is coiled at the camera. A camera pays out its coil first, and then drags what's on the floor, starting with what's nearest. Only an assistant winds a cable in, so a camera that backs up without one leaves a loop on the floor until it needs that cable.
 - A cable that lies under another is pinned at that crossing, so its camera or its assistant can win only the slack on the camera's side.
 - A camera may cross its own cable. A cable that loops over itself makes no crossing and doesn't pin itself.
@@ -35,7 +37,7 @@ There are none.
 - Scenery hides nothing from a shot. A camera behind a flat is warned of, unless it's beyond the shot's depth.
 - A camera can see its own cable, but not its own pedestal. One that stands exactly on its subject faces along x.
 - A move may aim outside the floor or into scenery. That isn't a bad plan, and the camera stops with a warning.
-- A rehearsal is over once no camera can roll any more, every shot and duty has ended, and every unfinished move's start and due frames have come.
+- A rehearsal is over once no camera can roll any more, every shot and duty has ended, and every unfinished move's start and due frames have come. So must the frames in which scenery is to be set or struck, unless a piece's two frames are the same. It doesn't wait for a piece whose place will never be clear.
 - In each frame of a duty but frame 0, the assistant works straight after their camera's turn, whether or not it rolled. They drag its cable just as it would, into its coil, until their aim is met. The last pull may overshoot.
 - After n frames of work, the aim is what lay on the floor before the duty, less n frames' worth of the assistant's speed. It isn't rounded to millimeters. Each duty has its own aim, even if it follows straight on from another.
 - If the aim isn't met and the cable is tight or pinned, what was won is kept, and the aim starts afresh from what's on the floor.
@@ -43,3 +45,9 @@ There are none.
 - An assistant's speed has the same range as a camera's, from a millimeter to a kilometer a second.
 - A duty is a bad plan if it names no camera, ends before it begins, or shares a frame with another that has the same assistant or camera. Two that clash are named in the plan's order.
 - An empty duty still has to name a camera. It clashes with nothing, and a rehearsal doesn't wait for it.
+- Scenery changes before any camera's turn. Pieces are struck first, and then set in the order in which they fell due, or else in the plan's order.
+- After frame 0, a piece waits while a pedestal or a cable is in its place, or while it would close a seam on a cable. Touching doesn't count. It's set at the start of the first frame in which its place is clear, unless it's struck by then.
+- A piece that's waiting isn't on the floor, so other cameras and cables may go into its place too.
+- A piece that's set in frame 0 never waits. A camera or a cable that starts in it is a bad plan.
+- A piece that's struck before it's set is a bad plan. Every piece's outline is checked, even if it's never there.
+- A cable that was bent around a struck piece lies as it did until somebody pulls it.
