@@ -13,6 +13,7 @@ pub data Solid { thing: Thing, shape: Shape }
 pub type Floor {
   pub readonly width: Length,
   pub readonly depth: Length,
+  // Scenery comes first, in the plan's order, which decides what's named if there's a choice.
   pub readonly solids: List<Solid> = [],
 }
 
@@ -50,6 +51,21 @@ pub fn Floor.place(edit self, thing: Thing, take shape: Shape) {
     some(index) => @solids[index].shape = shape
     none => @solids.push(Solid { thing, shape })
   }
+}
+
+// Puts a piece of scenery among those that are on the floor.
+pub fn Floor.set(edit self, piece: Size, take shape: Shape) {
+  next = @solids.partition_point(solid => solid.thing is :scenery(other) and other < piece)
+  @solids.insert(next, Solid { thing: :scenery(piece), shape })
+}
+
+pub fn Floor.strike(edit self, piece: Size) {
+  @solids.retain(solid => solid.thing != :scenery(piece))
+}
+
+// Returns the numbers of the pieces of scenery that are on the floor, in order.
+pub fn Floor.pieces(self) -> List<Size> {
+  @solids.filter_map(solid => if solid.thing is :scenery(piece) { some(piece) } else { none })
 }
 
 // Returns true if the point is at least `margin` from every wall.
@@ -134,24 +150,35 @@ pub fn Floor.scenery_on(self, path: [Point]) -> Thing? {
   none
 }
 
+// Returns true if a cable would pass through a piece that was set, or along a seam that it closed.
+pub fn Floor.would_cover(self, piece: Solid, path: [Point]) -> Bool {
+  if piece.shape.overlaps_path(path) { return true }
+  for i in 1..path.size {
+    segment = Segment { from: path[i - 1], to: path[i] }
+    flank = piece.flank(segment) else continue
+    if @flanks(segment).any(other => flank.faces(other)) { return true }
+  }
+
+  false
+}
+
 // Scenery that lies against one side of a segment, from `start` to `end` of its progress.
 data Flank { thing: Thing, is_on_left: Bool, start: Int, end: Int }
 
 fn Floor.flanks(self, segment: Segment) -> List<Flank> {
-  var flanks = List<Flank>()
-  for solid in @solids {
-    if solid.thing is not :scenery(_) { continue }
-    side = solid.shape.side_along(segment) else continue
-    (from, to) = (segment.progress(side.from), segment.progress(side.to))
-    flanks.push(Flank {
-      thing: solid.thing,
-      is_on_left: from < to,  // A shape's corners go counterclockwise.
-      start: max(min(from, to), 0),
-      end: min(max(from, to), segment.progress(segment.to)),
-    })
-  }
+  @solids.filter_map(solid => solid.flank(segment))
+}
 
-  flanks
+fn Solid.flank(self, segment: Segment) -> Flank? {
+  if @thing is not :scenery(_) { return none }
+  side = try @shape.side_along(segment)
+  (from, to) = (segment.progress(side.from), segment.progress(side.to))
+  Flank {
+    thing: @thing,
+    is_on_left: from < to,  // A shape's corners go counterclockwise.
+    start: max(min(from, to), 0),
+    end: min(max(from, to), segment.progress(segment.to)),
+  }
 }
 
 fn Flank.faces(self, other: Flank) -> Bool {

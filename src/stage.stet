@@ -1,5 +1,5 @@
-// The cameras and their cables on the floor. Every roll of a camera, and every pull by an
-// assistant, goes through here.
+// The cameras and their cables on the floor. Every roll of a camera, every pull by an assistant and
+// every change of scenery goes through here.
 
 import ./drag { Pull, fits }
 import ./floor { Bend, Floor, Solid, Thing, keeps_apart }
@@ -319,6 +319,25 @@ pub fn Stage.take_in(edit self, camera: Size, aim: Int, frame: Frame) -> Bool {
   @tangle.adopt(draft, edit @standing, camera, frame)
   true
 }
+
+// Puts a piece of scenery on the floor. If a camera or a cable is in its place, nothing changes,
+// and the result says which.
+pub fn Stage.set(edit self, piece: Size, shape: Shape) -> Thing? {
+  for camera, rig in @rigs {
+    if Sweep.standing(@position(camera), rig.radius).hits(shape.corners) { return :camera(camera) }
+  }
+
+  solid = Solid { thing: :scenery(piece), shape }
+  for camera, path in @tangle.paths {
+    if @floor.would_cover(solid, path) { return :cable(camera) }
+  }
+
+  @floor.set(piece, shape)
+  none
+}
+
+// Takes a piece of scenery off the floor, if it's there. Every cable lies as it did.
+pub fn Stage.strike(edit self, piece: Size) { @floor.strike(piece) }
 
 // Looks at all the floor that the pedestal would sweep, so no speed can carry it over anything.
 fn Stage.obstacle_on_way(self, camera: Size, to: Point) -> Thing? {
