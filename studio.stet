@@ -12,6 +12,7 @@ import ./src/plan
 import ./src/roster { Roster, camera_rosters, is_as_planned }
 import ./src/shape { Shape }
 import ./src/stage { Stage }
+import ./src/stagehands { Stagehands }
 import ./src/sweep { Sweep, are_apart }
 import ./src/tangle { Pair, Path, keeps_order }
 import ./src/tender { Tender }
@@ -47,6 +48,7 @@ pub type Rehearsal {
   cues: List<Cue>,  // The plan's cues, in order.
   frame: Frame = 0,
   stage: Stage,
+  stagehands: Stagehands,
   operators: List<Operator>,  // Each camera has an operator, a roster and a tender.
   rosters: List<Roster>,
   tenders: List<Tender>,
@@ -175,6 +177,7 @@ export fn Rehearsal.new(take plan: Plan) -> Rehearsal fails BadPlan {
   plan.check_shots()
   rosters = camera_rosters(plan)
   stage = Stage.new(plan)
+  stagehands = Stagehands.new(plan.scenery)
   operators = List.filled_by(plan.cameras.size, index => {
     Operator.new(index, plan.cameras[index].position, plan.cameras[index].moves)
   })
@@ -182,7 +185,7 @@ export fn Rehearsal.new(take plan: Plan) -> Rehearsal fails BadPlan {
   tenders = List.filled_by(plan.cameras.size, index => Tender.new(index))
   var journal = Journal.new()
   journal.note_all(concerns(stage, operators, rosters, plan.shots, 0), 0)
-  Rehearsal { cues: plan.cues(), plan, stage, operators, rosters, tenders, journal }
+  Rehearsal { cues: plan.cues(), plan, stage, stagehands, operators, rosters, tenders, journal }
 }
 
 // Says what's wrong with a plan, in English.
@@ -200,18 +203,20 @@ export fn Rehearsal.play_to_end(edit self) {
   while not @is_over() { @advance(Size.largest()) }
 }
 
-// Returns true once every camera has finished or is stuck for good, every duty has ended, and no
-// new warning can come.
+// Returns true once every camera has finished or is stuck for good, every duty has ended, the
+// scenery won't change again, and no new warning can come.
 export fn Rehearsal.is_over(self) -> Bool {
   @is_still()
     and not @operators.any(operator => operator.awaits_cue(@frame))
     and not @plan.shots.any(shot => shot.until > @frame)
     and @rosters.all(each => each.has_ended(@frame))
+    and @stagehands.have_ended(@frame)
 }
 
 fn Rehearsal.is_still(self) -> Bool { @operators.all(operator => operator.is_still(@frame)) }
 
-// Returns the next frame in which a shot or a duty begins or ends, or a move starts or is due.
+// Returns the next frame in which a shot or a duty begins or ends, a move starts or is due, or the
+// scenery changes.
 fn Rehearsal.next_cue(self) -> Frame? {
   claim if result is some(cue) { cue > @frame }
   claim every shot in @plan.shots {
@@ -262,6 +267,7 @@ fn Rehearsal.advance(edit self, limit: Frame) {
 // Cameras take turns within a frame, so the earlier of two gets a place that both want.
 fn Rehearsal.step(edit self) {
   @frame += 1
+  @stagehands.work(edit @stage, @plan.scenery, @frame)
   for camera in 0..@operators.size {
     @tenders[camera].take_aim(@stage, @rosters[camera].shift_at(@frame), @frame)
     @operators[camera].work(edit @stage, @frame, @plan.frames_per_second)
@@ -273,6 +279,9 @@ fn Rehearsal.step(edit self) {
 
 // Returns the frame that the rehearsal has reached.
 export fn Rehearsal.current_frame(self) -> Frame { @frame }
+
+// Returns the numbers of the pieces of scenery that are on the floor now, in order.
+export fn Rehearsal.scenery(self) -> List<Size> { @stage.floor.pieces() }
 
 // Returns the cameras as they are now, in the plan's order.
 export fn Rehearsal.cameras(self) -> List<CameraState> {

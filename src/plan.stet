@@ -26,7 +26,23 @@ pub data Plan {
 
 // Something solid, such as a sofa. Its outline has to be convex, so give an L as two pieces. Dents
 // of up to 2 mm are filled in. Pieces may overlap each other and the walls.
-pub data Scenery { outline: List<Point> }
+pub data Scenery {
+  outline: List<Point>,
+  // The first frame on the floor. After frame 0, it waits for any camera or cable in its place.
+  set: Cue = 0,
+  struck: Cue? = none,  // The first frame that it's no longer on the floor, unless it stays.
+}
+
+// Returns true if the plan has the piece on the floor in this frame.
+pub fn Scenery.is_due(self, frame: Frame) -> Bool {
+  @set <= frame and not (@struck is some(gone) and gone <= frame)
+}
+
+// Returns the frames in which it comes onto the floor or goes. It has none if it's never there.
+pub fn Scenery.changes(self) -> List<Cue> {
+  struck = @struck else return [@set]
+  if struck == @set { [] } else { [@set, struck] }
+}
 
 // A camera on a round pedestal.
 pub data Camera {
@@ -86,8 +102,8 @@ pub spec fn Assistant.tends(self, camera: Int, frame: Int) -> Bool {
   any duty in @duties { duty.camera == camera and duty.from <= frame < duty.until }
 }
 
-// Returns the frames in which a shot or a duty begins or ends, or a move starts or is due, in
-// order.
+// Returns the frames in which a shot or a duty begins or ends, a move starts or is due, or the
+// scenery changes, in order.
 pub fn Plan.cues(self) -> List<Cue> {
   claim result.is_sorted()
   claim every shot in @shots { result.has(shot.from) and result.has(shot.until) }
@@ -99,7 +115,8 @@ pub fn Plan.cues(self) -> List<Cue> {
   moves = @cameras.flat_map(camera => camera.moves.flat_map(move => [move.start, move.due]))
   duties = @assistants.flat_map(assistant => assistant.duties)
   handovers = duties.flat_map(duty => [duty.from, duty.until])
-  (cuts + moves + handovers).sorted()
+  changes = @scenery.flat_map(piece => piece.changes())
+  (cuts + moves + handovers + changes).sorted()
 }
 
 // A camera, and the thing that it or its cable would share a place with.
@@ -127,6 +144,7 @@ pub type BadPlan =
   | duty_without_camera(DutyNumber)
   | duty_backward(DutyNumber)
   | duties_clash(DutyClash)
+  | scenery_backward(Size)
 
 pub fn Plan.check_shots(self) fails BadPlan {
   for index, shot in @shots {
@@ -147,6 +165,7 @@ pub BadPlan is Shown {
       :duty_without_camera(duty) => "{duty.name()} names a camera that isn't in the plan"
       :duty_backward(duty) => "{duty.name()} ends before it begins"
       :duties_clash(clash) => "{clash.first.name()} shares a frame with {clash.second.name()}"
+      :scenery_backward(index) => "scenery[{index}] is struck before it's set"
     }
   }
 }

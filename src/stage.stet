@@ -87,7 +87,8 @@ pub fn Stage.new(plan: Plan) -> Stage fails BadPlan {
     invariant has_scenery(floor, plan.scenery[..index])
 
     shape = Shape.of_outline(scenery.outline) else fail :scenery_not_convex(index)
-    floor.place(:scenery(index), shape)
+    if scenery.struck is some(struck) and struck < scenery.set { fail :scenery_backward(index) }
+    if scenery.is_due(0) { floor.set(index, shape) }
   }
 
   place_pedestals(edit floor, plan.cameras)

@@ -86,7 +86,7 @@ class Rehearsal {
  public:
   explicit Rehearsal(const Plan &plan) {
     std::vector<studio_Scenery> scenery;
-    for (const auto &outline : plan.scenery) scenery.push_back({lend<studio_PointList>(outline)});
+    for (const auto &outline : plan.scenery) scenery.push_back({lend<studio_PointList>(outline), 0, {}});
 
     std::vector<std::vector<studio_Move>> moves(plan.cameras.size());
     std::vector<studio_Camera> cameras;

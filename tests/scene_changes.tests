@@ -1,0 +1,170 @@
+// Scenery that's set or struck during the show, on a floor that's 14 m by 10 m.
+
+import studio { Assistant, Camera, Concern, Cue, Frame, Plan, Rehearsal, Scenery, explain }
+import ../src/sketch { assistant, at, box, camera_on, duty, plan_for, roll }
+
+fn flat(set: Cue = 0, struck: Cue? = none) -> Scenery {
+  Scenery { outline: box(5000, 3000, 5200, 7000), set, struck }
+}
+
+const pillar = Scenery { outline: box(2500, 1000, 3000, 2500), struck: 100 }
+const all_along = [assistant([duty(0, 0, 300)])]
+
+fn show(camera: Camera, scenery: [Scenery], assistants: [Assistant] = []) -> Plan {
+  Plan { ..plan_for([camera]), width: 14_000, scenery, assistants }
+}
+
+fn played(plan: Plan) -> Rehearsal {
+  var rehearsal = Rehearsal.new(plan)
+  rehearsal.play_to_end()
+  rehearsal
+}
+
+// Returns the concern and the first and last frames of each warning.
+fn Rehearsal.said(self) -> List<(Concern, Int, Int)> {
+  @warnings().map(each => (each.concern, each.first_frame, each.last_frame))
+}
+
+fn Rehearsal.scenery_at(edit self, frame: Frame) -> List<Size> {
+  @play_to(frame)
+  @scenery()
+}
+
+const eastward = camera_on([at(0, 5000), at(2000, 5000)], 12_000, [roll(0, 300, [at(8000, 5000)])])
+
+test "a camera that's held back by a flat goes on in the frame in which that's struck" {
+  var rehearsal = Rehearsal.new(show(eastward, [flat(struck: 150)]))
+  expect rehearsal.scenery_at(149) == [0] and rehearsal.cameras()[0].position == at(4600, 5000)
+  expect rehearsal.scenery_at(150) == [] and rehearsal.cameras()[0].position == at(4640, 5000)
+  rehearsal.play_to_end()
+  expect rehearsal.said() == [(:blocked(:scenery(0)), 66, 149)]
+  expect rehearsal.cameras()[0].arrivals == [234]
+}
+
+test "a flat that's set in a camera's way stops it" {
+  rehearsal = played(show(eastward, [flat(set: 50)]))
+  expect rehearsal.cameras()[0].position == at(4600, 5000) and rehearsal.cameras()[0].arrivals == []
+  expect rehearsal.said() == [(:blocked(:scenery(0)), 66, 300), (:late(0), 300, 300)]
+}
+
+test "a flat that has come and gone, or is never there, stops nothing" {
+  rehearsal = played(show(eastward, [each(flat(50, 60), flat(50, 50), flat(struck: 0))]))
+  expect rehearsal.cameras()[0].arrivals == [150] and rehearsal.said() == []
+}
+
+test "a piece is set before any camera's turn" {
+  // The camera touches the flat's place at the end of frame 65.
+  expect played(show(eastward, [flat(set: 66)])).said()[0] == (:blocked(:scenery(0)), 66, 300)
+}
+
+test "one piece can take another's place in the same frame, and each keeps its number" {
+  var rehearsal = Rehearsal.new(show(eastward, [flat(struck: 50), flat(set: 50)]))
+  for frame in 0..=300 {
+    expect rehearsal.scenery_at(frame) == [if frame < 50 { 0 } else { 1 }]
+  }
+
+  expect rehearsal.said() == [(:blocked(:scenery(1)), 66, 300), (:late(0), 300, 300)]
+}
+
+const there_and_back = camera_on([at(0, 5000), at(8000, 5000)], 30_000, [
+  roll(0, 300, [at(2000, 5000)]),
+  roll(250, 400, [at(8000, 5000)]),
+])
+
+test "a cable may start where a flat is set later" {
+  var rehearsal = Rehearsal.new(show(there_and_back, [flat(set: 200)], all_along))
+  rehearsal.play_to(150)
+  expect rehearsal.cameras()[0].arrivals == [150] and rehearsal.cameras()[0].coiled == 28_000
+  expect rehearsal.scenery_at(199) == [] and rehearsal.scenery_at(200) == [0]
+  rehearsal.play_to_end()
+  expect rehearsal.said() == [(:blocked(:scenery(0)), 316, 400), (:late(1), 400, 400)]
+  expect rehearsal.cameras()[0].position == at(4600, 5000)
+
+  expect Rehearsal.new(show(there_and_back, [flat(set: 0)], all_along)) fails :cable_obstructed(
+    studio.Clash { camera: 0, other: :scenery(0) }
+  )
+}
+
+const snagged = camera_on([at(0, 0), at(3000, 1000), at(4000, 3000)], 10_000)
+
+test "a cable that was bent around a struck piece isn't snagged, and lies as it did" {
+  var rehearsal = Rehearsal.new(show(snagged, [pillar]))
+  for frame in 0..=100 {
+    rehearsal.play_to(frame)
+    expect rehearsal.cameras()[0].cable == [at(0, 0), at(3000, 1000), at(4000, 3000)]
+    expect rehearsal.is_over() == (frame == 100)
+  }
+
+  expect rehearsal.said() == [(:snagged(:scenery(0)), 0, 99)]
+  expect played(show(snagged, [pillar])).said() == rehearsal.said()
+}
+
+test "an assistant who's held back by a pillar goes on in the frame in which that's struck" {
+  var rehearsal = Rehearsal.new(show(snagged, [pillar], all_along))
+  for frame in each(0, 99)..=99 {
+    rehearsal.play_to(frame)
+    expect rehearsal.cameras()[0].coiled == 4601
+  }
+
+  rehearsal.play_to(100)
+  expect rehearsal.cameras()[0].coiled > 4601
+  rehearsal.play_to(110)
+  state = rehearsal.cameras()[0]
+  expect state.cable == [at(0, 0), at(4000, 3000)] and state.coiled == 5000
+}
+
+test "a camera whose cable is tight around a pillar goes on once that's struck" {
+  var tight = Camera { ..snagged, moves: [roll(0, 300, [at(4000, 3400)])] }
+  tight.cable.length = 5399
+  rehearsal = played(show(tight, [pillar]))
+  expect rehearsal.said() == [(:snagged(:scenery(0)), 0, 99), (:out_of_cable, 1, 99)]
+  expect rehearsal.cameras()[0].arrivals == [109]
+}
+
+test "a piece can't be struck before it's set" {
+  expect Rehearsal.new(show(snagged, [flat(50, 49)])) fails :scenery_backward(0)
+  expect Rehearsal.new(show(snagged, [pillar, flat(1, 0)])) fails :scenery_backward(1)
+  expect explain(:scenery_backward(0)) == "scenery[0] is struck before it's set"
+}
+
+test "an outline is checked whenever its piece is there, and even if it never is" {
+  line = Scenery { ..each(flat(set: 50), flat(50, 50)), outline: [at(0, 0), at(9, 9)] }
+  expect Rehearsal.new(show(snagged, [line])) fails :scenery_not_convex(0)
+}
+
+test "a rehearsal waits for every change, however far off, unless the piece is never there" {
+  far = each(1_000_000_000_000, 1 << 53)
+  for (piece, last_frame, count) in [
+    (flat(set: far), far, 1),
+    (flat(struck: far), far, 0),
+    (flat(far, far), 0, 0),
+  ] {
+    rehearsal = played(show(snagged, [piece]))
+    expect rehearsal.current_frame() == last_frame and rehearsal.scenery().size == count
+  }
+}
+
+test "a piece waits for a camera to roll out of its place, and for its cable to be taken in" {
+  // The camera is clear of the flat's place at the end of frame 85.
+  var rehearsal = Rehearsal.new(show(there_and_back, [flat(set: each(1, 70))], all_along))
+  expect rehearsal.scenery_at(85) == [] and rehearsal.scenery_at(86) == [0]
+  expect rehearsal.said() == []
+}
+
+test "a piece whose place is never clear is never set, and the rehearsal still ends" {
+  rehearsal = played(show(eastward, [flat(set: each(67, 100))]))
+  expect rehearsal.scenery() == [] and rehearsal.current_frame() == 151
+  expect rehearsal.cameras() == played(show(eastward, [])).cameras() and rehearsal.said() == []
+}
+
+test "a piece that's struck while it's waiting is never set" {
+  var rehearsal = Rehearsal.new(show(there_and_back, [flat(1, each(50, 86))], all_along))
+  for frame in 0..=400 { expect rehearsal.scenery_at(frame) == [] }
+}
+
+test "a piece that would close a seam on a cable is set as the other side is struck" {
+  north = Scenery { outline: box(500, 5000, 1000, 6000), set: 10 }
+  south = Scenery { outline: box(500, 4000, 1000, 5000), struck: 1000 }
+  var rehearsal = Rehearsal.new(show(eastward, [north, south]))
+  expect rehearsal.scenery_at(999) == [1] and rehearsal.scenery_at(1000) == [0]
+}
