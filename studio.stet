@@ -41,6 +41,7 @@ pub type Strand = tangle.Strand
 pub type Crossing = tangle.Crossing
 pub type Concern = journal.Concern
 pub type Warning = journal.Warning
+pub type Delay = stagehands.Delay
 
 // A plan that's being played through. It only goes forward, so to go back, start another.
 pub type Rehearsal {
@@ -282,6 +283,10 @@ export fn Rehearsal.current_frame(self) -> Frame { @frame }
 
 // Returns the numbers of the pieces of scenery that are on the floor now, in order.
 export fn Rehearsal.scenery(self) -> List<Size> { @stage.floor.pieces() }
+
+// Returns each piece that has had to wait for its place to be clear, oldest first. A delay whose
+// last frame is the current one may go on.
+export fn Rehearsal.delays(self) -> List<Delay> { @stagehands.delays(@frame) }
 
 // Returns the cameras as they are now, in the plan's order.
 export fn Rehearsal.cameras(self) -> List<CameraState> {

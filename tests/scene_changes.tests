@@ -1,6 +1,8 @@
 // Scenery that's set or struck during the show, on a floor that's 14 m by 10 m.
 
-import studio { Assistant, Camera, Concern, Cue, Frame, Plan, Rehearsal, Scenery, explain }
+import studio {
+  Assistant, Camera, Concern, Cue, Delay, Frame, Plan, Rehearsal, Scenery, Thing, explain,
+}
 import ../src/sketch { assistant, at, box, camera_on, duty, plan_for, roll }
 
 fn flat(set: Cue = 0, struck: Cue? = none) -> Scenery {
@@ -23,6 +25,10 @@ fn played(plan: Plan) -> Rehearsal {
 // Returns the concern and the first and last frames of each warning.
 fn Rehearsal.said(self) -> List<(Concern, Int, Int)> {
   @warnings().map(each => (each.concern, each.first_frame, each.last_frame))
+}
+
+fn delay(piece: Size, obstacle: Thing, first_frame: Frame, last_frame: Frame) -> Delay {
+  Delay { piece, obstacle, first_frame, last_frame }
 }
 
 fn Rehearsal.scenery_at(edit self, frame: Frame) -> List<Size> {
@@ -146,20 +152,25 @@ test "a rehearsal waits for every change, however far off, unless the piece is n
 
 test "a piece waits for a camera to roll out of its place, and for its cable to be taken in" {
   // The camera is clear of the flat's place at the end of frame 85.
-  var rehearsal = Rehearsal.new(show(there_and_back, [flat(set: each(1, 70))], all_along))
+  set = each(1, 70)
+  var rehearsal = Rehearsal.new(show(there_and_back, [flat(set)], all_along))
   expect rehearsal.scenery_at(85) == [] and rehearsal.scenery_at(86) == [0]
-  expect rehearsal.said() == []
+  expect rehearsal.said() == [] and rehearsal.delays() == [delay(0, :camera(0), set, 85)]
 }
 
 test "a piece whose place is never clear is never set, and the rehearsal still ends" {
-  rehearsal = played(show(eastward, [flat(set: each(67, 100))]))
+  set = each(67, 100)
+  rehearsal = played(show(eastward, [flat(set)]))
+  expect rehearsal.delays() == [delay(0, :cable(0), set, 151)]
   expect rehearsal.scenery() == [] and rehearsal.current_frame() == 151
   expect rehearsal.cameras() == played(show(eastward, [])).cameras() and rehearsal.said() == []
 }
 
 test "a piece that's struck while it's waiting is never set" {
-  var rehearsal = Rehearsal.new(show(there_and_back, [flat(1, each(50, 86))], all_along))
+  (struck, obstacle) = each((50, Thing.cable(0)), (86, Thing.camera(0)))
+  var rehearsal = Rehearsal.new(show(there_and_back, [flat(1, struck)], all_along))
   for frame in 0..=400 { expect rehearsal.scenery_at(frame) == [] }
+  expect rehearsal.delays() == [delay(0, obstacle, 1, struck - 1)]
 }
 
 test "a piece that would close a seam on a cable is set as the other side is struck" {
@@ -167,4 +178,20 @@ test "a piece that would close a seam on a cable is set as the other side is str
   south = Scenery { outline: box(500, 4000, 1000, 5000), struck: 1000 }
   var rehearsal = Rehearsal.new(show(eastward, [north, south]))
   expect rehearsal.scenery_at(999) == [1] and rehearsal.scenery_at(1000) == [0]
+  expect rehearsal.delays() == [delay(0, :cable(0), 10, 999)]
+}
+
+test "of two pieces that would make a seam, the one that fell due first is set" {
+  (set, first) = each((10, 0), (11, 1))
+  north = Scenery { outline: box(500, 5000, 1000, 6000), set }
+  south = Scenery { outline: box(500, 4000, 1000, 5000), set: 10 }
+  expect played(show(eastward, [north, south])).scenery() == [first]
+}
+
+test "waiting takes no time to play, and delays are listed oldest first" {
+  far = 1 << 53
+  on_the_cable = Scenery { outline: box(0, 0, 2000, 2000), set: 5 }
+  struck_unset = Scenery { ..on_the_cable, set: 6, struck: far }
+  expect played(show(snagged, [struck_unset, flat(set: 7), on_the_cable])).delays()
+    == [delay(2, :cable(0), 5, far), delay(0, :cable(0), 6, far - 1)]
 }
