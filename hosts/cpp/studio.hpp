@@ -2,6 +2,7 @@
 // Lengths are in millimeters and times are in frames. studio.h describes each field.
 #pragma once
 
+#include <map>
 #include <optional>
 #include <stdexcept>
 #include <string>
@@ -21,6 +22,12 @@ using Duty = studio_Duty;
 using Thing = studio_Thing;
 using Crossing = studio_Crossing;
 using Warning = studio_Warning;
+using Delay = studio_Delay;
+
+// When a piece of scenery is set and struck. Left out, it's there from frame 0, or stays for good.
+struct SceneryFrames {
+  std::optional<int64_t> set = {}, struck = {};
+};
 
 struct Cable {
   Point outlet;
@@ -59,6 +66,7 @@ struct Plan {
   std::vector<Camera> cameras = {};
   std::vector<Shot> shots = {};
   std::vector<Assistant> assistants = {};
+  std::map<size_t, SceneryFrames> scenery_frames = {};  // Each key is a place in `scenery`.
 };
 
 struct CameraState {
@@ -87,6 +95,11 @@ class Rehearsal {
   explicit Rehearsal(const Plan &plan) {
     std::vector<studio_Scenery> scenery;
     for (const auto &outline : plan.scenery) scenery.push_back({lend<studio_PointList>(outline), 0, {}});
+    for (const auto &[piece, frames] : plan.scenery_frames) {
+      if (piece >= scenery.size()) throw std::invalid_argument("scenery_frames names a piece that isn't in the plan");
+      scenery[piece].set = frames.set.value_or(0);
+      scenery[piece].struck = to_c(frames.struck);
+    }
 
     std::vector<std::vector<studio_Move>> moves(plan.cameras.size());
     std::vector<studio_Camera> cameras;
@@ -126,6 +139,21 @@ class Rehearsal {
   void play_to_end() { call(studio_try_Rehearsal_play_to_end, &handle_); }
   bool is_over() const { return ask(studio_try_Rehearsal_is_over); }
   int64_t current_frame() const { return ask(studio_try_Rehearsal_current_frame); }
+
+  // The numbers of the pieces that are on the floor now, in order.
+  std::vector<int64_t> scenery() const {
+    studio_IntList list = ask(studio_try_Rehearsal_scenery);
+    std::vector<int64_t> copied = items(list);
+    call(studio_try_drop_IntList, &list);
+    return copied;
+  }
+
+  std::vector<Delay> delays() const {
+    studio_DelayList list = ask(studio_try_Rehearsal_delays);
+    std::vector<Delay> copied = items(list);
+    call(studio_try_drop_DelayList, &list);
+    return copied;
+  }
 
   std::vector<CameraState> cameras() const {
     studio_CameraStateList list = ask(studio_try_Rehearsal_cameras);
@@ -187,6 +215,10 @@ class Rehearsal {
     return {list.data, list.data + list.size};
   }
 
+  static studio_IntOrNone to_c(const std::optional<int64_t> &number) {
+    return {number.has_value(), number.value_or(0)};
+  }
+
   static studio_Move to_c(const Move &move) {
     return {move.start, move.due, move.speed, lend<studio_PointList>(move.route)};
   }
@@ -196,8 +228,7 @@ class Rehearsal {
   }
 
   static studio_Shot to_c(const Shot &shot) {
-    studio_IntOrNone floor_from = {shot.floor_from.has_value(), shot.floor_from.value_or(0)};
-    return {shot.camera, shot.from, shot.until, shot.subject, shot.angle, shot.depth, floor_from};
+    return {shot.camera, shot.from, shot.until, shot.subject, shot.angle, shot.depth, to_c(shot.floor_from)};
   }
 
   mutable Heap heap_;

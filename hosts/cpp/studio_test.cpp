@@ -65,6 +65,48 @@ static void the_assistant_on_duty_comes_back() {
   EXPECT(!states.at(0).assistant && states.at(1).assistant == 1);
 }
 
+static void scenery_is_set_and_struck() {
+  Plan plan = sweep();
+  plan.scenery.resize(4, plan.scenery[0]);
+  plan.scenery_frames[0].set = 20;
+  plan.scenery_frames[1].struck = 10;
+  plan.scenery_frames[3] = {10, 20};
+
+  Rehearsal rehearsal(plan);
+  EXPECT(rehearsal.scenery() == std::vector<int64_t>{1, 2});
+  rehearsal.play_to(10);
+  EXPECT(rehearsal.scenery() == std::vector<int64_t>{2, 3});
+  rehearsal.play_to(20);
+  EXPECT(rehearsal.scenery() == std::vector<int64_t>{0, 2} && rehearsal.delays().empty());
+}
+
+static void a_delay_comes_back() {
+  Plan plan = sweep();
+  plan.scenery.push_back({{5900, 4900}, {6100, 4900}, {6000, 5100}});
+  plan.scenery_frames[1] = {5, 20};
+
+  Rehearsal rehearsal(plan);
+  rehearsal.play_to_end();
+  Delay delay = rehearsal.delays().at(0);
+  EXPECT(delay.piece == 1 && delay.first_frame == 5 && delay.last_frame == 19);
+  EXPECT(delay.obstacle.kind == studio_Thing_cable && delay.obstacle.cable == 0);
+}
+
+static void bad_scenery_frames_are_refused() {
+  Plan plan = sweep();
+  plan.scenery_frames = {{0, {50, 49}}};
+  BadPlan error = thrown_by<BadPlan>([&] { Rehearsal{plan}; });
+  EXPECT(error.problem.kind == studio_BadPlan_scenery_backward && error.problem.scenery_backward == 0);
+  EXPECT(std::string(error.what()) == "scenery[0] is struck before it's set");
+
+  plan.scenery_frames = {{1, {50, 60}}};
+  thrown_by<std::invalid_argument>([&] { Rehearsal{plan}; });
+  for (SceneryFrames frames : {SceneryFrames{-1, {}}, {{}, -1}, {0, INT64_MAX}}) {
+    plan.scenery_frames = {{0, frames}};
+    thrown_by<Stopped>([&] { Rehearsal{plan}; });
+  }
+}
+
 static void layers_decide_what_starts_on_top() {
   Plan plan = sweep();
   plan.cameras[1].cable = {{1000, 10000}, 20000};
@@ -107,6 +149,9 @@ int main() {
   positions_come_back();
   crossings_and_warnings_come_back();
   the_assistant_on_duty_comes_back();
+  scenery_is_set_and_struck();
+  a_delay_comes_back();
+  bad_scenery_frames_are_refused();
   layers_decide_what_starts_on_top();
   a_bad_plan_says_which_part();
   a_bad_plan_says_which_duties_clash();
