@@ -68,3 +68,23 @@ pub fn random_crew(edit rng: random.Rng) -> List<Assistant> {
   for edit member in crew { rng.shuffle(edit member.duties) }
   crew
 }
+
+// Has most of the plan's scenery struck, and adds pieces that are set wherever they may fall. On a
+// coarse grid, those often touch cables and each other. Several often change in one frame.
+pub fn with_scene_changes(take plan: Plan, seed: Int, studio: Studio) -> Plan {
+  var rng = random.new(seed +% 1)
+  for edit piece in plan.scenery {
+    if rng.chance(0.7) { piece.struck = 5 * rng.below(30) }
+  }
+
+  for _ in 0..rng.below(12) {
+    (corner, size, set) =
+      (somewhere(edit rng, studio), 500 * rng.between(1, 3), 5 * rng.between(1, 20))
+    outline = box(corner.x, corner.y, corner.x + size, corner.y + size)
+    struck = if rng.chance(0.6) { some(set + 5 * rng.below(20)) } else { none }
+    plan.scenery.push(Scenery { outline: outline[..3 + rng.below(2)], set, struck })
+  }
+
+  rng.shuffle(edit plan.scenery)
+  plan
+}

@@ -25,7 +25,7 @@ fn length(path: [Point]) -> F64 {
   total
 }
 
-fn distance_to_path(point: Point, path: [Point]) -> F64 {
+pub fn distance_to_path(point: Point, path: [Point]) -> F64 {
   var nearest = length([point, path[0]])
   for i in 1..path.size {
     (x, y) = offset(path[i - 1], point)

@@ -22,7 +22,7 @@ fn random_pieces(edit rng: random.Rng, shear: Int) -> List<Scenery> {
   })
 }
 
-fn covers(piece: Scenery, x: F64, y: F64) -> Bool {
+pub fn covers(piece: Scenery, x: F64, y: F64) -> Bool {
   for i, from in piece.outline {
     to = piece.outline[(i + 1) % piece.outline.size]
     if F64(to.x - from.x) * (y - F64(from.y)) < F64(to.y - from.y) * (x - F64(from.x)) {
@@ -35,7 +35,7 @@ fn covers(piece: Scenery, x: F64, y: F64) -> Bool {
 
 // Feels a hair to each side of the path, all along it. Wherever there's scenery on both sides, it
 // returns the lower-numbered of the pieces.
-fn pieces_passed_through(pieces: [Scenery], path: [Point]) -> Set<Int> {
+pub fn pieces_passed_through(pieces: [Scenery], path: [Point]) -> Set<Int> {
   var found = Set<Int>()
   for i in 1..path.size {
     (across, up) = (F64(path[i].x - path[i - 1].x), F64(path[i].y - path[i - 1].y))

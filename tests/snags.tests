@@ -38,10 +38,17 @@ fn side(from: Point, corner: Point, target: Point) -> Int {
 }
 
 // Returns the things that have a corner at a bend of the camera's cable, and lie inside that bend.
-pub fn caught_on(plan: Plan, cables: [List<Point>], camera: Int) -> Set<Thing> {
+// The `absent` ones aren't on the floor.
+pub fn caught_on(
+  plan: Plan,
+  cables: [List<Point>],
+  camera: Int,
+  absent: [Thing] = [],
+) -> Set<Thing> {
   var path = copy cables[camera], things = Set<Thing>()
   path.dedup()
-  others = footprints(plan, cables).filter(each => each.thing != :camera(camera))
+  others = footprints(plan, cables)
+    .filter(each => each.thing != :camera(camera) and not absent.has(each.thing))
   for i in 1..path.size - 1 {
     (from, corner, to) = (path[i - 1], path[i], path[i + 1])
     way = side(from, corner, at(to.x * 3, to.y * 3))

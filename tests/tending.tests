@@ -1,14 +1,15 @@
 // Holds random rehearsals with assistants to a slow model, which plays every frame, searches the
-// plan for who's on duty, and makes one small pull at a time. It shares the library's rolls and
-// pulls, which rules.tests checks.
+// plan for who's on duty and what scenery is due, and makes one small pull at a time. It shares the
+// library's rolls and pulls, which rules.tests checks.
 
 import studio { Concern, Plan, Rehearsal }
 import ../src/drag { Pull }
 import ../src/geometry { path_micrometers }
 import ../src/operator { Operator }
+import ../src/shape { Shape }
 import ../src/stage { Stage }
 import ../src/tangle { Tangle }
-import ./random_plans { Studio }
+import ./random_plans { Studio, with_scene_changes }
 import ./warnings { concerns_in, random_show }
 
 // `laid` micrometers were on the floor, `frames` of work ago.
@@ -36,6 +37,19 @@ fn Model.on_duty(self, camera: Int, frame: Int) -> (Int, Int)? {
   }
 
   none
+}
+
+fn Model.change_scenery(edit self, frame: Size) {
+  var due = List<Size>()
+  for number, piece in @plan.scenery {
+    if piece.struck == frame { @stage.strike(number) }
+    if piece.set <= frame < (piece.struck else frame + 1) { due.push(number) }
+  }
+
+  for number in due.sorted_by(each => @plan.scenery[each].set) {
+    if @stage.floor.pieces().has(number) { continue }
+    _ = @stage.set(number, Shape.around(@plan.scenery[number].outline))
+  }
 }
 
 fn Model.take_turn(edit self, camera: Size, frame: Size) {
@@ -69,18 +83,18 @@ fn Model.trapped_slack(self, camera: Size, frame: Size) -> List<Concern> {
   [:trapped_slack(tangle.pin(camera) else panic("only a pin traps slack"))]
 }
 
-test "assistants do in every frame what the model does" (seed: Int, kind: Studio) {
-  set_time_limit(120s)
-  plan = random_show(seed, kind, is_tended: true)
+fn expect_same_as_model(plan: Plan) {
   var model = Model.new(plan), watched = Rehearsal.new(plan), finished = Rehearsal.new(plan)
   finished.play_to_end()
   warnings = finished.warnings()
   for frame in 0..=finished.current_frame() {
     watched.play_to(frame)
     if frame > 0 {
+      model.change_scenery(frame)
       for camera in 0..4 { model.take_turn(camera, frame) }
     }
 
+    expect watched.scenery() == model.stage.floor.pieces()
     expect watched.crossings() == model.stage.tangle.crossings
     for camera, state in watched.cameras() {
       expect state.cable == model.stage.tangle.paths[camera]
@@ -91,4 +105,14 @@ test "assistants do in every frame what the model does" (seed: Int, kind: Studio
   }
 
   expect finished.cameras() == watched.cameras()
+}
+
+test "assistants do in every frame what the model does" (seed: Int, kind: Studio) {
+  set_time_limit(120s)
+  expect_same_as_model(random_show(seed, kind, is_tended: true))
+}
+
+test "a show whose scenery changes does what the model does" (seed: Int, kind: Studio) {
+  set_time_limit(120s)
+  expect_same_as_model(with_scene_changes(random_show(seed, kind, is_tended: true), seed, kind))
 }
