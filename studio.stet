@@ -56,6 +56,10 @@ pub type Rehearsal {
   journal: Journal,
 }
   claim @operators.size == @plan.cameras.size and @stage.is_rigged_for(@plan)
+  // **Scenery.** A piece is only on the floor while it's due, and otherwise it's waiting.
+  claim @stagehands.are_for(@plan.scenery)
+    and @stagehands.are_up_to(@frame, @stage.floor, @plan.scenery)
+  claim every piece in @plan.scenery { piece.is_cued_by(@cues) }
   claim @cues.is_sorted()
     and every shot in @plan.shots { @cues.has(shot.from) and @cues.has(shot.until) }
   claim every index, operator in @operators {
@@ -65,6 +69,9 @@ pub type Rehearsal {
       and operator.is_at(@stage.position(index))
       and operator.blames_own_pin(@stage.tangle.crossings)
       and has_arrived_truly(operator.moves, operator.arrivals, @stage.position(index), @frame)
+  }
+  claim every operator in @operators {
+    operator.will_retry(@frame) and operator.blames_what_is_there(@stage.floor)
   }
   claim @rosters.size == @operators.size and @tenders.size == @operators.size
   claim every camera, each in @rosters { each.is_for(@plan, camera) }
@@ -232,6 +239,12 @@ fn Rehearsal.next_cue(self) -> Frame? {
     }
   }
 
+  claim every piece in @plan.scenery {
+    every frame: Frame {
+      frame <= @frame or not piece.changes_in(frame) or (result is some(cue) and cue <= frame)
+    }
+  }
+
   @cues.get(@cues.partition_point(cue => cue <= @frame))
 }
 
@@ -258,6 +271,7 @@ fn Rehearsal.advance(edit self, limit: Frame) {
   if @is_still() {
     last_alike = min(@next_cue() else limit, @next_tended_frame(limit)) - 1
     prove every each in @rosters { each.is_on_duty(last_alike) == each.is_on_duty(@frame) }
+    prove every piece in @plan.scenery { piece.is_due(last_alike) == piece.is_due(@frame) }
     if last_alike > @frame { @journal.prolong(@frame, last_alike) }
     @frame = last_alike
   }
@@ -282,11 +296,34 @@ fn Rehearsal.step(edit self) {
 export fn Rehearsal.current_frame(self) -> Frame { @frame }
 
 // Returns the numbers of the pieces of scenery that are on the floor now, in order.
-export fn Rehearsal.scenery(self) -> List<Size> { @stage.floor.pieces() }
+export fn Rehearsal.scenery(self) -> List<Size> {
+  claim every number: Size { result.has(number) == @stage.floor.has_piece(number) }
+
+  // **Set and struck.** A piece is never there before it's set, or once it's struck. In between,
+  // it's only missing while it waits, which one that's set in frame 0 never does.
+  claim every number in result { number < @plan.scenery.size }
+  claim every number, piece in @plan.scenery {
+    if piece.set <= @frame < (piece.struck else @frame + 1) {
+      result.has(number) or (piece.set > 0 and @stagehands.are_waiting_with(number))
+    } else {
+      not result.has(number)
+    }
+  }
+
+  @stage.floor.pieces()
+}
 
 // Returns each piece that has had to wait for its place to be clear, oldest first. A delay whose
 // last frame is the current one may go on.
-export fn Rehearsal.delays(self) -> List<Delay> { @stagehands.delays(@frame) }
+export fn Rehearsal.delays(self) -> List<Delay> {
+  claim every number, piece in @plan.scenery {
+    not @stagehands.are_waiting_with(number) or any delay in result {
+      (delay.piece, delay.first_frame, delay.last_frame) == (number, piece.set, @frame)
+    }
+  }
+
+  @stagehands.delays(@frame)
+}
 
 // Returns the cameras as they are now, in the plan's order.
 export fn Rehearsal.cameras(self) -> List<CameraState> {
@@ -314,14 +351,17 @@ export fn Rehearsal.cameras(self) -> List<CameraState> {
     }
   }
 
-  // **The set.** Each round pedestal is inside the plan's walls, and off the shapes of its scenery.
+  // **The set.** Each round pedestal is inside the plan's walls, and off the scenery that's on the
+  // floor.
   claim every index, state in result {
     (position, radius) = (state.position, @plan.cameras[index].radius)
     radius <= position.x <= @plan.width - radius
       and radius <= position.y <= @plan.depth - radius
-      and every piece in @plan.scenery {
-        Shape.of_outline(piece.outline) is some(shape)
-          and Sweep.standing(position, radius).stays_off(shape.corners)
+      and every number, piece in @plan.scenery {
+        if @stage.floor.has_piece(number) {
+          Shape.of_outline(piece.outline) is some(shape)
+            and Sweep.standing(position, radius).stays_off(shape.corners)
+        }
       }
   }
 
@@ -373,6 +413,16 @@ export fn Rehearsal.warnings(self) -> List<Warning> {
       concern is :late(_) or every frame in 0..=@frame {
         is_warned(result, camera, concern, frame)
           == is_warned(@journal.warnings, camera, concern, frame)
+      }
+    }
+  }
+
+  // **Set and struck.** In this frame, only a piece that's due stops a camera or catches a cable.
+  claim every camera in 0..@plan.cameras.size {
+    every number, piece in @plan.scenery {
+      if is_warned(result, camera, :blocked(:scenery(number)), @frame)
+          or is_warned(result, camera, :snagged(:scenery(number)), @frame) {
+        piece.set <= @frame < (piece.struck else @frame + 1)
       }
     }
   }

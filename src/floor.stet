@@ -35,10 +35,15 @@ pub spec fn Floor.has_room(self, center: Point, radius: Length) -> Bool {
     }
 }
 
-// The floor has the same walls as before, and all the scenery is where it was.
+pub spec fn Floor.has_piece(self, piece: Size) -> Bool {
+  any solid in @solids { solid.thing == :scenery(piece) }
+}
+
+// The floor has the same walls as before, and just the same scenery.
 pub spec fn Floor.keeps_set(self, before: Floor) -> Bool {
   (@width, @depth) == (before.width, before.depth)
     and every solid in before.solids { solid.thing is not :scenery(_) or @solids.has(solid) }
+    and every solid in @solids { solid.thing is not :scenery(_) or before.solids.has(solid) }
 }
 
 // Puts a thing on the floor, or moves it if it's there already.
@@ -55,16 +60,27 @@ pub fn Floor.place(edit self, thing: Thing, take shape: Shape) {
 
 // Puts a piece of scenery among those that are on the floor.
 pub fn Floor.set(edit self, piece: Size, take shape: Shape) {
+  spec added = Solid { thing: :scenery(piece), shape: old shape }
+  claim every solid: Solid {
+    @solids.has(solid) == ((old @solids).has(solid) or solid == added)
+  }
+
   next = @solids.partition_point(solid => solid.thing is :scenery(other) and other < piece)
   @solids.insert(next, Solid { thing: :scenery(piece), shape })
 }
 
 pub fn Floor.strike(edit self, piece: Size) {
+  claim every solid: Solid {
+    @solids.has(solid) == ((old @solids).has(solid) and solid.thing != :scenery(piece))
+  }
+
   @solids.retain(solid => solid.thing != :scenery(piece))
 }
 
 // Returns the numbers of the pieces of scenery that are on the floor, in order.
 pub fn Floor.pieces(self) -> List<Size> {
+  claim every piece: Size { result.has(piece) == @has_piece(piece) }
+
   @solids.filter_map(solid => if solid.thing is :scenery(piece) { some(piece) } else { none })
 }
 
@@ -87,6 +103,7 @@ pub fn Floor.obstacle_to(self, camera: Size, sweep: Sweep) -> Thing? {
   }
 
   claim if result is none { @has_room(sweep.to, sweep.radius) }
+  claim if result is some(:scenery(piece)) { @has_piece(piece) }
 
   if not @holds(sweep.to, sweep.radius) { return :wall }
   for solid in @solids {
@@ -202,6 +219,8 @@ pub fn Bend.area(self) -> [Point; 3] {
 // Returns what a camera's cable is bent around, if something stops this bend from straightening at
 // all.
 pub fn Floor.snag(self, camera: Size, bend: Bend) -> Thing? {
+  claim if result is some(:scenery(piece)) { @has_piece(piece) }
+
   @solids.first_where(solid => {
     solid.shape.corners.has(bend.corner) and solid.obstructs(camera, bend.area())
   })?.thing

@@ -1,5 +1,6 @@
 // Takes one camera through its moves, a frame at a time.
 
+import ./floor { Floor }
 import ./geometry { Point, Segment, micrometers, micrometers_per_millimeter }
 import ./journal { Warning, is_warned }
 import ./plan { Frame, FrameRate, Move }
@@ -127,6 +128,19 @@ pub spec fn Operator.blames_own_pin(self, crossings: [Crossing]) -> Bool {
   if @stop is some(:pinned(number)) { crossings.get(number)?.lower.camera == @camera }
 }
 
+// If the camera has stopped for scenery, that's on the floor.
+pub spec fn Operator.blames_what_is_there(self, floor: Floor) -> Bool {
+  if @stop is some(:blocked(:scenery(piece))) { floor.has_piece(piece) }
+}
+
+// A camera that has stopped is partway through a move, so it tries again in the frame after.
+pub spec fn Operator.will_retry(self, frame: Int) -> Bool {
+  @stop is none
+    or (@moves.get(@arrivals.size) is some(move)
+      and move.start < frame
+      and @waypoint < move.route.size)
+}
+
 // Only this camera's cable has been dragged, in this frame, and only if the camera has rolled.
 pub spec fn Operator.accounts_for(self, stage: Stage, before: Stage, frame: Int) -> Bool {
   stage.follows(before)
@@ -142,7 +156,9 @@ pub fn Operator.work(edit self, edit stage: Stage, frame: Frame, rate: FrameRate
   proved require @is_at(stage.position(@camera))
   proved require has_arrived_truly(@moves, @arrivals, stage.position(@camera), frame - 1)
   proved require @blames_own_pin(stage.tangle.crossings)
+  proved require @will_retry(frame)
   claim @is_at(stage.position(@camera)) and @blames_own_pin(stage.tangle.crossings)
+  claim @will_retry(frame) and @blames_what_is_there(stage.floor)
   claim has_arrived_truly(@moves, @arrivals, stage.position(@camera), frame)
   claim @arrivals == old @arrivals or @arrivals == old @arrivals + [frame]
   claim @accounts_for(stage, old stage, frame)
@@ -194,6 +210,7 @@ fn Operator.roll(
   require @camera < stage.rigs.size and @leg_done + distance <= @millimeters_for(leg)
   claim old @leg_done <= @leg_done <= old @leg_done + distance
   claim if result is some(:pinned(number)) { stage.tangle.is_underneath_at(@camera, number) }
+  claim if result is some(:blocked(:scenery(piece))) { stage.floor.has_piece(piece) }
   claim (result is none) == (@leg_done == old @leg_done + distance)
   claim if @leg_done == old @leg_done {
     stage.position(@camera) == (old stage).position(@camera)

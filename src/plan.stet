@@ -38,10 +38,18 @@ pub fn Scenery.is_due(self, frame: Frame) -> Bool {
   @set <= frame and not (@struck is some(gone) and gone <= frame)
 }
 
+pub spec fn Scenery.changes_in(self, frame: Int) -> Bool {
+  @struck != @set and (@set == frame or (@struck else @set) == frame)
+}
+
 // Returns the frames in which it comes onto the floor or goes. It has none if it's never there.
 pub fn Scenery.changes(self) -> List<Cue> {
   struck = @struck else return [@set]
   if struck == @set { [] } else { [@set, struck] }
+}
+
+pub spec fn Scenery.is_cued_by(self, cues: [Cue]) -> Bool {
+  @struck == @set or (cues.has(@set) and cues.has(@struck else @set))
 }
 
 // A camera on a round pedestal.
@@ -110,6 +118,8 @@ pub fn Plan.cues(self) -> List<Cue> {
   claim every assistant in @assistants {
     every duty in assistant.duties { result.has(duty.from) and result.has(duty.until) }
   }
+
+  claim every piece in @scenery { piece.is_cued_by(result) }
 
   cuts = @shots.flat_map(shot => [shot.from, shot.until])
   moves = @cameras.flat_map(camera => camera.moves.flat_map(move => [move.start, move.due]))

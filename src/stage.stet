@@ -47,11 +47,9 @@ pub type Stage {
     }
   }
 
-// The floor has the plan's size and scenery, and each camera has the radius, cable and outlet that
-// it gives.
+// The floor has the plan's size, and each camera has the radius, cable and outlet that it gives.
 pub spec fn Stage.is_rigged_for(self, plan: Plan) -> Bool {
   (@floor.width, @floor.depth) == (plan.width, plan.depth)
-    and has_scenery(@floor, plan.scenery)
     and @rigs.size == plan.cameras.size
     and every index, camera in plan.cameras {
       @rigs[index] == Rig { radius: camera.radius, cable_length: camera.cable.length }
@@ -59,11 +57,21 @@ pub spec fn Stage.is_rigged_for(self, plan: Plan) -> Bool {
     }
 }
 
-spec fn has_scenery(floor: Floor, pieces: [Scenery]) -> Bool {
-  every index, piece in pieces {
-    Shape.of_outline(piece.outline) is some(shape)
-      and floor.solids.has(Solid { thing: :scenery(index), shape })
+// Whatever scenery is on the floor is due in this frame, and has the shape of its outline.
+pub spec fn has_only_due_scenery(floor: Floor, pieces: [Scenery], frame: Frame) -> Bool {
+  every solid in floor.solids {
+    if solid.thing is :scenery(index) {
+      index < pieces.size
+        and pieces[index].is_due(frame)
+        and Shape.of_outline(pieces[index].outline) == solid.shape
+    }
   }
+}
+
+// The floor has just the scenery that's due in frame 0.
+pub spec fn has_opening_scenery(floor: Floor, pieces: [Scenery]) -> Bool {
+  has_only_due_scenery(floor, pieces, 0)
+    and every index, piece in pieces { not piece.is_due(0) or floor.has_piece(index) }
 }
 
 // The walls, the scenery, the cameras and their outlets are the same, and no crossing has been
@@ -77,14 +85,17 @@ pub spec fn Stage.follows(self, before: Stage) -> Bool {
 
 // Sets everything where the plan starts it.
 pub fn Stage.new(plan: Plan) -> Stage fails BadPlan {
-  claim if succeeds { result.is_rigged_for(plan) }
+  claim if succeeds {
+    result.is_rigged_for(plan) and has_opening_scenery(result.floor, plan.scenery)
+  }
+
   claim if succeeds {
     every index, camera in plan.cameras { result.position(index) == camera.position }
   }
 
   var floor = Floor.new(plan.width, plan.depth)
   for index, scenery in plan.scenery {
-    invariant has_scenery(floor, plan.scenery[..index])
+    invariant has_opening_scenery(floor, plan.scenery[..index])
 
     shape = Shape.of_outline(scenery.outline) else fail :scenery_not_convex(index)
     if scenery.struck is some(struck) and struck < scenery.set { fail :scenery_backward(index) }
@@ -241,6 +252,9 @@ pub fn Stage.roll(edit self, camera: Size, leg: Segment, to: Point, frame: Frame
   // **Pins.** The crossing that's blamed is one in which this cable lies under another right now.
   claim if result is some(:pinned(number)) { @tangle.is_underneath_at(camera, number) }
 
+  // **Set and struck.** Only scenery that's on the floor stops it.
+  claim if result is some(:blocked(:scenery(piece))) { @floor.has_piece(piece) }
+
   // **Right of way.** It never rolls onto another camera's cable, or into a camera, scenery or a
   // wall.
   spec radius = (old @rigs)[camera].radius
@@ -321,9 +335,23 @@ pub fn Stage.take_in(edit self, camera: Size, aim: Int, frame: Frame) -> Bool {
   true
 }
 
+// No camera or cable has moved, and no crossing has changed.
+pub spec fn Stage.changed_only_scenery(self, before: Stage) -> Bool {
+  (@floor.width, @floor.depth) == (before.floor.width, before.floor.depth)
+    and @rigs == before.rigs
+    and identical(@tangle, before.tangle)
+}
+
 // Puts a piece of scenery on the floor. If a camera or a cable is in its place, nothing changes,
 // and the result says which.
 pub fn Stage.set(edit self, piece: Size, shape: Shape) -> Thing? {
+  spec added = Solid { thing: :scenery(piece), shape }
+  claim @changed_only_scenery(old self)
+  claim every solid: Solid {
+    @floor.solids.has(solid)
+      == ((old @floor).solids.has(solid) or (result is none and solid == added))
+  }
+
   for camera, rig in @rigs {
     if Sweep.standing(@position(camera), rig.radius).hits(shape.corners) { return :camera(camera) }
   }
@@ -338,7 +366,14 @@ pub fn Stage.set(edit self, piece: Size, shape: Shape) -> Thing? {
 }
 
 // Takes a piece of scenery off the floor, if it's there. Every cable lies as it did.
-pub fn Stage.strike(edit self, piece: Size) { @floor.strike(piece) }
+pub fn Stage.strike(edit self, piece: Size) {
+  claim @changed_only_scenery(old self)
+  claim every solid: Solid {
+    @floor.solids.has(solid) == ((old @floor).solids.has(solid) and solid.thing != :scenery(piece))
+  }
+
+  @floor.strike(piece)
+}
 
 // Looks at all the floor that the pedestal would sweep, so no speed can carry it over anything.
 fn Stage.obstacle_on_way(self, camera: Size, to: Point) -> Thing? {

@@ -1,10 +1,10 @@
 // Sets and strikes the scenery, a frame at a time. A piece waits until its place is clear, so that
 // it never lands on a camera or a cable.
 
-import ./floor { Thing }
+import ./floor { Floor, Solid, Thing }
 import ./plan { Frame, Scenery }
 import ./shape { Shape }
-import ./stage { Stage }
+import ./stage { Stage, has_only_due_scenery }
 
 pub type Stagehands {
   changes: Map<Frame, List<Size>>,  // The numbers of the pieces that come or go in each frame.
@@ -29,9 +29,52 @@ fn Wait.delay(self, last_frame: Frame) -> Delay {
   Delay { piece: @piece, obstacle: @obstacle, first_frame: @since, last_frame }
 }
 
+// They know of just the plan's changes.
+pub spec fn Stagehands.are_for(self, scenery: [Scenery]) -> Bool {
+  lists_changes(@changes, scenery)
+}
+
+spec fn lists_changes(changes: Map<Frame, List<Size>>, scenery: [Scenery]) -> Bool {
+  every frame: Frame {
+    every piece: Size {
+      (changes.get(frame) else []).has(piece)
+        == (piece < scenery.size and scenery[piece].changes_in(frame))
+    }
+  }
+}
+
+pub spec fn Stagehands.are_waiting_with(self, piece: Size) -> Bool {
+  any wait in @waiting { wait.piece == piece }
+}
+
+// Only what's due in this frame is on the floor, and the rest of that is waiting.
+pub spec fn Stagehands.are_up_to(self, frame: Frame, floor: Floor, scenery: [Scenery]) -> Bool {
+  @agree_with(scenery, floor, frame)
+    and every number, piece in scenery { not piece.is_due(frame) or @account_for(number, floor) }
+}
+
+spec fn Stagehands.agree_with(self, scenery: [Scenery], floor: Floor, frame: Frame) -> Bool {
+  has_only_due_scenery(floor, scenery, frame) and every wait in @waiting { wait.is_for(scenery) }
+}
+
+spec fn Stagehands.account_for(self, piece: Size, floor: Floor) -> Bool {
+  floor.has_piece(piece) or @are_waiting_with(piece)
+}
+
+spec fn Wait.is_for(self, scenery: [Scenery]) -> Bool {
+  @piece < scenery.size
+    and 0 < @since
+    and @since == scenery[@piece].set
+    and Shape.of_outline(scenery[@piece].outline) == @shape
+}
+
 pub fn Stagehands.new(scenery: [Scenery]) -> Stagehands {
+  claim result.are_for(scenery) and result.waiting.is_empty()
+
   var changes = Map<Frame, List<Size>>(), last_change: Frame = 0
   for number, piece in scenery {
+    invariant lists_changes(changes, scenery[..number])
+
     for frame in piece.changes() {
       changes.get_or_insert(frame, []).push(number)
       last_change = max(last_change, frame)
@@ -48,27 +91,110 @@ pub fn Stagehands.have_ended(self, frame: Frame) -> Bool { @last_change <= frame
 // open a seam.
 pub fn Stagehands.work(edit self, edit stage: Stage, scenery: [Scenery], frame: Frame) {
   require frame > 0
+  proved require @are_for(scenery) and @are_up_to(frame - 1, stage.floor, scenery)
+  claim @are_for(scenery) and @are_up_to(frame, stage.floor, scenery)
+  claim stage.changed_only_scenery(old stage)
 
   changing = @changes.get(frame) else []
-  for piece in changing {
-    if not scenery[piece].is_due(frame) { stage.strike(piece) }
-  }
+  coming = changing.filter(piece => scenery[piece].is_due(frame))
+  strike_all(edit stage, changing.filter(piece => not scenery[piece].is_due(frame)))
+  @try_again(edit stage, scenery, frame)
+  @set_all(edit stage, coming, scenery, frame)
+}
 
-  for wait in replace(edit @waiting, []) {
-    if scenery[wait.piece].is_due(frame) and stage.set(wait.piece, wait.shape) is some(obstacle) {
-      @waiting.push(Wait { ..wait, obstacle })
-    } else {
-      @past_delays.push(wait.delay(frame - 1))
+fn strike_all(edit stage: Stage, pieces: [Size]) {
+  claim stage.changed_only_scenery(old stage)
+    and has_lost_just(stage.floor, (old stage).floor, pieces)
+
+  for done, piece in pieces {
+    invariant has_lost_just(stage.floor, (old stage).floor, pieces[..done])
+
+    stage.strike(piece)
+  }
+}
+
+spec fn has_lost_just(floor: Floor, before: Floor, pieces: [Size]) -> Bool {
+  every solid: Solid {
+    floor.solids.has(solid)
+      == (before.solids.has(solid) and not (solid.thing is :scenery(piece) and pieces.has(piece)))
+  }
+}
+
+// Sets each waiting piece whose place is clear now, and gives up on any that has been struck.
+fn Stagehands.try_again(edit self, edit stage: Stage, scenery: [Scenery], frame: Frame) {
+  require frame > 0
+  proved require @agree_with(scenery, stage.floor, frame)
+  claim @agree_with(scenery, stage.floor, frame) and stage.changed_only_scenery(old stage)
+  claim every number, piece in scenery {
+    if piece.is_due(frame) and (old self).account_for(number, (old stage).floor) {
+      @account_for(number, stage.floor)
     }
   }
 
-  for piece in changing {
-    if not scenery[piece].is_due(frame) { continue }
+  waits = replace(edit @waiting, [])
+  for done, wait in waits {
+    invariant @agree_with(scenery, stage.floor, frame)
+    invariant every solid in (old stage).floor.solids { stage.floor.solids.has(solid) }
+    invariant every earlier in waits[..done] {
+      not scenery[earlier.piece].is_due(frame) or @account_for(earlier.piece, stage.floor)
+    }
+
+    has_ended = not scenery[wait.piece].is_due(frame)
+      or @set_or_wait(edit stage, wait.piece, wait.shape, wait.since)
+    if has_ended { @past_delays.push(wait.delay(frame - 1)) }
+  }
+}
+
+// Sets the pieces that fall due in this frame, or else has them wait.
+fn Stagehands.set_all(
+  edit self,
+  edit stage: Stage,
+  pieces: [Size],
+  scenery: [Scenery],
+  frame: Frame,
+) {
+  require frame > 0
+  proved require @agree_with(scenery, stage.floor, frame)
+  proved require every piece in pieces {
+    piece < scenery.size and scenery[piece].set == frame and scenery[piece].is_due(frame)
+  }
+
+  claim @agree_with(scenery, stage.floor, frame) and stage.changed_only_scenery(old stage)
+  claim every piece: Size {
+    if pieces.has(piece) or (old self).account_for(piece, (old stage).floor) {
+      @account_for(piece, stage.floor)
+    }
+  }
+
+  for done, piece in pieces {
+    invariant @agree_with(scenery, stage.floor, frame)
+    invariant every other: Size {
+      if pieces[..done].has(other) or (old self).account_for(other, (old stage).floor) {
+        @account_for(other, stage.floor)
+      }
+    }
+
     shape = Shape.of_outline(scenery[piece].outline) else panic("every outline was checked")
-    if stage.set(piece, shape) is some(obstacle) {
-      @waiting.push(Wait { piece, shape, since: frame, obstacle })
-    }
+    _ = @set_or_wait(edit stage, piece, shape, frame)
   }
+}
+
+// Returns true if the piece's place was clear, so that it's on the floor now.
+fn Stagehands.set_or_wait(
+  edit self,
+  edit stage: Stage,
+  piece: Size,
+  shape: Shape,
+  since: Frame,
+) -> Bool {
+  claim every other: Size {
+    @account_for(other, stage.floor)
+      == (other == piece or (old self).account_for(other, (old stage).floor))
+  }
+
+  obstacle = stage.set(piece, shape) else return true
+  @waiting.push(Wait { piece, shape, since, obstacle })
+  false
 }
 
 // Returns every delay as of `frame`, oldest first, or else in the plan's order.
