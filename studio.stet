@@ -270,6 +270,8 @@ fn Rehearsal.advance(edit self, limit: Frame) {
 
   if @is_still() {
     last_alike = min(@next_cue() else limit, @next_tended_frame(limit)) - 1
+
+    // No duty or piece of scenery comes or goes in the frames that are skipped.
     prove every each in @rosters { each.is_on_duty(last_alike) == each.is_on_duty(@frame) }
     prove every piece in @plan.scenery { piece.is_due(last_alike) == piece.is_due(@frame) }
     if last_alike > @frame { @journal.prolong(@frame, last_alike) }

@@ -106,11 +106,7 @@ fn strike_all(edit stage: Stage, pieces: [Size]) {
   claim stage.changed_only_scenery(old stage)
     and has_lost_just(stage.floor, (old stage).floor, pieces)
 
-  for done, piece in pieces {
-    invariant has_lost_just(stage.floor, (old stage).floor, pieces[..done])
-
-    stage.strike(piece)
-  }
+  for piece in pieces { stage.strike(piece) }
 }
 
 spec fn has_lost_just(floor: Floor, before: Floor, pieces: [Size]) -> Bool {
@@ -166,13 +162,8 @@ fn Stagehands.set_all(
     }
   }
 
-  for done, piece in pieces {
+  for piece in pieces {
     invariant @agree_with(scenery, stage.floor, frame)
-    invariant every other: Size {
-      if pieces[..done].has(other) or (old self).account_for(other, (old stage).floor) {
-        @account_for(other, stage.floor)
-      }
-    }
 
     shape = Shape.of_outline(scenery[piece].outline) else panic("every outline was checked")
     _ = @set_or_wait(edit stage, piece, shape, frame)
