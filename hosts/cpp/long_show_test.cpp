@@ -155,6 +155,31 @@ static void an_idle_crew_takes_no_time() {
   EXPECT(trapped.concern.kind == studio_Concern_trapped_slack && trapped.last_frame == until - 1);
 }
 
+// In every frame one flat is struck and another is set, which is over a quarter of a million pieces.
+static void a_show_can_have_any_number_of_scene_changes() {
+  studio::Plan plan = long_show();
+  for (int64_t frame = last_frame - 1; frame >= 0; frame--) {
+    plan.scenery_frames[plan.scenery.size()] = {frame, frame + 1};
+    plan.scenery.push_back(morning_show::box(6000, 9000, 8000, 9200));
+  }
+  last_warning("a change in every frame", plan, last_frame / move_frames);
+}
+
+// One flat is set far off, and the other waits all that time for a cable that never moves.
+static void idle_stagehands_take_no_time() {
+  int64_t far = 1000000000000;
+  studio::Plan plan{14000, 10000, second};
+  plan.cameras = {{{4000, 3000}, 400, {{0, 0}, 10000, {{3000, 1000}}}}};
+  plan.scenery = {morning_show::box(5000, 3000, 5200, 7000), morning_show::box(1000, 0, 1200, 4000)};
+  plan.scenery_frames = {{0, {far}}, {1, {1}}};
+
+  studio::Rehearsal rehearsal(plan);
+  std::clock_t started = std::clock();
+  rehearsal.play_to_end();
+  EXPECT(std::clock() - started < CLOCKS_PER_SEC / 2 && rehearsal.current_frame() == far);
+  EXPECT(rehearsal.scenery() == std::vector<int64_t>{0} && rehearsal.delays().at(0).last_frame == far);
+}
+
 int main() {
   studio::Plan plan = long_show();
   studio::Warning last = last_warning("rolling", plan, last_frame / move_frames);
@@ -170,4 +195,6 @@ int main() {
   a_long_bundle_stays_side_by_side();
   a_crew_can_have_any_number_of_duties();
   an_idle_crew_takes_no_time();
+  a_show_can_have_any_number_of_scene_changes();
+  idle_stagehands_take_no_time();
 }
