@@ -1,6 +1,6 @@
 # Studio cameras and their cables
 
-A library that rehearses wheeled camera moves with trailing cables, for a planner written in C++. You give it the floor, the outlets, the moves, the shots and any cable assistants. It rolls each camera a frame at a time, pays out, drags or takes in its cable, and remembers which cable lies over which. It returns the positions, the crossings and these warnings, each with its first and last frame:
+A library that rehearses wheeled camera moves with trailing cables, for a planner written in C++. You give it the floor and its scenery, the outlets, the moves, the shots and any cable assistants. It rolls each camera a frame at a time, pays out, drags or takes in its cable, and remembers which cable lies over which. It returns the positions, the crossings and these warnings, each with its first and last frame:
 
 | Warning | The camera |
 |-|-|
@@ -70,13 +70,36 @@ A camera's state gives the number of the `assistant` who's on duty with it, if t
 
 An assistant on every camera about doubles the time of a frame. Trapped slack is found by a trial pull in each frame that's played, so a tended cable that's pinned can cost more: about 0.5 ms a frame with 500 bends, 8 ms with 2,000, and a few milliseconds in the worst knots. Frames in which nothing can change take no time.
 
+### Scenery that's set or struck
+A piece is on the floor from the frame in which it's set, and is gone from the frame in which it's struck. Leave either out, and it's there from frame 0, or stays for good. Give the frames under the piece's number:
+
+```cpp
+plan.scenery.push_back({{5000, 3000}, {5200, 3000}, {5200, 7000}, {5000, 7000}});  // Piece 0, a flat.
+plan.scenery.push_back({{8000, 1000}, {9000, 1000}, {9000, 2000}, {8000, 2000}});  // Piece 1, a table.
+plan.scenery_frames[0].struck = 150;  // There in frames 0 to 149.
+plan.scenery_frames[1] = {200, 500};  // Set in frame 200, and struck in frame 500.
+
+studio::Rehearsal rehearsal(plan);
+rehearsal.play_to(200);
+std::vector<int64_t> to_draw = rehearsal.scenery();  // {1}, the pieces on the floor, in order.
+```
+
+A piece that's struck before it's set is a bad plan. A number that isn't in `plan.scenery` throws `std::invalid_argument`.
+
+**A piece is never set on a camera or a cable.** If one is in its place after frame 0, the piece waits until that's clear, which may be never. That isn't among the warnings, so check `rehearsal.delays()` too. Each delay gives the `piece`, the `first_frame` and `last_frame` of its wait, and the `obstacle` that was in its way last.
+
 ## What's proved
 These hold for every plan, in every call that returns. Each says where its proof stops.
 
 **Cameras and cables**
 - Each cable that you're given runs from its outlet to its camera, and is no longer than the plan says.
-- Throughout a roll, a camera's round pedestal stays off other cameras, their cables and the scenery. Wherever it stands, it's inside the walls and clear of the scenery and the other pedestals. Turning a piece of scenery's outline into the corners that it stays off is only tested, and so is that it follows its route, keeps its speed and isn't stopped needlessly.
+- Throughout a roll, a camera's round pedestal stays off other cameras, their cables and the scenery that's on the floor. Wherever it stands, it's inside the walls and clear of that scenery and the other pedestals. Turning a piece of scenery's outline into the corners that it stays off is only tested, and so is that it follows its route, keeps its speed and isn't stopped needlessly.
 - A move's arrival is only recorded with the camera at the last point of its route, and never changes afterward. That it's recorded as soon as the camera gets there is only tested.
+
+**Scenery**
+- A piece is never on the floor before it's set, or once it's struck. In between, it's there or else is listed as delayed up to the current frame, and one that's set in frame 0 is never missing. That it only waits while something is in its way, the rest of what a delay says, and the order of the pieces, are only tested.
+- In the frame that you've played to, no camera is said to be blocked by a piece, or snagged on one, before it's set or once it's struck.
+- Setting or striking a piece moves no camera or cable, and changes no crossing.
 
 **Assistants**
 - An assistant moves only the cable that they're tending, only in a frame of a duty with it, and never lengthens what's on the floor.
@@ -103,6 +126,7 @@ If one of these fails, that's a bug in the library, and the call throws `studio:
 ## What's only tested
 Random rolls and rehearsals are checked at every step, against geometry that the tests work out for themselves:
 - Cables never pass through scenery or each other, and never jump over a camera. They're never laid or dragged into a seam between two pieces.
+- A piece is never set on a cable, or where it would close a seam on one.
 - Cables that share a point or a run cross just where one changes sides, in whatever order the cameras are listed. Rounding doesn't put one across its neighbor in a bundle.
 - An outline is refused just if it has a dent that's deeper than 2 mm, or no area.
 - Every snag is warned of, and so is whatever is in an on-air shot.
@@ -110,6 +134,6 @@ Random rolls and rehearsals are checked at every step, against geometry that the
 - On a bare floor, a camera can go wherever a straight cable would reach, and keeps to its route and its speed.
 - A pinned camera gets all the slack on its side of the pin, even if things touch one side of its cable.
 
-Assistants are held to a slow model in every frame, including those that the library skips. That model, and the test that they get all the slack on their side of a pin, use the library's own geometry.
+Assistants and changes of scenery are held to a slow model in every frame, including those that the library skips. That model, and the test that assistants get all the slack on their side of a pin, use the library's own geometry.
 
 Which slack is dragged first, the time that a long show takes, and the C++ wrapper have example tests. That no plan makes the library panic or loop forever is tested too, and not proved. The cables are a geometric model with no friction or stiffness, and [NOTES.md](NOTES.md) has its rules.
