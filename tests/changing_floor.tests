@@ -1,7 +1,6 @@
 // Watches random shows whose scenery changes, and holds every frame to rules 2, 4, 9 and 10 of
 // NOTES.md. The geometry here shares nothing with the library's.
 
-import arrays
 import studio { CameraState, Concern, Plan, Point, Rehearsal, Scenery, Thing }
 import ./random_plans { Studio, with_scene_changes }
 import ./rules { distance_to_path }
@@ -18,13 +17,17 @@ fn distance_to(piece: Scenery, point: Point) -> F64 {
   distance_to_path(point, piece.outline + [piece.outline[0]])
 }
 
+// Is positive if the point is on the inner side of the edge from `a` to `b`.
+fn depth(a: Point, b: Point, point: Point) -> F64 {
+  F64((b.x - a.x) * (point.y - a.y) - (b.y - a.y) * (point.x - a.x))
+}
+
 // Cuts off what's outside each side in turn, and returns true if any of the segment is left.
 fn goes_inside(piece: Scenery, from: Point, to: Point) -> Bool {
   var enters = 0.0, leaves = 1.0
   for i, a in piece.outline {
     b = piece.outline[(i + 1) % piece.outline.size]
-    [start, end] =
-      arrays.map([from, to], p => F64((b.x - a.x) * (p.y - a.y) - (b.y - a.y) * (p.x - a.x)))
+    (start, end) = (depth(a, b, from), depth(a, b, to))
     if start <= 0.0 and end <= 0.0 { return false }
     if start <= 0.0 { enters = max(enters, start / (start - end)) }
     if end <= 0.0 { leaves = min(leaves, start / (start - end)) }
