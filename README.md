@@ -89,34 +89,49 @@ A piece that's struck before it's set is a bad plan. A number that isn't in `pla
 **A piece is never set on a camera or a cable.** If one is in its place after frame 0, the piece waits until that's clear, which may be never. That isn't among the warnings, so check `rehearsal.delays()` too. Each delay gives the `piece`, the `first_frame` and `last_frame` of its wait, and the `obstacle` that was in its way last.
 
 ## What's proved
-These hold for every plan, in every call that returns. Each says where its proof stops.
+These hold for every plan, in every call that returns. Each group ends with what its proofs leave out.
 
 **Cameras and cables**
-- Each cable that you're given runs from its outlet to its camera, and is no longer than the plan says.
-- Throughout a roll, a camera's round pedestal stays off other cameras, their cables and the scenery that's on the floor. Wherever it stands, it's inside the walls and clear of that scenery and the other pedestals. Turning a piece of scenery's outline into the corners that it stays off is only tested, and so is that it follows its route, keeps its speed and isn't stopped needlessly.
-- A move's arrival is only recorded with the camera at the last point of its route, and never changes afterward. That it's recorded as soon as the camera gets there is only tested.
+- Each cable runs from its outlet to its camera, and is no longer than the plan says.
+- Rolling or standing, a camera's round pedestal is inside the walls, and off the other cameras, their cables and the scenery that's on the floor.
+- A move's arrival is only recorded with the camera at the last point of its route, and never changes afterward.
+
+Only tested: that a camera follows its route, keeps its speed, isn't stopped needlessly, and has its arrival recorded as soon as it gets there. So is that a piece of scenery is given the shape of its outline, and that cables stay out of scenery.
 
 **Scenery**
-- A piece is never on the floor before it's set, or once it's struck. In between, it's there or else is listed as delayed up to the current frame, and one that's set in frame 0 is never missing. That it only waits while something is in its way, the rest of what a delay says, and the order of the pieces, are only tested.
-- In the frame that you've played to, no camera is said to be blocked by a piece, or snagged on one, before it's set or once it's struck.
+- A piece is never on the floor before it's set, or once it's struck.
+- In between, it's on the floor or else `delays()` lists it as still waiting. One that's set in frame 0 never waits.
 - Setting or striking a piece moves no camera or cable, and changes no crossing.
 
+Only tested: that a piece waits just while a camera or a cable is in its way, the obstacle that a delay names, delays that have ended, and the order in which pieces are listed.
+
 **Assistants**
-- An assistant moves only the cable that they're tending, only in a frame of a duty with it, and never lengthens what's on the floor.
-- They pull nothing in a frame in which their aim is met already. Where the aim starts from, and that they pull just until it's met or the cable is held fast, are only tested.
-- A camera's state names an assistant in just the frames of their duties with it. Which duties are refused is only tested.
+- An assistant moves only the cable that they're tending, only while on duty with it, and never lengthens what's on the floor.
+- They pull nothing in a frame in which they've already met their aim, which is the length of cable that they mean to leave on the floor.
+- A camera's state names an assistant in just the frames of their duties with it.
+
+Only tested: that an assistant takes in slack at the plan's speed until the cable is held fast, and which duties are refused.
 
 **Crossings**
-- Wherever two cables cross away from their bends, there's exactly one crossing that hasn't cleared. No two segments have more than one. They have none if they're apart, or if one starts at its outlet on the other. Whether a point or a run that cables share is a crossing, that a run has only one, and the point that's given as `at`, are only tested.
-- The same cable stays on top in a crossing, and one that has cleared never changes or comes back.
-- After frame 0, a crossing only forms or clears in a roll of the camera whose cable is on top, or in a pull by its assistant, and gives that frame. So nobody drags a cable out from under another, or swaps a crossing for one that's the other way up. Which cable starts on top, and that a crossing keeps its number as it slides, are only tested.
+- Wherever two cables cross away from their bends, exactly one crossing is listed that hasn't cleared.
+- Two segments never have more than one such crossing. They have none if they're apart, or if one starts at its outlet on the other.
+- The same cable stays on top in a crossing. Once that has cleared it never changes, so if the cables cross again, that's a new crossing.
+- After frame 0, a crossing only forms or clears as the upper cable is dragged, by its camera or its assistant, and it records that frame. So nobody drags a cable out from under another, or swaps a crossing for one that's the other way up.
+
+Only tested: whether cables that share a point or a run cross there, and that a run has only one crossing. So are which cable starts on top, the point that's given as `at`, and that a crossing keeps its number as it slides.
 
 **Warnings**
 - A move is warned of as late in just the frames from when it's due until its arrival.
-- In the frame that you've played to, including frame 0, the other warnings are just the stops, snags, trapped slack and on-air sightings that were found in it. Playing on never changes what's said of a frame. Telling what's in view, whether a bend is caught on something, and why a camera has stopped are only tested, as are the warnings of still frames that are skipped over.
 - Every frame of a `sees` warning is one in which that camera is on air.
-- In the frame that you've played to, slack is only said to be trapped during a duty, and the crossing that's named is one in which that cable is underneath. That it's the nearest, and how much is trapped, are only tested.
-- The crossing that's blamed for a pin is one in which that camera's cable was underneath when it stopped. That it's the nearest, and really to blame, is only tested.
+- Playing on never changes the warnings for an earlier frame.
+
+These are proved of each frame that the library plays, which includes frame 0 and any that you play to. It skips frames in which nothing can change, and for those they're only tested.
+- Apart from lateness, the warnings are just the stops, snags, trapped slack and on-air sightings that the library found in that frame.
+- No camera is said to be blocked by a piece of scenery, or snagged on one, before it's set or once it's struck.
+- Slack is only said to be trapped during a duty.
+- A `pinned` or `trapped_slack` warning names a crossing in which that camera's cable is the lower one.
+
+Only tested: the finding itself, and so that no warning of these kinds is missed or false. That covers whether and why a camera has stopped, whether a cable is snagged, what's in view, how much slack is trapped, and that the crossing that's named is the nearest and really to blame.
 
 ## What's checked as it runs
 If one of these fails, that's a bug in the library, and the call throws `studio::Stopped`.
