@@ -1,8 +1,5 @@
 # Notes
 
-## Open questions
-- **What should happen when a piece of scenery is due to be set where a camera or a cable is?** The ticket has it on the floor from that frame, but that would break rules 2 and 4. For now the piece waits until its place is clear, and the rehearsal lists that as a delay. A delay isn't one of the warnings, since a new kind of warning would stop a planner from building if its `switch` has to name them all. Should it be one?
-
 ## Rules that must always hold
 1. A camera never goes further than its cable reaches.
 2. A camera never runs over another camera's cable, or into a camera, scenery or a wall. Nor is scenery ever set on a camera.

@@ -181,6 +181,15 @@ test "a piece that would close a seam on a cable is set as the other side is str
   expect rehearsal.delays() == [delay(0, :cable(0), 10, 999)]
 }
 
+test "a piece waits if it would close a seam on a later stretch of a cable" {
+  south = Scenery { outline: box(3000, 2000, 5000, 4000) }
+  north = Scenery { outline: box(3000, 4000, 5000, 6000), set: 50 }
+  bent = camera_on([at(0, 0), at(1000, 4000), at(8000, 4000)], 20_000)
+  rehearsal = played(show(bent, [south, north]))
+  expect rehearsal.current_frame() == 50 and rehearsal.scenery() == [0] and rehearsal.said() == []
+  expect rehearsal.delays() == [delay(1, :cable(0), 50, 50)]
+}
+
 test "of two pieces that would make a seam, the one that fell due first is set" {
   (set, first) = each((10, 0), (11, 1))
   north = Scenery { outline: box(500, 5000, 1000, 6000), set }
