@@ -1,0 +1,48 @@
+// Routes with less room than it takes to round a camera's place to whole millimeters, on a floor
+// that's 14 m by 10 m.
+
+import studio { Camera, Concern, Length, Move, Plan, Point, Rehearsal, Scenery }
+import ../src/sketch { assistant, at, box, camera_on, duty, plan_for, roll }
+
+fn show(cameras: [Camera], scenery: [Scenery] = []) -> Plan {
+  Plan { ..plan_for(cameras), width: 14_000, scenery }
+}
+
+// A camera on a straight cable, with one move that's due by frame 600.
+fn mover(outlet: Point, length: Length, from: Point, to: Point, speed: Length = 1000) -> Camera {
+  camera_on([outlet, from], length, [Move { ..roll(0, 600, [to]), speed }])
+}
+
+fn played(plan: Plan) -> Rehearsal {
+  var rehearsal = Rehearsal.new(plan)
+  rehearsal.play_to_end()
+  rehearsal
+}
+
+// Returns the concern and the first and last frames of each of camera 0's warnings.
+fn Rehearsal.said(self) -> List<(Concern, Int, Int)> {
+  own = @warnings().filter(each => each.camera == 0)
+  own.map(each => (each.concern, each.first_frame, each.last_frame))
+}
+
+test "a camera rolls away from a cable that was drawn against it while it waited" {
+  cameras = [
+    mover(at(3000, 0), 20_000, at(3000, 6000), at(11_500, 7500)),
+    mover(at(0, 3000), 20_000, at(2000, 8500), at(8000, 9000)),
+  ]
+
+  flat = Scenery { outline: box(5000, 3000, 5200, 7000), struck: 300 }
+  rehearsal = played(Plan { ..show(cameras, [flat]), assistants: [assistant([duty(1, 100, 300)])] })
+  expect rehearsal.said() == [(:blocked(:scenery(0)), 41, 299)]
+  expect rehearsal.cameras()[0].arrivals == [475]
+}
+
+const slanted = Scenery {
+  outline: [at(3000, 5000), at(6400, 8000), at(6400, 7800), at(3000, 4800)],
+}
+
+test "a camera tracks along a slanted flat that it's just clear of" {
+  camera = mover(at(0, 9000), 20_000, at(3500, 5988), at(5200, 7488))
+  rehearsal = played(show([camera], [slanted][..each(0, 1)]))
+  expect rehearsal.said() == [] and rehearsal.cameras()[0].arrivals == [57]
+}
