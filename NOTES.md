@@ -11,6 +11,7 @@
 8. An assistant moves only the cable that they're tending, only while on duty, and never lengthens what's on the floor. They never pull once their aim is met.
 9. A piece of scenery never stops a camera or catches a cable before it's set, or once it's struck.
 10. Striking a piece doesn't itself move any cable.
+11. A camera only stops for something that's really on its route, or for a cable that really won't reach, unless it's hemmed in on both sides with less than 2 mm to spare.
 
 ## Other rules
 - A stopped camera waits where it is, and goes on as soon as it can. It doesn't steer around anything, and its later moves wait too.
