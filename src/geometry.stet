@@ -89,6 +89,30 @@ pub fn Segment.points_around(self, part: Int, whole: Int) -> List<Point> {
   points
 }
 
+// Returns every point within `millimeters` of the place that's `part / whole` of the way along,
+// with the nearest first.
+pub fn Segment.points_near(self, part: Int, whole: Int, millimeters: Length) -> List<Point> {
+  require 0 <= part <= whole and whole > 0
+
+  center = @point_at(part, whole)
+  var points = List<Point>()
+  for x in center.x - millimeters..=center.x + millimeters {
+    for y in center.y - millimeters..=center.y + millimeters {
+      point = Point { x: Coordinate.of(x) else continue, y: Coordinate.of(y) else continue }
+      if @miss(part, whole, point) <= (millimeters * whole).pow(2) { points.push(point) }
+    }
+  }
+
+  points.sorted_by(point => @miss(part, whole, point))
+}
+
+// Returns the square of `whole` times the distance from that place to a point.
+fn Segment.miss(self, part: Int, whole: Int, point: Point) -> Int {
+  across = (point.x - @from.x) * whole - (@to.x - @from.x) * part
+  up = (point.y - @from.y) * whole - (@to.y - @from.y) * part
+  across * across + up * up
+}
+
 // Returns a number that orders points by how far along the segment they are.
 pub fn Segment.progress(self, point: Point) -> Int {
   (@to.x - @from.x) * (point.x - @from.x) + (@to.y - @from.y) * (point.y - @from.y)

@@ -28,6 +28,16 @@ test "the points around a place on a segment are its roundings, with the nearest
   expect segment.points_around(1, 2) == [at(5, 20)]
 }
 
+test "the points near a place on a segment are all those within the distance, nearest first" {
+  expect line(at(10, 10), at(0, 30)).points_near(1, 3, 1)
+    == [at(7, 17), at(6, 17), at(7, 16), at(6, 16)]
+  expect line(at(0, 0), at(9, 0)).points_near(1, 3, 2).size == 13
+
+  edge = 1_000_000
+  expect line(at(0, 0), at(edge, edge)).points_near(1, 1, 1)
+    == [at(edge, edge), at(edge - 1, edge), at(edge, edge - 1)]
+}
+
 test "segments cross where they meet" {
   flat = line(at(0, 0), at(10, 0))
   expect flat.crossing_with(line(at(2, -1), at(6, 3))) == at(3, 0)

@@ -7,6 +7,9 @@ import ./plan { Frame, FrameRate, Move }
 import ./stage { Stage, Stop }
 import ./tangle { Crossing, only_laid_on_top }
 
+// A camera may stand this many millimeters from its place on the route, to get past something.
+const leeway = 2
+
 pub type Operator {
   pub readonly camera: Size,
   pub readonly moves: List<Move>,
@@ -231,13 +234,45 @@ fn Operator.roll(
     invariant @leg_done > old @leg_done or identical(stage, old stage)
 
     stride = min(stride, goal - @leg_done)
-    to = leg.point_at(@leg_done + stride, @millimeters_for(leg))
-    match stage.roll(@camera, leg, to, frame) {
-      none => (@leg_done, @last_rolled, stride) = (@leg_done + stride, frame, stride * 2)
+    (part, whole) = (@leg_done + stride, @millimeters_for(leg))
+    outcome = if stride == 1 and part < whole {
+      edge_along(edit stage, @camera, leg, part, whole, frame)
+    } else {
+      stage.roll(@camera, leg, leg.point_at(part, whole), frame)?.stop
+    }
+
+    match outcome {
+      none => (@leg_done, @last_rolled, stride) = (part, frame, stride * 2)
       some(stop) if stride == 1 => return stop
       some(_) => stride /= 2
     }
   }
 
   none
+}
+
+// Rolls a camera to the place that's `part / whole` of the way along its leg. If only rounding that
+// to whole millimeters holds it back, it takes the nearest other point that it can get to. It
+// doesn't steer around what's really on its route.
+fn edge_along(
+  edit stage: Stage,
+  camera: Size,
+  leg: Segment,
+  part: Size,
+  whole: Size,
+  frame: Frame,
+) -> Stop? {
+  require camera < stage.rigs.size and part < whole
+
+  nearest = leg.point_at(part, whole)
+  first = try stage.roll(camera, leg, nearest, frame)
+  if first.is_firm { return first.stop }
+
+  for to in leg.points_near(part, whole, leeway) {
+    if to == nearest { continue }
+    refusal = try stage.roll(camera, leg, to, frame)
+    if refusal.is_firm { return refusal.stop }
+  }
+
+  first.stop
 }

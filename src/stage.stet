@@ -241,19 +241,23 @@ pub type Stop =
   | out_of_cable
   | pinned(Size)  // The cable would reach, but for the crossing with this number.
 
+// Why a roll to one point was refused. It's firm if the same thing would hold the camera back on
+// the rest of its leg. Otherwise the point may just have been rounded the wrong way.
+pub data Refusal { stop: Stop, is_firm: Bool }
+
 // Rolls a camera straight to `to`, which is further along `leg`, and brings its cable with it. If
 // it can't get all the way, nothing changes, and the result says why.
-pub fn Stage.roll(edit self, camera: Size, leg: Segment, to: Point, frame: Frame) -> Stop? {
+pub fn Stage.roll(edit self, camera: Size, leg: Segment, to: Point, frame: Frame) -> Refusal? {
   require camera < @rigs.size
   claim @follows(old self) and @tangle.moved_only(camera, old @tangle)
   claim only_laid_on_top(old @tangle.crossings, @tangle.crossings, camera, frame)
   claim if result is none { @position(camera) == to } else { identical(self, old self) }
 
   // **Pins.** The crossing that's blamed is one in which this cable lies under another right now.
-  claim if result is some(:pinned(number)) { @tangle.is_underneath_at(camera, number) }
+  claim if result?.stop is some(:pinned(number)) { @tangle.is_underneath_at(camera, number) }
 
   // **Set and struck.** Only scenery that's on the floor stops it.
-  claim if result is some(:blocked(:scenery(piece))) { @floor.has_piece(piece) }
+  claim if result?.stop is some(:blocked(:scenery(piece))) { @floor.has_piece(piece) }
 
   // **Right of way.** It never rolls onto another camera's cable, or into a camera, scenery or a
   // wall.
@@ -273,7 +277,10 @@ pub fn Stage.roll(edit self, camera: Size, leg: Segment, to: Point, frame: Frame
     radius <= to.x <= @floor.width - radius and radius <= to.y <= @floor.depth - radius
   }
 
-  if @obstacle_on_way(camera, to) is some(thing) { return :blocked(thing) }
+  if @obstacle_on_way(camera, to) is some(thing) {
+    on_route = @obstacle_on_route(camera, leg, to)
+    return Refusal { stop: :blocked(on_route else thing), is_firm: on_route is not none }
+  }
 
   prove every other, path in @tangle.paths {
     if other != camera { Segment { from: sweep.from, to }.misses(path) }
@@ -286,8 +293,9 @@ pub fn Stage.roll(edit self, camera: Size, leg: Segment, to: Point, frame: Frame
   var draft = @tangle.draft(@standing)
   pull.pay_out(edit draft, leg, to)
   if not pull.drag(edit draft, rig.cable_length) {
-    pin = pin_to_blame(pull, draft, rig.cable_length) else return :out_of_cable
-    return :pinned(@standing[pin])
+    pin = pin_to_blame(pull, draft, rig.cable_length)
+    stop = if pin is some(number) { Stop.pinned(@standing[number]) } else { Stop.out_of_cable }
+    return Refusal { stop, is_firm: true }
   }
 
   @check_clear_of_pedestals(camera, draft.paths[camera])
@@ -382,6 +390,35 @@ fn Stage.obstacle_on_way(self, camera: Size, to: Point) -> Thing? {
 
   for other, path in @tangle.paths {
     if other != camera and sweep.hits_path(path) { return :cable(other) }
+  }
+
+  none
+}
+
+// Returns something that's in the way of a roll to `to`, and is really on the rest of the leg. It
+// has to be on the leg as that's drawn, and also between the camera and the leg's end, which leaves
+// out what was put against a camera that stands a little off the leg and is rolling away from it.
+fn Stage.obstacle_on_route(self, camera: Size, leg: Segment, to: Point) -> Thing? {
+  (from, radius) = (@position(camera), @rigs[camera].radius)
+  if not @floor.holds(to, radius) and not @floor.holds(leg.to, radius) { return :wall }
+
+  sweeps = [
+    Sweep { from, to, radius },
+    Sweep { from: leg.from, to: leg.to, radius },
+    Sweep { from, to: leg.to, radius },
+  ]
+
+  for solid in @floor.solids {
+    if solid.thing != :camera(camera) and sweeps.all(sweep => sweep.hits(solid.shape.corners)) {
+      return solid.thing
+    }
+  }
+
+  for other, path in @tangle.paths {
+    if other == camera { continue }
+    for i in 1..path.size {
+      if sweeps.all(sweep => sweep.hits(path[i - 1..=i])) { return :cable(other) }
+    }
   }
 
   none

@@ -92,7 +92,7 @@ test "a cable has to reach its camera" {
 }
 
 fn Stage.roll_to(edit self, camera: Size, to: Point) -> Stop? {
-  @roll(camera, Segment { from: @position(camera), to }, to, 1)
+  @roll(camera, Segment { from: @position(camera), to }, to, 1)?.stop
 }
 
 test "a camera rolls to the end of its cable, and not a millimeter further" {

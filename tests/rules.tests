@@ -226,7 +226,7 @@ fn shove(seed: Int, studio: Studio, rolls: Int, is_tended: Bool = false) -> (Sta
     strides = if rng.chance(0.8) { 1 } else { 2 + rng.below(20) }
     for stride in 1..=strides {
       (before, next) = (stage, leg.point_at(stride, strides))
-      if stage.roll(camera, leg, next, frame) is some(stop) {
+      if stage.roll(camera, leg, next, frame)?.stop is some(stop) {
         expect stage.tangle == before.tangle
         expect_stop_is_explained(plan, stage, camera, next, stop)
         stops.push(stop)
@@ -374,7 +374,7 @@ test "on a bare floor, a camera can go wherever a straight cable would reach" (s
   var stage = Stage.new(plan_for([camera_on([at(0, 0), at(3000, 4000)], 8000)]))
   for frame in 1..=50 {
     to = somewhere(edit rng, :loose)
-    stop = stage.roll(0, Segment { from: stage.position(0), to }, to, frame)
+    stop = stage.roll(0, Segment { from: stage.position(0), to }, to, frame)?.stop
     expect stop == if to.x * to.x + to.y * to.y <= 8000 * 8000 { none } else { some(:out_of_cable) }
   }
 }
