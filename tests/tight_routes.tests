@@ -46,3 +46,26 @@ test "a camera tracks along a slanted flat that it's just clear of" {
   rehearsal = played(show([camera], [slanted][..each(0, 1)]))
   expect rehearsal.said() == [] and rehearsal.cameras()[0].arrivals == [57]
 }
+
+fn to_full_stretch(length: Length, speed: Length) -> Rehearsal {
+  played(show([mover(at(0, 5000), length, at(7300, 7900), at(7900, 5000), speed)]))
+}
+
+test "a camera gets to a mark that its cable just reaches, at any speed" {
+  (speed, arrival) = each((250, 297), (500, 149), (1000, 75), (2000, 38))
+  rehearsal = to_full_stretch(7900, speed)
+  expect rehearsal.said() == [] and rehearsal.cameras()[0].arrivals == [arrival]
+}
+
+test "a camera never gets to a mark that's a millimeter beyond its cable" {
+  rehearsal = to_full_stretch(7899, each(250, 500, 1000, 2000))
+  expect rehearsal.said() is [(:out_of_cable, _, 600), (:late(0), 600, 600)]
+  expect rehearsal.cameras()[0].arrivals == []
+}
+
+test "a slow camera at full stretch rolls back in" {
+  move = Move { start: 0, due: 3000, speed: 50, route: [at(6600, 7400)] }
+  camera = camera_on([at(0, 5000), at(7700, 5000)], 7700, [move])
+  rehearsal = played(Plan { ..show([camera]), frames_per_second: 50 })
+  expect rehearsal.said() == [] and rehearsal.cameras()[0].arrivals == [2641]
+}
