@@ -1,15 +1,14 @@
-// Draws routes at every angle and speed, and puts things as near to them as whole millimeters
-// allow. That holds them to rule 11 of NOTES.md: a camera only stops for what's really on its
-// route.
+// Draws routes at every angle and speed, with things as near to them and cables as short as whole
+// millimeters allow, and holds the cameras to rule 11 of NOTES.md.
 
 import random
 import studio { Camera, Length, Move, Plan, Point, Rehearsal, Scenery, Thing }
-import ../src/geometry { turn }
+import ../src/geometry { Segment, turn }
 import ../src/shape { octagon }
 import ../src/sketch { at, box, camera_on, on_circle, plan_for }
-import ./rules { distance_to_path }
+import ./rules { distance_to_path, length }
 
-fn distance(a: Point, b: Point) -> F64 { F64(b.x - a.x).hypot(F64(b.y - a.y)) }
+fn distance(a: Point, b: Point) -> F64 { length([a, b]) }
 
 // Camera 0 rolls straight from `from` to `to`.
 data Run { from: Point, to: Point, radius: Length, speed: Length }
@@ -160,4 +159,85 @@ test "a camera that has waited rolls away from whatever was put against it" (see
   rehearsal = run.watch(plan)
   expect rehearsal.blockers() == [:scenery(0)] and rehearsal.scenery() == [1]
   expect rehearsal.cameras()[0].arrivals.size == 1
+}
+
+// Returns a point that's nearly square to the route from one of its ends. A cable from there is
+// near full stretch for longest. Some are a whole number of millimeters away, and so leave none to
+// spare.
+fn Run.anchor(self, edit rng: random.Rng) -> Point {
+  (end, range) = (if rng.chance(0.5) { @from } else { @to }, rng.between(1500, 3000))
+  bearing = F64(@to.y - @from.y).atan2(F64(@to.x - @from.x)).to_degrees()
+  square = bearing + 90.0 * F64(random_side(edit rng)) + 40.0 * (rng.float() - 0.5) * rng.float()
+  on_circle(end, range, if rng.chance(0.3) { (square / 90.0).round() * 90.0 } else { square })
+}
+
+fn round_up(millimeters: F64) -> Length {
+  millimeters.ceil().to_int(1, 20_000) else panic("it's on the floor")
+}
+
+// Gives camera 0 a cable that lies along `path`, and then straight to the camera.
+fn Run.plan_with_cable(self, path: [Point], reach: Length) -> Plan {
+  var plan = @plan()
+  plan.cameras[0].cable = camera_on(path + [@from], reach).cable
+  plan
+}
+
+fn Run.expect_to_arrive(self, plan: Plan) {
+  rehearsal = @watch(plan)
+  expect rehearsal.warnings().all(warning => warning.concern is :snagged(_))
+  expect rehearsal.cameras()[0].arrivals == @watch(@plan()).cameras()[0].arrivals
+}
+
+test "a camera arrives just if its cable reaches both ends of its route" (seed: Int) {
+  var rng = random.new(seed)
+  run = Run.random(edit rng)
+  outlet = run.anchor(edit rng)
+  needed = round_up(max(distance(outlet, run.from), distance(outlet, run.to)))
+  run.expect_to_arrive(run.plan_with_cable([outlet], needed))
+
+  if distance(outlet, run.from) > F64(needed - 1) { return }
+  short = run.watch(run.plan_with_cable([outlet], needed - 1))
+  expect short.warnings().map(warning => warning.concern) == [:out_of_cable, :late(0)]
+  expect short.cameras()[0].arrivals == []
+}
+
+test "a camera arrives on a cable that just reaches, as that wraps or unwraps a corner" (
+  seed: Int,
+) {
+  var rng = random.new(seed)
+  (run, side) = (Run.random(edit rng), random_side(edit rng))
+  outlet = run.anchor(edit rng)
+
+  // A thin spike points at the line from the outlet to the middle of the route.
+  line = Run { ..run, from: outlet, to: run.beside(1, rng.float(), -run.reach(run.radius)) }
+  tip = line.beside(side, 0.2 + 0.4 * rng.float(), -line.reach(run.radius))
+  spike = [tip, line.beside(side, 0.3, 1200.0), line.beside(side, 0.31, 1200.0)]
+  paths = [run.from, run.to].map(end => {
+    [outlet] + [tip].filter(corner => side * turn(outlet, end, corner) < 0) + [end]
+  })
+
+  // Each stretch of a cable is measured to the next micrometer.
+  needed = round_up(max(length(paths[0]), length(paths[1])) + 0.002)
+  var plan = run.plan_with_cable(paths[0][..paths[0].size - 1], needed)
+  plan.scenery.push(Scenery { outline: spike })
+  if spike.any(corner => distance_to_path(corner, [run.from, run.to]) < 550.0) { return }
+  run.expect_to_arrive(plan)
+}
+
+test "a pinned camera at full stretch rolls back in" (seed: Int) {
+  var rng = random.new(seed)
+  run = Run.random(edit rng)
+  outlet = run.anchor(edit rng)
+
+  // Another cable lies across it, near the outlet.
+  cable = Run { ..run, from: outlet, to: run.from, radius: 1 }
+  (left, right) = (cable.beside(1, 0.1, 100.0), cable.beside(-1, 0.1, 100.0))
+  var plan = run.plan_with_cable([outlet], round_up(distance(outlet, run.from)))
+  plan.cameras.push(Camera { ..camera_on([left, right], 300), radius: 1 })
+
+  // The pin holds the cable for 50 mm, and may keep back a millimeter of its slack.
+  pin = Rehearsal.new(plan).crossings()[0].at
+  held = Segment { from: pin, to: run.from }.point_at(50, round_up(distance(pin, run.from)))
+  if length([outlet, held, run.to]) > F64(plan.cameras[0].cable.length) - 1.5 { return }
+  run.expect_to_arrive(plan)
 }

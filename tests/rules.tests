@@ -15,7 +15,7 @@ import ./snags { caught_on }
 
 fn offset(from: Point, to: Point) -> (F64, F64) { (F64(to.x - from.x), F64(to.y - from.y)) }
 
-fn length(path: [Point]) -> F64 {
+pub fn length(path: [Point]) -> F64 {
   var total = 0.0
   for i in 1..path.size {
     (x, y) = offset(path[i - 1], path[i])
