@@ -14,7 +14,8 @@
 11. A camera only stops for something that's really on its route, or for a cable that really won't reach, unless it's hemmed in on both sides with less than 2 mm to spare.
 
 ## Other rules
-- A stopped camera waits where it is, and goes on as soon as it can. It doesn't steer around anything, and its later moves wait too.
+- A stopped camera waits where it is, and goes on as soon as it can. It doesn't steer around what's on its route, and its later moves wait too.
+- A camera stands at the whole millimeter that's nearest to its place on the route. It only takes another, within 2 mm, where it would otherwise stop for something that isn't on the rest of that straight leg, or for a cable that may yet reach the leg's end. It goes through each point of its route exactly.
 - Cameras roll at a steady speed, with no time to speed up, however many points a route has. A move takes at least one frame.
 - Within a frame, cameras take turns in the plan's order, so the earlier of two gets a place that both want.
 - A pedestal counts as the octagon around its circle, whose corners stick out by 8% of the radius. Things may touch, but not overlap. A cable has no thickness.

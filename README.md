@@ -56,6 +56,9 @@ Cables that are drawn along one line are taken to lie side by side, so if you me
 
 A plan that can't be laid out throws `studio::BadPlan`, which names the part. A number that's out of range, such as a length over a kilometer, throws `studio::Stopped`. A rehearsal only goes forward, so to go back, start another. Four rolling cameras take 10 to 20 µs a frame, or 3 to 5 seconds for a three-hour show. Each bend in a cable adds to that, so long cables that are paid out along finely drawn curves, with 500 bends each, take about 30 times as long.
 
+### Tight routes
+A camera whose route overlaps nothing, and whose cable reaches, arrives at any speed. Positions are whole millimeters, so it may stand up to 2 mm off the drawn route to get by. **It may still stop where it's hemmed in on both sides with less than 2 mm to spare,** and the end of its cable's reach counts as a side. A pinned cable may keep back a millimeter of its slack.
+
 ### Assistants
 A camera leaves its cable wherever it has been, unless an assistant takes in the slack. Each assistant has a speed, which is how fast the camera's coil grows, and any number of duties:
 
@@ -146,6 +149,7 @@ Random rolls and rehearsals are checked at every step, against geometry that the
 - An outline is refused just if it has a dent that's deeper than 2 mm, or no area.
 - Every snag is warned of, and so is whatever is in an on-air shot.
 - A camera that can't move says why, and what it names is really in its way.
+- A camera gets past whatever only touches its route, in the time that it would take on a bare floor, and stops for what's a millimeter into it. It arrives on the shortest cable that reaches, whether that's straight or bent around a corner.
 - On a bare floor, a camera can go wherever a straight cable would reach, and keeps to its route and its speed.
 - A pinned camera gets all the slack on its side of the pin, even if things touch one side of its cable.
 

@@ -295,7 +295,7 @@ pub fn Stage.roll(edit self, camera: Size, leg: Segment, to: Point, frame: Frame
   if not pull.drag(edit draft, rig.cable_length) {
     pin = pin_to_blame(pull, draft, rig.cable_length)
     stop = if pin is some(number) { Stop.pinned(@standing[number]) } else { Stop.out_of_cable }
-    return Refusal { stop, is_firm: true }
+    return Refusal { stop, is_firm: pull.is_no_nearer(draft, leg.to) }
   }
 
   @check_clear_of_pedestals(camera, draft.paths[camera])
