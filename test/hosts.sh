@@ -20,3 +20,6 @@ diff hosts/cpp/planner.txt dist/planner.txt
 
 build long_show_test
 dist/long_show_test
+
+build fine_cuts_test
+dist/fine_cuts_test
