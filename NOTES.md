@@ -12,6 +12,8 @@
 9. A piece of scenery never stops a camera or catches a cable before it's set, or once it's struck.
 10. Striking a piece doesn't itself move any cable.
 11. A camera only stops for something that's really on its route, or for a cable that really won't reach, unless it's hemmed in on both sides with less than 2 mm to spare.
+12. Cutting a shot into shorter ones changes no warning.
+13. Twice as long a show takes about twice the time, however finely it's cut, whether it's played to the end or a frame at a time.
 
 ## Other rules
 - A stopped camera waits where it is, and goes on as soon as it can. It doesn't steer around what's on its route, and its later moves wait too.

@@ -204,6 +204,16 @@ test "the first frame and a shot long after the last move are both checked" {
     == [(:sees(:cable(1)), 900, 909)]
 }
 
+test "sightings that begin together are in the plan's order, whichever shot began first" {
+  plan = crossing_the_view([shot(1, 36, 99, at(0, 5000)), shot(0, 0, 99, east)])
+  expect played(plan).warnings().map(each => (each.camera, each.first_frame)) == [(1, 36), (0, 36)]
+}
+
+test "a rehearsal waits for the end of its last shot, even an empty one" {
+  expect played(crossing_the_view([shot(0, 900, 900, east), shot(0, 0, 300, east)])).current_frame()
+    == 900
+}
+
 test "a shot needs a camera, and can't run backward" {
   expect Rehearsal.new(crossing_the_view([shot(2, 0, 9, east)])) fails :shot_without_camera(0)
   expect Rehearsal.new(crossing_the_view([shot(0, 9, 8, east)])) fails :shot_backward(0)

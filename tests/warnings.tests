@@ -174,6 +174,24 @@ test "the warnings at the end tell what happened in every frame" (seed: Int, kin
   expect watched.cameras() == finished.cameras() and watched.crossings() == finished.crossings()
 }
 
+test "cutting shots into shorter ones changes no warning" (seed: Int, kind: Studio) {
+  set_time_limit(120s)
+  plan = random_show(seed, kind, is_tended: false)
+  var rng = random.new(seed), shots = List<Shot>()
+  for shot in plan.shots {
+    var cuts = List.filled_by(rng.below(20), _ => rng.between(shot.from, shot.until))
+    cuts = [shot.from] + cuts.sorted() + [shot.until]
+    for i in reverse 1..cuts.size {
+      shots.push(Shot { ..shot, from: cuts[i - 1], until: cuts[i] })
+    }
+  }
+
+  var whole = Rehearsal.new(plan), cut = Rehearsal.new(Plan { ..plan, shots })
+  whole.play_to_end()
+  cut.play_to_end()
+  expect cut.warnings() == whole.warnings() and cut.current_frame() == whole.current_frame()
+}
+
 test "the crossings at the end tell which were there in every frame" (seed: Int, kind: Studio) {
   set_time_limit(120s)
   plan = random_show(seed, kind, each(false, true))

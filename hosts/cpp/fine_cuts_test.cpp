@@ -1,4 +1,5 @@
 // Plays shows that are cut into a shot or a move for every frame, and prints how long they took.
+#include <algorithm>
 #include <cmath>
 #include <cstdio>
 #include <ctime>
@@ -40,6 +41,55 @@ static void three_hours_of_shots_take_seconds() {
   EXPECT(seen.concern.sees.camera == 1);
 }
 
+// Each shot has its own warning, and frames that can be skipped.
+static Plan shots_with_breaks(int64_t frames) {
+  Plan plan = two_at_rest();
+  for (int64_t n = 0; n + 4 <= frames; n += 4) plan.shots.push_back(eastward(n + 2, n + 4));
+  return plan;
+}
+
+// The pan is listed from its end, and another shot is on air throughout.
+static Plan a_pan_in_a_split_screen(int64_t frames) {
+  Plan plan = two_at_rest();
+  plan.shots.push_back({1, 0, frames, {0, 5000}, 40, 9000});
+  for (int64_t n = frames - 1; n >= 0; n--) plan.shots.push_back({0, n, n + 1, {9000, n % 50 * 200}, 40, 9000});
+  return plan;
+}
+
+// Returns the least of three times, which leaves out most of the noise.
+static double seconds_to_rehearse(const Plan &plan, bool is_stepped) {
+  double least = INFINITY;
+  for (int run = 0; run < 3; run++) {
+    std::clock_t started = std::clock();
+    Rehearsal rehearsal(plan);
+    while (is_stepped && !rehearsal.is_over()) rehearsal.play_to(rehearsal.current_frame() + 1);
+    rehearsal.play_to_end();
+    rehearsal.warnings();
+    least = std::min(least, seconds_since(started));
+  }
+  return least;
+}
+
+// A show that's 8 times as long should take about 8 times the time. It's nearer 64 if each frame
+// looks through the whole plan, or through all that has happened.
+static bool keeps_pace(const char *title, Plan (*show)(int64_t frames)) {
+  bool has_kept_pace = true;
+  for (bool is_stepped : {false, true}) {
+    double brief = seconds_to_rehearse(show(10000), is_stepped), longer = seconds_to_rehearse(show(80000), is_stepped);
+    std::printf("%s, %s: %.0f times the time\n", title, is_stepped ? "stepped" : "to the end", longer / brief);
+    has_kept_pace &= longer < 24 * brief;
+  }
+  return has_kept_pace;
+}
+
+static void time_grows_with_the_length_of_a_show_however_it_is_cut() {
+  bool all_keep_pace = keeps_pace("a shot in every frame", a_shot_in_every_frame);
+  all_keep_pace &= keeps_pace("shots with breaks", shots_with_breaks);
+  all_keep_pace &= keeps_pace("a pan in a split screen", a_pan_in_a_split_screen);
+  EXPECT(all_keep_pace);
+}
+
 int main() {
+  time_grows_with_the_length_of_a_show_however_it_is_cut();
   three_hours_of_shots_take_seconds();
 }
