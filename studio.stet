@@ -4,6 +4,7 @@
 pub module
 
 import ./src/concerns { concerns, is_concern }
+import ./src/director { Director }
 import ./src/floor
 import ./src/geometry { laid_micrometers }
 import ./src/journal { Journal, has_same_past, in_order, is_warned, sees_only_on_air }
@@ -50,6 +51,7 @@ pub type Rehearsal {
   frame: Frame = 0,
   stage: Stage,
   stagehands: Stagehands,
+  director: Director,
   operators: List<Operator>,  // Each camera has an operator, a roster and a tender.
   rosters: List<Roster>,
   tenders: List<Tender>,
@@ -85,7 +87,7 @@ pub type Rehearsal {
       }
   }
   claim sees_only_on_air(@journal.warnings, @plan.shots)
-  claim @journal.ends_by(@frame)
+  claim @director.keeps_track(@plan.shots, @frame) and @journal.is_at(@frame)
   // **Holdups and sightings.** What's said of this frame is just what's so in it.
   claim every camera, operator in @operators {
     every concern: Concern {
@@ -191,9 +193,20 @@ export fn Rehearsal.new(take plan: Plan) -> Rehearsal fails BadPlan {
   })
 
   tenders = List.filled_by(plan.cameras.size, index => Tender.new(index))
-  var journal = Journal.new()
-  journal.note_all(concerns(stage, operators, rosters, plan.shots, 0), 0)
-  Rehearsal { cues: plan.cues(), plan, stage, stagehands, operators, rosters, tenders, journal }
+  var director = Director.new(plan.shots), journal = Journal.new()
+  director.cut_to(plan.shots, 0)
+  journal.note_all(concerns(stage, operators, rosters, director, plan.shots, 0), 0)
+  Rehearsal {
+    cues: plan.cues(),
+    plan,
+    stage,
+    stagehands,
+    director,
+    operators,
+    rosters,
+    tenders,
+    journal,
+  }
 }
 
 // Says what's wrong with a plan, in English.
@@ -216,7 +229,7 @@ export fn Rehearsal.play_to_end(edit self) {
 export fn Rehearsal.is_over(self) -> Bool {
   @is_still()
     and not @operators.any(operator => operator.awaits_cue(@frame))
-    and not @plan.shots.any(shot => shot.until > @frame)
+    and @director.has_ended(@frame)
     and @rosters.all(each => each.has_ended(@frame))
     and @stagehands.have_ended(@frame)
 }
@@ -291,7 +304,8 @@ fn Rehearsal.step(edit self) {
     @tenders[camera].work(edit @stage, @frame, @plan.frames_per_second)
   }
 
-  @journal.note_all(concerns(@stage, @operators, @rosters, @plan.shots, @frame), @frame)
+  @director.cut_to(@plan.shots, @frame)
+  @journal.note_all(concerns(@stage, @operators, @rosters, @director, @plan.shots, @frame), @frame)
 }
 
 // Returns the frame that the rehearsal has reached.

@@ -1,5 +1,6 @@
 // What's wrong in one frame, apart from lateness.
 
+import ./director { Director }
 import ./floor { Thing }
 import ./journal { Concern, Note, is_on_air }
 import ./operator { Operator }
@@ -58,9 +59,11 @@ pub fn concerns(
   stage: Stage,
   operators: [Operator],
   rosters: [Roster],
+  director: Director,
   shots: [Shot],
   frame: Frame,
 ) -> List<Note> {
+  proved require director.is_at(shots, frame)
   proved require operators.size == stage.rigs.size and rosters.size == stage.rigs.size
   proved require every index, operator in operators { operator.camera == index }
   claim every note in result {
@@ -76,7 +79,7 @@ pub fn concerns(
   }
 
   operators.flat_map(operator => holdups(stage, operator))
-    + sightings(stage, shots, frame)
+    + sightings(stage, director.on_air.map(number => shots[number]))
     + trapped_slack(stage, rosters, frame)
 }
 
@@ -93,16 +96,16 @@ fn holdups(stage: Stage, operator: Operator) -> List<Note> {
   [Note { camera, concern: concern_for(stop) }] + snags
 }
 
-fn sightings(stage: Stage, shots: [Shot], frame: Frame) -> List<Note> {
+fn sightings(stage: Stage, on_air: [Shot]) -> List<Note> {
   claim every note: Note {
     result.has(note)
-      == (note.concern is :sees(thing) and sees(stage, shots, note.camera, thing, frame))
+      == (note.concern is :sees(thing) and any shot in on_air {
+        shot.camera == note.camera and equipment_in_view(stage, shot).has(thing)
+      })
   }
 
-  shots
-    .filter(shot => shot.is_on_air(frame))
-    .flat_map(shot => equipment_in_view(stage, shot)
-      .map(thing => Note { camera: shot.camera, concern: :sees(thing) }))
+  on_air.flat_map(shot => equipment_in_view(stage, shot)
+    .map(thing => Note { camera: shot.camera, concern: :sees(thing) }))
 }
 
 fn trapped_slack(stage: Stage, rosters: [Roster], frame: Frame) -> List<Note> {

@@ -21,6 +21,7 @@ pub data Warning { camera: Size, concern: Concern, first_frame: Frame, last_fram
 pub type Journal {
   pub readonly warnings: List<Warning> = [],
   latest: Map<(Size, Concern), Size> = Map(),  // Where each concern's newest warning is.
+  current: List<Size> = [],                    // Where the latest frame's warnings are.
 }
   claim every warning in @warnings {
     warning.first_frame <= warning.last_frame and warning.concern is not :late(_)
@@ -53,6 +54,13 @@ pub spec fn Journal.ends_by(self, frame: Int) -> Bool {
   every warning in @warnings { warning.last_frame <= frame }
 }
 
+// This is the latest frame, and just its warnings are the current ones.
+pub spec fn Journal.is_at(self, frame: Int) -> Bool {
+  @ends_by(frame) and every index: Size {
+    @current.has(index) == (index < @warnings.size and @warnings[index].last_frame == frame)
+  }
+}
+
 // Every warning of equipment in view lies wholly within its camera's shots.
 pub spec fn sees_only_on_air(warnings: [Warning], shots: [Shot]) -> Bool {
   every warning in warnings {
@@ -72,10 +80,10 @@ pub spec fn is_on_air(shots: [Shot], camera: Int, frame: Int) -> Bool {
 
 pub fn Journal.new() -> Journal { Journal {} }
 
-// Records the concerns of a frame, which can't be before any that has been noted.
+// Records the concerns of a frame, which has to be after all that have been noted.
 pub fn Journal.note_all(edit self, notes: [Note], frame: Frame) {
-  proved require @ends_by(frame) and every note in notes { note.concern is not :late(_) }
-  claim @ends_by(frame) and has_same_past(old @warnings, @warnings, frame - 1)
+  proved require @ends_by(frame - 1) and every note in notes { note.concern is not :late(_) }
+  claim @is_at(frame) and has_same_past(old @warnings, @warnings, frame - 1)
   claim every note: Note {
     is_warned(@warnings, note.camera, note.concern, frame)
       == (is_warned(old @warnings, note.camera, note.concern, frame) or notes.has(note))
@@ -89,14 +97,15 @@ pub fn Journal.note_all(edit self, notes: [Note], frame: Frame) {
     if sees_only_on_air(old @warnings, shots) and are_on_air { sees_only_on_air(@warnings, shots) }
   }
 
+  @current.clear()
   for note in notes { @note(note.camera, note.concern, frame) }
 }
 
 // Records one concern. Lateness isn't kept here, but worked out from the arrivals.
 fn Journal.note(edit self, camera: Size, concern: Concern, frame: Frame) {
   require concern is not :late(_)
-  proved require @ends_by(frame)
-  claim @ends_by(frame) and has_same_past(old @warnings, @warnings, frame - 1)
+  proved require @is_at(frame)
+  claim @is_at(frame) and has_same_past(old @warnings, @warnings, frame - 1)
   claim every who: Size {
     every what: Concern {
       is_warned(@warnings, who, what, frame)
@@ -113,7 +122,9 @@ fn Journal.note(edit self, camera: Size, concern: Concern, frame: Frame) {
 
   if @latest.get((camera, concern)) is some(index) and @warnings[index].last_frame >= frame - 1 {
     @warnings[index].last_frame = max(@warnings[index].last_frame, frame)
+    @current.push(index)
   } else {
+    @current.push(@warnings.size)
     @latest[(camera, concern)] = @warnings.size
     @warnings.push(Warning { camera, concern, first_frame: frame, last_frame: frame })
   }
@@ -122,8 +133,8 @@ fn Journal.note(edit self, camera: Size, concern: Concern, frame: Frame) {
 // Records that all the concerns of `frame` went on until `last_frame`.
 pub fn Journal.prolong(edit self, frame: Frame, last_frame: Frame) {
   require frame <= last_frame
-  proved require @ends_by(frame)
-  claim @ends_by(last_frame) and has_same_past(old @warnings, @warnings, frame)
+  proved require @is_at(frame)
+  claim @is_at(last_frame) and has_same_past(old @warnings, @warnings, frame)
   claim every who: Size {
     every what: Concern {
       is_warned(@warnings, who, what, last_frame) == is_warned(old @warnings, who, what, frame)
@@ -135,9 +146,7 @@ pub fn Journal.prolong(edit self, frame: Frame, last_frame: Frame) {
     if sees_only_on_air(old @warnings, shots) and has_no_cut { sees_only_on_air(@warnings, shots) }
   }
 
-  for edit warning in @warnings {
-    if warning.last_frame == frame { warning.last_frame = last_frame }
-  }
+  for index in @current { @warnings[index].last_frame = last_frame }
 }
 
 // Returns the warnings of both lists, oldest first.

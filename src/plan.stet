@@ -90,8 +90,6 @@ pub data Shot {
   floor_from: Length?,  // How far ahead the floor comes into the picture, if it does at all.
 }
 
-pub fn Shot.is_on_air(self, frame: Frame) -> Bool { @from <= frame < @until }
-
 // Someone who takes in the slack of a camera's cable.
 pub data Assistant {
   speed: Length,       // How fast the camera's coil grows, in millimeters a second.
