@@ -41,6 +41,34 @@ static void three_hours_of_shots_take_seconds() {
   EXPECT(seen.concern.sees.camera == 1);
 }
 
+// The camera speeds up and slows down between x = 2000 and x = 8000.
+static Point swing(int64_t n) { return {5000 - std::lround(3000 * std::cos((n + 1) / 100.0)), 5000}; }
+
+static Plan a_move_in_every_frame(int64_t frames, int64_t cable_length) {
+  Plan plan{14000, 10000, 50};
+  plan.cameras = {{{2000, 5000}, 400, {{0, 5000}, cable_length}}};
+  for (int64_t n = 0; n < frames; n++) plan.cameras[0].moves.push_back({n, n + 1, 2000, {swing(n)}});
+  return plan;
+}
+
+static void three_hours_of_moves_take_seconds_if_the_camera_is_stuck() {
+  std::clock_t started = std::clock();
+  Rehearsal rehearsal(a_move_in_every_frame(540000, 3000));
+  rehearsal.play_to_end();
+  std::printf("540,000 moves, stuck: %.1f s\n", seconds_since(started));
+  EXPECT(seconds_since(started) < 5);
+
+  Point position = rehearsal.cameras().at(0).position;
+  EXPECT(rehearsal.current_frame() == 540000 && position.x == 3000 && position.y == 5000);
+
+  std::vector<Warning> warnings = rehearsal.warnings();
+  EXPECT(warnings.size() == 539917);
+  EXPECT(warnings[0].concern.kind == studio_Concern_out_of_cable && warnings[0].first_frame == 85);
+  for (size_t i = 1; i < warnings.size(); i++) {
+    EXPECT(warnings[i].concern.kind == studio_Concern_late && warnings[i].concern.late == 83 + int64_t(i));
+  }
+}
+
 // Each shot has its own warning, and frames that can be skipped.
 static Plan shots_with_breaks(int64_t frames) {
   Plan plan = two_at_rest();
@@ -92,4 +120,5 @@ static void time_grows_with_the_length_of_a_show_however_it_is_cut() {
 int main() {
   time_grows_with_the_length_of_a_show_however_it_is_cut();
   three_hours_of_shots_take_seconds();
+  three_hours_of_moves_take_seconds_if_the_camera_is_stuck();
 }
