@@ -37,3 +37,13 @@ test "a camera stops at the last millimeter that it can reach, at any speed" {
   trial = worked(moves, each(100, 101), cable_length: 1017)
   expect trial.stage.position(0) == at(1017, 1000) and trial.operator.stop == :out_of_cable
 }
+
+test "a camera awaits the cues of just its unfinished moves, in whatever order those come" (
+  cues: List<(u8, u8)>,
+  frame: u8,
+) {
+  moves = cues.map(((start, due)) => roll(start, due, []))
+  operator = worked(moves, frame).operator
+  unfinished = moves[operator.arrivals.size..]
+  expect operator.awaits_cue(frame) == unfinished.any(move => max(move.start, move.due) > frame)
+}

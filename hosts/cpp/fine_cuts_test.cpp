@@ -84,6 +84,29 @@ static Plan a_pan_in_a_split_screen(int64_t frames) {
   return plan;
 }
 
+static Plan rolling_moves(int64_t frames) { return a_move_in_every_frame(frames, 12000); }
+static Plan stuck_moves(int64_t frames) { return a_move_in_every_frame(frames, 3000); }
+
+// It's one move, whose route has a point for every frame.
+static Plan a_finely_drawn_route(int64_t frames) {
+  Plan plan = a_move_in_every_frame(0, 12000);
+  Move move{0, frames, 1000, {}};
+  for (int64_t n = 0; n < frames; n++) move.route.push_back(swing(n));
+  plan.cameras[0].moves = {move};
+  return plan;
+}
+
+// Each move is held up by its own flat, and so has a warning and frames that can be skipped.
+static Plan moves_that_wait(int64_t frames) {
+  Plan plan = a_move_in_every_frame(0, 12000);
+  for (int64_t n = 0; n + 8 <= frames; n += 8) {
+    plan.cameras[0].moves.push_back({n, n + 8, 2000, {{2010, 5000}, {2000, 5000}}});
+    plan.scenery_frames[plan.scenery.size()] = {n, n + 6};
+    plan.scenery.push_back({{2400, 5100}, {2600, 5100}, {2600, 5300}});
+  }
+  return plan;
+}
+
 // Returns the least of three times, which leaves out most of the noise.
 static double seconds_to_rehearse(const Plan &plan, bool is_stepped) {
   double least = INFINITY;
@@ -114,6 +137,10 @@ static void time_grows_with_the_length_of_a_show_however_it_is_cut() {
   bool all_keep_pace = keeps_pace("a shot in every frame", a_shot_in_every_frame);
   all_keep_pace &= keeps_pace("shots with breaks", shots_with_breaks);
   all_keep_pace &= keeps_pace("a pan in a split screen", a_pan_in_a_split_screen);
+  all_keep_pace &= keeps_pace("a move in every frame", rolling_moves);
+  all_keep_pace &= keeps_pace("the same, stuck", stuck_moves);
+  all_keep_pace &= keeps_pace("a finely drawn route", a_finely_drawn_route);
+  all_keep_pace &= keeps_pace("moves that wait", moves_that_wait);
   EXPECT(all_keep_pace);
 }
 
