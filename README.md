@@ -56,6 +56,8 @@ Cables that are drawn along one line are taken to lie side by side, so if you me
 
 A plan that can't be laid out throws `studio::BadPlan`, which names the part. A number that's out of range, such as a length over a kilometer, throws `studio::Stopped`. A rehearsal only goes forward, so to go back, start another. Four rolling cameras take 10 to 20 µs a frame, or 3 to 5 seconds for a three-hour show. Each bend in a cable adds to that, so long cables that are paid out along finely drawn curves, with 500 bends each, take about 30 times as long.
 
+Shots and moves can be cut as finely as you like. Three hours with a shot for every frame take under a second, whether you play to the end or a frame at a time.
+
 ### Tight routes
 A camera whose route overlaps nothing, and whose cable reaches, arrives at any speed. Positions are whole millimeters, so it may stand up to 2 mm off the drawn route to get by. **It may still stop where it's hemmed in on both sides with less than 2 mm to spare,** and the end of its cable's reach counts as a side. A pinned cable may keep back a millimeter of its slack.
 

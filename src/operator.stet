@@ -3,7 +3,7 @@
 import ./floor { Floor }
 import ./geometry { Point, Segment, micrometers, micrometers_per_millimeter }
 import ./journal { Warning, is_warned }
-import ./plan { Frame, FrameRate, Move }
+import ./plan { Cue, Frame, FrameRate, Move }
 import ./stage { Stage, Stop }
 import ./tangle { Crossing, only_laid_on_top }
 
@@ -16,6 +16,7 @@ pub type Operator {
   pub readonly arrivals: List<Frame> = [],  // The frame in which each finished move ended.
   pub readonly stop: Stop? = none,  // What held the camera back in the latest frame.
   pub readonly last_rolled: Frame? = none,  // The latest frame in which it made any headway.
+  last_cues: List<Cue>,  // For each move, the last start or due frame of it or a later one.
   waypoint: Size = 0,  // The point of the current move's route that it's heading for.
   leg_start: Point,
   leg_done: Size = 0,        // Millimeters.
@@ -29,7 +30,9 @@ type Fraction = Int where 0 <= it < micrometers_per_millimeter
 pub fn Operator.new(camera: Size, position: Point, moves: [Move]) -> Operator {
   claim result.is_at(position)
 
-  Operator { camera, moves, leg_start: position }
+  var last_cues = moves.map(move => Cue(max(move.start, move.due)))
+  for i in reverse 1..moves.size { last_cues[i - 1] = max(last_cues[i - 1], last_cues[i]) }
+  Operator { camera, moves, last_cues, leg_start: position }
 }
 
 // Returns true if the camera didn't roll in `frame`, and won't until a cue comes or another rolls.
@@ -41,7 +44,7 @@ pub fn Operator.is_still(self, frame: Frame) -> Bool {
 
 // Returns true if one of its unfinished moves starts or is due after `frame`.
 pub fn Operator.awaits_cue(self, frame: Frame) -> Bool {
-  @moves[@arrivals.size..].any(move => move.start > frame or move.due > frame)
+  @last_cues.get(@arrivals.size) is some(cue) and cue > frame
 }
 
 // The move with this number is due by `frame`, and hasn't ended by then.
@@ -173,7 +176,9 @@ pub fn Operator.work(edit self, edit stage: Stage, frame: Frame, rate: FrameRate
   allowance = @carry + move.speed
   @carry = allowance % rate
   var left = allowance / rate
-  while move.route.get(@waypoint) is some(to) {
+
+  // The move is looked up each time, since holding it while the camera rolls would copy its route.
+  while @moves[@arrivals.size].route.get(@waypoint) is some(to) {
     leg = Segment { from: @leg_start, to }
     length = @millimeters_for(leg)
     distance = min(left, length - @leg_done)
