@@ -145,6 +145,39 @@ static void a_number_out_of_range_harms_nothing_else() {
   EXPECT(other.warnings().size() == 3);
 }
 
+// Camera 0 is on air in frames 0 to 99, and has camera 1 in front of it.
+static Plan floor_in_shot(int64_t floor_from) {
+  Plan plan{14000, 10000, 25};
+  plan.cameras = {{{2000, 5000}, 400, {{0, 5000}, 12000}}, {{8000, 5000}, 400, {{14000, 5000}, 12000}}};
+  plan.shots = {{0, 0, 100, {9000, 5000}, 40, 9000, floor_from}};
+  return plan;
+}
+
+static void expect_to_see_the_other_camera_and_its_cable(Rehearsal &rehearsal) {
+  rehearsal.play_to_end();
+  std::vector<Warning> warnings = rehearsal.warnings();
+  EXPECT(warnings.size() == 2);
+  for (const Warning &each : warnings) {
+    EXPECT(each.camera == 0 && each.concern.kind == studio_Concern_sees && each.first_frame == 0 && each.last_frame == 99);
+  }
+
+  Thing first = warnings[0].concern.sees, second = warnings[1].concern.sees;
+  EXPECT(first.kind == studio_Thing_camera && first.camera == 1);
+  EXPECT(second.kind == studio_Thing_cable && second.cable == 1);
+}
+
+static void the_floor_may_come_into_a_shot_at_once() {
+  Rehearsal rehearsal(floor_in_shot(0));
+  expect_to_see_the_other_camera_and_its_cable(rehearsal);
+}
+
+static void the_largest_frame_is_refused() {
+  Rehearsal rehearsal(floor_in_shot(0));
+  thrown_by<std::invalid_argument>([&] { rehearsal.play_to(INT64_MAX); });
+  EXPECT(rehearsal.current_frame() == 0);
+  expect_to_see_the_other_camera_and_its_cable(rehearsal);
+}
+
 int main() {
   positions_come_back();
   crossings_and_warnings_come_back();
@@ -156,4 +189,6 @@ int main() {
   a_bad_plan_says_which_part();
   a_bad_plan_says_which_duties_clash();
   a_number_out_of_range_harms_nothing_else();
+  the_floor_may_come_into_a_shot_at_once();
+  the_largest_frame_is_refused();
 }
