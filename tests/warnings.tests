@@ -192,6 +192,19 @@ test "cutting shots into shorter ones changes no warning" (seed: Int, kind: Stud
   expect cut.warnings() == whole.warnings() and cut.current_frame() == whole.current_frame()
 }
 
+fn warnings_with_floor_from(take plan: Plan, millimeters: Int) -> List<Warning> {
+  for edit shot in plan.shots { shot.floor_from = millimeters }
+  var rehearsal = Rehearsal.new(plan)
+  rehearsal.play_to_end()
+  rehearsal.warnings()
+}
+
+test "a floor that's in shot from 0 mm ahead is like one from 1 mm" (seed: Int, kind: Studio) {
+  set_time_limit(120s)
+  plan = random_show(seed, kind, is_tended: false)
+  expect warnings_with_floor_from(plan, 0) == warnings_with_floor_from(plan, 1)
+}
+
 test "the crossings at the end tell which were there in every frame" (seed: Int, kind: Studio) {
   set_time_limit(120s)
   plan = random_show(seed, kind, each(false, true))

@@ -178,6 +178,26 @@ static void the_largest_frame_is_refused() {
   expect_to_see_the_other_camera_and_its_cable(rehearsal);
 }
 
+// Tries the numbers on each side of every power of two, and of its negative.
+static void no_frame_loses_the_rehearsal() {
+  for (int bits = 0; bits < 64; bits++) {
+    uint64_t power = uint64_t(1) << bits;
+    for (uint64_t number : {power - 1, power, power + 1, -power}) {
+      int64_t frame = int64_t(number);
+      Rehearsal rehearsal(sweep());
+      if (0 <= frame && frame <= int64_t(1) << 56) {
+        rehearsal.play_to(frame);
+        EXPECT(rehearsal.current_frame() == frame);
+      } else {
+        thrown_by<std::invalid_argument>([&] { rehearsal.play_to(frame); });
+        EXPECT(rehearsal.current_frame() == 0);
+      }
+      rehearsal.play_to_end();
+      EXPECT(rehearsal.warnings().size() == 3);
+    }
+  }
+}
+
 int main() {
   positions_come_back();
   crossings_and_warnings_come_back();
@@ -189,6 +209,7 @@ int main() {
   a_bad_plan_says_which_part();
   a_bad_plan_says_which_duties_clash();
   a_number_out_of_range_harms_nothing_else();
+  no_frame_loses_the_rehearsal();
   the_floor_may_come_into_a_shot_at_once();
   the_largest_frame_is_refused();
 }
