@@ -37,6 +37,7 @@
 - A drag that would undo a crossing by bringing two cables side by side is only open to the upper cable. So cables that are hooked around each other stay hooked.
 - Scenery hides nothing from a shot. A camera behind a flat is warned of, unless it's beyond the shot's depth.
 - A camera can see its own cable, but not its own pedestal. One that stands exactly on its subject faces along x.
+- A shot whose floor comes into the picture 0 mm ahead is the same as one for 1 mm. So a camera doesn't see its own cable just because that ends at the camera.
 - A move may aim outside the floor or into scenery. That isn't a bad plan, and the camera stops with a warning.
 - A rehearsal is over once no camera can roll any more, every shot and duty has ended, and every unfinished move's start and due frames have come. So must the frames in which scenery is to be set or struck, unless a piece's two frames are the same. It doesn't wait for a piece whose place will never be clear.
 - In each frame of a duty but frame 0, the assistant works straight after their camera's turn, whether or not it rolled. They drag its cable just as it would, into its coil, until their aim is met. The last pull may overshoot.

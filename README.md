@@ -54,7 +54,7 @@ int main() {
 
 Cables that are drawn along one line are taken to lie side by side, so if you mean one to lie across the other, draw it crossing.
 
-A plan that can't be laid out throws `studio::BadPlan`, which names the part. A number that's out of range, such as a length over a kilometer, throws `studio::Stopped`. A rehearsal only goes forward, so to go back, start another. Four rolling cameras take 10 to 20 µs a frame, or 3 to 5 seconds for a three-hour show. Each bend in a cable adds to that, so long cables that are paid out along finely drawn curves, with 500 bends each, take about 30 times as long.
+A plan that can't be laid out throws `studio::BadPlan`, which names the part. A number that's out of range, such as a length over a kilometer, throws `studio::Stopped`. `play_to` takes any frame from 0 to 2^56, which is `studio_max_frame`, or 72,057,594,037,927,936. For any other it throws `std::invalid_argument`, and leaves the rehearsal as it was. A rehearsal only goes forward, so to go back, start another. Four rolling cameras take 10 to 20 µs a frame, or 3 to 5 seconds for a three-hour show. Each bend in a cable adds to that, so long cables that are paid out along finely drawn curves, with 500 bends each, take about 30 times as long.
 
 Shots and moves can be cut as finely as you like. Three hours with a shot for every frame take under a second, whether you play to the end or a frame at a time.
 

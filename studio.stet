@@ -20,6 +20,7 @@ import ./src/tender { Tender }
 
 pub type Coordinate = geometry.Coordinate
 pub type Length = geometry.Length
+pub type Distance = geometry.Distance
 pub type Point = geometry.Point
 pub type Frame = plan.Frame
 pub type Cue = plan.Cue
@@ -43,6 +44,9 @@ pub type Crossing = tangle.Crossing
 pub type Concern = journal.Concern
 pub type Warning = journal.Warning
 pub type Delay = stagehands.Delay
+
+// The furthest frame that a rehearsal can be played to, which is 2^56.
+export const max_frame: Frame = Size.largest()
 
 // A plan that's being played through. It only goes forward, so to go back, start another.
 pub type Rehearsal {
@@ -221,7 +225,7 @@ export fn Rehearsal.play_to(edit self, frame: Frame) {
 
 // Plays until the rehearsal is over.
 export fn Rehearsal.play_to_end(edit self) {
-  while not @is_over() { @advance(Size.largest()) }
+  while not @is_over() { @advance(max_frame) }
 }
 
 // Returns true once every camera has finished or is stuck for good, every duty has ended, the

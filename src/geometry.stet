@@ -13,6 +13,9 @@ pub type Coordinate = Int where -max_millimeters <= it <= max_millimeters
 // A length in millimeters.
 pub type Length = Int where 1 <= it <= max_millimeters
 
+// A length that may be nothing.
+pub type Distance = Int where 0 <= it <= max_millimeters
+
 // A place on the floor. With x to the right, y is up.
 pub data Point { x: Coordinate, y: Coordinate }
 

@@ -1,7 +1,7 @@
 // What the planner supplies. Lengths are in millimeters, and times are in frames of video.
 
 import ./floor { Thing }
-import ./geometry { Length, Point }
+import ./geometry { Distance, Length, Point }
 
 // A frame of video. A rehearsal starts at frame 0.
 pub type Frame = Size
@@ -82,12 +82,12 @@ pub data Cable {
 // screen. A break is a gap between them.
 pub data Shot {
   camera: Size,
-  from: Cue,            // The first frame on air.
-  until: Cue,           // The first frame that's no longer on air.
-  subject: Point,       // The camera keeps this in the middle of the picture, even as it rolls.
-  angle: Degrees,       // From one side of the picture to the other.
-  depth: Length,        // How far ahead it sees, as to the backdrop.
-  floor_from: Length?,  // How far ahead the floor comes into the picture, if it does at all.
+  from: Cue,              // The first frame on air.
+  until: Cue,             // The first frame that's no longer on air.
+  subject: Point,         // The camera keeps this in the middle of the picture, even as it rolls.
+  angle: Degrees,         // From one side of the picture to the other.
+  depth: Length,          // How far ahead it sees, as to the backdrop.
+  floor_from: Distance?,  // How far ahead the floor comes into the picture, if it does at all.
 }
 
 // Someone who takes in the slack of a camera's cable.

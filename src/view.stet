@@ -21,7 +21,8 @@ pub fn equipment_in_view(stage: Stage, shot: Shot) -> List<Thing> {
     }
   }
 
-  floor_from = shot.floor_from else return seen
+  // A camera's own cable ends at the tip of the wedge, and that alone doesn't put it in view.
+  floor_from = max(shot.floor_from else return seen, 1)
   for camera, path in stage.tangle.paths {
     if view.shows_path(path, F64(floor_from)) { seen.push(:cable(camera)) }
   }

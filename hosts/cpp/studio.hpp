@@ -131,8 +131,9 @@ class Rehearsal {
   }
 
   void play_to(int64_t frame) {
-    // The library would refuse this too, but only by stopping.
+    // The library would refuse these too, but only by stopping.
     if (frame < 0) throw std::invalid_argument("a frame can't be negative");
+    if (frame > studio_max_frame) throw std::invalid_argument("a frame can't be later than 2^56");
     call(studio_try_Rehearsal_play_to, &handle_, frame);
   }
 
