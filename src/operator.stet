@@ -30,9 +30,13 @@ type Fraction = Int where 0 <= it < micrometers_per_millimeter
 pub fn Operator.new(camera: Size, position: Point, moves: [Move]) -> Operator {
   claim result.is_at(position)
 
-  var last_cues = moves.map(move => Cue(max(move.start, move.due)))
-  for i in reverse 1..moves.size { last_cues[i - 1] = max(last_cues[i - 1], last_cues[i]) }
-  Operator { camera, moves, last_cues, leg_start: position }
+  Operator { camera, moves, last_cues: last_cues_of(moves), leg_start: position }
+}
+
+fn last_cues_of(moves: [Move]) -> List<Cue> {
+  var cues = moves.map(move => Cue(max(move.start, move.due)))
+  for i in reverse 1..moves.size { cues[i - 1] = max(cues[i - 1], cues[i]) }
+  cues
 }
 
 // Returns true if the camera didn't roll in `frame`, and won't until a cue comes or another rolls.
