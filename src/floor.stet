@@ -110,15 +110,26 @@ pub fn Floor.obstacle_to(self, camera: Size, sweep: Sweep) -> Thing? {
     if solid.thing != :camera(camera) and sweep.hits(solid.shape.corners) { return solid.thing }
   }
 
-  prove every solid in @solids {
+  proof has_room_after(self, camera, sweep)
+  none
+}
+
+// A camera that has stayed off all that's solid has room wherever it ends inside the walls.
+pub proof fn has_room_after(floor: Floor, camera: Size, sweep: Sweep) {
+  require floor.holds(sweep.to, sweep.radius)
+  require every solid in floor.solids {
+    solid.thing == :camera(camera) or sweep.stays_off(solid.shape.corners)
+  }
+
+  claim floor.has_room(sweep.to, sweep.radius)
+
+  prove every solid in floor.solids {
     if solid.thing is :scenery(_) {
       Sweep.standing(sweep.to, sweep.radius).stays_off(solid.shape.corners)
     }
   } by {
     ends_off(sweep, solid.shape.corners)
   }
-
-  none
 }
 
 // A camera that has stayed off all that's solid ends clear of another's round pedestal.

@@ -2,7 +2,7 @@
 // every change of scenery goes through here.
 
 import ./drag { Pull, fits }
-import ./floor { Bend, Floor, Solid, Thing, keeps_apart }
+import ./floor { Bend, Floor, Solid, Thing, has_room_after, keeps_apart }
 import ./geometry {
   Length, Point, Segment, laid_micrometers, micrometers_per_millimeter, path_micrometers,
 }
@@ -277,10 +277,7 @@ pub fn Stage.roll(edit self, camera: Size, leg: Segment, to: Point, frame: Frame
     radius <= to.x <= @floor.width - radius and radius <= to.y <= @floor.depth - radius
   }
 
-  if @obstacle_on_way(camera, to) is some(thing) {
-    on_route = @obstacle_on_route(camera, leg, to)
-    return Refusal { stop: :blocked(on_route else thing), is_firm: on_route is not none }
-  }
+  if @obstacle_on_way(camera, leg, to) is some(refusal) { return refusal }
 
   prove every other, path in @tangle.paths {
     if other != camera { Segment { from: sweep.from, to }.misses(path) }
@@ -305,6 +302,7 @@ pub fn Stage.roll(edit self, camera: Size, leg: Segment, to: Point, frame: Frame
     ends_off_path(sweep, path)
   }
 
+  prove @floor.has_room(to, radius) by { has_room_after(@floor, camera, sweep) }
   prove every other, neighbor in @rigs {
     if other != camera { are_apart(to, @position(other), radius + neighbor.radius) }
   } by {
@@ -383,45 +381,70 @@ pub fn Stage.strike(edit self, piece: Size) {
   @floor.strike(piece)
 }
 
-// Looks at all the floor that the pedestal would sweep, so no speed can carry it over anything.
-fn Stage.obstacle_on_way(self, camera: Size, to: Point) -> Thing? {
-  sweep = Sweep { from: @position(camera), to, radius: @rigs[camera].radius }
-  if @floor.obstacle_to(camera, sweep) is some(thing) { return thing }
-
-  for other, path in @tangle.paths {
-    if other != camera and sweep.hits_path(path) { return :cable(other) }
+// Looks at all the floor that the pedestal would sweep, so no speed can carry it over anything. It
+// names the first thing that's really on the route, or else the first that's in the way at all.
+fn Stage.obstacle_on_way(self, camera: Size, leg: Segment, to: Point) -> Refusal? {
+  spec way = Sweep { from: @position(camera), to, radius: @rigs[camera].radius }
+  claim if result is some(refusal) { refusal.stop is :blocked(_) }
+  claim if result?.stop is some(:blocked(:scenery(piece))) { @floor.has_piece(piece) }
+  claim if result is none {
+    @floor.holds(to, way.radius)
+      and (every solid in @floor.solids {
+        solid.thing == :camera(camera) or way.stays_off(solid.shape.corners)
+      })
+      and every other, path in @tangle.paths { other == camera or way.stays_off_path(path) }
   }
 
-  none
+  sweep = Sweep { from: @position(camera), to, radius: @rigs[camera].radius }
+  if not @floor.holds(to, sweep.radius) {
+    return Refusal { stop: :blocked(:wall), is_firm: not @floor.holds(leg.to, sweep.radius) }
+  }
+
+  var grazed: Thing? = none
+  for done, solid in @floor.solids {
+    invariant grazed is not none or every earlier in @floor.solids[..done] {
+      earlier.thing == :camera(camera) or sweep.stays_off(earlier.shape.corners)
+    }
+
+    if solid.thing == :camera(camera) or not sweep.hits(solid.shape.corners) { continue }
+    if is_on_route(solid.shape.corners, leg, sweep) {
+      return Refusal { stop: :blocked(solid.thing), is_firm: true }
+    }
+
+    grazed = grazed else solid.thing
+  }
+
+  spec has_grazed_solid = grazed is not none
+  for other, path in @tangle.paths {
+    invariant grazed is not none
+      or (not has_grazed_solid and every earlier in 0..other {
+        earlier == camera or sweep.stays_off_path(@tangle.paths[earlier])
+      })
+
+    if other == camera { continue }
+    spec had_grazed = grazed is not none
+    for i in 1..path.size {
+      invariant grazed is not none or (not had_grazed and sweep.stays_off_path(path[..i]))
+
+      ends = [path[i - 1], path[i]]
+      if not sweep.hits(ends) { continue }
+      if is_on_route(ends, leg, sweep) {
+        return Refusal { stop: :blocked(:cable(other)), is_firm: true }
+      }
+
+      grazed = grazed else :cable(other)
+    }
+  }
+
+  Refusal { stop: :blocked(try grazed), is_firm: false }
 }
 
-// Returns something that's in the way of a roll to `to`, and is really on the rest of the leg. It
-// has to be on the leg as that's drawn, and also between the camera and the leg's end, which leaves
-// out what was put against a camera that stands a little off the leg and is rolling away from it.
-fn Stage.obstacle_on_route(self, camera: Size, leg: Segment, to: Point) -> Thing? {
-  (from, radius) = (@position(camera), @rigs[camera].radius)
-  if not @floor.holds(to, radius) and not @floor.holds(leg.to, radius) { return :wall }
-
-  sweeps = [
-    Sweep { from, to, radius },
-    Sweep { from: leg.from, to: leg.to, radius },
-    Sweep { from, to: leg.to, radius },
-  ]
-
-  for solid in @floor.solids {
-    if solid.thing != :camera(camera) and sweeps.all(sweep => sweep.hits(solid.shape.corners)) {
-      return solid.thing
-    }
-  }
-
-  for other, path in @tangle.paths {
-    if other == camera { continue }
-    for i in 1..path.size {
-      if sweeps.all(sweep => sweep.hits(path[i - 1..=i])) { return :cable(other) }
-    }
-  }
-
-  none
+// Returns true if a convex shape is on the leg as that's drawn, and is also between the camera and
+// the leg's end. That leaves out what was put against a camera while it stood a little off the leg,
+// if the camera is rolling away from it.
+fn is_on_route(corners: [Point], leg: Segment, sweep: Sweep) -> Bool {
+  Sweep { ..sweep, from: leg.from, to: leg.to }.hits(corners)
+    and Sweep { ..sweep, to: leg.to }.hits(corners)
 }
 
 // A drag bends the cable around every pedestal. That geometry isn't proved, so its answer is
