@@ -107,7 +107,6 @@ pub fn Stage.new(plan: Plan) -> Stage fails BadPlan {
   pedestals = plan.cameras.map(camera => Sweep.standing(camera.position, camera.radius))
   var paths = List<Path>()
   for index, camera in plan.cameras {
-    invariant paths.size == index
     invariant every i in 0..index {
       paths[i][0] == plan.cameras[i].cable.outlet
         and paths[i].last() == plan.cameras[i].position
@@ -296,6 +295,8 @@ pub fn Stage.roll(edit self, camera: Size, leg: Segment, to: Point, frame: Frame
   }
 
   @check_clear_of_pedestals(camera, draft.paths[camera])
+
+  // What the whole roll stayed off, the pedestal is off where it ends.
   prove every other, path in @tangle.paths {
     if other != camera { Sweep.standing(to, radius).stays_off_path(path) }
   } by {

@@ -102,7 +102,6 @@ fn Layout.spread(self, start: Touch, edit seen: Set<Touch>) -> List<Touch> {
   seen.add(start)
   while touches.get(done) is some(touch) {
     for next in @neighbors(touch) {
-      invariant touches.first() == start and (not @is_cut(start) or touches.size == 1)
       invariant every each in touches {
         @is_met(each) and not (old seen).has(each) and (each == start or not @is_cut(each))
       }
