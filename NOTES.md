@@ -13,11 +13,12 @@
 10. Striking a piece doesn't itself move any cable.
 11. A camera only stops for something that's really on its route, or for a cable that really won't reach, unless it's hemmed in on both sides with less than 2 mm to spare.
 12. Cutting a shot into shorter ones changes no warning.
-13. Twice as long a show takes about twice the time, however finely it's cut, whether it's played to the end or a frame at a time.
+13. Twice as long a show takes about twice the time, however finely it's cut, whether it's played to the end or a frame at a time. A frame does take longer while the cables have more bends.
 
 ## Other rules
 - A stopped camera waits where it is, and goes on as soon as it can. It doesn't steer around what's on its route, and its later moves wait too.
 - A camera stands at the whole millimeter that's nearest to its place on the route. It only takes another, within 2 mm, where it would otherwise stop for something that isn't on the rest of that straight leg, or for a cable that may yet reach the leg's end. It goes through each point of its route exactly.
+- Something that's put against a camera only holds it back if it overlaps the leg as that's drawn, and also a straight roll from where the camera stands to the leg's end.
 - Cameras roll at a steady speed, with no time to speed up, however many points a route has. A move takes at least one frame.
 - Within a frame, cameras take turns in the plan's order, so the earlier of two gets a place that both want.
 - A pedestal counts as the octagon around its circle, whose corners stick out by 8% of the radius. Things may touch, but not overlap. A cable has no thickness.
@@ -30,7 +31,7 @@
 - A crossing can form and clear in the same frame, if a cable is dragged on and off another within it. It's still listed.
 - A pulled cable gives about 250 mm of its run at a time. Any slack that isn't needed yet goes into the coil.
 - A cable that's paid out or peeled up isn't put across one beside it just by being rounded to whole millimeters. One that's pulled quite straight goes where its ends take it.
-- A pin holds the lower cable for 50 mm beyond the crossing. A cable only bends at whole millimeters, so one that's touched on both sides, even by other cables, is held as far as the next that fits. Lying underneath isn't a warning until it stops a camera whose cable would otherwise reach, or traps the slack of one that's tended. Either warning names the nearest crossing to the camera in which it's underneath.
+- A pin holds the lower cable for 50 mm beyond the crossing, and may keep back a millimeter of its slack. A cable only bends at whole millimeters, so one that's touched on both sides, even by other cables, is held as far as the next that fits. Lying underneath isn't a warning until it stops a camera whose cable would otherwise reach, or traps the slack of one that's tended. Either warning names the nearest crossing to the camera in which it's underneath.
 - A snag is a warning for as long as the cable is bent around the corner, even if it was laid that way or its camera is at rest. If pieces of scenery share that corner, it names the first.
 - Where two cables share a point or a run, whether they were laid there or dragged there, they cross only if one comes in on one side of the other and leaves on its other side. That's one crossing for the whole run, even if a cable doubles back within it, at the end that's nearer the lower cable's camera. A corner that both are snagged on is a shared point like any other.
 - Two cables don't cross in a point or a run that they share if it takes in either one's outlet.

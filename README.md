@@ -59,7 +59,7 @@ A plan that can't be laid out throws `studio::BadPlan`, which names the part. A 
 Shots and moves can be cut as finely as you like. Three hours with a shot for every frame take under a second, whether you play to the end or a frame at a time.
 
 ### Tight routes
-A camera whose route overlaps nothing, and whose cable reaches, arrives at any speed. Positions are whole millimeters, so it may stand up to 2 mm off the drawn route to get by. **It may still stop where it's hemmed in on both sides with less than 2 mm to spare,** and the end of its cable's reach counts as a side. A pinned cable may keep back a millimeter of its slack.
+A camera whose route overlaps nothing, and whose cable reaches, arrives at any speed. Positions are whole millimeters, so it may stand up to 2 mm off the drawn route to get by. **It may still stop where it's hemmed in on both sides with less than 2 mm to spare,** and the end of its cable's reach counts as a side. A pinned cable may keep back a millimeter of its slack. A cable that's kept pulled against a very slow camera can follow it onto its route, and then blocks it.
 
 ### Assistants
 A camera leaves its cable wherever it has been, unless an assistant takes in the slack. Each assistant has a speed, which is how fast the camera's coil grows, and any number of duties:
@@ -153,8 +153,9 @@ Random rolls and rehearsals are checked at every step, against geometry that the
 - A camera that can't move says why, and what it names is really in its way.
 - A camera gets past whatever only touches its route, in the time that it would take on a bare floor, and stops for what's a millimeter into it. It arrives on the shortest cable that reaches, whether that's straight or bent around a corner.
 - On a bare floor, a camera can go wherever a straight cable would reach, and keeps to its route and its speed.
+- Cutting a shot into shorter ones changes no warning.
 - A pinned camera gets all the slack on its side of the pin, even if things touch one side of its cable.
 
 Assistants and changes of scenery are held to a slow model in every frame, including those that the library skips. That model, and the test that assistants get all the slack on their side of a pin, use the library's own geometry.
 
-Which slack is dragged first, the time that a long show takes, and the C++ wrapper have example tests. That no plan makes the library panic or loop forever is tested too, and not proved. The cables are a geometric model with no friction or stiffness, and [NOTES.md](NOTES.md) has its rules.
+Which slack is dragged first, the time that a long or finely cut show takes, and the C++ wrapper have example tests. That no plan makes the library panic or loop forever is tested too, and not proved. The cables are a geometric model with no friction or stiffness, and [NOTES.md](NOTES.md) has its rules.
