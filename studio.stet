@@ -300,6 +300,8 @@ fn Rehearsal.advance(edit self, limit: Frame) {
 
 // Cameras take turns within a frame, so the earlier of two gets a place that both want.
 fn Rehearsal.step(edit self) {
+  claim @frame == old @frame + 1
+
   @frame += 1
   @stagehands.work(edit @stage, @plan.scenery, @frame)
   for camera in 0..@operators.size {
