@@ -2,11 +2,10 @@
 // NOTES.md. The geometry here shares nothing with the library's.
 
 import studio { CameraState, Concern, Plan, Point, Rehearsal, Scenery, Thing }
-import ./random_plans { Studio, with_scene_changes }
-import ./rules { distance_to_path }
-import ./seams { covers, pieces_passed_through }
+import ./measures { covers, distance_to_path, pieces_passed_through }
+import ./random_plans { Studio, random_show, with_scene_changes }
 import ./snags { caught_on }
-import ./warnings { concerns_in, random_show }
+import ./warnings { concerns_in }
 
 fn changing_show(seed: Int, kind: Studio) -> Plan {
   with_scene_changes(random_show(seed, kind, is_tended: seed % 2 == 0), seed, kind)

@@ -6,9 +6,7 @@ import studio { Camera, Length, Move, Plan, Point, Rehearsal, Scenery, Thing }
 import ../src/geometry { Segment, turn }
 import ../src/shape { octagon }
 import ../src/sketch { at, box, camera_on, on_circle, plan_for }
-import ./rules { distance_to_path, length }
-
-fn distance(a: Point, b: Point) -> F64 { length([a, b]) }
+import ./measures { distance, distance_to_path, length }
 
 // Camera 0 rolls straight from `from` to `to`.
 data Run { from: Point, to: Point, radius: Length, speed: Length }

@@ -1,8 +1,8 @@
-// Cluttered studios, made from a seed.
+// Cluttered studios and the shows in them, made from a seed.
 
 import random
 import ../src/geometry { Point, path_micrometers }
-import ../src/plan { Assistant, Cable, Camera, Plan, Scenery }
+import ../src/plan { Assistant, Cable, Camera, Move, Plan, Scenery, Shot }
 import ../src/sketch { assistant, at, box, duty, plan_for }
 import ../src/stage { Stage }
 
@@ -49,8 +49,38 @@ pub fn random_plan(edit rng: random.Rng, studio: Studio) -> Plan {
   plan
 }
 
+// Returns such a plan with moves and shots, and with assistants if it `is_tended`.
+pub fn random_show(seed: Int, kind: Studio, is_tended: Bool) -> Plan {
+  var rng = random.new(seed)
+  var plan = random_plan(edit rng, kind)
+  for edit camera in plan.cameras {
+    camera.moves = List.filled_by(rng.below(4), _ => Move {
+      start: rng.below(40),
+      due: rng.below(80),
+      speed: 100 + rng.below(8000),
+      route: List.filled_by(rng.below(3), _ => somewhere(edit rng, kind)),
+    })
+  }
+
+  plan.shots = List.filled_by(rng.below(6), _ => {
+    from = rng.below(80)
+    Shot {
+      camera: rng.below(4),
+      from,
+      until: from + rng.below(20),
+      subject: somewhere(edit rng, kind),
+      angle: 1 + rng.below(179),
+      depth: 3000 + rng.below(9000),
+      floor_from: if rng.chance(0.5) { some(1 + rng.below(2500)) } else { none },
+    }
+  })
+
+  if is_tended { plan.assistants = random_crew(edit rng) }
+  plan
+}
+
 // Returns up to four assistants, whose duties with four cameras often follow straight on.
-pub fn random_crew(edit rng: random.Rng) -> List<Assistant> {
+fn random_crew(edit rng: random.Rng) -> List<Assistant> {
   var crew = List.filled_by(1 + rng.below(4), _ => {
     top_speed = [100, 3000, 50_000][rng.below(3)]
     assistant([], 1 + rng.below(top_speed))

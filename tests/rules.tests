@@ -1,5 +1,5 @@
 // Shoves cameras about at random, and holds every roll and pull to rules 1 to 4 of NOTES.md, and
-// every stop to rule 6. The geometry here is its own, and shares nothing with the library's.
+// every stop to rule 6. The geometry is the tests' own, and shares nothing with the library's.
 
 import random
 import ../src/drag { Pull }
@@ -9,34 +9,10 @@ import ../src/plan { Camera, Plan }
 import ../src/sketch { at, box, camera_on, plan_for }
 import ../src/stage { Stage, Stop }
 import ../src/tangle { Crossing, Strand }
+import ./measures { distance, distance_to_path, length, offset }
 import ./passings { expect_one_record_for_each_crossing, standing }
 import ./random_plans { Studio, random_plan, somewhere }
 import ./snags { caught_on }
-
-fn offset(from: Point, to: Point) -> (F64, F64) { (F64(to.x - from.x), F64(to.y - from.y)) }
-
-pub fn length(path: [Point]) -> F64 {
-  var total = 0.0
-  for i in 1..path.size {
-    (x, y) = offset(path[i - 1], path[i])
-    total += x.hypot(y)
-  }
-
-  total
-}
-
-pub fn distance_to_path(point: Point, path: [Point]) -> F64 {
-  var nearest = length([point, path[0]])
-  for i in 1..path.size {
-    (x, y) = offset(path[i - 1], point)
-    (along_x, along_y) = offset(path[i - 1], path[i])
-    if path[i - 1] == path[i] { continue }
-    part = ((x * along_x + y * along_y) / (along_x * along_x + along_y * along_y)).clamp(0.0, 1.0)
-    nearest = min(nearest, (x - part * along_x).hypot(y - part * along_y))
-  }
-
-  nearest
-}
 
 fn angle(from: (F64, F64), to: (F64, F64)) -> F64 {
   (from.0 * to.1 - from.1 * to.0).atan2(from.0 * to.0 + from.1 * to.1)
@@ -69,7 +45,7 @@ fn expect_nothing_collides(plan: Plan, before: Stage, after: Stage) {
 
     for other, neighbor in plan.cameras {
       if other == index { continue }
-      expect length([position, after.position(other)]) >= radius + F64(neighbor.radius)
+      expect distance(position, after.position(other)) >= radius + F64(neighbor.radius)
       expect distance_to_path(position, after.tangle.paths[other]) >= radius
       expect keeps_its_side(old_path, before.position(other), path, after.position(other))
     }
@@ -324,7 +300,7 @@ test "renumbering the cameras changes no roll" (seed: Int, studio: Studio) {
     expect ours.size == theirs.size
     for i, crossing in ours {
       expect Crossing { ..theirs[i], at: crossing.at } == crossing
-      expect length([crossing.at, theirs[i].at]) < 1.5
+      expect distance(crossing.at, theirs[i].at) < 1.5
     }
 
     // A crossing that's just halfway between two millimeters may be rounded either way. A cable

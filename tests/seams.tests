@@ -1,11 +1,12 @@
 // Lays cables among pieces of scenery that often touch, and holds them to rule 4 of NOTES.md: a
-// cable never has scenery on both sides. The geometry here is its own.
+// cable never has scenery on both sides. The geometry is the tests' own.
 
 import random
 import ../src/geometry { Point, Segment, path_micrometers }
 import ../src/plan { Camera, Plan, Scenery }
 import ../src/sketch { at, box, camera_on, plan_for }
 import ../src/stage { Stage }
+import ./measures { pieces_passed_through }
 
 const cell = 600
 
@@ -20,39 +21,6 @@ fn random_pieces(edit rng: random.Rng, shear: Int) -> List<Scenery> {
     if rng.chance(0.5) { _ = corners.remove(rng.below(4)) }
     Scenery { outline: corners.map(corner => grid_point(corner.x, corner.y, shear)) }
   })
-}
-
-pub fn covers(piece: Scenery, x: F64, y: F64) -> Bool {
-  for i, from in piece.outline {
-    to = piece.outline[(i + 1) % piece.outline.size]
-    if F64(to.x - from.x) * (y - F64(from.y)) < F64(to.y - from.y) * (x - F64(from.x)) {
-      return false
-    }
-  }
-
-  true
-}
-
-// Feels a hair to each side of the path, all along it. Wherever there's scenery on both sides, it
-// returns the lower-numbered of the pieces.
-pub fn pieces_passed_through(pieces: [Scenery], path: [Point]) -> Set<Int> {
-  var found = Set<Int>()
-  for i in 1..path.size {
-    (across, up) = (F64(path[i].x - path[i - 1].x), F64(path[i].y - path[i - 1].y))
-    if path[i] == path[i - 1] { continue }
-    for step in 0..400 {
-      (part, hair) = ((F64(step) + 0.4142) / 400.0, 1e-9)
-      (x, y) = (F64(path[i - 1].x) + across * part, F64(path[i - 1].y) + up * part)
-      for left, piece in pieces {
-        if not covers(piece, x - up * hair, y + across * hair) { continue }
-        for right, other in pieces {
-          if covers(other, x + up * hair, y - across * hair) { found.add(min(left, right)) }
-        }
-      }
-    }
-  }
-
-  found
 }
 
 // The camera is so small, and so placed, that it's seldom in anything's way.

@@ -5,8 +5,7 @@ import random
 import studio { Camera, Plan, Point, Rehearsal, Scenery }
 import ../src/geometry { Segment, turn }
 import ../src/sketch { at, camera_on, plan_for, roll }
-
-fn distance(a: Point, b: Point) -> F64 { F64(b.x - a.x).hypot(F64(b.y - a.y)) }
+import ./measures { distance }
 
 // The cable runs east from its outlet to the bend, and is crossed on the way.
 data Layout { outlet: Point, bend: Point, crossed_at: Int }

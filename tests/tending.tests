@@ -9,8 +9,8 @@ import ../src/operator { Operator }
 import ../src/shape { Shape }
 import ../src/stage { Stage }
 import ../src/tangle { Tangle }
-import ./random_plans { Studio, with_scene_changes }
-import ./warnings { concerns_in, random_show }
+import ./random_plans { Studio, random_show, with_scene_changes }
+import ./warnings { concerns_in }
 
 // `laid` micrometers were on the floor, `frames` of work ago.
 data Effort { laid: Int, frames: Int = 0 }

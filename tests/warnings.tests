@@ -3,38 +3,10 @@
 
 import math { pi, tau }
 import random
-import studio { Camera, CameraState, Concern, Move, Plan, Point, Rehearsal, Shot, Warning }
-import ./random_plans { Studio, random_crew, random_plan, somewhere }
+import studio { Camera, CameraState, Concern, Plan, Point, Rehearsal, Shot, Warning }
+import ./measures { distance }
+import ./random_plans { Studio, random_show }
 import ./snags { caught_on }
-
-pub fn random_show(seed: Int, kind: Studio, is_tended: Bool) -> Plan {
-  var rng = random.new(seed)
-  var plan = random_plan(edit rng, kind)
-  for edit camera in plan.cameras {
-    camera.moves = List.filled_by(rng.below(4), _ => Move {
-      start: rng.below(40),
-      due: rng.below(80),
-      speed: 100 + rng.below(8000),
-      route: List.filled_by(rng.below(3), _ => somewhere(edit rng, kind)),
-    })
-  }
-
-  plan.shots = List.filled_by(rng.below(6), _ => {
-    from = rng.below(80)
-    Shot {
-      camera: rng.below(4),
-      from,
-      until: from + rng.below(20),
-      subject: somewhere(edit rng, kind),
-      angle: 1 + rng.below(179),
-      depth: 3000 + rng.below(9000),
-      floor_from: if rng.chance(0.5) { some(1 + rng.below(2500)) } else { none },
-    }
-  })
-
-  if is_tended { plan.assistants = random_crew(edit rng) }
-  plan
-}
 
 // Points around a pedestal or along a cable, no more than 50 mm apart.
 type Dots = List<(F64, F64)>
@@ -131,7 +103,7 @@ fn expect_holdups(
   }
 
   stops = concerns.count(concern => concern is :blocked(_) | :out_of_cable | :pinned(_))
-  rolled = F64(now.position.x - before.position.x).hypot(F64(now.position.y - before.position.y))
+  rolled = distance(before.position, now.position)
   if camera.moves.get(before.arrivals.size) is some(move) and move.start < frame {
     expect rolled <= F64(move.speed) / 25.0 + 3.0 and stops <= 1
     if now == before { expect stops == 1 }
