@@ -1,14 +1,13 @@
 import ./plan { Assistant }
-import ./sketch { Near, assistant, at, camera_on, duty, plan_for }
+import ./sketch { Near, assistant, at, camera_on, duty, on_layer, wide_plan }
 
 fn plan_with(assistants: [Assistant]) -> Plan {
-  var plan = plan_for([
-    camera_on([at(0, 2000), at(4000, 5000), at(8000, 2000)], 20_000),
+  cameras = [
+    on_layer(1, camera_on([at(0, 2000), at(4000, 5000), at(8000, 2000)], 20_000)),
     camera_on([at(0, 4000), at(10_000, 4000)], 10_000),
-  ])
+  ]
 
-  plan.cameras[0].cable.layer = 1
-  Plan { ..plan, width: 14_000, assistants }
+  wide_plan(cameras, assistants: assistants)
 }
 
 // Returns why a plan with two cameras and these assistants is refused.

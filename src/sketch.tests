@@ -1,7 +1,7 @@
 // Short ways to write geometry and plans in tests.
 
 import ./geometry { Coordinate, Length, Point }
-import ./plan { Assistant, Cable, Camera, Duty, Frame, Move, Plan, Shot }
+import ./plan { Assistant, Cable, Camera, Duty, Frame, Move, Plan, Scenery, Shot }
 
 pub fn at(x: Coordinate, y: Coordinate) -> Point { Point { x, y } }
 
@@ -34,6 +34,11 @@ pub fn camera_on(path: [Point], length: Length, moves: [Move] = []) -> Camera {
   Camera { position: path[path.size - 1], radius: 400, cable, moves }
 }
 
+pub fn on_layer(layer: Int, take camera: Camera) -> Camera {
+  camera.cable.layer = layer
+  camera
+}
+
 // A move at a meter a second, which is 40 mm a frame.
 pub fn roll(start: Frame, due: Frame, route: [Point]) -> Move {
   Move { start, due, speed: 1000, route }
@@ -51,4 +56,9 @@ pub fn assistant(duties: [Duty], speed: Length = 1000) -> Assistant { Assistant 
 // A bare floor that's 10 m square, at 25 frames a second.
 pub fn plan_for(cameras: [Camera]) -> Plan {
   Plan { width: 10_000, depth: 10_000, frames_per_second: 25, scenery: [], cameras, shots: [] }
+}
+
+// A floor that's 14 m by 10 m, at 25 frames a second.
+pub fn wide_plan(cameras: [Camera], scenery: [Scenery] = [], assistants: [Assistant] = []) -> Plan {
+  Plan { ..plan_for(cameras), width: 14_000, scenery, assistants }
 }

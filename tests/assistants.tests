@@ -1,14 +1,14 @@
 // Assistants at work, on a floor that's 14 m by 10 m.
 
 import studio { Assistant, Camera, CameraState, Concern, Frame, Move, Plan, Rehearsal, Scenery }
-import ../src/sketch { assistant, at, box, camera_on, duty, plan_for, roll }
+import ../src/sketch { assistant, at, box, camera_on, duty, on_layer, roll, wide_plan }
 
 // This has 7,000 mm on the floor, and needs 5,000.
 const elbow = camera_on([at(0, 0), at(4000, 0), at(4000, 3000)], 10_000)
 
 // Unless others are given, one assistant tends camera 0 from frame 0 until frame 300.
 fn tended(cameras: [Camera], assistants: [Assistant] = [assistant([duty(0, 0, 300)])]) -> Plan {
-  Plan { ..plan_for(cameras), width: 14_000, assistants }
+  wide_plan(cameras, assistants: assistants)
 }
 
 fn played(plan: Plan) -> Rehearsal {
@@ -161,7 +161,7 @@ fn morning_show(assistants: [Assistant]) -> Plan {
     box(9500, 8000, 12_500, 9000),
     box(9800, 1800, 10_300, 2300),
   ]
-  Plan { ..tended(cameras, assistants), scenery: outlines.map(outline => Scenery { outline }) }
+  wide_plan(cameras, outlines.map(outline => Scenery { outline }), assistants)
 }
 
 test "with an assistant each, the morning show's cameras go at once on 30 m cables" {
@@ -173,11 +173,6 @@ test "with an assistant each, the morning show's cameras go at once on 30 m cabl
 
   unaided = played(morning_show([])).cameras()
   expect unaided[1].arrivals == [] and unaided[2].arrivals == []
-}
-
-fn on_layer(layer: Int, take camera: Camera) -> Camera {
-  camera.cable.layer = layer
-  camera
 }
 
 const detour = camera_on([at(1000, 4000), at(1000, 1000), at(8000, 1000), at(8000, 4000)], 20_000)

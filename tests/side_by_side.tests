@@ -3,7 +3,7 @@
 import random
 import studio { Camera, Concern, Plan, Point, Rehearsal, Scenery }
 import ../src/geometry { path_micrometers }
-import ../src/sketch { at, box, camera_on, plan_for, roll }
+import ../src/sketch { at, box, camera_on, on_layer, plan_for, roll, wide_plan }
 
 // A finished rehearsal, and the numbers that its two cameras had.
 data Played { rehearsal: Rehearsal, a: Size, b: Size }
@@ -11,7 +11,7 @@ data Played { rehearsal: Rehearsal, a: Size, b: Size }
 fn play(a: Camera, b: Camera, scenery: [Scenery] = []) -> Played {
   is_a_first = each(true, false)
   cameras = if is_a_first { [a, b] } else { [b, a] }
-  var rehearsal = Rehearsal.new(Plan { ..plan_for(cameras), width: 14_000, scenery })
+  var rehearsal = Rehearsal.new(wide_plan(cameras, scenery))
   rehearsal.play_to_end()
   Played { rehearsal, a: Int(not is_a_first), b: Int(is_a_first) }
 }
@@ -23,11 +23,6 @@ fn Played.crossings(self) -> List<(Int, Point)> {
 
 fn Played.concerns(self, camera: Size) -> List<Concern> {
   @rehearsal.warnings().filter(warning => warning.camera == camera).map(warning => warning.concern)
-}
-
-fn on_layer(layer: Int, take camera: Camera) -> Camera {
-  camera.cable.layer = layer
-  camera
 }
 
 const along_the_wall = camera_on([at(0, 0), at(5000, 0), at(5000, 3000)], 8000)

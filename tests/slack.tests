@@ -4,7 +4,7 @@
 import random
 import studio { Camera, Plan, Point, Rehearsal, Scenery }
 import ../src/geometry { Segment, turn }
-import ../src/sketch { at, camera_on, plan_for, roll }
+import ../src/sketch { at, camera_on, on_layer, plan_for, roll }
 import ./measures { distance }
 
 // The cable runs east from its outlet to the bend, and is crossed on the way.
@@ -35,8 +35,7 @@ fn Layout.plan(self, edit rng: random.Rng, layer: Int) -> Plan {
   side = if rng.chance(0.5) { 1 } else { -1 }
   (x, bend) = (@crossed_at, @beside(@crossed_at, side))
   bends = if rng.chance(0.5) and turn(@outlet, @bend, bend) != 0 { [bend][..] } else { [] }
-  var crosser = camera_on([at(x, bend.y + 100)] + bends + [at(x, 500)], 9000)
-  crosser.cable.layer = layer
+  crosser = on_layer(layer, camera_on([at(x, bend.y + 100)] + bends + [at(x, 500)], 9000))
 
   var plan = Plan { ..plan_for([puller, crosser]), depth: 30_000 }
   for _ in 0..rng.below(20) {

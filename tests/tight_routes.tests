@@ -2,11 +2,7 @@
 // that's 14 m by 10 m.
 
 import studio { Camera, Concern, Length, Move, Plan, Point, Rehearsal, Scenery }
-import ../src/sketch { assistant, at, box, camera_on, duty, plan_for, roll }
-
-fn show(cameras: [Camera], scenery: [Scenery] = []) -> Plan {
-  Plan { ..plan_for(cameras), width: 14_000, scenery }
-}
+import ../src/sketch { assistant, at, box, camera_on, duty, roll, wide_plan }
 
 // A camera on a straight cable, with one move that's due by frame 600.
 fn mover(outlet: Point, length: Length, from: Point, to: Point, speed: Length = 1000) -> Camera {
@@ -32,7 +28,7 @@ test "a camera rolls away from a cable that was drawn against it while it waited
   ]
 
   flat = Scenery { outline: box(5000, 3000, 5200, 7000), struck: 300 }
-  rehearsal = played(Plan { ..show(cameras, [flat]), assistants: [assistant([duty(1, 100, 300)])] })
+  rehearsal = played(wide_plan(cameras, [flat], [assistant([duty(1, 100, 300)])]))
   expect rehearsal.said() == [(:blocked(:scenery(0)), 41, 299)]
   expect rehearsal.cameras()[0].arrivals == [475]
 }
@@ -43,12 +39,12 @@ const slanted = Scenery {
 
 test "a camera tracks along a slanted flat that it's just clear of" {
   camera = mover(at(0, 9000), 20_000, at(3500, 5988), at(5200, 7488))
-  rehearsal = played(show([camera], [slanted][..each(0, 1)]))
+  rehearsal = played(wide_plan([camera], [slanted][..each(0, 1)]))
   expect rehearsal.said() == [] and rehearsal.cameras()[0].arrivals == [57]
 }
 
 fn to_full_stretch(length: Length, speed: Length) -> Rehearsal {
-  played(show([mover(at(0, 5000), length, at(7300, 7900), at(7900, 5000), speed)]))
+  played(wide_plan([mover(at(0, 5000), length, at(7300, 7900), at(7900, 5000), speed)]))
 }
 
 test "a camera gets to a mark that its cable just reaches, at any speed" {
@@ -66,6 +62,6 @@ test "a camera never gets to a mark that's a millimeter beyond its cable" {
 test "a slow camera at full stretch rolls back in" {
   move = Move { start: 0, due: 3000, speed: 50, route: [at(6600, 7400)] }
   camera = camera_on([at(0, 5000), at(7700, 5000)], 7700, [move])
-  rehearsal = played(Plan { ..show([camera]), frames_per_second: 50 })
+  rehearsal = played(Plan { ..wide_plan([camera]), frames_per_second: 50 })
   expect rehearsal.said() == [] and rehearsal.cameras()[0].arrivals == [2641]
 }
