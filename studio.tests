@@ -1,10 +1,5 @@
 import ./src/sketch { at, box, camera_on, plan_for, roll, shot }
-
-fn played(plan: Plan) -> Rehearsal {
-  var rehearsal = Rehearsal.new(plan)
-  rehearsal.play_to_end()
-  rehearsal
-}
+import ./tests/playback { played, said_of }
 
 // Camera 1's cable has a loop that reaches up to (2000, 4000). Camera 0's cable has no slack, so
 // it's dragged over that loop as the camera rolls down the floor, in frames 1 to 100.
@@ -81,12 +76,6 @@ test "a rehearsal doesn't wait for a finished move to be due" {
 
 test "an empty plan is over at once" { expect played(plan_for([])).current_frame() == 0 }
 
-// Returns the concern and the first and last frames of each of a camera's warnings.
-fn Rehearsal.warnings_for(self, camera: Size) -> List<(Concern, Int, Int)> {
-  own = @warnings().filter(warning => warning.camera == camera)
-  own.map(warning => (warning.concern, warning.first_frame, warning.last_frame))
-}
-
 // One camera, which needs 50 frames and 3,000 mm of cable for its move.
 fn lone(due: Frame, cable_length: Length) -> Plan {
   plan_for([
@@ -96,8 +85,8 @@ fn lone(due: Frame, cable_length: Length) -> Plan {
 
 test "a move that ends in the frame when it's due isn't late" {
   expect played(lone(50, 3000)).warnings().is_empty()
-  expect played(lone(49, 3000)).warnings_for(0) == [(:late(0), 49, 49)]
-  expect played(lone(0, 3000)).warnings_for(0) == [(:late(0), 0, 49)]
+  expect said_of(played(lone(49, 3000)), 0) == [(:late(0), 49, 49)]
+  expect said_of(played(lone(0, 3000)), 0) == [(:late(0), 0, 49)]
 }
 
 test "a move isn't late just because its route has many points" {
@@ -111,19 +100,19 @@ test "a move isn't late just because its route has many points" {
 }
 
 test "a camera that's stuck for good is played until it's late" {
-  expect played(lone(500, 2999)).warnings_for(0) == [(:out_of_cable, 50, 500), (:late(0), 500, 500)]
+  expect said_of(played(lone(500, 2999)), 0) == [(:out_of_cable, 50, 500), (:late(0), 500, 500)]
 }
 
 test "a camera that waits is told for how long, and for what" {
   // It has its turn before camera 1 in frame 201, and then needs 41 frames for the last 1,632 mm.
-  warnings = played(in_the_way(at(4000, 7000))).warnings_for(0)
+  warnings = said_of(played(in_the_way(at(4000, 7000))), 0)
   expect warnings == [(:blocked(:camera(1)), 60, 201), (:late(0), 100, 241)]
 }
 
 test "a pinned camera goes on once the upper cable has been dragged off" {
   back = roll(400, 600, [at(6000, 9000)])
   rehearsal = played(sweep([back], [roll(100, 300, [at(6000, 500)])]))
-  expect rehearsal.warnings_for(1) is [(:pinned(_), _, freed), (:late(0), 300, _)] and freed > 400
+  expect said_of(rehearsal, 1) is [(:pinned(_), _, freed), (:late(0), 300, _)] and freed > 400
   expect rehearsal.cameras()[1].position == at(6000, 500)
 }
 
@@ -135,19 +124,19 @@ test "a camera that waits against a pinned cable doesn't trap the slack beyond t
     camera_on([at(3100, 0), at(3100, 1000)], 9000, [roll(0, 999, [at(3100, 5000)])]),
   ]))
 
-  expect rehearsal.warnings_for(2) is [(:blocked(:cable(0)), _, _), ..]
-  expect rehearsal.warnings_for(0) == [] and rehearsal.cameras()[0].arrivals == [163]
+  expect said_of(rehearsal, 2) is [(:blocked(:cable(0)), _, _), ..]
+  expect said_of(rehearsal, 0) == [] and rehearsal.cameras()[0].arrivals == [163]
 }
 
 test "a cable that's dragged against scenery is snagged from then on" {
   plan = Plan { ..sweep(), scenery: [Scenery { outline: box(3500, 2000, 4000, 3800) }] }
-  expect played(plan).warnings_for(0) is [(:snagged(:scenery(0)), _, last), ..] and last >= 100
+  expect said_of(played(plan), 0) is [(:snagged(:scenery(0)), _, last), ..] and last >= 100
 }
 
 test "a cable snags on a camera instead of passing under it" {
   plan = plan_for([sweep().cameras[0], camera_on([at(3000, 0), at(3000, 3000)], 3000)])
   rehearsal = played(plan)
-  expect rehearsal.warnings_for(0) is [(:snagged(:camera(1)), _, _), ..]
+  expect said_of(rehearsal, 0) is [(:snagged(:camera(1)), _, _), ..]
   expect rehearsal.crossings().is_empty()
 }
 
@@ -161,7 +150,7 @@ test "a cable that's laid snagged is warned of from frame 0, for each thing that
   var rehearsal = Rehearsal.new(plan)
   for frame in [0, 9] {
     rehearsal.play_to(frame)
-    expect rehearsal.warnings_for(0)
+    expect said_of(rehearsal, 0)
       == [(:snagged(:scenery(0)), 0, frame), (:snagged(:camera(1)), 0, frame)]
   }
 }
@@ -174,7 +163,7 @@ test "a cable stays snagged while a loop is pulled in to the corner that it's ca
     scenery: [Scenery { outline: box(2000, 3000, 3000, 4000) }],
   }
 
-  expect played(plan).warnings_for(0) == [(:snagged(:scenery(0)), 0, 16)]
+  expect said_of(played(plan), 0) == [(:snagged(:scenery(0)), 0, 16)]
 }
 
 // Camera 1 rolls across camera 0's view. Its pedestal is in the wedge from frame 36 to frame 164.
@@ -185,7 +174,7 @@ fn crossing_the_view(shots: [Shot]) -> Plan {
 }
 
 fn sightings(shots: [Shot]) -> List<(Concern, Int, Int)> {
-  played(crossing_the_view(shots)).warnings_for(0)
+  said_of(played(crossing_the_view(shots)), 0)
 }
 
 const east = at(9000, 5000)
@@ -227,7 +216,7 @@ test "the furthest cue is reached at once" {
     shots: [Shot { ..shot(0, 100, far - 5, at(0, 5000)), floor_from: 1 }],
   }
 
-  expect played(plan).warnings_for(0)
+  expect said_of(played(plan), 0)
     == [(:out_of_cable, 50, far), (:sees(:cable(0)), 100, far - 6), (:late(0), far, far)]
 }
 
@@ -235,7 +224,7 @@ test "a move that starts at the furthest cue is played through" {
   far = 1 << 53
   var plan = lone(far, 3000)
   plan.cameras[0].moves[0].start = far
-  expect played(plan).warnings_for(0) == [(:late(0), far, far + 49)]
+  expect said_of(played(plan), 0) == [(:late(0), far, far + 49)]
 }
 
 test "the widest floor, the longest cable and the highest speed work together" {

@@ -2,6 +2,7 @@
 
 import studio { Assistant, Camera, CameraState, Concern, Frame, Move, Plan, Rehearsal, Scenery }
 import ../src/sketch { assistant, at, box, camera_on, duty, on_layer, roll, wide_plan }
+import ./playback { played, said }
 
 // This has 7,000 mm on the floor, and needs 5,000.
 const elbow = camera_on([at(0, 0), at(4000, 0), at(4000, 3000)], 10_000)
@@ -11,21 +12,10 @@ fn tended(cameras: [Camera], assistants: [Assistant] = [assistant([duty(0, 0, 30
   wide_plan(cameras, assistants: assistants)
 }
 
-fn played(plan: Plan) -> Rehearsal {
-  var rehearsal = Rehearsal.new(plan)
-  rehearsal.play_to_end()
-  rehearsal
-}
-
 // Plays on to `frame`, and returns camera 0.
 fn Rehearsal.first_at(edit self, frame: Frame) -> CameraState {
   @play_to(frame)
   @cameras()[0]
-}
-
-// Returns the camera, the concern and the first and last frames of each warning.
-fn Rehearsal.said(self) -> List<(Int, Concern, Int, Int)> {
-  @warnings().map(each => (each.camera, each.concern, each.first_frame, each.last_frame))
 }
 
 test "a camera's state names its assistant in just the frames of a duty" {
@@ -57,7 +47,7 @@ test "an assistant takes in a resting camera's slack at their own speed" {
     expect rehearsal.is_over() == (frame == 300)
   }
 
-  expect rehearsal.said() == []
+  expect said(rehearsal) == []
 }
 
 test "a cable is only taken in during a duty" {
@@ -128,7 +118,7 @@ test "a camera that's waiting for a cable goes on as soon as that's taken in" {
   var rehearsal = Rehearsal.new(tended(cameras, [assistant([duty(1 - waiter, 150, 300)])]))
   rehearsal.play_to(freed - 1)
   expect rehearsal.cameras()[waiter].position == at(4400, 1000)
-  expect rehearsal.said() == [(waiter, :blocked(:cable(1 - waiter)), 91, freed - 1)]
+  expect said(rehearsal) == [(waiter, :blocked(:cable(1 - waiter)), 91, freed - 1)]
   rehearsal.play_to(freed)
   expect rehearsal.cameras()[waiter].position.x < 4400
   rehearsal.play_to_end()
@@ -141,7 +131,7 @@ test "a cable that's taken in around a pillar is snagged on it" {
   rehearsal = played(Plan { ..tended([elbow]), scenery: [pillar] })
   state = rehearsal.cameras()[0]
   expect state.cable == [at(0, 0), at(3000, 1000), at(4000, 3000)] and state.coiled == 4601
-  expect rehearsal.said() is [(0, :snagged(:scenery(0)), _, 300)]
+  expect said(rehearsal) is [(0, :snagged(:scenery(0)), _, 300)]
 }
 
 // The sample's first draft, but with 30 m cables, and everyone rolls back afterward.
@@ -169,7 +159,7 @@ test "with an assistant each, the morning show's cameras go at once on 30 m cabl
   expect rehearsal.cameras().map(state => state.arrivals)
     == [[295, 1195], [295, 1195], [287, 1187], [290, 1190]]
   expect rehearsal.crossings() == []
-  expect rehearsal.said() is [(3, :snagged(:scenery(2)), first, last)] and 100 < first < last < 1190
+  expect said(rehearsal) is [(3, :snagged(:scenery(2)), first, last)] and 100 < first < last < 1190
 
   unaided = played(morning_show([])).cameras()
   expect unaided[1].arrivals == [] and unaided[2].arrivals == []
@@ -184,7 +174,7 @@ test "slack behind a pin stays on the floor, and is warned of in just the frames
   state = rehearsal.cameras()[0]
   expect state.cable == [at(1000, 4000), at(1000, 1000), at(4050, 1000), at(8000, 4000)]
   expect state.coiled == 8989
-  expect rehearsal.said() == [(0, :trapped_slack(0), from, until - 1)]
+  expect said(rehearsal) == [(0, :trapped_slack(0), from, until - 1)]
   expect rehearsal.crossings().map(crossing => crossing.at) == [at(4000, 1000)]
 }
 
@@ -192,7 +182,7 @@ test "a crossing slides as its upper cable is taken in" {
   rehearsal = played(tended([on_layer(2, detour), across_detour]))
   state = rehearsal.cameras()[0]
   expect state.cable == [at(1000, 4000), at(8000, 4000)] and state.coiled == 13_000
-  expect rehearsal.said() == []
+  expect said(rehearsal) == []
   expect rehearsal.crossings() is [crossing]
     and (crossing.at, crossing.formed, crossing.cleared) == (at(4000, 4000), 0, none)
 }
@@ -212,7 +202,7 @@ test "an assistant can't pull a cable out from under another, and the nearest pi
   rehearsal = played(plan)
   expect rehearsal.cameras().map(state => state.cable)
     == Rehearsal.new(plan).cameras().map(state => state.cable)
-  expect rehearsal.said() is [(0, :trapped_slack(number), 0, 299)]
+  expect said(rehearsal) is [(0, :trapped_slack(number), 0, 299)]
     and rehearsal.crossings()[number].at == at(5333, 4000)
 }
 
@@ -221,12 +211,12 @@ test "one assistant goes on as soon as another has pulled the pin off" {
   under = camera_on([at(0, 9000), at(0, 4000), at(10_000, 4000)], 20_000)
   crew = [assistant([duty(0, 0, 900)]), assistant([duty(1, 500, 900)], speed: 1_000_000)]
   rehearsal = played(tended([under, arch], crew))
-  expect rehearsal.said() is [(0, :trapped_slack(_), 0, 499)]
+  expect said(rehearsal) is [(0, :trapped_slack(_), 0, 499)]
   expect rehearsal.cameras()[0].cable == [at(0, 9000), at(10_000, 4000)]
 }
 
 test "250 mm of trapped slack isn't a warning, and any more is" {
   (tip, count) = each((at(875, 4000), 0), (at(875, 4001), 1))
   doubled = camera_on([at(1000, 4000), tip, at(2000, 4000), at(6000, 4000)], 20_000)
-  expect Rehearsal.new(tended([doubled, across_detour])).said().size == count
+  expect said(Rehearsal.new(tended([doubled, across_detour]))).size == count
 }

@@ -3,9 +3,9 @@
 
 import studio { CameraState, Concern, Plan, Point, Rehearsal, Scenery, Thing }
 import ./measures { covers, distance_to_path, pieces_passed_through }
+import ./playback { concerns_in, played, snags_among }
 import ./random_plans { Studio, random_show, with_scene_changes }
 import ./snags { caught_on }
-import ./warnings { concerns_in }
 
 fn changing_show(seed: Int, kind: Studio) -> Plan {
   with_scene_changes(random_show(seed, kind, is_tended: seed % 2 == 0), seed, kind)
@@ -100,17 +100,15 @@ fn expect_nothing_absent_is_blamed(plan: Plan, now: Rehearsal) {
   for camera in 0..4 {
     concerns = concerns_in(warnings, camera, now.current_frame())
     expect not absent.any(thing => concerns.has(:blocked(thing)))
-    snags =
-      concerns.filter_map(concern => if concern is :snagged(thing) { some(thing) } else { none })
-    expect Set.of(snags) == caught_on(plan, cables, camera, absent)
+    expect snags_among(concerns) == caught_on(plan, cables, camera, absent)
   }
 }
 
 test "no change of scenery breaks a rule" (seed: Int, kind: Studio) {
   set_time_limit(120s)
   plan = changing_show(seed, kind)
-  var finished = Rehearsal.new(plan), watched = Rehearsal.new(plan)
-  finished.play_to_end()
+  finished = played(plan)
+  var watched = Rehearsal.new(plan)
   for frame in 0..=finished.current_frame() {
     (before, were_on_floor) = (watched.cameras(), watched.scenery())
     watched.play_to(frame)
@@ -146,8 +144,7 @@ test "random pieces do stop cameras, catch cables, and wait for both" {
   var concerns = List<Concern>(), obstacles = List<Thing>(), set_late = 0
   for seed in 0..40 {
     plan = changing_show(seed, :aligned)
-    var rehearsal = Rehearsal.new(plan)
-    rehearsal.play_to_end()
+    rehearsal = played(plan)
     obstacles.append(rehearsal.delays().map(delay => delay.obstacle))
     set_late += rehearsal.delays().count(delay => rehearsal.scenery().has(delay.piece))
     concerns.append(rehearsal.warnings().map(warning => warning.concern).filter(concern => {

@@ -2,6 +2,7 @@
 
 import studio { Camera, Concern, Cue, Delay, Frame, Plan, Rehearsal, Scenery, Thing, explain }
 import ../src/sketch { assistant, at, box, camera_on, duty, roll, wide_plan }
+import ./playback { played, said }
 
 fn flat(set: Cue = 0, struck: Cue? = none) -> Scenery {
   Scenery { outline: box(5000, 3000, 5200, 7000), set, struck }
@@ -9,17 +10,6 @@ fn flat(set: Cue = 0, struck: Cue? = none) -> Scenery {
 
 const pillar = Scenery { outline: box(2500, 1000, 3000, 2500), struck: 100 }
 const all_along = [assistant([duty(0, 0, 300)])]
-
-fn played(plan: Plan) -> Rehearsal {
-  var rehearsal = Rehearsal.new(plan)
-  rehearsal.play_to_end()
-  rehearsal
-}
-
-// Returns the concern and the first and last frames of each warning.
-fn Rehearsal.said(self) -> List<(Concern, Int, Int)> {
-  @warnings().map(each => (each.concern, each.first_frame, each.last_frame))
-}
 
 fn delay(piece: Size, obstacle: Thing, first_frame: Frame, last_frame: Frame) -> Delay {
   Delay { piece, obstacle, first_frame, last_frame }
@@ -37,25 +27,25 @@ test "a camera that's held back by a flat goes on in the frame in which that's s
   expect rehearsal.scenery_at(149) == [0] and rehearsal.cameras()[0].position == at(4600, 5000)
   expect rehearsal.scenery_at(150) == [] and rehearsal.cameras()[0].position == at(4640, 5000)
   rehearsal.play_to_end()
-  expect rehearsal.said() == [(:blocked(:scenery(0)), 66, 149)]
+  expect said(rehearsal) == [(0, :blocked(:scenery(0)), 66, 149)]
   expect rehearsal.cameras()[0].arrivals == [234]
 }
 
 test "a flat that's set in a camera's way stops it" {
   rehearsal = played(wide_plan([eastward], [flat(set: 50)]))
   expect rehearsal.cameras()[0].position == at(4600, 5000) and rehearsal.cameras()[0].arrivals == []
-  expect rehearsal.said() == [(:blocked(:scenery(0)), 66, 300), (:late(0), 300, 300)]
+  expect said(rehearsal) == [(0, :blocked(:scenery(0)), 66, 300), (0, :late(0), 300, 300)]
 }
 
 test "a flat that has come and gone, or is never there, stops nothing" {
   rehearsal = played(wide_plan([eastward], [each(flat(50, 60), flat(50, 50), flat(struck: 0))]))
-  expect rehearsal.cameras()[0].arrivals == [150] and rehearsal.said() == []
+  expect rehearsal.cameras()[0].arrivals == [150] and said(rehearsal) == []
 }
 
 test "a piece is set before any camera's turn" {
   // The camera touches the flat's place at the end of frame 65.
-  expect played(wide_plan([eastward], [flat(set: 66)])).said()[0]
-    == (:blocked(:scenery(0)), 66, 300)
+  expect said(played(wide_plan([eastward], [flat(set: 66)])))[0]
+    == (0, :blocked(:scenery(0)), 66, 300)
 }
 
 test "one piece can take another's place in the same frame, and each keeps its number" {
@@ -64,7 +54,7 @@ test "one piece can take another's place in the same frame, and each keeps its n
     expect rehearsal.scenery_at(frame) == [if frame < 50 { 0 } else { 1 }]
   }
 
-  expect rehearsal.said() == [(:blocked(:scenery(1)), 66, 300), (:late(0), 300, 300)]
+  expect said(rehearsal) == [(0, :blocked(:scenery(1)), 66, 300), (0, :late(0), 300, 300)]
 }
 
 const there_and_back = camera_on([at(0, 5000), at(8000, 5000)], 30_000, [
@@ -78,7 +68,7 @@ test "a cable may start where a flat is set later" {
   expect rehearsal.cameras()[0].arrivals == [150] and rehearsal.cameras()[0].coiled == 28_000
   expect rehearsal.scenery_at(199) == [] and rehearsal.scenery_at(200) == [0]
   rehearsal.play_to_end()
-  expect rehearsal.said() == [(:blocked(:scenery(0)), 316, 400), (:late(1), 400, 400)]
+  expect said(rehearsal) == [(0, :blocked(:scenery(0)), 316, 400), (0, :late(1), 400, 400)]
   expect rehearsal.cameras()[0].position == at(4600, 5000)
 
   expect Rehearsal.new(
@@ -96,8 +86,8 @@ test "a cable that was bent around a struck piece isn't snagged, and lies as it 
     expect rehearsal.is_over() == (frame == 100)
   }
 
-  expect rehearsal.said() == [(:snagged(:scenery(0)), 0, 99)]
-  expect played(wide_plan([snagged], [pillar])).said() == rehearsal.said()
+  expect said(rehearsal) == [(0, :snagged(:scenery(0)), 0, 99)]
+  expect said(played(wide_plan([snagged], [pillar]))) == said(rehearsal)
 }
 
 test "an assistant who's held back by a pillar goes on in the frame in which that's struck" {
@@ -118,7 +108,7 @@ test "a camera whose cable is tight around a pillar goes on once that's struck" 
   var tight = Camera { ..snagged, moves: [roll(0, 300, [at(4000, 3400)])] }
   tight.cable.length = 5399
   rehearsal = played(wide_plan([tight], [pillar]))
-  expect rehearsal.said() == [(:snagged(:scenery(0)), 0, 99), (:out_of_cable, 1, 99)]
+  expect said(rehearsal) == [(0, :snagged(:scenery(0)), 0, 99), (0, :out_of_cable, 1, 99)]
   expect rehearsal.cameras()[0].arrivals == [109]
 }
 
@@ -150,7 +140,7 @@ test "a piece waits for a camera to roll out of its place, and for its cable to 
   set = each(1, 70)
   var rehearsal = Rehearsal.new(wide_plan([there_and_back], [flat(set)], all_along))
   expect rehearsal.scenery_at(85) == [] and rehearsal.scenery_at(86) == [0]
-  expect rehearsal.said() == [] and rehearsal.delays() == [delay(0, :camera(0), set, 85)]
+  expect said(rehearsal) == [] and rehearsal.delays() == [delay(0, :camera(0), set, 85)]
 }
 
 test "a piece whose place is never clear is never set, and the rehearsal still ends" {
@@ -159,7 +149,7 @@ test "a piece whose place is never clear is never set, and the rehearsal still e
   expect rehearsal.delays() == [delay(0, :cable(0), set, 151)]
   expect rehearsal.scenery() == [] and rehearsal.current_frame() == 151
   expect rehearsal.cameras() == played(wide_plan([eastward], [])).cameras()
-    and rehearsal.said() == []
+    and said(rehearsal) == []
 }
 
 test "a piece that's struck while it's waiting is never set" {
@@ -182,7 +172,7 @@ test "a piece waits if it would close a seam on a later stretch of a cable" {
   north = Scenery { outline: box(3000, 4000, 5000, 6000), set: 50 }
   bent = camera_on([at(0, 0), at(1000, 4000), at(8000, 4000)], 20_000)
   rehearsal = played(wide_plan([bent], [south, north]))
-  expect rehearsal.current_frame() == 50 and rehearsal.scenery() == [0] and rehearsal.said() == []
+  expect rehearsal.current_frame() == 50 and rehearsal.scenery() == [0] and said(rehearsal) == []
   expect rehearsal.delays() == [delay(1, :cable(0), 50, 50)]
 }
 

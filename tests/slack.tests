@@ -6,6 +6,7 @@ import studio { Camera, Plan, Point, Rehearsal, Scenery }
 import ../src/geometry { Segment, turn }
 import ../src/sketch { at, camera_on, on_layer, plan_for, roll }
 import ./measures { distance }
+import ./playback { played }
 
 // The cable runs east from its outlet to the bend, and is crossed on the way.
 data Layout { outlet: Point, bend: Point, crossed_at: Int }
@@ -52,8 +53,7 @@ test "a pinned camera gets all the slack beyond the pin, whatever touches its ca
   var rng = random.new(seed)
   layout = Layout.random(edit rng)
   plan = layout.plan(edit rng, 1)
-  var rehearsal = Rehearsal.new(plan)
-  rehearsal.play_to_end()
+  rehearsal = played(plan)
   expect rehearsal.warnings().any(warning => warning.concern == :pinned(0))
 
   // The cable should be straight from 50 mm beyond the pin. Each of these points is rounded.

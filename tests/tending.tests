@@ -9,8 +9,8 @@ import ../src/operator { Operator }
 import ../src/shape { Shape }
 import ../src/stage { Stage }
 import ../src/tangle { Tangle }
+import ./playback { concerns_in, played }
 import ./random_plans { Studio, random_show, with_scene_changes }
-import ./warnings { concerns_in }
 
 // `laid` micrometers were on the floor, `frames` of work ago.
 data Effort { laid: Int, frames: Int = 0 }
@@ -84,8 +84,8 @@ fn Model.trapped_slack(self, camera: Size, frame: Size) -> List<Concern> {
 }
 
 fn expect_same_as_model(plan: Plan) {
-  var model = Model.new(plan), watched = Rehearsal.new(plan), finished = Rehearsal.new(plan)
-  finished.play_to_end()
+  var model = Model.new(plan), watched = Rehearsal.new(plan)
+  finished = played(plan)
   warnings = finished.warnings()
   for frame in 0..=finished.current_frame() {
     watched.play_to(frame)

@@ -3,22 +3,11 @@
 
 import studio { Camera, Concern, Length, Move, Plan, Point, Rehearsal, Scenery }
 import ../src/sketch { assistant, at, box, camera_on, duty, roll, wide_plan }
+import ./playback { played, said_of }
 
 // A camera on a straight cable, with one move that's due by frame 600.
 fn mover(outlet: Point, length: Length, from: Point, to: Point, speed: Length = 1000) -> Camera {
   camera_on([outlet, from], length, [Move { ..roll(0, 600, [to]), speed }])
-}
-
-fn played(plan: Plan) -> Rehearsal {
-  var rehearsal = Rehearsal.new(plan)
-  rehearsal.play_to_end()
-  rehearsal
-}
-
-// Returns the concern and the first and last frames of each of camera 0's warnings.
-fn Rehearsal.said(self) -> List<(Concern, Int, Int)> {
-  own = @warnings().filter(each => each.camera == 0)
-  own.map(each => (each.concern, each.first_frame, each.last_frame))
 }
 
 test "a camera rolls away from a cable that was drawn against it while it waited" {
@@ -29,7 +18,7 @@ test "a camera rolls away from a cable that was drawn against it while it waited
 
   flat = Scenery { outline: box(5000, 3000, 5200, 7000), struck: 300 }
   rehearsal = played(wide_plan(cameras, [flat], [assistant([duty(1, 100, 300)])]))
-  expect rehearsal.said() == [(:blocked(:scenery(0)), 41, 299)]
+  expect said_of(rehearsal, 0) == [(:blocked(:scenery(0)), 41, 299)]
   expect rehearsal.cameras()[0].arrivals == [475]
 }
 
@@ -40,7 +29,7 @@ const slanted = Scenery {
 test "a camera tracks along a slanted flat that it's just clear of" {
   camera = mover(at(0, 9000), 20_000, at(3500, 5988), at(5200, 7488))
   rehearsal = played(wide_plan([camera], [slanted][..each(0, 1)]))
-  expect rehearsal.said() == [] and rehearsal.cameras()[0].arrivals == [57]
+  expect said_of(rehearsal, 0) == [] and rehearsal.cameras()[0].arrivals == [57]
 }
 
 fn to_full_stretch(length: Length, speed: Length) -> Rehearsal {
@@ -50,12 +39,12 @@ fn to_full_stretch(length: Length, speed: Length) -> Rehearsal {
 test "a camera gets to a mark that its cable just reaches, at any speed" {
   (speed, arrival) = each((250, 297), (500, 149), (1000, 75), (2000, 38))
   rehearsal = to_full_stretch(7900, speed)
-  expect rehearsal.said() == [] and rehearsal.cameras()[0].arrivals == [arrival]
+  expect said_of(rehearsal, 0) == [] and rehearsal.cameras()[0].arrivals == [arrival]
 }
 
 test "a camera never gets to a mark that's a millimeter beyond its cable" {
   rehearsal = to_full_stretch(7899, each(250, 500, 1000, 2000))
-  expect rehearsal.said() is [(:out_of_cable, _, 600), (:late(0), 600, 600)]
+  expect said_of(rehearsal, 0) is [(:out_of_cable, _, 600), (:late(0), 600, 600)]
   expect rehearsal.cameras()[0].arrivals == []
 }
 
@@ -63,5 +52,5 @@ test "a slow camera at full stretch rolls back in" {
   move = Move { start: 0, due: 3000, speed: 50, route: [at(6600, 7400)] }
   camera = camera_on([at(0, 5000), at(7700, 5000)], 7700, [move])
   rehearsal = played(Plan { ..wide_plan([camera]), frames_per_second: 50 })
-  expect rehearsal.said() == [] and rehearsal.cameras()[0].arrivals == [2641]
+  expect said_of(rehearsal, 0) == [] and rehearsal.cameras()[0].arrivals == [2641]
 }

@@ -5,6 +5,7 @@ import math { pi, tau }
 import random
 import studio { Camera, CameraState, Concern, Plan, Point, Rehearsal, Shot, Warning }
 import ./measures { distance }
+import ./playback { concerns_in, played, snags_among }
 import ./random_plans { Studio, random_show }
 import ./snags { caught_on }
 
@@ -112,17 +113,11 @@ fn expect_holdups(
   }
 }
 
-pub fn concerns_in(warnings: [Warning], camera: Int, frame: Int) -> List<Concern> {
-  held =
-    warnings.filter(each => each.camera == camera and each.first_frame <= frame <= each.last_frame)
-  held.map(warning => warning.concern)
-}
-
 test "the warnings at the end tell what happened in every frame" (seed: Int, kind: Studio) {
   set_time_limit(120s)
   plan = random_show(seed, kind, each(false, true))
-  var finished = Rehearsal.new(plan), watched = Rehearsal.new(plan)
-  finished.play_to_end()
+  finished = played(plan)
+  var watched = Rehearsal.new(plan)
   warnings = finished.warnings()
   expect warnings.map(warning => warning.first_frame).is_sorted()
 
@@ -134,10 +129,7 @@ test "the warnings at the end tell what happened in every frame" (seed: Int, kin
       concerns = concerns_in(warnings, index, frame)
       expect_sightings(plan, frame, now, index, concerns)
       expect_holdups(camera, frame, before[index], now[index], concerns)
-
-      snags =
-        concerns.filter_map(concern => if concern is :snagged(thing) { some(thing) } else { none })
-      expect Set.of(snags) == caught_on(plan, now.map(state => state.cable), index)
+      expect snags_among(concerns) == caught_on(plan, now.map(state => state.cable), index)
     }
   }
 
@@ -158,17 +150,13 @@ test "cutting shots into shorter ones changes no warning" (seed: Int, kind: Stud
     }
   }
 
-  var whole = Rehearsal.new(plan), cut = Rehearsal.new(Plan { ..plan, shots })
-  whole.play_to_end()
-  cut.play_to_end()
+  (whole, cut) = (played(plan), played(Plan { ..plan, shots }))
   expect cut.warnings() == whole.warnings() and cut.current_frame() == whole.current_frame()
 }
 
 fn warnings_with_floor_from(take plan: Plan, millimeters: Int) -> List<Warning> {
   for edit shot in plan.shots { shot.floor_from = millimeters }
-  var rehearsal = Rehearsal.new(plan)
-  rehearsal.play_to_end()
-  rehearsal.warnings()
+  played(plan).warnings()
 }
 
 test "a floor that's in shot from 0 mm ahead is like one from 1 mm" (seed: Int, kind: Studio) {
@@ -180,8 +168,8 @@ test "a floor that's in shot from 0 mm ahead is like one from 1 mm" (seed: Int, 
 test "the crossings at the end tell which were there in every frame" (seed: Int, kind: Studio) {
   set_time_limit(120s)
   plan = random_show(seed, kind, each(false, true))
-  var finished = Rehearsal.new(plan), watched = Rehearsal.new(plan)
-  finished.play_to_end()
+  finished = played(plan)
+  var watched = Rehearsal.new(plan)
   crossings = finished.crossings()
   for frame in 0..=finished.current_frame() {
     watched.play_to(frame)
