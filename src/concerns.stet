@@ -5,8 +5,9 @@ import ./floor { Thing }
 import ./journal { Concern, Note, is_on_air }
 import ./operator { Operator }
 import ./plan { Frame, Shot }
+import ./refusal { Stop }
 import ./roster { Roster }
-import ./stage { Stage, Stop }
+import ./stage { Stage }
 import ./view { equipment_in_view }
 
 // The concern is why the camera has stopped, what its cable is caught on, what it has on air, or

@@ -82,26 +82,17 @@ pub fn Pull.drag_to(self, edit tangle: Tangle, aim: Int) -> Bool {
   true
 }
 
-// Returns true if a cable that has gone tight would need no less to get to `end`. The length that
-// it needs only curves upward along a straight way, so it's enough to see how that way sets off.
-pub fn Pull.is_no_nearer(self, tangle: Tangle, end: Point) -> Bool {
-  (path, tip) = (tangle.paths[@camera], tangle.end(@camera))
+// Returns the end of the pinned stretch, if that's what really holds a tight cable, and not its
+// last bend. The bend after a pin may have been left just because it has too little to give.
+pub fn Pull.pinned_anchor(self, tangle: Tangle) -> Point? {
+  pin = tangle.crossings[try tangle.pin(@camera)]
+  path = tangle.paths[@camera]
   corner = path.size - 2
-  if not leads_outward(path[corner], tip, end) { return false }
-
-  // The bend after a pin may have been left just because it has too little to give. What really
-  // holds the cable then is the end of the pinned stretch.
-  pin = tangle.crossings[tangle.pin(@camera) else return true]
   onward = Segment { from: pin.at, to: path[corner] }
-  pin.lower.segment + 1 != corner
-    or onward.millimeters() <= pinned_stretch
-    or @floor.snag(@camera, Bend.of(path, corner)) is not none
-    or leads_outward(onward.point_at(pinned_stretch, onward.millimeters()), tip, end)
-}
-
-// Returns true if the way from `from` to `to` never comes nearer to the anchor.
-fn leads_outward(anchor: Point, from: Point, to: Point) -> Bool {
-  Segment { from, to }.progress(anchor) <= 0
+  is_loose = pin.lower.segment + 1 == corner
+    and onward.millimeters() > pinned_stretch
+    and @floor.snag(@camera, Bend.of(path, corner)) is none
+  if is_loose { onward.point_at(pinned_stretch, onward.millimeters()) } else { none }
 }
 
 // Each call that returns true has made the cable shorter, or left it as long with fewer points.

@@ -94,26 +94,6 @@ pub fn Floor.obstacle(self, camera: Size, area: [Point]) -> Thing? {
   @solids.first_where(solid => solid.obstructs(camera, area))?.thing
 }
 
-// Returns the wall or the solid thing that a camera would roll into, if there is one.
-pub fn Floor.obstacle_to(self, camera: Size, sweep: Sweep) -> Thing? {
-  claim if result is none {
-    every solid in @solids {
-      solid.thing == :camera(camera) or sweep.stays_off(solid.shape.corners)
-    }
-  }
-
-  claim if result is none { @has_room(sweep.to, sweep.radius) }
-  claim if result is some(:scenery(piece)) { @has_piece(piece) }
-
-  if not @holds(sweep.to, sweep.radius) { return :wall }
-  for solid in @solids {
-    if solid.thing != :camera(camera) and sweep.hits(solid.shape.corners) { return solid.thing }
-  }
-
-  proof has_room_after(self, camera, sweep)
-  none
-}
-
 // A camera that has stayed off all that's solid has room wherever it ends inside the walls.
 pub proof fn has_room_after(floor: Floor, camera: Size, sweep: Sweep) {
   require floor.holds(sweep.to, sweep.radius)

@@ -4,7 +4,8 @@ import ./floor { Floor }
 import ./geometry { Point, Segment, micrometers, micrometers_per_millimeter }
 import ./journal { Warning, is_warned }
 import ./plan { Cue, Frame, FrameRate, Move }
-import ./stage { Stage, Stop }
+import ./refusal { Stop }
+import ./stage { Stage }
 import ./tangle { Crossing, only_laid_on_top }
 
 // A camera may stand this many millimeters from its place on the route, to get past something.
@@ -212,6 +213,11 @@ fn Operator.millimeters_for(self, leg: Segment) -> Size {
 }
 
 // Rolls `distance` further along the leg, or else to the last millimeter that it can reach.
+//
+// The stage takes a stride whole or not at all, and going a millimeter at a time would be slow. So
+// a stride that's refused is halved, which finds that last millimeter in a few tries. One that's
+// taken is doubled, so that a camera that has edged past something, or has just been freed, doesn't
+// creep for the rest of the frame. Only a stride of one millimeter can stop the camera.
 fn Operator.roll(
   edit self,
   edit stage: Stage,
@@ -261,8 +267,8 @@ fn Operator.roll(
 }
 
 // Rolls a camera to the place that's `part / whole` of the way along its leg. If only rounding that
-// to whole millimeters holds it back, it takes the nearest other point that it can get to. It
-// doesn't steer around what's really on its route.
+// to whole millimeters holds it back, it takes the nearest other point that it can get to. It gives
+// up at a refusal that's firm, as refusal.stet defines that, so it never steers around anything.
 fn edge_along(
   edit stage: Stage,
   camera: Size,

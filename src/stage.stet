@@ -4,11 +4,12 @@
 part stage_rolls, stage_scenery, stage_setup, stage_slack, stage_snags
 
 import ./drag { Pull, fits }
-import ./floor { Bend, Floor, Solid, Thing, has_room_after, keeps_apart }
+import ./floor { Bend, Floor, Solid, Thing, keeps_apart }
 import ./geometry {
   Length, Point, Segment, laid_micrometers, micrometers_per_millimeter, path_micrometers,
 }
 import ./plan { BadPlan, Camera, Clash, Frame, Plan, Scenery }
+import ./refusal { Refusal, Stop, Stride, needs_no_less_cable }
 import ./shape { Shape }
 import ./sweep { Sweep, are_apart, ends_off_path, trail_misses_path }
 import ./tangle { Path, Tangle, keeps_order, only_laid_on_top }

@@ -67,15 +67,15 @@ fn place_pedestals(edit floor: Floor, cameras: [Camera]) fails BadPlan {
   for index, camera in cameras {
     invariant are_placed(floor, cameras[..index])
 
-    pedestal = Sweep.standing(camera.position, camera.radius)
-    if floor.obstacle_to(index, pedestal) is some(other) {
-      fail :camera_obstructed(Clash { camera: index, other })
+    stride = Stride.in_place(index, camera.position, camera.radius)
+    if stride.obstacle(floor, cables: []) is some(obstacle) {
+      fail :camera_obstructed(Clash { camera: index, other: obstacle.thing })
     }
 
     prove every other in 0..index {
       are_apart(camera.position, cameras[other].position, camera.radius + cameras[other].radius)
     } by {
-      keeps_apart(floor, index, pedestal, other, cameras[other].position, cameras[other].radius)
+      keeps_apart(floor, index, stride.sweep, other, cameras[other].position, cameras[other].radius)
     }
 
     floor.place(:camera(index), Shape.of_pedestal(camera.position, camera.radius))

@@ -6,8 +6,9 @@ import ../src/drag { Pull }
 import ../src/floor { Bend, Thing }
 import ../src/geometry { Point, Segment }
 import ../src/plan { Camera, Plan }
+import ../src/refusal { Stop }
 import ../src/sketch { at, box, camera_on, plan_for }
-import ../src/stage { Stage, Stop }
+import ../src/stage { Stage }
 import ../src/tangle { Crossing, Strand }
 import ./measures { distance, distance_to_path, length, offset }
 import ./passings { expect_one_record_for_each_crossing, standing }
