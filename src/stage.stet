@@ -21,10 +21,10 @@ pub type Stage {
   pub readonly rigs: List<Rig>,
   pub readonly floor: Floor,
   pub readonly tangle: Tangle,
-  standing: List<Size>,  // The numbers of the crossings that haven't cleared.
+  uncleared: List<Size>,  // The numbers of the crossings that haven't cleared.
 }
   claim @tangle.paths.size == @rigs.size
-  claim @tangle.has_standing(@standing)
+  claim @tangle.has_uncleared(@uncleared)
   // **Reach.** There's never more cable on the floor than a camera has.
   claim every camera, rig in @rigs {
     laid_micrometers(@tangle.paths[camera]) <= rig.cable_length * 1000

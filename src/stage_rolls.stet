@@ -47,11 +47,11 @@ pub fn Stage.roll(edit self, camera: Size, leg: Segment, to: Point, frame: Frame
   }
 
   pull = Pull { camera, floor: @floor, frame }
-  var draft = @tangle.draft(@standing)
+  var draft = @tangle.draft(@uncleared)
   pull.pay_out(edit draft, leg, to)
   if not pull.drag(edit draft, rig.cable_length) {
     pin = pin_to_blame(pull, draft, rig.cable_length)
-    stop = if pin is some(number) { Stop.pinned(@standing[number]) } else { Stop.out_of_cable }
+    stop = if pin is some(number) { Stop.pinned(@uncleared[number]) } else { Stop.out_of_cable }
     return Refusal { stop, is_firm: needs_no_less_cable(pull, draft, leg.to) }
   }
 
@@ -70,7 +70,7 @@ pub fn Stage.roll(edit self, camera: Size, leg: Segment, to: Point, frame: Frame
     keeps_apart(@floor, camera, sweep, other, @position(other), neighbor.radius)
   }
 
-  @tangle.adopt(draft, edit @standing, camera, frame)
+  @tangle.adopt(draft, edit @uncleared, camera, frame)
   @floor.place(:camera(camera), Shape.of_pedestal(to, rig.radius))
   none
 }

@@ -55,7 +55,7 @@ pub fn Stage.new(plan: Plan) -> Stage fails BadPlan {
       cable_length: camera.cable.length,
     }),
     floor,
-    standing: List.filled_by(tangle.crossings.size, number => number),
+    uncleared: List.filled_by(tangle.crossings.size, number => number),
     tangle,
   }
 }

@@ -23,12 +23,12 @@ pub fn Stage.take_in(edit self, camera: Size, aim: Int, frame: Frame) -> Bool {
   claim @has_taken_in(old self, camera, frame)
   claim result or identical(self, old self)
 
-  var draft = @tangle.draft(@standing)
+  var draft = @tangle.draft(@uncleared)
   _ = Pull { camera, floor: @floor, frame }.drag_to(edit draft, aim)
   if draft.paths[camera] == @tangle.paths[camera] { return false }
 
   @check_clear_of_pedestals(camera, draft.paths[camera])
-  @tangle.adopt(draft, edit @standing, camera, frame)
+  @tangle.adopt(draft, edit @uncleared, camera, frame)
   true
 }
 
@@ -37,7 +37,7 @@ pub fn Stage.slack_trap(self, camera: Size) -> Size? {
   require camera < @rigs.size
   claim if result is some(number) { @tangle.is_underneath_at(camera, number) }
 
-  var draft = @tangle.draft(@standing)
+  var draft = @tangle.draft(@uncleared)
   pin = try draft.pin(camera)
   pull = Pull { camera, floor: @floor, frame: 0 }
   _ = pull.drag_to(edit draft, 0)
@@ -46,5 +46,5 @@ pub fn Stage.slack_trap(self, camera: Size) -> Size? {
   // pulled until it has given more than what's harmless.
   var alone = draft.with_only(camera)
   harmless = path_micrometers(draft.paths[camera]) - harmless_slack * micrometers_per_millimeter
-  if pull.drag_to(edit alone, harmless - 1) { @standing[pin] } else { none }
+  if pull.drag_to(edit alone, harmless - 1) { @uncleared[pin] } else { none }
 }

@@ -277,7 +277,7 @@ fn Tangle.changes(self, camera: Size, corner: Size, via: [Point]) -> List<Change
     .map(pin => Touch { segment: first, other: pin.upper })
   survey = after.survey(first, corner + gained, pins)
   spec surveyed = survey
-  drag = Drag { camera, corner, gained, touches: survey.touches }
+  splice = Splice { camera, corner, gained, touches: survey.touches }
 
   var found = take survey.crossings, changes = List<Change>(), passages = List<Passage>()
   for number, crossing in @crossings {
@@ -292,20 +292,20 @@ fn Tangle.changes(self, camera: Size, corner: Size, via: [Point]) -> List<Change
       times_changed(changes, n) + passages.count(passage => passage.number == n) <= Int(n < number)
     }
 
-    // The records that the drag reaches give way to one for each crossing that was found.
+    // The records that the splice reaches give way to one for each crossing that was found.
     invariant every pair: Pair {
       pair.records(@crossings[..number])
           + pair.gains(@crossings, camera, changes)
           + passages.sum(passage => pair.gain(@crossings, camera, passage.alone()))
           + pair.times_met(camera, found)
         == pair.times_met(camera, surveyed.crossings)
-          + pair.records_left(@crossings[..number], drag)
+          + pair.records_left(@crossings[..number], splice)
     }
 
     meeting = crossing.seen_from(camera) else continue
     if crossing.cleared is not none { continue }
-    if not drag.reaches(meeting) {
-      if meeting.segment > corner { changes.push(:slides(number, drag.renumbered(meeting))) }
+    if not splice.reaches(meeting) {
+      if meeting.segment > corner { changes.push(:slides(number, splice.renumbered(meeting))) }
       continue
     }
 
@@ -328,15 +328,15 @@ fn Tangle.changes(self, camera: Size, corner: Size, via: [Point]) -> List<Change
 
   prove every pair: Pair {
     pair.may_have(
-      pair.times_met(camera, surveyed.crossings) + pair.records_left(@crossings, drag),
+      pair.times_met(camera, surveyed.crossings) + pair.records_left(@crossings, splice),
       rerouted,
     )
   } by {
     count_surveyed(pair, surveyed, after, first, corner + gained, rerouted)
-    count_left(pair, @crossings, drag)
-    lies_as_before(pair, pair.earlier(drag).records(@crossings), @paths, rerouted, drag, via)
+    count_left(pair, @crossings, splice)
+    lies_as_before(pair, pair.earlier(splice).records(@crossings), @paths, rerouted, splice, via)
     if not pair.is_surveyed(camera, first, corner + gained, surveyed.touches) {
-      prove pair.earlier(drag).may_have(pair.earlier(drag).records(@crossings), @paths)
+      prove pair.earlier(splice).may_have(pair.earlier(splice).records(@crossings), @paths)
     }
   }
 
@@ -351,21 +351,21 @@ fn Tangle.changes(self, camera: Size, corner: Size, via: [Point]) -> List<Change
   changes.append(@follow(passages, outlets))
   prove every pair: Pair {
     pair.records(@crossings) + pair.gains(@crossings, camera, changes)
-      == pair.times_met(camera, surveyed.crossings) + pair.records_left(@crossings, drag)
+      == pair.times_met(camera, surveyed.crossings) + pair.records_left(@crossings, splice)
   }
 
   changes
 }
 
 // A cable has gained or lost segments at `corner`, and the new ones are in contacts with `touches`.
-data Drag { camera: Size, corner: Size, gained: Int, touches: read Set<Touch> }
+data Splice { camera: Size, corner: Size, gained: Int, touches: read Set<Touch> }
 
-// Returns true if the drag moves the strand that a crossing is on, or the run that it ends.
-fn Drag.reaches(self, meeting: Meeting) -> Bool {
+// Returns true if the splice moves the strand that a crossing is on, or the run that it ends.
+fn Splice.reaches(self, meeting: Meeting) -> Bool {
   @corner - 1 <= meeting.segment <= @corner or @touches.has(@renumbered(meeting).touch())
 }
 
-fn Drag.renumbered(self, meeting: Meeting) -> Meeting {
+fn Splice.renumbered(self, meeting: Meeting) -> Meeting {
   if meeting.segment <= @corner { return meeting }
   Meeting { ..meeting, segment: meeting.segment + @gained }
 }

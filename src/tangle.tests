@@ -1,7 +1,7 @@
 import ./sketch { at }
 
 // Returns the upper camera, the lower one and the place of each crossing that hasn't cleared.
-fn Tangle.standing(self) -> List<(Int, Int, Point)> {
+fn Tangle.uncleared(self) -> List<(Int, Int, Point)> {
   @crossings
     .filter(crossing => crossing.cleared is none)
     .map(crossing => { (crossing.upper.camera, crossing.lower.camera, crossing.at) })
@@ -11,8 +11,8 @@ const eastward: Path = [at(0, 50), at(100, 50)]
 const northward: Path = [at(30, 0), at(30, 100)]
 
 test "the cable with the higher layer is laid on top, or else the later one" {
-  expect Tangle.new([eastward, northward], [0, 0]).standing() == [(1, 0, at(30, 50))]
-  expect Tangle.new([eastward, northward], [1, 0]).standing() == [(0, 1, at(30, 50))]
+  expect Tangle.new([eastward, northward], [0, 0]).uncleared() == [(1, 0, at(30, 50))]
+  expect Tangle.new([eastward, northward], [1, 0]).uncleared() == [(0, 1, at(30, 50))]
 }
 
 test "cables don't cross at an outlet that they share" {
@@ -37,13 +37,13 @@ fn flattened_across(other: Path) -> Tangle {
 
 test "a crossing slides along the lower cable, around its bends, and keeps its number" {
   tangle = flattened_across([at(0, 50), at(60, 50), at(60, -20)])
-  expect tangle.standing() == [(0, 1, at(60, 0))]
+  expect tangle.uncleared() == [(0, 1, at(60, 0))]
   expect tangle.crossings is [Crossing { formed: 0, lower: Strand { segment: 1, .. }, .. }]
 }
 
 test "a cable that's dragged onto a loop of another lies on top of it twice" {
   tangle = flattened_across([at(30, -20), at(50, 20), at(70, -20)])
-  expect tangle.standing() == [(0, 1, at(60, 0)), (0, 1, at(40, 0))]
+  expect tangle.uncleared() == [(0, 1, at(60, 0)), (0, 1, at(40, 0))]
   expect tangle.crossings.all(crossing => crossing.formed == 7)
 }
 
@@ -53,7 +53,7 @@ test "both crossings clear when it's dragged off a loop" {
 }
 
 test "one crossing forms or clears as it's dragged over an outlet in the floor" {
-  expect flattened_across([at(50, 20), at(50, -20)]).standing() == [(0, 1, at(50, 0))]
+  expect flattened_across([at(50, 20), at(50, -20)]).uncleared() == [(0, 1, at(50, 0))]
   expect flattened_across([at(50, 20), at(0, 20)]).crossings is [Crossing { cleared: some(7), .. }]
 }
 
@@ -75,14 +75,14 @@ test "a cable isn't dragged from under another" {
 test "a cable stays underneath while the part beyond its pin is dragged" {
   var tangle = Tangle.new([[at(0, 0), at(80, 80), at(100, 0)], northward], [0, 1])
   expect tangle.reroute(0, 1, [at(40, 40)], 7)
-  expect tangle.standing() == [(1, 0, at(30, 30))] and tangle.crossings.size == 1
+  expect tangle.uncleared() == [(1, 0, at(30, 30))] and tangle.crossings.size == 1
 }
 
 test "a crossing slides to the end of a run that the upper cable is dragged into" {
   stepped: Path = [at(30, -20), at(30, 0), at(70, 0), at(70, 90)]
   (other, end) = each((stepped, at(70, 0)), (stepped.reversed(), at(30, 0)))
   tangle = flattened_across(other)
-  expect tangle.standing() == [(0, 1, end)] and tangle.crossings.size == 1
+  expect tangle.uncleared() == [(0, 1, end)] and tangle.crossings.size == 1
 }
 
 test "crossings clear as the upper cable comes to lie alongside, unless the two are hooked" {

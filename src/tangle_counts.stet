@@ -6,6 +6,9 @@ part of tangle
 // A strand that may not exist.
 pub spec data AnyStrand { camera: Int, segment: Int }
 
+// A proof's numbers have no limits, and only one that fits in a Size can go in a Strand or a Touch.
+spec fn is_size(number: Int) -> Bool { 0 <= number <= Size.largest() }
+
 // Two strands, in either order.
 pub spec data Pair { one: AnyStrand, other: AnyStrand }
 
@@ -99,12 +102,7 @@ spec fn Survey.covers(self, layout: Layout, first: Int, last: Int) -> Bool {
 spec fn Pair.touch(self, camera: Int) -> Touch? {
   (own, far) = if @one.camera == camera { (@one, @other) } else { (@other, @one) }
   if own.camera != camera or far.camera == camera { return none }
-  if not (0 <= own.segment <= 1 << 56
-      and 0 <= far.camera <= 1 << 56
-      and 0 <= far.segment <= 1 << 56) {
-    return none
-  }
-
+  if not (is_size(own.segment) and is_size(far.camera) and is_size(far.segment)) { return none }
   Touch { segment: own.segment, other: Strand { camera: far.camera, segment: far.segment } }
 }
 
@@ -221,41 +219,45 @@ spec fn Pair.is_within(self, camera: Int, first: Int, last: Int) -> Bool {
     or (@other.camera == camera and first <= @other.segment <= last)
 }
 
-// Returns what the pair was called before the drag.
-spec fn Pair.earlier(self, drag: Drag) -> Pair {
-  Pair { one: @one.earlier(drag), other: @other.earlier(drag) }
+// Returns what the pair was called before the splice.
+spec fn Pair.earlier(self, splice: Splice) -> Pair {
+  Pair { one: @one.earlier(splice), other: @other.earlier(splice) }
 }
 
-spec fn AnyStrand.earlier(self, drag: Drag) -> AnyStrand {
-  if @camera == drag.camera and @segment > drag.corner + drag.gained {
-    AnyStrand { ..self, segment: @segment - drag.gained }
+spec fn AnyStrand.earlier(self, splice: Splice) -> AnyStrand {
+  if @camera == splice.camera and @segment > splice.corner + splice.gained {
+    AnyStrand { ..self, segment: @segment - splice.gained }
   } else {
     self
   }
 }
 
-// The drag doesn't reach this crossing, which names the pair once it has been renumbered.
-spec fn Pair.is_left(self, crossing: Crossing, drag: Drag) -> Bool {
-  meeting = crossing.seen_from(drag.camera) else return @is_joined_by(crossing)
-  segment = meeting.segment + if meeting.segment > drag.corner { drag.gained } else { 0 }
+// The splice doesn't reach this crossing, which names the pair once it has been renumbered.
+spec fn Pair.is_left(self, crossing: Crossing, splice: Splice) -> Bool {
+  meeting = crossing.seen_from(splice.camera) else return @is_joined_by(crossing)
+  segment = meeting.segment + if meeting.segment > splice.corner { splice.gained } else { 0 }
   crossing.cleared is none
-    and not drag.corner - 1 <= meeting.segment <= drag.corner
-    and not (0 <= segment <= 1 << 56 and drag.touches.has(Touch { segment, other: meeting.other }))
-    and @is_of(drag.camera, segment, meeting.other)
+    and not splice.corner - 1 <= meeting.segment <= splice.corner
+    and not (is_size(segment) and splice.touches.has(Touch { segment, other: meeting.other }))
+    and @is_of(splice.camera, segment, meeting.other)
 }
 
-spec fn Pair.records_left(self, crossings: [Crossing], drag: Drag) -> Int {
-  crossings.count(crossing => @is_left(crossing, drag))
+spec fn Pair.records_left(self, crossings: [Crossing], splice: Splice) -> Int {
+  crossings.count(crossing => @is_left(crossing, splice))
 }
 
-// A drag leaves no record in what was surveyed, and carries the others to their new names.
-proof fn count_left(pair: Pair, crossings: [Crossing], drag: Drag) {
-  require drag.gained >= -1
+// A splice leaves no record in what was surveyed, and carries the others to their new names.
+proof fn count_left(pair: Pair, crossings: [Crossing], splice: Splice) {
+  require splice.gained >= -1
 
-  spec is_surveyed =
-    pair.is_surveyed(drag.camera, drag.corner - 1, drag.corner + drag.gained, drag.touches)
-  claim pair.records_left(crossings, drag)
-    == if is_surveyed { 0 } else { pair.earlier(drag).records(crossings) }
+  spec is_surveyed = pair.is_surveyed(
+    splice.camera,
+    splice.corner - 1,
+    splice.corner + splice.gained,
+    splice.touches,
+  )
+  claim pair.records_left(crossings, splice)
+    == if is_surveyed { 0 } else { pair.earlier(splice).records(crossings) }
 }
 
 // Away from the new stretch, a cable that has been rerouted lies as it did before.
@@ -264,18 +266,18 @@ proof fn lies_as_before(
   records: Int,
   before: [Path],
   after: [Path],
-  drag: Drag,
+  splice: Splice,
   via: [Point],
 ) {
-  spec (camera, corner) = (drag.camera, drag.corner)
+  spec (camera, corner) = (splice.camera, splice.corner)
 
   require camera < before.size and 1 <= corner < before[camera].size - 1
-  require after.size == before.size and drag.gained == via.size - 1
+  require after.size == before.size and splice.gained == via.size - 1
   require after[camera] == before[camera][..corner] + via + before[camera][corner + 1..]
   require every other in 0..before.size { other == camera or after[other] == before[other] }
 
-  claim if not pair.is_within(camera, corner - 1, corner + drag.gained) {
-    pair.may_have(records, after) == pair.earlier(drag).may_have(records, before)
+  claim if not pair.is_within(camera, corner - 1, corner + splice.gained) {
+    pair.may_have(records, after) == pair.earlier(splice).may_have(records, before)
   }
 }
 

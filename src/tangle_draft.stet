@@ -4,7 +4,7 @@
 part of tangle
 
 // The numbers are those of the crossings that haven't cleared, in order.
-pub spec fn Tangle.has_standing(self, numbers: [Size]) -> Bool {
+pub spec fn Tangle.has_uncleared(self, numbers: [Size]) -> Bool {
   covers(numbers, @crossings) and every number in numbers { @crossings[number].cleared is none }
 }
 
@@ -20,55 +20,56 @@ spec fn are_picked(picked: [Crossing], numbers: [Size], crossings: [Crossing]) -
   picked.size == numbers.size and every i, number in numbers { crossings.get(number) == picked[i] }
 }
 
-// Returns a tangle whose crossing n is the one that `standing[n]` names here.
-pub fn Tangle.draft(self, standing: [Size]) -> Tangle {
-  proved require @has_standing(standing)
-  claim result.paths == @paths and are_picked(result.crossings, standing, @crossings)
+// Returns a tangle whose crossing n is the one that `uncleared[n]` names here.
+pub fn Tangle.draft(self, uncleared: [Size]) -> Tangle {
+  proved require @has_uncleared(uncleared)
+  claim result.paths == @paths and are_picked(result.crossings, uncleared, @crossings)
 
-  crossings = standing.map(number => @crossings[number])
+  crossings = uncleared.map(number => @crossings[number])
   prove every pair: Pair { pair.records(crossings) == pair.records(@crossings) } by {
-    count_picked(pair, crossings, standing, @crossings)
+    count_picked(pair, crossings, uncleared, @crossings)
   }
 
   Tangle { paths: @paths, crossings }
 }
 
-// Takes over a draft in which a camera has rolled, and brings `standing` up to date.
+// Takes over a draft in which a camera has rolled, and brings `uncleared` up to date.
 pub fn Tangle.adopt(
   edit self,
   take draft: Tangle,
-  edit standing: List<Size>,
+  edit uncleared: List<Size>,
   camera: Size,
   frame: Size,
 ) {
-  proved require @has_standing(standing)
+  proved require @has_uncleared(uncleared)
   proved require only_laid_on_top(
-    standing.map(number => @crossings[number]),
+    uncleared.map(number => @crossings[number]),
     draft.crossings,
     camera,
     frame,
   )
-  claim @paths == (old draft).paths and @has_standing(standing)
+  claim @paths == (old draft).paths and @has_uncleared(uncleared)
   claim only_laid_on_top(old @crossings, @crossings, camera, frame)
 
   for i, crossing in draft.crossings {
-    invariant standing.size == max(i, (old standing).size) and (old standing).is_prefix_of(standing)
-    invariant covers(standing, @crossings)
-    invariant are_picked(draft.crossings[..i], standing[..i], @crossings)
+    invariant uncleared.size == max(i, (old uncleared).size)
+      and (old uncleared).is_prefix_of(uncleared)
+    invariant covers(uncleared, @crossings)
+    invariant are_picked(draft.crossings[..i], uncleared[..i], @crossings)
 
-    if standing.get(i) is some(number) {
+    if uncleared.get(i) is some(number) {
       @crossings[number] = crossing
     } else {
-      standing.push(@crossings.size)
+      uncleared.push(@crossings.size)
       @crossings.push(crossing)
     }
   }
 
   prove every pair: Pair { pair.records(draft.crossings) == pair.records(@crossings) } by {
-    count_picked(pair, draft.crossings, standing, @crossings)
+    count_picked(pair, draft.crossings, uncleared, @crossings)
   }
 
-  standing.retain(number => @crossings[number].cleared is none)
+  uncleared.retain(number => @crossings[number].cleared is none)
   @paths = take draft.paths
 }
 

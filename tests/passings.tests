@@ -120,7 +120,7 @@ fn passings(paths: [List<Point>], one: Size, other: Size) -> List<Passing> {
 
 fn strand(camera: Size, segment: Size) -> Strand { Strand { camera, segment } }
 
-pub fn standing(tangle: Tangle) -> List<Crossing> {
+pub fn uncleared(tangle: Tangle) -> List<Crossing> {
   tangle.crossings.filter(crossing => crossing.cleared is none)
 }
 
@@ -128,7 +128,7 @@ pub fn standing(tangle: Tangle) -> List<Crossing> {
 // cable, it returns the times that the one goes over the other from its right, less those from its
 // left. Only passing through it, or coming to an outlet, could change that.
 pub fn expect_one_record_for_each_crossing(tangle: Tangle) -> Map<(Int, Int), Int> {
-  var records = standing(tangle), net_passes = Map<(Int, Int), Int>()
+  var records = uncleared(tangle), net_passes = Map<(Int, Int), Int>()
   for other in 0..tangle.paths.size {
     for one in 0..other {
       (net_passes[(one, other)], net_passes[(other, one)]) = (0, 0)

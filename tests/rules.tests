@@ -11,7 +11,7 @@ import ../src/sketch { at, box, camera_on, plan_for }
 import ../src/stage { Stage }
 import ../src/tangle { Crossing, Strand }
 import ./measures { distance, distance_to_path, length, offset }
-import ./passings { expect_one_record_for_each_crossing, standing }
+import ./passings { expect_one_record_for_each_crossing, uncleared }
 import ./random_plans { Studio, random_plan, somewhere }
 import ./snags { caught_on }
 
@@ -66,7 +66,7 @@ fn expect_nothing_collides(plan: Plan, before: Stage, after: Stage) {
 
 // Returns how many times, on balance, each cable passes over each other.
 fn expect_crossings_are_recorded(stage: Stage) -> Map<(Int, Int), Int> {
-  for record in standing(stage.tangle) {
+  for record in uncleared(stage.tangle) {
     for strand in [record.upper, record.lower] {
       path = stage.tangle.paths[strand.camera]
       expect distance_to_path(record.at, path[strand.segment..=strand.segment + 1]) < 1.0
@@ -144,7 +144,7 @@ fn expect_stop_is_explained(plan: Plan, stage: Stage, camera: Int, to: Point, st
     }
     :pinned(number) => {
       (pins, blamed) = (
-        standing(stage.tangle).filter(crossing => crossing.lower.camera == camera),
+        uncleared(stage.tangle).filter(crossing => crossing.lower.camera == camera),
         stage.tangle.crossings[number],
       )
 
@@ -273,7 +273,7 @@ test "no pull breaks a rule among tiny cameras that are crowded together" (seed:
 
 // Returns the crossings as they'd be if each camera had the number that's given for it, in order.
 fn renumbered(stage: Stage, number: [Int]) -> List<Crossing> {
-  var crossings = standing(stage.tangle)
+  var crossings = uncleared(stage.tangle)
   for edit crossing in crossings {
     crossing = Crossing {
       ..crossing,
