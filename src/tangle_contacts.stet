@@ -9,6 +9,9 @@ data Layout { paths: [Path], camera: Size, path: [Point] }
 // A segment of the cable in hand, and a strand of another.
 data Touch { segment: Size, other: Strand }
 
+// A place where `segment` of the cable in hand crosses another.
+data Meeting { segment: Size, other: Strand, at: Point }
+
 // The strands that meet in one point or run, and where along it the cables count as crossing.
 data Contact { touches: List<Touch>, meeting: Meeting }
 
