@@ -246,6 +246,46 @@ spec fn Pair.records_left(self, crossings: [Crossing], splice: Splice) -> Int {
   crossings.count(crossing => @is_left(crossing, splice))
 }
 
+// Returns the records that a pair should end with, if these crossings were found on the new path.
+spec fn Pair.records_after(self, crossings: [Crossing], splice: Splice, found: [Contact]) -> Int {
+  @times_met(splice.camera, found) + @records_left(crossings, splice)
+}
+
+// What a survey finds on the new stretch, and the records that are left elsewhere, fit the cables
+// as they lie after a splice.
+proof fn count_spliced(
+  pair: Pair,
+  before: Tangle,
+  splice: Splice,
+  via: [Point],
+  after: Layout,
+  survey: Survey,
+  rerouted: [Path],
+) {
+  spec (camera, corner) = (splice.camera, splice.corner)
+  spec (first, last) = (corner - 1, corner + splice.gained)
+
+  require camera < before.paths.size and 1 <= corner < before.paths[camera].size - 1
+  require after.paths == before.paths and after.camera == camera
+  require after.path == before.paths[camera][..corner] + via + before.paths[camera][corner + 1..]
+  require rerouted.size == before.paths.size and every other, path in rerouted {
+    path == if other == camera { after.path } else { before.paths[other] }
+  }
+
+  require splice.gained == via.size - 1 and identical(splice.touches, survey.touches)
+  require survey.is_sound(after) and survey.covers(after, first, last)
+
+  claim pair.may_have(pair.records_after(before.crossings, splice, survey.crossings), rerouted)
+
+  spec records = pair.earlier(splice).records(before.crossings)
+  count_surveyed(pair, survey, after, first, last, rerouted)
+  count_left(pair, before.crossings, splice)
+  lies_as_before(pair, records, before.paths, rerouted, splice, via)
+  if not pair.is_surveyed(camera, first, last, survey.touches) {
+    prove pair.earlier(splice).may_have(records, before.paths)
+  }
+}
+
 // A splice leaves no record in what was surveyed, and carries the others to their new names.
 proof fn count_left(pair: Pair, crossings: [Crossing], splice: Splice) {
   require splice.gained >= -1
@@ -298,6 +338,28 @@ spec fn Change.is_allowed(self, crossings: [Crossing], camera: Int) -> Bool {
 spec fn are_allowed(changes: [Change], crossings: [Crossing], camera: Int) -> Bool {
   (every change in changes { change.is_allowed(crossings, camera) })
     and every number: Size { times_changed(changes, number) <= 1 }
+}
+
+// Each change is allowed, as each passage would be alone. Together they're about only the first
+// `count` crossings, and about none of them twice.
+spec fn Sorting.is_allowed(self, crossings: [Crossing], camera: Int, count: Int) -> Bool {
+  (every change in @changes { change.is_allowed(crossings, camera) })
+    and (every passage in @passages {
+      passage.alone().is_allowed(crossings, camera)
+        and if passage.number is some(number) {
+          crossings.get(number)?.lower.camera == passage.meeting.other.camera
+        }
+    })
+    and every number: Size {
+      times_changed(@changes, number) + @passages.count(passage => passage.number == number)
+        <= Int(number < count)
+    }
+}
+
+// Returns the records that a pair would gain, less those that it would lose.
+spec fn Sorting.gains(self, pair: Pair, crossings: [Crossing], camera: Size) -> Int {
+  pair.gains(crossings, camera, @changes)
+    + @passages.sum(passage => pair.gain(crossings, camera, passage.alone()))
 }
 
 // Returns the camera whose cable is laid on top.

@@ -7,6 +7,13 @@ part of tangle
 // that's a crossing which has a number, and on the new path it has none yet.
 data Passage { meeting: Meeting, number: Size? }
 
+// Returns the places where another cable gets in or out of the swept floor by way of the dragged
+// one's outlet, and so makes no passage. Those on the new path have been found already.
+fn Splice.outlets_passed(self, before: Layout, on_new_path: [Meeting]) -> List<Meeting> {
+  if not @touches.any(touch => touch.segment == 0) { return [] }
+  on_new_path + before.survey(@corner - 1, @corner, []).outlets
+}
+
 // Follows each other cable from its camera, which is never in the swept floor, so that it goes in
 // and out by turns. One that's left over goes in and ends at its outlet. At each of `outlets` it
 // goes in or out without a crossing.

@@ -92,89 +92,84 @@ fn Tangle.changes(self, camera: Size, corner: Size, via: [Point]) -> List<Change
   (first, gained) = (corner - 1, via.size - 1)
   before = Layout { paths: @paths, camera, path: @paths[camera] }
   after = Layout { ..before, path: before.path[..corner] + via + before.path[corner + 1..] }
-  pins = @crossings
-    .filter(each => each.cleared is none and each.lower == Strand { camera, segment: first })
-    .map(pin => Touch { segment: first, other: pin.upper })
-  survey = after.survey(first, corner + gained, pins)
-  spec surveyed = survey
+  survey = after.survey(first, corner + gained, @pins_on(Strand { camera, segment: first }))
   splice = Splice { camera, corner, gained, touches: survey.touches }
+  prove every pair: Pair {
+    pair.may_have(pair.records_after(@crossings, splice, survey.crossings), rerouted)
+  } by {
+    count_spliced(pair, self, splice, via, after, survey, rerouted)
+  }
 
-  var found = take survey.crossings, changes = List<Change>(), passages = List<Passage>()
+  var sorting = try @sort_out(splice, take survey.crossings)
+  if sorting.passages.is_empty() { return sorting.changes }
+
+  // Outlets only decide which passages pair up.
+  outlets = if sorting.passages.size > 1 {
+    splice.outlets_passed(before, survey.outlets)
+  } else {
+    []
+  }
+
+  sorting.changes.append(@follow(take sorting.passages, outlets))
+  sorting.changes
+}
+
+// Returns the touches in which another cable lies on a strand.
+fn Tangle.pins_on(self, strand: Strand) -> List<Touch> {
+  @crossings
+    .filter(each => each.cleared is none and each.lower == strand)
+    .map(pin => Touch { segment: strand.segment, other: pin.upper })
+}
+
+// The changes of a drag that are plain at once, and the passages that still have to be followed.
+data Sorting { changes: List<Change> = [], passages: List<Passage> = [] }
+
+// Compares a cable's crossings with those that were `found` on its new path. Returns none if one in
+// which it's underneath wouldn't stay.
+fn Tangle.sort_out(self, splice: Splice, take found: List<Contact>) -> Sorting? {
+  require splice.corner >= 1
+  claim if result is some(sorted) {
+    sorted.is_allowed(@crossings, splice.camera, @crossings.size)
+  }
+
+  claim if result is some(sorted) {
+    every pair: Pair {
+      pair.records(@crossings) + sorted.gains(pair, @crossings, splice.camera)
+        == pair.records_after(@crossings, splice, old found)
+    }
+  }
+
+  var sorting = Sorting {}
   for number, crossing in @crossings {
-    invariant every change in changes { change.is_allowed(@crossings, camera) }
-    invariant every passage in passages {
-      passage.number is some(n)
-        and passage.alone().is_allowed(@crossings, camera)
-        and passage.meeting.other.camera == @crossings[n].lower.camera
-    }
-
-    invariant every n: Size {
-      times_changed(changes, n) + passages.count(passage => passage.number == n) <= Int(n < number)
-    }
+    invariant sorting.is_allowed(@crossings, splice.camera, number)
 
     // The records that the splice reaches give way to one for each crossing that was found.
     invariant every pair: Pair {
       pair.records(@crossings[..number])
-          + pair.gains(@crossings, camera, changes)
-          + passages.sum(passage => pair.gain(@crossings, camera, passage.alone()))
-          + pair.times_met(camera, found)
-        == pair.times_met(camera, surveyed.crossings)
-          + pair.records_left(@crossings[..number], splice)
+          + sorting.gains(pair, @crossings, splice.camera)
+          + pair.times_met(splice.camera, found)
+        == pair.records_after(@crossings[..number], splice, old found)
     }
 
-    meeting = crossing.seen_from(camera) else continue
+    meeting = crossing.seen_from(splice.camera) else continue
     if crossing.cleared is not none { continue }
+
+    is_underneath = crossing.lower.camera == splice.camera
     if not splice.reaches(meeting) {
-      if meeting.segment > corner { changes.push(:slides(number, splice.renumbered(meeting))) }
-      continue
-    }
-
-    // The first segment keeps its start, and with it any cable that it still crosses. A pin isn't
-    // carried off that segment by a new run, since that would trap the slack along it.
-    kept = found.find_where(new => {
-      new.meeting.other.camera == meeting.other.camera
-        and new.touches.has(meeting.touch())
-        and (crossing.upper.camera == camera or new.meeting.segment == first)
-    })
-
-    if meeting.segment == first and kept is some(index) {
-      changes.push(:slides(number, found.remove(index).meeting))
-    } else if crossing.lower.camera == camera {
+      if meeting.segment > splice.corner {
+        sorting.changes.push(:slides(number, splice.renumbered(meeting)))
+      }
+    } else if splice.find_kept(meeting, is_underneath, found) is some(index) {
+      sorting.changes.push(:slides(number, found.remove(index).meeting))
+    } else if is_underneath {
       return none
     } else {
-      passages.push(Passage { meeting, number })
+      sorting.passages.push(Passage { meeting, number })
     }
   }
 
-  prove every pair: Pair {
-    pair.may_have(
-      pair.times_met(camera, surveyed.crossings) + pair.records_left(@crossings, splice),
-      rerouted,
-    )
-  } by {
-    count_surveyed(pair, surveyed, after, first, corner + gained, rerouted)
-    count_left(pair, @crossings, splice)
-    lies_as_before(pair, pair.earlier(splice).records(@crossings), @paths, rerouted, splice, via)
-    if not pair.is_surveyed(camera, first, corner + gained, surveyed.touches) {
-      prove pair.earlier(splice).may_have(pair.earlier(splice).records(@crossings), @paths)
-    }
-  }
-
-  passages.append(found.map(contact => Passage { meeting: contact.meeting, number: none }))
-
-  // Another cable can also get in or out of the swept floor by way of this one's outlet.
-  var outlets = List<Meeting>()
-  if passages.size > 1 and survey.touches.any(touch => touch.segment == 0) {
-    outlets = survey.outlets + before.survey(first, corner, []).outlets
-  }
-
-  changes.append(@follow(passages, outlets))
-  prove every pair: Pair {
-    pair.records(@crossings) + pair.gains(@crossings, camera, changes)
-      == pair.times_met(camera, surveyed.crossings) + pair.records_left(@crossings, splice)
-  }
-
-  changes
+  sorting.passages.append(found.map(contact => Passage { meeting: contact.meeting, number: none }))
+  sorting
 }
 
 // A cable has gained or lost segments at `corner`, and the new ones are in contacts with `touches`.
@@ -188,6 +183,18 @@ fn Splice.reaches(self, meeting: Meeting) -> Bool {
 fn Splice.renumbered(self, meeting: Meeting) -> Meeting {
   if meeting.segment <= @corner { return meeting }
   Meeting { ..meeting, segment: meeting.segment + @gained }
+}
+
+// The first segment keeps its start, and with it any cable that it still crosses. For such a
+// crossing, this returns its place in `found`. A pin isn't carried off that segment by a new run,
+// since that would trap the slack along it.
+fn Splice.find_kept(self, meeting: Meeting, is_underneath: Bool, found: [Contact]) -> Size? {
+  if meeting.segment != @corner - 1 { return none }
+  found.find_where(new => {
+    new.meeting.other.camera == meeting.other.camera
+      and new.touches.has(meeting.touch())
+      and (not is_underneath or new.meeting.segment == meeting.segment)
+  })
 }
 
 fn Crossing.seen_from(self, camera: Size) -> Meeting? {
