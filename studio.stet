@@ -8,15 +8,15 @@ import ./src/director { Director }
 import ./src/floor
 import ./src/geometry { laid_micrometers }
 import ./src/journal { Journal, has_same_past, in_order, is_warned, sees_only_on_air }
-import ./src/operator { Operator, all_late_warnings, has_arrived_truly, is_late }
+import ./src/operator { has_arrived_truly, is_late }
 import ./src/plan
-import ./src/roster { Roster, camera_rosters, is_as_planned }
+import ./src/roster { is_as_planned }
 import ./src/shape { Shape }
 import ./src/stage { Stage }
 import ./src/stagehands { Stagehands }
 import ./src/sweep { Sweep, are_apart }
 import ./src/tangle { Pair, Path, keeps_order }
-import ./src/tender { Tender }
+import ./src/team { Team, all_late_warnings, camera_teams }
 
 pub type Coordinate = geometry.Coordinate
 pub type Length = geometry.Length
@@ -56,47 +56,38 @@ pub type Rehearsal {
   stage: Stage,
   stagehands: Stagehands,
   director: Director,
-  operators: List<Operator>,  // Each camera has an operator, a roster and a tender.
-  rosters: List<Roster>,
-  tenders: List<Tender>,
+  teams: List<Team>,  // There's one for each camera.
   journal: Journal,
 }
-  claim @operators.size == @plan.cameras.size and @stage.is_rigged_for(@plan)
+  claim @teams.size == @plan.cameras.size and @stage.is_rigged_for(@plan)
   // **Scenery.** A piece is only on the floor while it's due, and otherwise it's waiting.
   claim @stagehands.are_for(@plan.scenery)
     and @stagehands.are_up_to(@frame, @stage.floor, @plan.scenery)
   claim every piece in @plan.scenery { piece.is_cued_by(@cues) }
   claim @cues.is_sorted()
     and every shot in @plan.shots { @cues.has(shot.from) and @cues.has(shot.until) }
-  claim every index, operator in @operators {
-    operator.camera == index
-      and operator.moves == @plan.cameras[index].moves
+  claim every index, team in @teams {
+    operator = team.operator
+    team.is_for(@plan, index)
+      and (team.tender.last_pulled else 0) <= @frame
       and (operator.last_rolled else 0) <= @frame
       and operator.is_at(@stage.position(index))
       and operator.blames_own_pin(@stage.tangle.crossings)
       and has_arrived_truly(operator.moves, operator.arrivals, @stage.position(index), @frame)
   }
-  claim every operator in @operators {
-    operator.will_retry(@frame) and operator.blames_what_is_there(@stage.floor)
+  claim every team in @teams {
+    team.operator.will_retry(@frame) and team.operator.blames_what_is_there(@stage.floor)
   }
-  claim @rosters.size == @operators.size and @tenders.size == @operators.size
-  claim every camera, each in @rosters { each.is_for(@plan, camera) }
-  claim every each in @rosters {
-    every shift in each.shifts { @cues.has(shift.duty.from) and @cues.has(shift.duty.until) }
-  }
-  claim every camera, each in @tenders {
-    each.camera == camera
-      and if each.last_pulled is some(pulled) {
-        pulled <= @frame and @rosters[camera].is_on_duty(pulled)
-      }
+  claim every team in @teams {
+    every shift in team.roster.shifts { @cues.has(shift.duty.from) and @cues.has(shift.duty.until) }
   }
   claim sees_only_on_air(@journal.warnings, @plan.shots)
   claim @director.keeps_track(@plan.shots, @frame) and @journal.is_at(@frame)
   // **Holdups and sightings.** What's said of this frame is just what's so in it.
-  claim every camera, operator in @operators {
+  claim every camera, team in @teams {
     every concern: Concern {
       is_warned(@journal.warnings, camera, concern, @frame)
-        == is_concern(@stage, operator, @rosters[camera], @plan.shots, @frame, concern)
+        == is_concern(@stage, team, @plan.shots, @frame, concern)
     }
   }
   // **History.** Playing on never changes what's said of a frame that has been played.
@@ -105,8 +96,8 @@ pub type Rehearsal {
   }
   claim every method { identical(@plan, old @plan) and @frame >= old @frame }
   claim every method {
-    every index, operator in @operators {
-      before = (old @operators)[index]
+    every index, team in @teams {
+      (operator, before) = (team.operator, (old @teams)[index].operator)
       (operator.last_rolled else 0) >= (before.last_rolled else 0)
         and before.arrivals.is_prefix_of(operator.arrivals)
         and every number in before.arrivals.size..operator.arrivals.size {
@@ -115,57 +106,41 @@ pub type Rehearsal {
     }
   }
   claim every method {
-    every camera, each in @tenders {
-      (each.last_pulled else 0) >= ((old @tenders)[camera].last_pulled else 0)
+    every camera, team in @teams {
+      (team.tender.last_pulled else 0) >= ((old @teams)[camera].tender.last_pulled else 0)
     }
   }
   // **Tending.** Unless its camera rolls, a cable only moves in a duty, and never gets longer.
   claim every method {
-    are_only_tended(old @stage.tangle.paths, @stage.tangle.paths, @operators, @tenders, old @frame)
+    are_only_tended(old @stage.tangle.paths, @stage.tangle.paths, @teams, old @frame)
   }
   // **Over and under.** However it's played, no crossing is turned over or brought back, and one
   // only forms or clears as its upper cable is dragged, by its camera or by an assistant.
   claim every method {
     keeps_order(old @stage.tangle.crossings, @stage.tangle.crossings)
-      and are_dragged(
-        old @stage.tangle.crossings,
-        @stage.tangle.crossings,
-        @operators,
-        @tenders,
-        old @frame,
-      )
+      and are_dragged(old @stage.tangle.crossings, @stage.tangle.crossings, @teams, old @frame)
   }
 
 // If a camera hasn't rolled after `since`, its cable is no longer than it was. If that hasn't been
 // pulled either, it lies as it did.
-spec fn are_only_tended(
-  before: [Path],
-  after: [Path],
-  operators: [Operator],
-  tenders: [Tender],
-  since: Int,
-) -> Bool {
+spec fn are_only_tended(before: [Path], after: [Path], teams: [Team], since: Int) -> Bool {
   before.size == after.size and every camera, path in after {
-    if (operators.get(camera)?.last_rolled else 0) <= since {
+    if (teams.get(camera)?.operator.last_rolled else 0) <= since {
       laid_micrometers(path) <= laid_micrometers(before[camera])
-        and ((tenders.get(camera)?.last_pulled else 0) > since or path == before[camera])
+        and ((teams.get(camera)?.tender.last_pulled else 0) > since or path == before[camera])
     }
   }
 }
 
 // Each crossing that has formed or cleared gives a frame for that which is after `since`, and no
 // later than the last in which its upper camera rolled, or had its cable taken in.
-spec fn are_dragged(
-  before: [Crossing],
-  after: [Crossing],
-  operators: [Operator],
-  tenders: [Tender],
-  since: Int,
-) -> Bool {
+spec fn are_dragged(before: [Crossing], after: [Crossing], teams: [Team], since: Int) -> Bool {
   every number, crossing in after {
     upper = crossing.upper.camera
-    last_dragged =
-      max(operators.get(upper)?.last_rolled else 0, tenders.get(upper)?.last_pulled else 0)
+    last_dragged = max(
+      teams.get(upper)?.operator.last_rolled else 0,
+      teams.get(upper)?.tender.last_pulled else 0,
+    )
     is_new = number >= before.size
     was_cleared = not is_new and before[number].cleared is not none
     (not is_new or since < crossing.formed <= last_dragged)
@@ -189,28 +164,13 @@ export fn Rehearsal.new(take plan: Plan) -> Rehearsal fails BadPlan {
   claim if succeeds { identical(result.plan, old plan) and result.frame == 0 }
 
   plan.check_shots()
-  rosters = camera_rosters(plan)
+  teams = camera_teams(plan)
   stage = Stage.new(plan)
   stagehands = Stagehands.new(plan.scenery)
-  operators = List.filled_by(plan.cameras.size, index => {
-    Operator.new(index, plan.cameras[index].position, plan.cameras[index].moves)
-  })
-
-  tenders = List.filled_by(plan.cameras.size, index => Tender.new(index))
   var director = Director.new(plan.shots), journal = Journal.new()
   director.cut_to(plan.shots, 0)
-  journal.note_all(concerns(stage, operators, rosters, director, plan.shots, 0), 0)
-  Rehearsal {
-    cues: plan.cues(),
-    plan,
-    stage,
-    stagehands,
-    director,
-    operators,
-    rosters,
-    tenders,
-    journal,
-  }
+  journal.note_all(concerns(stage, teams, director, plan.shots, 0), 0)
+  Rehearsal { cues: plan.cues(), plan, stage, stagehands, director, teams, journal }
 }
 
 // Says what's wrong with a plan, in English.
@@ -232,13 +192,12 @@ export fn Rehearsal.play_to_end(edit self) {
 // scenery won't change again, and no new warning can come.
 export fn Rehearsal.is_over(self) -> Bool {
   @is_still()
-    and not @operators.any(operator => operator.awaits_cue(@frame))
+    and @teams.all(team => team.has_ended(@frame))
     and @director.has_ended(@frame)
-    and @rosters.all(each => each.has_ended(@frame))
     and @stagehands.have_ended(@frame)
 }
 
-fn Rehearsal.is_still(self) -> Bool { @operators.all(operator => operator.is_still(@frame)) }
+fn Rehearsal.is_still(self) -> Bool { @teams.all(team => team.operator.is_still(@frame)) }
 
 // Returns the next frame in which a shot or a duty begins or ends, a move starts or is due, or the
 // scenery changes.
@@ -249,8 +208,8 @@ fn Rehearsal.next_cue(self) -> Frame? {
       and (shot.until <= @frame or (result is some(cue) and cue <= shot.until))
   }
 
-  claim every each in @rosters {
-    every shift in each.shifts {
+  claim every team in @teams {
+    every shift in team.roster.shifts {
       (shift.duty.from <= @frame or (result is some(cue) and cue <= shift.duty.from))
         and (shift.duty.until <= @frame or (result is some(cue) and cue <= shift.duty.until))
     }
@@ -272,8 +231,8 @@ fn Rehearsal.next_tended_frame(self, limit: Frame) -> Frame {
   claim @frame < result <= limit
 
   var next = limit
-  for each in @tenders {
-    next = min(next, each.next_frame(@stage, @frame, @plan.frames_per_second) else limit)
+  for team in @teams {
+    next = min(next, team.tender.next_frame(@stage, @frame, @plan.frames_per_second) else limit)
   }
 
   next
@@ -289,7 +248,10 @@ fn Rehearsal.advance(edit self, limit: Frame) {
     last_alike = min(@next_cue() else limit, @next_tended_frame(limit)) - 1
 
     // No duty or piece of scenery comes or goes in the frames that are skipped.
-    prove every each in @rosters { each.is_on_duty(last_alike) == each.is_on_duty(@frame) }
+    prove every team in @teams {
+      team.roster.is_on_duty(last_alike) == team.roster.is_on_duty(@frame)
+    }
+
     prove every piece in @plan.scenery { piece.is_due(last_alike) == piece.is_due(@frame) }
     if last_alike > @frame { @journal.prolong(@frame, last_alike) }
     @frame = last_alike
@@ -304,14 +266,9 @@ fn Rehearsal.step(edit self) {
 
   @frame += 1
   @stagehands.work(edit @stage, @plan.scenery, @frame)
-  for camera in 0..@operators.size {
-    @tenders[camera].take_aim(@stage, @rosters[camera].shift_at(@frame), @frame)
-    @operators[camera].work(edit @stage, @frame, @plan.frames_per_second)
-    @tenders[camera].work(edit @stage, @frame, @plan.frames_per_second)
-  }
-
+  for edit team in @teams { team.work(edit @stage, @frame, @plan.frames_per_second) }
   @director.cut_to(@plan.shots, @frame)
-  @journal.note_all(concerns(@stage, @operators, @rosters, @director, @plan.shots, @frame), @frame)
+  @journal.note_all(concerns(@stage, @teams, @director, @plan.shots, @frame), @frame)
 }
 
 // Returns the frame that the rehearsal has reached.
@@ -389,7 +346,7 @@ export fn Rehearsal.cameras(self) -> List<CameraState> {
 
   // **Arrivals.** Lateness is judged by these, and a move only ends at the last point of its route.
   claim every index, state in result {
-    state.arrivals == @operators[index].arrivals
+    state.arrivals == @teams[index].operator.arrivals
       and has_arrived_truly(@plan.cameras[index].moves, state.arrivals, state.position, @frame)
   }
 
@@ -399,15 +356,15 @@ export fn Rehearsal.cameras(self) -> List<CameraState> {
       (state.assistant == who) == assistant.tends(index, @frame)
     }
   } by {
-    is_as_planned(@rosters[index], @plan, index, who, @frame)
+    is_as_planned(@teams[index].roster, @plan, index, who, @frame)
   }
 
-  List.filled_by(@operators.size, camera => CameraState {
+  List.filled_by(@teams.size, camera => CameraState {
     position: @stage.position(camera),
     cable: @stage.tangle.paths[camera],
     coiled: @stage.coiled(camera),
-    arrivals: @operators[camera].arrivals,
-    assistant: @rosters[camera].shift_at(@frame)?.number.assistant,
+    arrivals: @teams[camera].operator.arrivals,
+    assistant: @teams[camera].roster.shift_at(@frame)?.number.assistant,
   })
 }
 
@@ -454,10 +411,10 @@ export fn Rehearsal.warnings(self) -> List<Warning> {
     every number: Size {
       every frame in 0..=@frame {
         is_warned(result, index, :late(number), frame)
-          == is_late(camera.moves, @operators[index].arrivals, number, frame)
+          == is_late(camera.moves, @teams[index].operator.arrivals, number, frame)
       }
     }
   }
 
-  in_order(@journal.warnings, all_late_warnings(@operators, @frame))
+  in_order(@journal.warnings, all_late_warnings(@teams, @frame))
 }

@@ -6,35 +6,28 @@ import ./journal { Concern, Note, is_on_air }
 import ./operator { Operator }
 import ./plan { Frame, Shot }
 import ./refusal { Stop }
-import ./roster { Roster }
 import ./stage { Stage }
+import ./team { Team }
 import ./view { equipment_in_view }
 
 // The concern is why the camera has stopped, what its cable is caught on, what it has on air, or
 // what traps the slack from its assistant.
 pub spec fn is_concern(
   stage: Stage,
-  operator: Operator,
-  roster: Roster,
+  team: Team,
   shots: [Shot],
   frame: Int,
   concern: Concern,
 ) -> Bool {
-  is_held_up(stage, operator, concern)
-    or (concern is :sees(thing) and sees(stage, shots, operator.camera, thing, frame))
-    or is_trapped(stage, roster, operator.camera, frame, concern)
+  is_held_up(stage, team.operator, concern)
+    or (concern is :sees(thing) and sees(stage, shots, team.operator.camera, thing, frame))
+    or is_trapped(stage, team, frame, concern)
 }
 
-spec fn is_trapped(
-  stage: Stage,
-  roster: Roster,
-  camera: Size,
-  frame: Int,
-  concern: Concern,
-) -> Bool {
+spec fn is_trapped(stage: Stage, team: Team, frame: Int, concern: Concern) -> Bool {
   concern is :trapped_slack(crossing)
-    and roster.is_on_duty(frame)
-    and stage.slack_trap(camera) == crossing
+    and team.roster.is_on_duty(frame)
+    and stage.slack_trap(team.operator.camera) == crossing
 }
 
 spec fn is_held_up(stage: Stage, operator: Operator, concern: Concern) -> Bool {
@@ -58,30 +51,28 @@ spec fn sees(stage: Stage, shots: [Shot], camera: Int, thing: Thing, frame: Int)
 // Returns every camera's concerns in this frame.
 pub fn concerns(
   stage: Stage,
-  operators: [Operator],
-  rosters: [Roster],
+  teams: [Team],
   director: Director,
   shots: [Shot],
   frame: Frame,
 ) -> List<Note> {
   proved require director.is_at(shots, frame)
-  proved require operators.size == stage.rigs.size and rosters.size == stage.rigs.size
-  proved require every index, operator in operators { operator.camera == index }
+  proved require teams.size == stage.rigs.size
+  proved require every camera, team in teams { team.operator.camera == camera }
   claim every note in result {
     note.concern is not :late(_)
       and (note.concern is not :sees(_) or is_on_air(shots, note.camera, frame))
   }
 
-  claim every camera, operator in operators {
+  claim every camera, team in teams {
     every concern: Concern {
-      result.has(Note { camera, concern })
-        == is_concern(stage, operator, rosters[camera], shots, frame, concern)
+      result.has(Note { camera, concern }) == is_concern(stage, team, shots, frame, concern)
     }
   }
 
-  operators.flat_map(operator => holdups(stage, operator))
+  teams.flat_map(team => holdups(stage, team.operator))
     + sightings(stage, director.on_air.map(number => shots[number]))
-    + trapped_slack(stage, rosters, frame)
+    + trapped_slack(stage, teams, frame)
 }
 
 fn holdups(stage: Stage, operator: Operator) -> List<Note> {
@@ -109,17 +100,18 @@ fn sightings(stage: Stage, on_air: [Shot]) -> List<Note> {
     .map(thing => Note { camera: shot.camera, concern: :sees(thing) }))
 }
 
-fn trapped_slack(stage: Stage, rosters: [Roster], frame: Frame) -> List<Note> {
-  require rosters.size == stage.rigs.size
+fn trapped_slack(stage: Stage, teams: [Team], frame: Frame) -> List<Note> {
+  proved require every team in teams { team.operator.camera < stage.rigs.size }
   claim every note: Note {
-    result.has(note)
-      == (rosters.get(note.camera) is some(own)
-        and is_trapped(stage, own, note.camera, frame, note.concern))
+    result.has(note) == any team in teams {
+      team.operator.camera == note.camera and is_trapped(stage, team, frame, note.concern)
+    }
   }
 
   var notes = List<Note>()
-  for camera, each in rosters {
-    if each.shift_at(frame) is not none and stage.slack_trap(camera) is some(crossing) {
+  for team in teams {
+    camera = team.operator.camera
+    if team.roster.shift_at(frame) is not none and stage.slack_trap(camera) is some(crossing) {
       notes.push(Note { camera, concern: :trapped_slack(crossing) })
     }
   }

@@ -92,22 +92,6 @@ pub fn Operator.late_warnings(self, frame: Frame) -> List<Warning> {
   warnings
 }
 
-// Returns the late warnings of all the cameras, as of `frame`.
-pub fn all_late_warnings(operators: [Operator], frame: Frame) -> List<Warning> {
-  proved require every index, operator in operators { operator.camera == index }
-  claim every warning in result { warning.concern is :late(_) }
-  claim every index, operator in operators {
-    every number: Size {
-      every then in 0..=frame {
-        is_warned(result, index, :late(number), then)
-          == is_late(operator.moves, operator.arrivals, number, then)
-      }
-    }
-  }
-
-  operators.flat_map(operator => operator.late_warnings(frame))
-}
-
 // What the operator knows of its way along the route fits a camera at `position`.
 pub spec fn Operator.is_at(self, position: Point) -> Bool {
   route = @moves.get(@arrivals.size)?.route else []
