@@ -3,6 +3,8 @@
 
 pub module
 
+part src/bookkeeping
+
 import ./src/concerns { concerns, is_concern }
 import ./src/director { Director }
 import ./src/floor
@@ -59,30 +61,36 @@ pub type Rehearsal {
   teams: List<Team>,  // There's one for each camera.
   journal: Journal,
 }
-  claim @teams.size == @plan.cameras.size and @stage.is_rigged_for(@plan)
-  // **Scenery.** A piece is only on the floor while it's due, and otherwise it's waiting.
-  claim @stagehands.are_for(@plan.scenery)
-    and @stagehands.are_up_to(@frame, @stage.floor, @plan.scenery)
-  claim every piece in @plan.scenery { piece.is_cued_by(@cues) }
-  claim @cues.is_sorted()
-    and every shot in @plan.shots { @cues.has(shot.from) and @cues.has(shot.until) }
-  claim every index, team in @teams {
-    operator = team.operator
-    team.is_for(@plan, index)
-      and (team.tender.last_pulled else 0) <= @frame
-      and (operator.last_rolled else 0) <= @frame
-      and operator.is_at(@stage.position(index))
-      and operator.blames_own_pin(@stage.tangle.crossings)
-      and has_arrived_truly(operator.moves, operator.arrivals, @stage.position(index), @frame)
+  // Each claim with a heading is a promise to the crew. These first two are only bookkeeping, which
+  // the proofs of the promises need.
+  claim @is_in_step()
+  claim every method { @has_gone_on_from(old self) }
+  // **The plan.** It never changes, and the floor, the pedestals and the cables are as it says.
+  claim @stage.is_rigged_for(@plan)
+  claim every method { identical(@plan, old @plan) }
+  // **Scenery.** A piece is only on the floor while it's due. One that's due and missing is
+  // waiting.
+  claim @stagehands.are_up_to(@frame, @stage.floor, @plan.scenery)
+  // **Arrivals.** A move only ends at the last point of its route. An arrival never changes, and is
+  // never added to a frame that has been played.
+  claim every camera, team in @teams {
+    has_arrived_truly(team.operator.moves, team.operator.arrivals, @stage.position(camera), @frame)
   }
+  claim every method {
+    every camera, team in @teams {
+      (before, after) = ((old @teams)[camera].operator.arrivals, team.operator.arrivals)
+      before.is_prefix_of(after)
+        and every number in before.size..after.size { after[number] > old @frame }
+    }
+  }
+  // **Blame.** A pin that stops a camera is on its own cable, and a piece that does is on the
+  // floor.
   claim every team in @teams {
-    team.operator.will_retry(@frame) and team.operator.blames_what_is_there(@stage.floor)
+    team.operator.blames_own_pin(@stage.tangle.crossings)
+      and team.operator.blames_what_is_there(@stage.floor)
   }
-  claim every team in @teams {
-    every shift in team.roster.shifts { @cues.has(shift.duty.from) and @cues.has(shift.duty.until) }
-  }
+  // **On air.** What a camera has in view while it's off air is never a warning.
   claim sees_only_on_air(@journal.warnings, @plan.shots)
-  claim @director.keeps_track(@plan.shots, @frame) and @journal.is_at(@frame)
   // **Holdups and sightings.** What's said of this frame is just what's so in it.
   claim every camera, team in @teams {
     every concern: Concern {
@@ -90,25 +98,10 @@ pub type Rehearsal {
         == is_concern(@stage, team, @plan.shots, @frame, concern)
     }
   }
-  // **History.** Playing on never changes what's said of a frame that has been played.
+  // **History.** Playing only goes forward, and never changes what's said of a frame that has been
+  // played.
   claim every method {
-    has_same_past(old @journal.warnings, @journal.warnings, old @frame)
-  }
-  claim every method { identical(@plan, old @plan) and @frame >= old @frame }
-  claim every method {
-    every index, team in @teams {
-      (operator, before) = (team.operator, (old @teams)[index].operator)
-      (operator.last_rolled else 0) >= (before.last_rolled else 0)
-        and before.arrivals.is_prefix_of(operator.arrivals)
-        and every number in before.arrivals.size..operator.arrivals.size {
-          operator.arrivals[number] > old @frame
-        }
-    }
-  }
-  claim every method {
-    every camera, team in @teams {
-      (team.tender.last_pulled else 0) >= ((old @teams)[camera].tender.last_pulled else 0)
-    }
+    @frame >= old @frame and has_same_past(old @journal.warnings, @journal.warnings, old @frame)
   }
   // **Tending.** Unless its camera rolls, a cable only moves in a duty, and never gets longer.
   claim every method {

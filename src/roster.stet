@@ -1,7 +1,7 @@
 // Who tends which camera, and when.
 
 import ./geometry { Length }
-import ./plan { BadPlan, Duty, DutyClash, DutyNumber, Frame, Plan }
+import ./plan { BadPlan, Cue, Duty, DutyClash, DutyNumber, Frame, Plan }
 
 // A duty, with its place in the plan and its assistant's speed.
 pub data Shift { number: DutyNumber, speed: Length, duty: Duty }
@@ -98,6 +98,10 @@ fn Roster.new(unordered: [Shift]) -> Roster fails BadPlan {
 
 pub spec fn Roster.is_on_duty(self, frame: Int) -> Bool {
   any shift in @shifts { shift.duty.from <= frame < shift.duty.until }
+}
+
+pub spec fn Roster.is_cued_by(self, cues: [Cue]) -> Bool {
+  every shift in @shifts { cues.has(shift.duty.from) and cues.has(shift.duty.until) }
 }
 
 pub fn Roster.shift_at(self, frame: Frame) -> Shift? {

@@ -1,5 +1,6 @@
 // The people who work one camera.
 
+import ./geometry { Point }
 import ./journal { Warning, is_warned }
 import ./operator { Operator, has_arrived_truly, is_late }
 import ./plan { BadPlan, Frame, FrameRate, Plan }
@@ -24,6 +25,14 @@ pub spec fn Team.is_for(self, plan: Plan, camera: Int) -> Bool {
     and @operator.camera == camera
     and @operator.moves == plan.cameras[camera].moves
     and @roster.is_for(plan, camera)
+}
+
+// The team has done nothing after `frame`, and can go on from there with a camera at `position`.
+pub spec fn Team.is_at(self, position: Point, frame: Int) -> Bool {
+  @operator.is_at(position)
+    and @operator.will_retry(frame)
+    and (@operator.last_rolled else 0) <= frame
+    and (@tender.last_pulled else 0) <= frame
 }
 
 // Each team is at its camera's starting place, and has done nothing yet.
