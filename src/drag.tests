@@ -51,7 +51,7 @@ test "a cable can be pulled straight, and no shorter" {
 
 test "a cable goes tight around scenery, and slack behind that is pulled past it" {
   var floor = empty, tangle = Tangle.new([elbow], [0])
-  floor.place(:scenery(0), Shape.around(box(1500, 0, 2500, 2000)))
+  floor.set(0, Shape.around(box(1500, 0, 2500, 2000)))
   expect pull_on(floor).drag(edit tangle, 5193) and not pull_on(floor).drag(edit tangle, 5192)
   expect tangle.paths[0] == [at(0, 0), at(1500, 2000), at(4000, 3000)]
 }
@@ -65,8 +65,8 @@ test "only the slack on the camera's side of a pin can be won" {
 
 test "a pinned cable that's touched on both sides is held as far as the next point that fits" {
   var floor = empty
-  floor.place(:scenery(0), Shape.around([at(300, 30), at(300, 90), at(250, 90)]))
-  floor.place(:scenery(1), Shape.around([at(600, 60), at(600, 0), at(650, 0)]))
+  floor.set(0, Shape.around([at(300, 30), at(300, 90), at(250, 90)]))
+  floor.set(1, Shape.around([at(600, 60), at(600, 0), at(650, 0)]))
   sloped: Path = [at(0, 0), at(3000, 300), at(2000, 3000)]
   var tangle = Tangle.new([sloped, [at(1503, 200), at(1503, 0)]], [0, 1])
   expect not pull_on(floor).drag(edit tangle, 1)

@@ -46,12 +46,13 @@ pub spec fn Floor.keeps_set(self, before: Floor) -> Bool {
     and every solid in @solids { solid.thing is not :scenery(_) or before.solids.has(solid) }
 }
 
-// Puts a thing on the floor, or moves it if it's there already.
-pub fn Floor.place(edit self, thing: Thing, take shape: Shape) {
-  claim @solids.has(Solid { thing, shape: old shape })
-  claim every solid in old @solids { solid.thing == thing or @solids.has(solid) }
-  claim every solid in @solids { solid.thing == thing or (old @solids).has(solid) }
+// Puts a camera's pedestal on the floor, or moves it if it's there already.
+pub fn Floor.place(edit self, camera: Size, take shape: Shape) {
+  claim @solids.has(Solid { thing: :camera(camera), shape: old shape })
+  claim every solid in old @solids { solid.thing == :camera(camera) or @solids.has(solid) }
+  claim every solid in @solids { solid.thing == :camera(camera) or (old @solids).has(solid) }
 
+  thing = Thing.camera(camera)
   match @solids.find_where(solid => solid.thing == thing) {
     some(index) => @solids[index].shape = shape
     none => @solids.push(Solid { thing, shape })

@@ -3,8 +3,8 @@ import ./sketch { at, box }
 // Scenery 0 is a box from (40, 10) to (60, 30), and camera 1 stands to its right.
 fn furnished() -> Floor {
   var floor = Floor.new(100, 80)
-  floor.place(:scenery(0), Shape.around(box(40, 10, 60, 30)))
-  floor.place(:camera(1), Shape.around(box(70, 5, 80, 20)))
+  floor.set(0, Shape.around(box(40, 10, 60, 30)))
+  floor.place(1, Shape.around(box(70, 5, 80, 20)))
   floor
 }
 
@@ -19,7 +19,7 @@ test "a camera is an obstacle to all but itself, until it moves" {
   var floor = furnished()
   expect floor.obstacle(0, [at(75, 0), at(75, 50)]) == :camera(1)
   expect floor.obstacle(1, [at(75, 0), at(75, 50)]) is none
-  floor.place(:camera(1), Shape.around(box(80, 5, 90, 20)))
+  floor.place(1, Shape.around(box(80, 5, 90, 20)))
   expect floor.obstacle(0, [at(75, 0), at(75, 50)]) is none
 }
 

@@ -71,7 +71,7 @@ pub fn Stage.roll(edit self, camera: Size, leg: Segment, to: Point, frame: Frame
   }
 
   @tangle.adopt(draft, edit @uncleared, camera, frame)
-  @floor.place(:camera(camera), Shape.of_pedestal(to, rig.radius))
+  @floor.place(camera, Shape.of_pedestal(to, rig.radius))
   none
 }
 

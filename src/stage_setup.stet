@@ -78,7 +78,7 @@ fn place_pedestals(edit floor: Floor, cameras: [Camera]) fails BadPlan {
       keeps_apart(floor, index, stride.sweep, other, cameras[other].position, cameras[other].radius)
     }
 
-    floor.place(:camera(index), Shape.of_pedestal(camera.position, camera.radius))
+    floor.place(index, Shape.of_pedestal(camera.position, camera.radius))
   }
 }
 
