@@ -3,6 +3,8 @@
 part of geometry
 
 // Nudging only settles the cases in which an end of one segment is in line with the other.
+// No proof calls this, since it's a check on `crosses` itself. The tangle's claims need only its
+// first half, so nothing else proves that a nudge never makes a crossing of a clear miss.
 pub proof fn nudging_only_breaks_ties(a: Segment, b: Segment) {
   spec across_a = turn(a.from, a.to, b.from).sign() * turn(a.from, a.to, b.to).sign()
   spec across_b = turn(b.from, b.to, a.from).sign() * turn(b.from, b.to, a.to).sign()
@@ -140,7 +142,7 @@ proof fn sum_is_within(x: Int, y: Int, first: Int, u: Int, v: Int, second: Int) 
   roots_keep_order(dot, first * second)
 }
 
-proof fn roots_keep_order(less: Int, more: Int) {
+pub proof fn roots_keep_order(less: Int, more: Int) {
   require more >= 0 and less * less <= more * more
   claim less <= more
 }

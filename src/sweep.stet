@@ -2,7 +2,7 @@
 
 part sweep_lemmas
 
-import ./geometry { Length, Point, Segment, parted_segments_miss }
+import ./geometry { Length, Point, Segment, parted_segments_miss, roots_keep_order }
 import ./shape { Shape, half_side }
 
 // The pedestal is the octagon around a circle of this radius.

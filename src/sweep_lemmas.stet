@@ -64,18 +64,8 @@ proof fn gaps_add_up(a: Int, b: Int, r: Int, s: Int, scale: Int) {
   require a * a >= r * r * scale and b * b >= s * s * scale
   claim (a + b) * (a + b) >= (r + s) * (r + s) * scale
 
-  products_keep_order(r * r * scale, a * a, s * s * scale, b * b)
+  product_grows(r * r * scale, s * s * scale, a * a, b * b)
   roots_keep_order(r * s * scale, a * b)
-}
-
-proof fn products_keep_order(a: Int, b: Int, c: Int, d: Int) {
-  require 0 <= a <= b and 0 <= c <= d
-  claim a * c <= b * d
-}
-
-proof fn roots_keep_order(a: Int, b: Int) {
-  require b >= 0 and a * a <= b * b
-  claim a <= b
 }
 
 // This is the Cauchy-Schwarz inequality.
