@@ -2,15 +2,12 @@
 #include <algorithm>
 #include <cmath>
 #include <cstdio>
-#include <ctime>
 
 #include "expect.hpp"
+#include "stopwatch.hpp"
 #include "studio.hpp"
 
 using namespace studio;
-
-// Returns the processor's time, which doesn't count waiting on a busy machine.
-static double seconds_since(std::clock_t started) { return double(std::clock() - started) / CLOCKS_PER_SEC; }
 
 // Camera 1 rests in front of camera 0.
 static Plan two_at_rest() {
@@ -28,11 +25,11 @@ static Plan a_shot_in_every_frame(int64_t frames) {
 }
 
 static void three_hours_of_shots_take_seconds() {
-  std::clock_t started = std::clock();
+  Stopwatch watch;
   Rehearsal rehearsal(a_shot_in_every_frame(270000));
   rehearsal.play_to_end();
-  std::printf("270,000 shots: %.1f s\n", seconds_since(started));
-  EXPECT(seconds_since(started) < 5);
+  watch.print("270,000 shots");
+  EXPECT(watch.seconds() < 5);
 
   std::vector<Warning> warnings = rehearsal.warnings();
   const Warning &seen = warnings.at(0);
@@ -52,11 +49,11 @@ static Plan a_move_in_every_frame(int64_t frames, int64_t cable_length) {
 }
 
 static void three_hours_of_moves_take_seconds_if_the_camera_is_stuck() {
-  std::clock_t started = std::clock();
+  Stopwatch watch;
   Rehearsal rehearsal(a_move_in_every_frame(540000, 3000));
   rehearsal.play_to_end();
-  std::printf("540,000 moves, stuck: %.1f s\n", seconds_since(started));
-  EXPECT(seconds_since(started) < 5);
+  watch.print("540,000 moves, stuck");
+  EXPECT(watch.seconds() < 5);
 
   Point position = rehearsal.cameras().at(0).position;
   EXPECT(rehearsal.current_frame() == 540000 && position.x == 3000 && position.y == 5000);
@@ -111,12 +108,12 @@ static Plan moves_that_wait(int64_t frames) {
 static double seconds_to_rehearse(const Plan &plan, bool is_stepped) {
   double least = INFINITY;
   for (int run = 0; run < 3; run++) {
-    std::clock_t started = std::clock();
+    Stopwatch watch;
     Rehearsal rehearsal(plan);
     while (is_stepped && !rehearsal.is_over()) rehearsal.play_to(rehearsal.current_frame() + 1);
     rehearsal.play_to_end();
     rehearsal.warnings();
-    least = std::min(least, seconds_since(started));
+    least = std::min(least, watch.seconds());
   }
   return least;
 }

@@ -1,15 +1,17 @@
-// Plays three hours in which four cameras never stop, and prints how long that took.
-#include <chrono>
+// Plays very long or very full shows, and prints how long most of them took. First come three hours
+// of cameras that roll, rest or are stuck, and of very many duties and scene changes. Then come a
+// bundle of cables with very many bends, and crews that stand idle for a trillion frames.
 #include <cmath>
 #include <cstdio>
-#include <ctime>
 
 #include "expect.hpp"
 #include "morning_show.hpp"
+#include "stopwatch.hpp"
 
 using morning_show::second;
 
 constexpr int64_t last_frame = 3 * 60 * 60 * second, move_frames = 4 * second;
+constexpr size_t moves_each = last_frame / move_frames;
 
 // Each camera goes around its own triangle, on a cable that's only just long enough. There's a cut
 // with every move.
@@ -33,18 +35,39 @@ static studio::Plan long_show() {
   return plan;
 }
 
-static studio::Warning last_warning(const char *title, const studio::Plan &plan, size_t arrivals) {
-  auto started = std::chrono::steady_clock::now();
-  studio::Rehearsal rehearsal(plan);
-  rehearsal.play_to_end();
-  std::chrono::duration<double> taken = std::chrono::steady_clock::now() - started;
-  std::printf("%s: %.1f s\n", title, taken.count());
-
+// The show has run for its three hours, each camera has this many arrivals, and no cable has gathered bends.
+static void expect_tidy_end(const studio::Rehearsal &rehearsal, size_t arrivals) {
   EXPECT(rehearsal.current_frame() == last_frame);
   for (const studio::CameraState &state : rehearsal.cameras()) {
     EXPECT(state.arrivals.size() == arrivals && state.coiled >= 0 && state.cable.size() < 50);
   }
-  return rehearsal.warnings().back();
+}
+
+static void rolling_cameras_make_every_move() {
+  studio::Plan plan = long_show();
+
+  Stopwatch watch;
+  studio::Rehearsal rehearsal(plan);
+  rehearsal.play_to_end();
+  watch.print("rolling");
+
+  expect_tidy_end(rehearsal, moves_each);
+  EXPECT(rehearsal.warnings().back().concern.kind == studio_Concern_sees);
+}
+
+// Every camera is stuck in its first move, and late for more and more of them.
+static void stuck_cameras_are_late_to_the_end() {
+  studio::Plan plan = long_show();
+  for (studio::Camera &camera : plan.cameras) camera.cable.length = 6000;
+
+  Stopwatch watch;
+  studio::Rehearsal rehearsal(plan);
+  rehearsal.play_to_end();
+  watch.print("stuck");
+
+  expect_tidy_end(rehearsal, 0);
+  studio::Warning last = rehearsal.warnings().back();
+  EXPECT(last.concern.kind == studio_Concern_late && last.first_frame == last_frame);
 }
 
 // Camera 0 drags its cable on and off a loop of each of the others, which shuffle to and fro. So
@@ -68,11 +91,10 @@ static studio::Plan sweeping_show() {
   return plan;
 }
 
-// Returns the processor's time, which doesn't count waiting on a busy machine.
 static double seconds_to_play(studio::Rehearsal &rehearsal, int64_t frame) {
-  std::clock_t started = std::clock();
+  Stopwatch watch;
   rehearsal.play_to(frame);
-  return double(std::clock() - started) / CLOCKS_PER_SEC;
+  return watch.seconds();
 }
 
 static void a_frame_takes_no_longer_late_in_the_show() {
@@ -91,10 +113,10 @@ static void a_frame_takes_no_longer_late_in_the_show() {
 // An editor plays a frame at a time, and asks each time whether the rehearsal is over.
 static double seconds_to_step_through(const studio::Plan &plan) {
   studio::Rehearsal rehearsal(plan);
-  std::clock_t started = std::clock();
+  Stopwatch watch;
   while (!rehearsal.is_over()) rehearsal.play_to(rehearsal.current_frame() + 1);
   EXPECT(rehearsal.current_frame() == last_frame);
-  return double(std::clock() - started) / CLOCKS_PER_SEC;
+  return watch.seconds();
 }
 
 static void resting_takes_no_longer_than_rolling() {
@@ -106,6 +128,40 @@ static void resting_takes_no_longer_than_rolling() {
   double rolling = seconds_to_step_through(long_show()), resting = seconds_to_step_through(hurried);
   std::printf("a frame at a time: %.1f s rolling, and %.1f s mostly at rest\n", rolling, resting);
   EXPECT(resting < 3 * rolling);
+}
+
+// Four assistants change cameras in every frame, which is over a million duties, latest first.
+static void a_crew_can_have_any_number_of_duties() {
+  studio::Plan plan = long_show();
+  for (int64_t who = 0; who < 4; who++) {
+    plan.assistants.push_back({1000});
+    for (int64_t frame = last_frame - 1; frame >= 0; frame--) {
+      plan.assistants.back().duties.push_back({(who + frame) % 4, frame, frame + 1});
+    }
+  }
+
+  Stopwatch watch;
+  studio::Rehearsal rehearsal(plan);
+  rehearsal.play_to_end();
+  watch.print("a million duties");
+
+  expect_tidy_end(rehearsal, moves_each);
+}
+
+// In every frame one flat is struck and another is set, which is over a quarter of a million pieces.
+static void a_show_can_have_any_number_of_scene_changes() {
+  studio::Plan plan = long_show();
+  for (int64_t frame = last_frame - 1; frame >= 0; frame--) {
+    plan.scenery_frames[plan.scenery.size()] = {frame, frame + 1};
+    plan.scenery.push_back(morning_show::box(6000, 9000, 8000, 9200));
+  }
+
+  Stopwatch watch;
+  studio::Rehearsal rehearsal(plan);
+  rehearsal.play_to_end();
+  watch.print("a change in every frame");
+
+  expect_tidy_end(rehearsal, moves_each);
 }
 
 // Four cables share 2,000 bends from one box, and then fan out. There's a finely drawn table too.
@@ -129,18 +185,6 @@ static void a_long_bundle_stays_side_by_side() {
   EXPECT(rehearsal.crossings().empty() && rehearsal.warnings().empty());
 }
 
-// Four assistants change cameras in every frame, which is over a million duties, latest first.
-static void a_crew_can_have_any_number_of_duties() {
-  studio::Plan plan = long_show();
-  for (int64_t who = 0; who < 4; who++) {
-    plan.assistants.push_back({1000});
-    for (int64_t frame = last_frame - 1; frame >= 0; frame--) {
-      plan.assistants.back().duties.push_back({(who + frame) % 4, frame, frame + 1});
-    }
-  }
-  last_warning("a million duties", plan, last_frame / move_frames);
-}
-
 // One cable goes tight, and the other is pinned.
 static void an_idle_crew_takes_no_time() {
   int64_t until = 1000000000000;
@@ -155,16 +199,6 @@ static void an_idle_crew_takes_no_time() {
   EXPECT(trapped.concern.kind == studio_Concern_trapped_slack && trapped.last_frame == until - 1);
 }
 
-// In every frame one flat is struck and another is set, which is over a quarter of a million pieces.
-static void a_show_can_have_any_number_of_scene_changes() {
-  studio::Plan plan = long_show();
-  for (int64_t frame = last_frame - 1; frame >= 0; frame--) {
-    plan.scenery_frames[plan.scenery.size()] = {frame, frame + 1};
-    plan.scenery.push_back(morning_show::box(6000, 9000, 8000, 9200));
-  }
-  last_warning("a change in every frame", plan, last_frame / move_frames);
-}
-
 // One flat is set far off, and the other waits all that time for a cable that never moves.
 static void idle_stagehands_take_no_time() {
   int64_t far = 1000000000000;
@@ -174,27 +208,21 @@ static void idle_stagehands_take_no_time() {
   plan.scenery_frames = {{0, {far}}, {1, {1}}};
 
   studio::Rehearsal rehearsal(plan);
-  std::clock_t started = std::clock();
+  Stopwatch watch;
   rehearsal.play_to_end();
-  EXPECT(std::clock() - started < CLOCKS_PER_SEC / 2 && rehearsal.current_frame() == far);
+  EXPECT(watch.seconds() < 0.5 && rehearsal.current_frame() == far);
   EXPECT(rehearsal.scenery() == std::vector<int64_t>{0} && rehearsal.delays().at(0).last_frame == far);
 }
 
 int main() {
-  studio::Plan plan = long_show();
-  studio::Warning last = last_warning("rolling", plan, last_frame / move_frames);
-  EXPECT(last.concern.kind == studio_Concern_sees);
-
-  // Every camera is then stuck in its first move, and late for more and more of them.
-  for (studio::Camera &camera : plan.cameras) camera.cable.length = 6000;
-  last = last_warning("stuck", plan, 0);
-  EXPECT(last.concern.kind == studio_Concern_late && last.first_frame == last_frame);
-
+  rolling_cameras_make_every_move();
+  stuck_cameras_are_late_to_the_end();
   a_frame_takes_no_longer_late_in_the_show();
   resting_takes_no_longer_than_rolling();
-  a_long_bundle_stays_side_by_side();
   a_crew_can_have_any_number_of_duties();
-  an_idle_crew_takes_no_time();
   a_show_can_have_any_number_of_scene_changes();
+
+  a_long_bundle_stays_side_by_side();
+  an_idle_crew_takes_no_time();
   idle_stagehands_take_no_time();
 }
