@@ -21,10 +21,16 @@ pub proof fn meeting_is_mutual(a: Segment, b: Segment) {
 pub proof fn cutting_is_meeting(a: Segment, b: Segment) {
   claim if a.cuts(b) { a.meets(b) }
 
-  // Each part of that test finds a gap along one axis.
+  // Each part of that test finds a gap along one axis. In the first, a is to the left of b.
   if max(a.from.x, a.to.x) < min(b.from.x, b.to.x) { parted_segments_miss(a, b, 1, 0) }
+
+  // It's to the right.
   if max(b.from.x, b.to.x) < min(a.from.x, a.to.x) { parted_segments_miss(a, b, -1, 0) }
+
+  // It's below.
   if max(a.from.y, a.to.y) < min(b.from.y, b.to.y) { parted_segments_miss(a, b, 0, 1) }
+
+  // It's above.
   if max(b.from.y, b.to.y) < min(a.from.y, a.to.y) { parted_segments_miss(a, b, 0, -1) }
 }
 
