@@ -34,7 +34,7 @@ These are the rules that neither SPEC.md nor README.md gives.
 - **Standing off the route.** A camera goes through each point of its route exactly, and in between it stands at the whole millimeter that's nearest to its place. It only takes another, within 2 mm, where it would otherwise stop for a cable that may yet reach the end of that straight leg, or for something that isn't really on its route. A thing is really on the route only if it overlaps both the leg as that's drawn and a straight roll from where the camera stands to the leg's end.
 
 ### Cables
-- **Slack.** Spare cable is coiled at the camera. A camera pays out its coil first, and then drags what's on the floor, starting with what's nearest. A pulled cable gives about 250 mm of its run at a time, and any slack that isn't needed yet goes into the coil. So a camera that backs up without an assistant leaves a loop on the floor until it needs that cable.
+- **Slack.** Spare cable is coiled at the camera. A camera pays out its coil first, and then drags what's on the floor, starting with what's nearest. A pulled cable gives about 250 mm of its run at a time, and any slack that isn't needed yet goes into the coil. Only an assistant winds a cable in, so a camera that backs up without one leaves a loop on the floor until it needs that cable.
 - **Dragging.** A dragged cable rides over other cables and over outlets in the floor, and never moves them. It bends around scenery and cameras, and slack is pulled past those freely.
 - **Snags.** A snag is a warning for as long as the cable is bent around the corner, even if it was laid that way or its camera is at rest. If pieces of scenery share that corner, it names the first.
 - **Pins.** A cable that lies under another is pinned at that crossing, so its camera or its assistant can win only the slack on the camera's side. The pin holds it for 50 mm beyond the crossing. A cable only bends at whole millimeters, so one that's touched on both sides, even by other cables, is held as far as the next that fits.

@@ -180,6 +180,7 @@ None of these is proved. Most are checked at every step of random rolls and rehe
 - No stop, snag, sighting or trapped slack is missed or falsely found.
 - A camera that can't move says why, and what it names is really in its way. A crossing that's named is the nearest, and is really to blame.
 - A frame that the library skips has the warnings that it would have had if it were played.
+- Cutting a shot into shorter ones changes no warning.
 
 **The library as a whole**
 - No plan makes it panic or loop forever.
